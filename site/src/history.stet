@@ -1,0 +1,50 @@
+// An object's shelf history says where it was kept, and when.
+import ./span { Span }
+
+// `room` is a position in the museum's list of rooms.
+pub data Stay { room: Size, shelf: Text, span: Span }
+
+pub type History { pub readonly stays: List<Stay> }
+  // An object is never in two places at once.
+  claim every i, a in @stays {
+    every j, b in @stays {
+      i == j or a.span.until <= b.span.from or b.span.until <= a.span.from
+    }
+  }
+
+pub fn History.new() -> History { History { stays: [] } }
+
+// Stays can be added in any order. Returns false for one that overlaps another.
+pub fn History.add(edit self, stay: Stay) -> Bool {
+  claim result == every other in old @stays { not other.span.overlaps(stay.span) }
+  claim if result { @stays == old @stays + [stay] } else { identical(self, old self) }
+
+  if @stays.any(other => other.span.overlaps(stay.span)) { return false }
+  @stays.push(stay)
+  true
+}
+
+pub fn History.stay_at(self, hour: Int) -> read Stay? {
+  @stays.first_where(stay => stay.span.has(hour))
+}
+
+pub fn History.room_at(self, hour: Int) -> Size? {
+  claim every stay in @stays {
+    if stay.span.from <= hour < stay.span.until { result == stay.room }
+  }
+
+  claim (result is none)
+    == every stay in @stays { hour < stay.span.from or stay.span.until <= hour }
+
+  @stay_at(hour)?.room
+}
+
+// The room that the object had most recently left by this hour.
+pub fn History.room_before(self, hour: Int) -> Size? {
+  @stays.filter(stay => stay.span.until <= hour).max_by(stay => stay.span.until)?.room
+}
+
+// The next room that the object reached after this hour.
+pub fn History.room_after(self, hour: Int) -> Size? {
+  @stays.filter(stay => stay.span.from > hour).min_by(stay => stay.span.from)?.room
+}
