@@ -1,0 +1,102 @@
+// Finds the sudden swings in an object's record.
+//
+// A swing is a change of more than the material's limit within 24 measured hours. The clock stops
+// while nothing is measured, since there's no evidence that a change during a gap was gentle.
+import ./museum { Humidity }
+import ./span { Span }
+import ./splice { Felt }
+
+const swing_window = 24
+
+// One measured hour of a record.
+pub data Sample { hour: Size, room: Size, humidity: Humidity }
+
+// The positions of the two readings that a swing runs between.
+data Leap { from: Size, to: Size }
+
+// A swing happens in one room while it's watched, across a move, or across a gap in the record.
+pub type Cause = room | move | gap
+
+pub data Swing { start: Sample, end: Sample, cause: Cause }
+
+pub fn Swing.span(self) -> Span { Span { from: @start.hour, until: @end.hour + 1 } }
+
+pub fn Swing.change(self) -> Int { @end.humidity - @start.humidity }
+
+pub fn find_swings(record: [Felt], limit: Humidity) -> List<Swing> {
+  samples = samples_of(record)
+  leaps = find_leaps(samples.map(sample => sample.humidity), limit)
+  leaps.map(leap => swing_through(samples[leap.from..=leap.to]))
+}
+
+fn samples_of(record: [Felt]) -> List<Sample> {
+  var samples = List<Sample>()
+  for hour, felt in record {
+    if felt is :measured(room, humidity) { samples.push(Sample { hour, room, humidity }) }
+  }
+
+  samples
+}
+
+fn swing_through(samples: [Sample]) -> Swing {
+  (start, end) = (samples[0], samples[samples.size - 1])
+  has_moved = samples.any(sample => sample.room != start.room)
+  has_gap = end.hour - start.hour >= samples.size
+  Swing { start, end, cause: if has_moved { :move } else if has_gap { :gap } else { :room } }
+}
+
+spec fn is_sudden(levels: [Humidity], from: Int, to: Int, limit: Int) -> Bool {
+  0 <= from < to < levels.size and to - from <= 24 and (levels[to] - levels[from]).abs() > limit
+}
+
+fn find_leaps(levels: [Humidity], limit: Humidity) -> List<Leap> {
+  // Every swing is a real one, and no change is charged twice.
+  claim every leap in result { is_sudden(levels, leap.from, leap.to, limit) }
+  claim every i in 1..result.size { result[i - 1].to <= result[i].from }
+
+  // No sudden change goes unnoticed.
+  claim every to in 0..levels.size {
+    every from in 0..to {
+      if is_sudden(levels, from, to, limit) {
+        any leap in result { leap.from < to and from < leap.to }
+      }
+    }
+  }
+
+  var leaps = List<Leap>()
+  for now in 0..levels.size {
+    if leaps.last() is some(last) and goes_further(levels, last, now) {
+      leaps[leaps.size - 1].to = now
+      continue
+    }
+
+    earliest = max(leaps.last()?.to else 0, now - swing_window)
+    from = most_different(levels, earliest, now)
+    if (levels[now] - levels[from]).abs() > limit { leaps.push(Leap { from, to: now }) }
+  }
+
+  leaps
+}
+
+// Whether the reading at `now` carries a swing further in the same direction, within its day.
+fn goes_further(levels: [Humidity], leap: Leap, now: Size) -> Bool {
+  (start, end) = (levels[leap.from], levels[leap.to])
+  now - leap.from <= swing_window and (start < end < levels[now] or start > end > levels[now])
+}
+
+// Returns the reading since `earliest` that differs most from the one at `now`. The latest wins a
+// tie, which keeps a swing as short as it really was.
+fn most_different(levels: [Humidity], earliest: Size, now: Size) -> Size {
+  require earliest <= now < levels.size
+  claim earliest <= result <= now
+  claim every at in earliest..now {
+    (levels[now] - levels[at]).abs() <= (levels[now] - levels[result]).abs()
+  }
+
+  var best = earliest
+  for at in earliest..now {
+    if (levels[now] - levels[at]).abs() >= (levels[now] - levels[best]).abs() { best = at }
+  }
+
+  best
+}

@@ -1,0 +1,36 @@
+fn steady(humidity: Humidity, hours: Size, room: Size = 0) -> List<Felt> {
+  List.filled(hours, Felt.measured(room, humidity))
+}
+
+// Gives each swing's first and last hours, its change and its cause, for a limit of 10%.
+fn swings_in(record: [Felt]) -> List<(Int, Int, Int, Cause)> {
+  find_swings(record, 100).map(it => (it.start.hour, it.end.hour, it.change(), it.cause))
+}
+
+test "a change has to be more than the limit" {
+  expect swings_in(steady(500, 3) + steady(600, 3)).is_empty()
+  expect swings_in(steady(500, 3) + steady(601, 3)) == [(2, 3, 101, :room)]
+}
+
+test "a change has to happen within a day" {
+  expect swings_in(steady(500, 1) + steady(560, 23) + steady(620, 1)) == [(0, 24, 120, :room)]
+  expect swings_in(steady(500, 1) + steady(560, 24) + steady(620, 1)).is_empty()
+}
+
+test "a rise that keeps going is one swing, and the fall after it is another" {
+  record = steady(400, 2) + steady(520, 1) + steady(640, 1) + steady(760, 2) + steady(500, 1)
+  expect swings_in(record) == [(1, 4, 360, :room), (5, 6, -260, :room)]
+}
+
+test "a move between two steady rooms is a swing" {
+  expect swings_in(steady(580, 30) + steady(460, 30, room: 1)) == [(29, 30, -120, :move)]
+}
+
+test "a change across a long trip or a long silence isn't assumed to have been gentle" {
+  trip = List.filled(100, Felt.traveling)
+  silence = List.filled(100, Felt.silent(0))
+  expect swings_in(steady(580, 1) + trip + steady(460, 1, room: 1)) == [(0, 101, -120, :move)]
+  expect swings_in(steady(580, 1) + silence + steady(460, 1)) == [(0, 101, -120, :gap)]
+  expect swings_in(steady(580, 1) + silence[..1] + steady(460, 1)) == [(0, 2, -120, :gap)]
+  expect swings_in(silence).is_empty()
+}
