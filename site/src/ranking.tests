@@ -1,0 +1,27 @@
+const wood = Limits { low: 450, high: 600, swing: 100 }
+
+// It starts out safe, is moved to a damp room for two hours, and then that room's sensor stops.
+fn mask() -> Life {
+  Life(0, [:measured(0, 500), :measured(1, 650), :measured(1, 650), :silent(1)], wood)
+}
+
+test "the points add up hours outside, unknown hours and swings" {
+  weights = Weights { outside: 10, unknown: 1, swing: 100 }
+  expect score(mask(), Span { from: 0, until: 4 }, weights).points == 121
+}
+
+test "a period has only its own hours, and the swings that touch it" {
+  expect score(mask(), Span { from: 0, until: 1 }, Weights {}).points == 48
+  expect score(mask(), Span { from: 1, until: 2 }, Weights {}).points == 50
+  expect score(mask(), Span { from: 2, until: 4 }, Weights {}).points == 3
+}
+
+test "an object that nobody measured ranks above those that were safe, and ties keep their order" {
+  lives = [
+    Life(0, [:measured(0, 500)], wood),
+    Life(1, [:traveling], wood),
+    Life(2, [:measured(0, 450)], wood),
+  ]
+  scores = lives.map(life => score(life, Span { from: 0, until: 1 }, Weights {}))
+  expect rank(scores).map(it => it.object) == [1, 0, 2]
+}
