@@ -1,0 +1,40 @@
+// Converts between the records' hours and the dates that people read and write. Times are taken
+// as they're written, with no time zone.
+import time
+import ./span { Span, hours_a_day }
+
+pub data Calendar { first_day: time.Date }
+
+// Reads a time such as "2026-10-12 14:00" as hours since 1970. A date alone means its midnight.
+pub fn parse_hour(text: Str) -> Int? {
+  spaced = text.replace("T", " ")
+  (day, clock) = spaced.cut(' ')
+  date = try time.Date.parse(day)
+  time_of_day = try time.TimeOfDay.parse(clock else "00:00")
+  if time_of_day.minute != 0 or time_of_day.second != 0 { return none }
+  Int(date.day_number()) * hours_a_day + time_of_day.hour
+}
+
+pub fn Calendar.date(self, hour: Int) -> time.Date {
+  @first_day.plus_days(hour.floor_div(hours_a_day)) else panic("every hour came from a date")
+}
+
+// As in "12 Oct".
+pub fn Calendar.day(self, hour: Int) -> Text {
+  date = @date(hour)
+  "{date.day} {time.month_names[date.month - 1].first_bytes(3)}"
+}
+
+// As in "12 Oct 14:00".
+pub fn Calendar.moment(self, hour: Int) -> Text { "{@day(hour)} {clock_time(hour)}" }
+
+// As in "12 Oct – 18 Oct 2026".
+pub fn Calendar.days(self, span: Span) -> Text {
+  (first, last) = (@date(span.from), @date(span.until - 1))
+  ending = "{@day(span.until - 1)} {last.year}"
+  if first == last { return ending }
+  year = if first.year == last.year { "" } else { " {first.year}" }
+  "{@day(span.from)}{year} – {ending}"
+}
+
+pub fn clock_time(hour: Int) -> Text { "{hour.floor_mod(hours_a_day).zero_pad(2)}:00" }

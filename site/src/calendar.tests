@@ -1,0 +1,16 @@
+const calendar = Calendar { first_day: time.Date { year: 2026, month: 12, day: 30 } }
+
+test "times are read only if they're on the hour" {
+  expect parse_hour("1970-01-02 03:00") == 27
+  expect parse_hour("1970-01-02T03:00:00") == 27
+  expect parse_hour("1969-12-31") == -24
+  expect parse_hour("1970-01-02 03:30") is none
+  expect parse_hour("2/1/1970") is none
+}
+
+test "a period is named by its first and last days" {
+  expect calendar.days(Span { from: 0, until: 24 }) == "30 Dec 2026"
+  expect calendar.days(Span { from: 0, until: 48 }) == "30 Dec – 31 Dec 2026"
+  expect calendar.days(Span { from: 0, until: 49 }) == "30 Dec 2026 – 1 Jan 2027"
+  expect calendar.moment(-1) == "29 Dec 23:00"
+}

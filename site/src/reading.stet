@@ -1,0 +1,107 @@
+// Builds a museum from its three sheets. Records that contradict each other are refused, since
+// any guess could charge an object with a room that it wasn't in.
+import time
+import ./history { History, Stay }
+import ./museum { DayCount, Humidity, Limits, Material, Museum, Object, Room, max_days }
+import ./sheets { Problem, Row, Sheet }
+import ./span { Span, hours_a_day }
+
+// A stay with no end lasts until this hour, which is later than any date.
+const forever = 1_000_000_000
+
+pub fn read_museum(readings: Str, shelves: Str, limits: Str) -> Museum fails Problem {
+  var museum = empty_museum(read_extent(readings))
+  add_readings(edit museum, readings)
+  add_materials(edit museum, limits)
+  add_stays(edit museum, shelves)
+  museum
+}
+
+// Returns the first and last days of the readings, counted from 1970.
+fn read_extent(readings: Str) -> (Int, Int) {
+  var row = Sheet.readings.rows(readings), extent: (Int, Int)? = none
+  while row.next() {
+    day = row.hour("time").floor_div(hours_a_day)
+    (first, last) = (min(day, extent?.0 else day), max(day, extent?.1 else day))
+    if last - first >= max_days { fail row.problem("the readings cover more than two years.") }
+    extent = (first, last)
+  }
+
+  extent else fail Problem { sheet: :readings, line: 2, message: "there are no readings." }
+}
+
+fn empty_museum(extent: (Int, Int)) -> Museum {
+  (first, last) = extent
+  first_day = time.Date.from_day_number(first)
+  Museum { first_day, days: last - first + 1, rooms: [], materials: [], objects: [] }
+}
+
+fn hour_in(museum: Museum, row: Row, column: Str) -> Int {
+  row.hour(column) - Int(museum.first_day.day_number()) * hours_a_day
+}
+
+fn add_readings(edit museum: Museum, readings: Str) {
+  var row = Sheet.readings.rows(readings)
+  while row.next() {
+    room = find_or_add_room(edit museum, row)
+    if row.is_blank("humidity") { continue }
+    (hour, humidity) = (hour_in(museum, row, "time"), row.humidity("humidity"))
+    if museum.rooms[room].readings[hour] is some(earlier) and earlier != humidity {
+      fail row.problem("{row.text("room")} already has a different reading for this hour.")
+    }
+
+    museum.rooms[room].readings[hour] = humidity
+  }
+}
+
+fn add_materials(edit museum: Museum, limits: Str) {
+  var row = Sheet.limits.rows(limits)
+  while row.next() {
+    name = row.name("material")
+    (low, high, swing) = (row.humidity("low"), row.humidity("high"), row.humidity("swing"))
+    if low > high { fail row.problem("the low limit is above the high one.") }
+    if museum.materials.any(it => it.name == name) { fail row.problem("{name} is listed twice.") }
+    museum.materials.push(Material { name, limits: Limits { low, high, swing } })
+  }
+}
+
+fn add_stays(edit museum: Museum, shelves: Str) {
+  var row = Sheet.shelves.rows(shelves)
+  while row.next() {
+    object = find_or_add_object(edit museum, row)
+    room = find_or_add_room(edit museum, row)
+    from = hour_in(museum, row, "from")
+    until = if row.is_blank("until") { forever } else { hour_in(museum, row, "until") }
+    if until <= from { fail row.problem("the stay has to end after it begins.") }
+    stay = Stay { room, shelf: row.text("shelf"), span: Span { from, until } }
+    if not museum.objects[object].history.add(stay) {
+      fail row.problem("{row.text("object")} would be in two places at once.")
+    }
+  }
+}
+
+// A room that only the shelf histories mention has no sensor, so all its hours are silent.
+fn find_or_add_room(edit museum: Museum, row: Row) -> Size {
+  (name, building) = (row.name("room"), row.name("building"))
+  museum.rooms.find_where(it => it.name == name and it.building == building) else {
+    readings = List.filled<Humidity?>(museum.span().until, none)
+    museum.rooms.push(Room { name, building, readings })
+    museum.rooms.size - 1
+  }
+}
+
+fn find_or_add_object(edit museum: Museum, row: Row) -> Size {
+  (number, name, material_name) = (row.name("object"), row.name("name"), row.name("material"))
+  material = museum.materials.find_where(it => it.name == material_name)
+    else fail row.problem("there are no limits for {material_name}.")
+  position = museum.objects.find_where(it => it.number == number) else {
+    museum.objects.push(Object { number, name, material, history: History() })
+    museum.objects.size - 1
+  }
+
+  if museum.objects[position].material != material or museum.objects[position].name != name {
+    fail row.problem("{number} has a different name or material on an earlier line.")
+  }
+
+  position
+}

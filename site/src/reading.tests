@@ -1,0 +1,71 @@
+const one_reading = "2026-03-02 05:00,Main,Hall,50"
+const one_stay = "A1,Mask,Wood,Main,Hall,B2,2026-03-01,"
+const wood = "Wood,45,60,10"
+
+fn read(readings: Str = one_reading, shelves: Str = one_stay, limits: Str = wood) -> Museum {
+  read_museum(
+    "{Sheet.readings.header}\n{readings}",
+    "{Sheet.shelves.header}\n{shelves}",
+    "{Sheet.limits.header}\n{limits}",
+  )
+}
+
+fn refusal(readings: Str = one_reading, shelves: Str = one_stay, limits: Str = wood) -> Text {
+  _ = read(readings, shelves, limits) catch problem { return problem.sentence() }
+  "accepted"
+}
+
+test "readings may come in any order, and an hour that's blank or left out is silent" {
+  museum =
+    read(readings: "2026-03-03 01:00,Main,Hall,61.26\n2026-03-02 04:00,Main,Hall,\n{one_reading}")
+  expect "{museum.first_day}" == "2026-03-02" and museum.days == 2
+  readings = museum.rooms[0].readings
+  expect readings[5] == 500 and readings[25] == 613 and readings.count(it => it is none) == 46
+  expect museum.objects[0].history.stays[0].span == Span { from: -24, until: forever }
+  expect museum.materials[0].limits == Limits { low: 450, high: 600, swing: 100 }
+}
+
+test "a room doesn't borrow the readings of its namesake in another building" {
+  museum = read(shelves: "A1,Mask,Wood,Depot,Hall,B2,2026-03-01,")
+  expect museum.objects[0].history.room_at(5) == 1
+  expect museum.rooms[1].readings.all(it => it is none)
+}
+
+test "a spreadsheet's semicolons, capitals and decimal commas are understood" {
+  readings = "Room;Building; Time;Humidity\r\nHall;Main;2026-03-02 00:00;50,5\r\n"
+  museum = read_museum(readings, Sheet.shelves.header, Sheet.limits.header)
+  expect museum.rooms[0].readings[0] == 505
+}
+
+test "bad readings are refused" {
+  expect refusal(readings: "") == "Readings, line 2: there are no readings."
+  expect refusal(readings: "2026-03-02,Main,,50") == "Readings, line 2: the room is missing."
+  expect refusal(readings: "2026-03-02,Main,Hall,101")
+    == "Readings, line 2: “101” isn't a percentage from 0 to 100."
+  expect refusal(readings: "{one_reading}\n2026-03-02 05:00,Main,Hall,51")
+    == "Readings, line 3: Hall already has a different reading for this hour."
+  expect refusal(readings: "{one_reading}\n2028-03-01,Main,Hall,50") == "accepted"
+  expect refusal(readings: "{one_reading}\n2028-03-02,Main,Hall,50")
+    == "Readings, line 3: the readings cover more than two years."
+}
+
+test "bad shelf histories are refused" {
+  expect refusal(shelves: "{one_stay}\nA1,Mask,Wood,Main,Attic,,2026-03-02,2026-03-03")
+    == "Shelf histories, line 3: A1 would be in two places at once."
+  expect refusal(shelves: "{one_stay}\nA1,Drum,Wood,Main,Hall,,2025-01-01,2025-01-02")
+    == "Shelf histories, line 3: A1 has a different name or material on an earlier line."
+  expect refusal(shelves: "A1,Mask,Wood,Main,Hall,,2026-03-02,2026-03-02")
+    == "Shelf histories, line 2: the stay has to end after it begins."
+  expect refusal(limits: "") == "Shelf histories, line 2: there are no limits for Wood."
+}
+
+test "bad limits are refused" {
+  expect refusal(limits: "Wood,60,45,10") == "Limits, line 2: the low limit is above the high one."
+  expect refusal(limits: "{wood}\n{wood}") == "Limits, line 3: Wood is listed twice."
+}
+
+test "any text in a cell is read or refused, without a panic" (cell: Text) {
+  _ = refusal(readings: "{cell},Main,Hall,50")
+  _ = refusal(readings: "2026-03-02,Main,Hall,{cell}")
+  _ = refusal(shelves: "A1,Mask,Wood,Main,Hall,,2026-03-02,{cell}")
+}
