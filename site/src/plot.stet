@@ -1,0 +1,62 @@
+// The geometry of the charts. Across a chart, one unit is an hour. Down it, one unit is a tenth of
+// a percent, so a humidity is drawn at its negative.
+import ./museum { Humidity, Museum }
+import ./span { Span, hours_a_day }
+
+const ten_percent = 100
+const most_ticks = 8
+
+// The humidities at the bottom and the top of a chart.
+pub data Scale { low: Int, high: Int } where low < high
+
+// Returns a scale in round numbers that has room for all of these humidities.
+pub fn Scale.around(levels: [Humidity]) -> Scale {
+  (lowest, highest) = (levels.min() else 500, levels.max() else 500)
+  Scale {
+    low: max(lowest - 1, 0) / ten_percent * ten_percent,
+    high: min(highest + 1, 1000).ceil_div(ten_percent) * ten_percent,
+  }
+}
+
+// The rooms share one scale, so that they can be compared by eye.
+pub fn Scale.for_rooms(museum: Museum) -> Scale {
+  Scale.around(museum.rooms.flat_map(room => room.readings.filter_map(reading => reading)))
+}
+
+// How far across a chart of `period` this hour begins, as a percentage.
+pub fn across(period: Span, hour: Int) -> F64 {
+  F64(hour - period.from) * 100.0 / F64(period.hours())
+}
+
+// Draws each reading as a step that's an hour wide. The line breaks wherever one is missing.
+pub fn line_path(readings: [Humidity?]) -> Text {
+  var path = ""
+  for hour, reading in readings {
+    level = reading else continue
+    is_joined = hour > 0 and readings[hour - 1] is not none
+    path.add(if is_joined { "V{-level}H{hour + 1}" } else { "M{hour} {-level}H{hour + 1}" })
+  }
+
+  path
+}
+
+// Fills the space between the readings and the humidity `base`.
+pub fn area_path(readings: [Humidity?], base: Int) -> Text {
+  var path = ""
+  for hour, reading in readings {
+    level = reading else continue
+    if hour == 0 or readings[hour - 1] is none { path.add("M{hour} {-base}") }
+    path.add("V{-level}H{hour + 1}")
+    if hour + 1 == readings.size or readings[hour + 1] is none { path.add("V{-base}Z") }
+  }
+
+  path
+}
+
+// Returns the midnights to label, evenly spaced.
+pub fn ticks(period: Span) -> List<Int> {
+  days = period.hours().ceil_div(hours_a_day)
+  least_step = days.ceil_div(most_ticks)
+  step = if least_step <= 3 { least_step } else { least_step.ceil_div(7) * 7 }
+  List.filled_by(days.ceil_div(step), i => period.from + i * step * hours_a_day)
+}

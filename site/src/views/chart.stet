@@ -1,0 +1,41 @@
+// The parts that the rooms' charts and an object's chart share.
+import ../museum { Humidity }
+import ../plot { Scale, across, area_path, line_path, ticks }
+import ../records
+import ../runs { spans_where }
+import ../span { Span }
+
+// Draws humidity over time, stretched to fill its parent. Hours with no reading are hatched.
+pub view Trace(readings: List<Humidity?>, period: Span, scale: Scale) {
+  live line = line_path(readings)
+  live water = area_path(readings, scale.low)
+  live gaps = spans_where(readings, reading => reading is none)
+
+  for gap in @gaps key gap.from { <Stretch class="hatched" span={gap} period={period}/> }
+  <svg
+    class="trace"
+    viewBox="{period.from} {-scale.high} {period.hours()} {scale.high - scale.low}"
+    preserveAspectRatio="none"
+    aria-hidden="true"
+  >
+    <path class="water" d={@water}/>
+    <path class="line" d={@line}/>
+  </svg>
+}
+
+// A box over the part of a chart where `span` falls, if it falls in the period at all.
+pub view Stretch(span: Span, period: Span, children: view(), ...div) {
+  shown = span.shared_with(period) else return
+  left = across(period, shown.from)
+  <div class="stretch" style.left="{left}%" style.width="{across(period, shown.until) - left}%" ...>
+    children()
+  </div>
+}
+
+pub view DateAxis(period: Span) {
+  <div class="date-axis">
+    for hour in ticks(period) {
+      <span style.left="{across(period, hour)}%">{records.calendar.day(hour)}</span>
+    }
+  </div>
+}
