@@ -65,3 +65,9 @@ body { background: var(--paper) }
 .lane-name small { display: block; color: var(--muted-foreground); font-size: 0.68rem; font-weight: 400 }
 .rooms .lane[id] .plot { min-height: 38px; margin-bottom: 2px; background: var(--well) }
 .rooms .line { stroke-width: 0.7; opacity: 0.8 }
+
+/* Opening records */
+
+dialog.opening { width: min(38rem, 100vw - 2rem); max-width: none }
+.opening .drop-zone { display: grid; gap: 8px; margin: 14px 0; padding: 4px 14px 14px; border: 1px dashed var(--input); border-radius: 8px }
+.opening .alert { margin-bottom: 12px }

@@ -1,3 +1,4 @@
+import ./views/opening { OpenRecords }
 import ./views/rooms { Rooms }
 
 view Page() {
@@ -7,6 +8,7 @@ view Page() {
         <h1>"The Climate Each Object Felt"</h1>
         <p>"Sensors stay in their rooms. Objects don't."</p>
       </hgroup>
+      <OpenRecords/>
     </header>
     <div class="charts">
       <Rooms/>

@@ -38,3 +38,6 @@ pub fn Calendar.days(self, span: Span) -> Text {
 }
 
 pub fn clock_time(hour: Int) -> Text { "{hour.floor_mod(hours_a_day).zero_pad(2)}:00" }
+
+// As in "2026-10-12 14:00", which `parse_hour` reads.
+pub fn Calendar.timestamp(self, hour: Int) -> Text { "{@date(hour)} {clock_time(hour)}" }

@@ -1,0 +1,107 @@
+// The dialog in which a conservator opens records of their own.
+import browser
+import icons { Icon }
+import uploads
+import widgets/dialog
+import ../reading { read_museum }
+import ../records
+import ../sample { sample_museum }
+import ../sheets { Sheet, identify }
+import ../writing { write_sheet }
+
+data ChosenFile { name: Text, text: Text }
+
+var is_open = false
+var problems: List<Text> = []
+
+// These outlast the dialog, so that one file can be corrected without choosing the others again.
+var chosen = Map<Sheet, ChosenFile>()
+
+action choose(files: List<File>) {
+  queue if running
+
+  @problems = []
+  for file in files {
+    name = Files.name(file)
+    if await Files.read_text(file) is some(text) and identify(text) is some(sheet) {
+      @chosen[sheet] = ChosenFile { name, text }
+    } else {
+      @problems.push("{name} isn't a UTF-8 CSV file with one of these three sets of columns.")
+    }
+  }
+}
+
+fn open_chosen() {
+  museum = read_museum(
+    @chosen[:readings].text,
+    @chosen[:shelves].text,
+    @chosen[:limits].text,
+  ) catch problem {
+    @problems = [problem.sentence()]
+    return
+  }
+
+  records.open(museum)
+  close()
+}
+
+fn open_sample() {
+  records.open(sample_museum())
+  close()
+}
+
+fn close() {
+  @is_open = false
+  @problems = []
+}
+
+fn download_sample(sheet: Sheet) {
+  Files.download(File([write_sheet(sample_museum(), sheet)], "{sheet.name}.csv"))
+}
+
+pub view OpenRecords() {
+  <button on.click={@is_open = true}><Icon name={icons.folder_open}/>"Open records"</button>
+  if @is_open {
+    <dialog.Dialog class="opening" aria-label="Your own records" on.close={close()}>
+      <h2>"Your own records"</h2>
+      <p class="muted">
+        "Choose three CSV files, with times on the hour, as in 2026-10-12 14:00. "
+        "They're read on this device, and are never sent anywhere."
+      </p>
+      <uploads.DropZone on.files={choose(value)}>
+        <ul class="list">
+          for sheet in Sheet.all { <SheetRow sheet={sheet}/> }
+        </ul>
+        <uploads.FileButton accept=".csv,text/csv" on.files={choose(value)}>
+          "Choose files, or drop them here"
+        </uploads.FileButton>
+      </uploads.DropZone>
+      for i, problem in @problems key i { <p class="alert danger" role="alert">{problem}</p> }
+      <footer class="row">
+        <button class="ghost" on.click={open_sample()}>"Use the sample"</button>
+        <button class="end" on.click={close()}>"Cancel"</button>
+        <button
+          class="primary"
+          disabled={@chosen.size < Sheet.all.size or choose.running}
+          on.click={open_chosen()}
+        >
+          "Open these"
+        </button>
+      </footer>
+    </dialog.Dialog>
+  }
+}
+
+view SheetRow(sheet: Sheet) {
+  <li>
+    <div>{sheet.title} <small>{sheet.header.replace(",", ", ")}</small></div>
+    if @chosen.get(sheet) is some(file) {
+      <span class="badge success">{file.name}</span>
+    } else {
+      <span class="badge">"Needed"</span>
+    }
+    <button class="ghost small" aria-label="Sample {sheet.name}" on.click={download_sample(sheet)}>
+      <Icon name={icons.download}/>"Sample"
+    </button>
+  </li>
+}

@@ -1,0 +1,43 @@
+import test_tabs { css, open_tab, role }
+import ./small_museum { drawn_at, open_files, open_small_museum, shelves }
+
+with test_tabs
+
+test "opened files take the sample's place, until the sample is asked for" {
+  tab = open_small_museum()
+  expect tab.texts(css(".lane[id] .lane-name")) == ["Gallery Main", "Cellar Main", "Shed Depot"]
+  expect drawn_at(tab, "#room-1 .line", [47, 48, 72, 78, 96]) == [580, 660, none, 660, 580]
+  tab.click("Open records")
+  tab.click("Use the sample")
+  expect tab.count(css(".rooms .line")) == 6
+}
+
+test "contradictory records change nothing, and the one file can be corrected" {
+  tab = open_tab("/")
+  open_files(tab, "{shelves}\nK1,Key,Iron,Main,Cellar,,2026-03-05,")
+  expect tab.texts(css(".alert"))
+    == ["Shelf histories, line 10: K1 would be in two places at once."]
+  expect tab.count(css(".rooms .line")) == 6
+  tab.add_file("mended.csv", "text/csv", shelves.bytes)
+  tab.drop_files(css(".drop-zone"), ["mended.csv"])
+  tab.click("Open these")
+  expect tab.count(css(".rooms .line")) == 3 and not tab.is_visible(role(:dialog))
+}
+
+test "a stray file is named, and nothing opens until all three sheets are there" {
+  tab = open_tab("/")
+  tab.add_file("menu.csv", "text/csv", "soup,price".bytes)
+  tab.add_file("moves.csv", "text/csv", shelves.bytes)
+  tab.click("Open records")
+  tab.drop_files(css(".drop-zone"), ["menu.csv", "moves.csv"])
+  expect tab.has_text(css(".alert"), "menu.csv isn't")
+  expect tab.texts(css(".opening .badge")) == ["Needed", "moves.csv", "Needed"]
+  expect tab.is_disabled("Open these")
+}
+
+test "the sample's sheets can be downloaded" {
+  tab = open_tab("/")
+  tab.click("Open records")
+  tab.click("Sample limits")
+  expect tab.downloads()[0].text().starts_with("material,low,high,swing\r\nWood,45,60,10\r\n")
+}
