@@ -71,3 +71,28 @@ body { background: var(--paper) }
 dialog.opening { width: min(38rem, 100vw - 2rem); max-width: none }
 .opening .drop-zone { display: grid; gap: 8px; margin: 14px 0; padding: 4px 14px 14px; border: 1px dashed var(--input); border-radius: 8px }
 .opening .alert { margin-bottom: 12px }
+
+/* Verdicts */
+
+.within { --verdict: var(--within) }
+.damp { --verdict: var(--damp) }
+.dry { --verdict: var(--dry) }
+path:is(.within, .damp, .dry) { fill: var(--verdict) }
+.swatch { display: inline-block; width: 10px; height: 10px; margin-right: 5px; border-radius: 2px; background-color: var(--verdict) }
+.legend { display: flex; flex-wrap: wrap; gap: 2px 14px }
+.ribbon { display: block; width: 100%; height: 7px; border-radius: 2px }
+
+/* The ranking */
+
+.inspection { position: sticky; top: 10px; display: grid; grid-template-columns: minmax(0, 1fr); gap: 4px }
+.inspection header .row { --gap: 0 }
+.compact table { font-size: 0.82rem }
+.compact :is(td, th) { height: auto; padding: 4px 6px }
+.compact th { font-size: 0.72rem }
+.inspection td:first-child { width: 100%; max-width: 0; min-width: 7.5rem; padding-bottom: 7px }
+.object-name { display: block; width: 100%; margin-bottom: 1px; overflow: hidden; font-weight: 500; text-align: start; text-overflow: ellipsis; white-space: nowrap }
+.place { display: inline-block; min-width: 1.5em; color: var(--muted-foreground); font-weight: 400; white-space: pre }
+
+@media screen {
+  .inspection .compact { max-height: calc(100dvh - 10rem) }
+}

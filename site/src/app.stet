@@ -1,4 +1,5 @@
 import ./views/opening { OpenRecords }
+import ./views/inspection { Inspection }
 import ./views/rooms { Rooms }
 
 view Page() {
@@ -13,5 +14,6 @@ view Page() {
     <div class="charts">
       <Rooms/>
     </div>
+    <Inspection/>
   </main>
 }

@@ -62,3 +62,6 @@ pub fn drawn_at(tab: BrowserTab, selector: Str, hours: [Int]) -> List<Int?> {
 }
 
 fn ends_hour(step: Str, hour: Int) -> Bool { "{step.replace("M", "V")}V".contains("H{hour + 1}V") }
+
+// Each row has a place, a name, the hours outside and unknown, the swings and the points.
+pub fn ranking(tab: BrowserTab) -> List<Text> { tab.texts(css(".inspection tr:has(.ribbon)")) }

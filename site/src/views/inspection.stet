@@ -1,0 +1,118 @@
+// The ranking for inspection, and the weights behind it.
+import fields
+import icons { Icon }
+import extra/data_table
+import widgets/menus
+import ../focus
+import ../ranking { Score, Weights }
+import ../records
+import ./ribbon { Legend, Ribbon }
+
+pub data Entry {
+  object: Size,
+  place: Int,
+  name: Text,
+  outside: Int,
+  unknown: Int,
+  swings: Int,
+  points: Int,
+}
+
+pub Entry is fields.Fields
+
+live entries = focus.ranked.map(score => entry_for(score))
+
+fn entry_for(score: Score) -> Entry {
+  Entry {
+    object: score.object,
+    place: 1 + focus.ranked.count(other => other.points > score.points),
+    name: records.museum.objects[score.object].name,
+    outside: score.hours.outside(),
+    unknown: score.hours.unknown,
+    swings: score.swings,
+    points: score.points,
+  }
+}
+
+pub view Inspection() {
+  live columns = [
+    data_table.column("name", "Object"),
+    data_table.column("outside", "Outside"),
+    data_table.column("unknown", "Unknown"),
+    data_table.column("swings", "Swings"),
+    data_table.column("points", "Points"),
+  ]
+  live table = data_table.table(
+    @entries,
+    entry => "{entry.object}",
+    @columns,
+    default_sort: "-points",
+    is_paged: false,
+  )
+
+  <section class="panel inspection" aria-label="Ranking">
+    <header>
+      <h2>"Inspect these first"</h2>
+      <div class="row"><WeightsButton/></div>
+    </header>
+    <p class="muted scope">
+      "{@entries.size.with_noun("object", "objects")}, {records.calendar.days(focus.period)}"
+    </p>
+    <data_table.Table
+      table={@table}
+      label="Objects"
+      empty="No objects match."
+      cards={false}
+      class="compact"
+    >
+      view cell(entry, field) {
+        match field {
+          "name" => <NameCell entry={entry}/>
+          "outside" => "{entry.outside.with_commas()} h"
+          "unknown" => "{entry.unknown.with_commas()} h"
+          "swings" => "{entry.swings}"
+          else => <b>{entry.points.with_commas()}</b>
+        }
+      }
+    </data_table.Table>
+    <Legend/>
+  </section>
+}
+
+view NameCell(entry: Entry) {
+  <span class="object-name"><span class="place">"{entry.place} "</span>{entry.name}</span>
+  <Ribbon life={records.lives[entry.object]} period={focus.period}/>
+}
+
+view WeightsButton() {
+  <menus.Popover class="ghost small" popup_label="Points in the ranking">
+    view label() { <Icon name={icons.scale}/>"Weights" }
+    <div class="stack">
+      <label>
+        "Points for an hour outside limits"
+        <input
+          inputmode="numeric"
+          value={focus.weights.outside}
+          on.change={focus.weigh(Weights { ..focus.weights, outside: value })}
+        />
+      </label>
+      <label>
+        "Points for an unknown hour"
+        <input
+          inputmode="numeric"
+          value={focus.weights.unknown}
+          on.change={focus.weigh(Weights { ..focus.weights, unknown: value })}
+        />
+      </label>
+      <label>
+        "Points for a sudden swing"
+        <input
+          inputmode="numeric"
+          value={focus.weights.swing}
+          on.change={focus.weigh(Weights { ..focus.weights, swing: value })}
+        />
+      </label>
+      <p class="muted">"None can be 0, so an unknown hour never passes for a safe one."</p>
+    </div>
+  </menus.Popover>
+}

@@ -1,0 +1,47 @@
+import test_tabs { css, open_tab }
+import ./small_museum { open_files, open_small_museum, ranking, shelves }
+
+with test_tabs
+
+test "the ranking has each object's own hours and swings" {
+  expect ranking(open_small_museum()) == [
+    "1 Mask 64 h 20 h 3 292",
+    "2 Sword 48 h 1 h 1 145",
+    "3 Boat 42 h 30 h 0 114",
+    "4 Key 0 h 0 h 0 0",
+  ]
+}
+
+test "a ribbon colors the hours as they were judged, and leaves the unknown ones bare" {
+  tab = open_small_museum()
+  mask = ".inspection tr[aria-rowindex='2'] .ribbon"
+  expect tab.attribute(css("{mask} .damp"), "d") == "M60 0V1H72V0ZM78 0V1H96V0Z"
+  expect tab.attribute(css("{mask} .dry"), "d") == "M130 0V1H140V0ZM192 0V1H216V0Z"
+  expect tab.attribute(css("{mask} .within"), "d")
+    == "M0 0V1H60V0ZM96 0V1H120V0ZM144 0V1H192V0ZM216 0V1H240V0Z"
+}
+
+test "new weights reorder the ranking" {
+  tab = open_small_museum()
+  tab.click("Weights")
+  tab.type("Points for an hour outside limits", "1")
+  tab.type("Points for an unknown hour", "10")
+  tab.type("Points for a sudden swing", "5")
+  tab.press("enter")
+  expect ranking(tab)[..3]
+    == ["1 Boat 42 h 30 h 0 342", "2 Mask 64 h 20 h 3 279", "3 Sword 48 h 1 h 1 63"]
+}
+
+test "unknown hours can't be made free" {
+  tab = open_small_museum()
+  tab.click("Weights")
+  tab.type("Points for an unknown hour", "0")
+  tab.press("enter")
+  expect ranking(tab)[2] == "3 Boat 42 h 30 h 0 114"
+}
+
+test "a museum with no objects has an empty ranking" {
+  tab = open_tab("/")
+  open_files(tab, shelves.lines()[0])
+  expect tab.is_visible("No objects match.")
+}
