@@ -41,7 +41,7 @@ body { background: var(--paper) }
 
 .panel { padding: 10px 14px 12px; border: 1px solid var(--border); border-radius: 10px; background: var(--sheet) }
 .panel > header { display: flex; flex-wrap: wrap; align-items: center; justify-content: space-between; gap: 2px 12px }
-.panel h2 { font-size: 1.2rem; font-weight: 600 }
+.panel h2 { margin: 0; font: 600 1.25rem var(--font-heading) }
 .panel p { margin: 0 }
 .panel p.muted { font-size: 0.78rem }
 
@@ -86,13 +86,14 @@ path:is(.within, .damp, .dry) { fill: var(--verdict) }
 
 .inspection { position: sticky; top: 10px; display: grid; grid-template-columns: minmax(0, 1fr); gap: 4px }
 .inspection header .row { --gap: 0 }
-.compact table { font-size: 0.82rem }
+.compact { --background: var(--sheet); margin-inline: -6px }
+.compact table { min-width: 0 !important; font-size: 0.82rem }
 .compact :is(td, th) { height: auto; padding: 4px 6px }
 .compact th { font-size: 0.72rem }
-.inspection td:first-child { width: 100%; max-width: 0; min-width: 7.5rem; padding-bottom: 7px }
+.inspection td:first-child { padding-bottom: 7px }
 .object-name { display: block; width: 100%; margin-bottom: 1px; overflow: hidden; font-weight: 500; text-align: start; text-overflow: ellipsis; white-space: nowrap }
 .place { display: inline-block; min-width: 1.5em; color: var(--muted-foreground); font-weight: 400; white-space: pre }
 
 @media screen {
-  .inspection .compact { max-height: calc(100dvh - 10rem) }
+  .inspection .compact { max-height: calc(100dvh - 10.6rem) }
 }

@@ -37,10 +37,10 @@ fn entry_for(score: Score) -> Entry {
 pub view Inspection() {
   live columns = [
     data_table.column("name", "Object"),
-    data_table.column("outside", "Outside"),
-    data_table.column("unknown", "Unknown"),
-    data_table.column("swings", "Swings"),
-    data_table.column("points", "Points"),
+    data_table.column("outside", "Outside", width: 60),
+    data_table.column("unknown", "Unknown", width: 68),
+    data_table.column("swings", "Swings", width: 56),
+    data_table.column("points", "Points", width: 60),
   ]
   live table = data_table.table(
     @entries,
