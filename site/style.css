@@ -97,3 +97,29 @@ path:is(.within, .damp, .dry) { fill: var(--verdict) }
 @media screen {
   .inspection .compact { max-height: calc(100dvh - 10.6rem) }
 }
+
+/* An object's record */
+
+.record > header { margin-bottom: 6px }
+.record hgroup { display: block; flex: 1 1 14rem }
+.gutter { padding-right: 8px; text-align: right }
+.whereabouts { height: 20px; margin-bottom: 6px }
+.whereabouts div { overflow: hidden; border-right: 1px solid var(--sheet); border-radius: 3px; background: var(--primary); color: var(--primary-foreground); font-size: 0.7rem; line-height: 20px; text-indent: 5px; text-overflow: ellipsis; white-space: nowrap }
+.felt { height: clamp(130px, 100dvh - 690px, 260px); background: var(--well); cursor: crosshair; touch-action: pan-y }
+.felt .line { stroke-width: 1.2 }
+.band { fill: var(--within); opacity: 0.35 }
+.trace .swing { stroke: var(--swing); stroke-width: 3.5; stroke-linecap: round; opacity: 0.85 }
+.cursor { background: var(--foreground); opacity: 0.35 }
+.humidity-axis { position: relative; color: var(--muted-foreground); font-size: 0.7rem }
+.humidity-axis span { position: absolute; right: 8px; translate: 0 -50% }
+.readout { padding-left: var(--gutter, 8rem) }
+.readout.reading { color: var(--foreground); font-weight: 600 }
+
+.unknown { --verdict: var(--unknown) }
+.swing { --verdict: var(--swing) }
+.figures { display: grid; grid-template-columns: repeat(auto-fit, minmax(8rem, 1fr)); gap: 10px 14px; margin: 8px 0 0 }
+.figures > div { display: block; padding-top: 4px; border-top: 3px solid var(--verdict, var(--foreground)) }
+.figures .outside { border-image: linear-gradient(90deg, var(--damp) 50%, var(--dry) 50%) 1 }
+.figures :is(dt, dd) { margin: 0; color: var(--muted-foreground); font-size: 0.74rem }
+.figures dt + dd { color: var(--foreground); font: 600 1.45rem/1.1 var(--font-heading) }
+.inspection tr:has([aria-pressed="true"]) { --row-background: var(--selected) }

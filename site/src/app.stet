@@ -1,5 +1,8 @@
-import ./views/opening { OpenRecords }
+import ./focus
+import ./records
 import ./views/inspection { Inspection }
+import ./views/opening { OpenRecords }
+import ./views/record { Record }
 import ./views/rooms { Rooms }
 
 view Page() {
@@ -13,6 +16,7 @@ view Page() {
     </header>
     <div class="charts">
       <Rooms/>
+      if focus.selected is some(object) { <Record life={records.lives[object]}/> }
     </div>
     <Inspection/>
   </main>

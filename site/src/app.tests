@@ -5,5 +5,5 @@ with test_tabs
 test "the page opens on the sample's rooms, and hatches their silences" {
   tab = open_tab("/")
   expect tab.count(css(".rooms .line")) == 6
-  expect tab.count(css(".lane .hatched")) == 2
+  expect tab.count(css(".rooms .hatched")) == 2
 }

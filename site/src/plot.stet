@@ -1,6 +1,7 @@
 // The geometry of the charts. Across a chart, one unit is an hour. Down it, one unit is a tenth of
 // a percent, so a humidity is drawn at its negative.
-import ./museum { Humidity, Museum }
+import ./exposure { Verdict, judge }
+import ./museum { Humidity, Limits, Museum }
 import ./span { Span, hours_a_day }
 
 const ten_percent = 100
@@ -21,6 +22,14 @@ pub fn Scale.around(levels: [Humidity]) -> Scale {
 // The rooms share one scale, so that they can be compared by eye.
 pub fn Scale.for_rooms(museum: Museum) -> Scale {
   Scale.around(museum.rooms.flat_map(room => room.readings.filter_map(reading => reading)))
+}
+
+// How far down a chart this humidity is, as a percentage.
+pub fn Scale.down(self, level: Int) -> F64 { F64(@high - level) * 100.0 / F64(@high - @low) }
+
+// The hour that's drawn `x` pixels across a chart. A point past either end gives the hour there.
+pub fn hour_at(period: Span, x: F64, width: F64) -> Int {
+  period.from + (x / width * F64(period.hours())).floor().to_int_clamped(0, period.hours() - 1)
 }
 
 // How far across a chart of `period` this hour begins, as a percentage.
@@ -51,6 +60,19 @@ pub fn area_path(readings: [Humidity?], base: Int) -> Text {
   }
 
   path
+}
+
+// Fills the space between the upper limit and the readings that are above it.
+pub fn damp_path(readings: [Humidity?], limits: Limits) -> Text {
+  area_path(only(readings, limits, :damp), limits.high)
+}
+
+pub fn dry_path(readings: [Humidity?], limits: Limits) -> Text {
+  area_path(only(readings, limits, :dry), limits.low)
+}
+
+fn only(readings: [Humidity?], limits: Limits, verdict: Verdict) -> List<Humidity?> {
+  readings.map(reading => if judge(reading, limits) == verdict { reading } else { none })
 }
 
 // Returns the midnights to label, evenly spaced.

@@ -1,12 +1,18 @@
 // The parts that the rooms' charts and an object's chart share.
-import ../museum { Humidity }
-import ../plot { Scale, across, area_path, line_path, ticks }
+import ../museum { Humidity, Limits }
+import ../plot { Scale, across, area_path, damp_path, dry_path, line_path, ticks }
 import ../records
 import ../runs { spans_where }
 import ../span { Span }
 
 // Draws humidity over time, stretched to fill its parent. Hours with no reading are hatched.
-pub view Trace(readings: List<Humidity?>, period: Span, scale: Scale) {
+pub view Trace(
+  readings: List<Humidity?>,
+  period: Span,
+  scale: Scale,
+  limits: Limits? = none,
+  children: view(),
+) {
   live line = line_path(readings)
   live water = area_path(readings, scale.low)
   live gaps = spans_where(readings, reading => reading is none)
@@ -18,9 +24,24 @@ pub view Trace(readings: List<Humidity?>, period: Span, scale: Scale) {
     preserveAspectRatio="none"
     aria-hidden="true"
   >
-    <path class="water" d={@water}/>
+    if limits is some(applied) {
+      <Excess readings={readings} limits={applied}/>
+    } else {
+      <path class="water" d={@water}/>
+    }
     <path class="line" d={@line}/>
+    children()
   </svg>
+}
+
+// The band that the limits allow, and whatever falls outside it.
+view Excess(readings: List<Humidity?>, limits: Limits) {
+  live damp = damp_path(readings, limits)
+  live dry = dry_path(readings, limits)
+
+  <rect class="band" y={-limits.high} width={readings.size} height={limits.high - limits.low}/>
+  <path class="damp" d={@damp}/>
+  <path class="dry" d={@dry}/>
 }
 
 // A box over the part of a chart where `span` falls, if it falls in the period at all.

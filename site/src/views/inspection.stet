@@ -6,6 +6,7 @@ import widgets/menus
 import ../focus
 import ../ranking { Score, Weights }
 import ../records
+import ../wording { hours }
 import ./ribbon { Legend, Ribbon }
 
 pub data Entry {
@@ -68,8 +69,8 @@ pub view Inspection() {
       view cell(entry, field) {
         match field {
           "name" => <NameCell entry={entry}/>
-          "outside" => "{entry.outside.with_commas()} h"
-          "unknown" => "{entry.unknown.with_commas()} h"
+          "outside" => "{hours(entry.outside)}"
+          "unknown" => "{hours(entry.unknown)}"
           "swings" => "{entry.swings}"
           else => <b>{entry.points.with_commas()}</b>
         }
@@ -80,7 +81,14 @@ pub view Inspection() {
 }
 
 view NameCell(entry: Entry) {
-  <span class="object-name"><span class="place">"{entry.place} "</span>{entry.name}</span>
+  <button
+    class="plain row-link object-name"
+    aria-label={entry.name}
+    aria-pressed={focus.selected == entry.object}
+    on.click={focus.pick(entry.object)}
+  >
+    <span class="place">"{entry.place} "</span>{entry.name}
+  </button>
   <Ribbon life={records.lives[entry.object]} period={focus.period}/>
 }
 

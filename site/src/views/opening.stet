@@ -3,8 +3,8 @@ import browser
 import icons { Icon }
 import uploads
 import widgets/dialog
+import ../focus
 import ../reading { read_museum }
-import ../records
 import ../sample { sample_museum }
 import ../sheets { Sheet, identify }
 import ../writing { write_sheet }
@@ -41,12 +41,12 @@ fn open_chosen() {
     return
   }
 
-  records.open(museum)
+  focus.open(museum)
   close()
 }
 
 fn open_sample() {
-  records.open(sample_museum())
+  focus.open(sample_museum())
   close()
 }
 

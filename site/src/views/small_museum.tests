@@ -65,3 +65,9 @@ fn ends_hour(step: Str, hour: Int) -> Bool { "{step.replace("M", "V")}V".contain
 
 // Each row has a place, a name, the hours outside and unknown, the swings and the points.
 pub fn ranking(tab: BrowserTab) -> List<Text> { tab.texts(css(".inspection tr:has(.ribbon)")) }
+
+// Points at the middle of an hour, on a chart of all 240.
+pub fn point_at_hour(tab: BrowserTab, selector: Str, hour: Int) {
+  width = tab.bounding_box(css(selector)).width
+  tab.point_at(css(selector), (F64(hour) + 0.5) / 240.0 * width, 10.0)
+}

@@ -1,0 +1,59 @@
+// One object's personal record.
+import ../focus
+import ../ranking { Life }
+import ../records
+import ../wording { allowed_range, hours, percent }
+import ./record_chart { RecordChart }
+
+pub view Record(life: Life) {
+  live object = records.museum.objects[life.object]
+  live material = records.museum.materials[@object.material]
+
+  <section class="panel record" id="record" aria-label="Personal record">
+    <header>
+      <hgroup>
+        <h2>{@object.name}</h2>
+        <p class="muted">
+          "{@object.number} · {@material.name} · {allowed_range(life.limits)}, "
+          "changing by at most {percent(life.limits.swing)} in a day"
+        </p>
+      </hgroup>
+      <p class="muted period">
+        "{records.calendar.days(focus.period)} · {hours(focus.period.hours())}"
+      </p>
+    </header>
+    <RecordChart life={life} period={focus.period}/>
+    <Figures life={life}/>
+  </section>
+}
+
+view Figures(life: Life) {
+  live score = focus.scores[life.object]
+  live tally = @score.hours
+  live from_moves = life.swings_in(focus.period).count(swing => swing.cause == :move)
+
+  <dl class="figures">
+    <div class="within">
+      <dt>"Within limits"</dt><dd>{hours(@tally.within)}</dd>
+      // This rounds down, so that 100% means every hour.
+      <dd>"{@tally.within * 100 / focus.period.hours()}% of the time"</dd>
+    </div>
+    <div class="outside">
+      <dt>"Outside limits"</dt><dd>{hours(@tally.outside())}</dd>
+      <dd>"{@tally.damp.with_commas()} damp, {@tally.dry.with_commas()} dry"</dd>
+    </div>
+    <div class="unknown">
+      <dt>"Unknown"</dt><dd>{hours(@tally.unknown)}</dd><dd>"never counted as safe"</dd>
+    </div>
+    <div class="swing">
+      <dt>"Sudden swings"</dt><dd>"{@score.swings}"</dd><dd>"{@from_moves} across a move"</dd>
+    </div>
+    <div class="points">
+      <dt>"Points"</dt><dd>{@score.points.with_commas()}</dd>
+      <dd>
+        "{@tally.outside()}×{focus.weights.outside} + {@tally.unknown}×{focus.weights.unknown} + "
+        "{@score.swings}×{focus.weights.swing}"
+      </dd>
+    </div>
+  </dl>
+}

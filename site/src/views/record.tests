@@ -1,0 +1,51 @@
+import test_tabs { BrowserTab, css, open_tab }
+import ./small_museum { drawn_at, open_files, open_small_museum, point_at_hour }
+
+with test_tabs
+
+test "the record opens on the most urgent object, and its hours add up" {
+  tab = open_small_museum()
+  expect tab.texts(css(".record hgroup"))
+    == ["Mask M1 · Wood · 45–60%, changing by at most 10% in a day"]
+  expect tab.texts(css(".record .period")) == ["2 Mar – 11 Mar 2026 · 240 h"]
+  expect tab.texts(css(".figures > div")) == [
+    "Within limits 156 h 65% of the time",
+    "Outside limits 64 h 30 damp, 34 dry",
+    "Unknown 20 h never counted as safe",
+    "Sudden swings 3 3 across a move",
+    "Points 292 64×2 + 20×1 + 3×48",
+  ]
+}
+
+test "the chart follows the object from room to room" {
+  tab = open_small_museum()
+  expect tab.texts(css(".whereabouts div")) == ["Gallery", "Cellar", "Shed", "Gallery"]
+  expect drawn_at(tab, ".felt .line", [59, 60, 75, 119, 120, 130, 143, 200])
+    == [500, 660, none, 580, none, 300, none, 420]
+  expect drawn_at(tab, ".felt .damp", [59, 60, 96]) == [none, 660, none]
+  expect drawn_at(tab, ".felt .dry", [60, 130, 200]) == [none, 300, 420]
+  expect tab.attribute(css(".felt .band"), "y") == "-600"
+  expect tab.attribute(css(".felt .band"), "height") == "150"
+  expect tab.count(css(".felt .hatched")) == 3 and tab.count(css(".felt .swing")) == 3
+  expect tab.attribute(css(".felt .line + .swing"), "d") == "M59.5 -500L60.5 -660"
+}
+
+fn readout_at(tab: BrowserTab, hour: Int) -> Text {
+  point_at_hour(tab, ".felt", hour)
+  tab.texts(css(".readout"))[0]
+}
+
+test "pointing at an hour says what was felt in it" {
+  tab = open_small_museum()
+  expect readout_at(tab, 60) == "4 Mar 12:00 · Cellar, 66%: too damp"
+  expect readout_at(tab, 75) == "5 Mar 03:00 · Cellar, sensor silent: unknown"
+  expect readout_at(tab, 125) == "7 Mar 05:00 · Between buildings: unknown"
+}
+
+test "an object is picked from the ranking, and forgotten when other records are opened" {
+  tab = open_tab("/")
+  tab.click("Boat anchor")
+  expect tab.texts(css(".record h2")) == ["Boat anchor"]
+  open_files(tab)
+  expect tab.texts(css(".record h2")) == ["Mask"]
+}
