@@ -64,6 +64,11 @@ body { background: var(--paper) }
 .lane-name { font-size: 0.8rem; font-weight: 600; line-height: 1.15 }
 .lane-name small { display: block; color: var(--muted-foreground); font-size: 0.68rem; font-weight: 400 }
 .rooms .lane[id] .plot { min-height: 38px; margin-bottom: 2px; background: var(--well) }
+.lanes { position: relative }
+.route { position: absolute; top: 0; right: 0; width: calc(100% - var(--gutter, 8rem)); height: 100%; overflow: visible; pointer-events: none }
+.route path { fill: none; stroke: var(--primary-text); stroke-width: 1.5; vector-effect: non-scaling-stroke }
+.route .moves { stroke-width: 1; stroke-dasharray: 2 3 }
+.swatch.visited { border: 1.5px solid var(--primary-text) }
 .rooms .line { stroke-width: 0.7; opacity: 0.8 }
 
 /* Opening records */

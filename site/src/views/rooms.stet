@@ -1,7 +1,9 @@
 // Every room's readings, one above another on the same calendar.
+import ../focus
 import ../plot { Scale }
 import ../records
 import ./chart { DateAxis, Trace }
+import ./route { Route }
 
 live scale = Scale.for_rooms(records.museum)
 
@@ -9,15 +11,23 @@ pub view Rooms() {
   <section class="panel rooms" aria-label="Rooms">
     <header>
       <h2>"What the rooms recorded"</h2>
-      <p class="muted">
-        "Relative humidity, each drawn from {@scale.low / 10}% to {@scale.high / 10}%"
+      <p class="legend muted">
+        <span>"Relative humidity, on a scale of {@scale.low / 10}–{@scale.high / 10}%"</span>
+        if focus.selected is some(object) {
+          <span>
+            <i class="swatch visited"></i>"{records.museum.objects[object].name} was here"
+          </span>
+        }
       </p>
     </header>
     <div class="lane calendar">
       <span></span>
       <div class="plot"><DateAxis period={records.whole_period}/></div>
     </div>
-    for room in 0..records.museum.rooms.size { <Lane room={room}/> }
+    <div class="lanes">
+      for room in 0..records.museum.rooms.size { <Lane room={room}/> }
+      if focus.selected is some(object) { <Route life={records.lives[object]}/> }
+    </div>
   </section>
 }
 
