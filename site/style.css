@@ -128,3 +128,12 @@ path:is(.within, .damp, .dry) { fill: var(--verdict) }
 .figures :is(dt, dd) { margin: 0; color: var(--muted-foreground); font-size: 0.74rem }
 .figures dt + dd { color: var(--foreground); font: 600 1.45rem/1.1 var(--font-heading) }
 .inspection tr:has([aria-pressed="true"]) { --row-background: var(--selected) }
+
+/* Materials */
+
+.materials { grid-column: 1 / -1; display: flex; flex-wrap: wrap; align-items: center; gap: 6px }
+.materials > :is(span, .link) { margin-inline: 2px 4px; font-size: 0.82rem }
+.materials [aria-pressed] { min-height: 30px; padding: 0 12px; border: 1px solid var(--border); border-radius: 15px; background: var(--sheet); font-weight: 600 }
+.materials [aria-pressed]:hover { border-color: var(--primary-text) }
+.materials [aria-pressed="true"] { background: var(--primary); color: var(--primary-foreground) }
+.materials small { color: inherit; font-weight: 400; opacity: 0.8 }

@@ -1,6 +1,7 @@
 import ./focus
 import ./records
 import ./views/inspection { Inspection }
+import ./views/materials { Materials }
 import ./views/opening { OpenRecords }
 import ./views/record { Record }
 import ./views/rooms { Rooms }
@@ -14,6 +15,7 @@ view Page() {
       </hgroup>
       <OpenRecords/>
     </header>
+    <Materials/>
     <div class="charts">
       <Rooms/>
       if focus.selected is some(object) { <Record life={records.lives[object]}/> }

@@ -20,8 +20,10 @@ pub fn Scale.around(levels: [Humidity]) -> Scale {
 }
 
 // The rooms share one scale, so that they can be compared by eye.
-pub fn Scale.for_rooms(museum: Museum) -> Scale {
-  Scale.around(museum.rooms.flat_map(room => room.readings.filter_map(reading => reading)))
+pub fn Scale.for_rooms(museum: Museum, limits: Limits?) -> Scale {
+  var levels = museum.rooms.flat_map(room => room.readings.filter_map(reading => reading))
+  if limits is some(applied) { levels.extend([applied.low, applied.high]) }
+  Scale.around(levels)
 }
 
 // How far down a chart this humidity is, as a percentage.

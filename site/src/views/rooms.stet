@@ -5,7 +5,7 @@ import ../records
 import ./chart { DateAxis, Trace }
 import ./route { Route }
 
-live scale = Scale.for_rooms(records.museum)
+live scale = Scale.for_rooms(records.museum, focus.limits)
 
 pub view Rooms() {
   <section class="panel rooms" aria-label="Rooms">
@@ -37,7 +37,12 @@ view Lane(room: Size) {
   <div class="lane" id="room-{room}">
     <div class="lane-name">{@details.name} <small>{@details.building}</small></div>
     <div class="plot">
-      <Trace readings={@details.readings} period={records.whole_period} scale={@scale}/>
+      <Trace
+        readings={@details.readings}
+        period={records.whole_period}
+        scale={@scale}
+        limits={focus.limits}
+      />
     </div>
   </div>
 }

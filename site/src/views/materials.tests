@@ -1,0 +1,34 @@
+import test_tabs { css, open_tab }
+import ./small_museum { drawn_at, open_files, open_small_museum, ranking }
+
+with test_tabs
+
+test "a material judges the rooms by its limits, and ranks only its own objects" {
+  tab = open_small_museum()
+  tab.click("Iron 20–40%")
+  expect ranking(tab) == ["1 Sword 48 h 1 h 1 145", "2 Key 0 h 0 h 0 0"]
+  expect drawn_at(tab, "#room-0 .damp", [0, 200]) == [500, 420]
+  tab.click("Wood 45–60%")
+  expect ranking(tab) == ["1 Mask 64 h 20 h 3 292", "2 Boat 42 h 30 h 0 114"]
+  expect drawn_at(tab, "#room-0 .damp", [0, 200]) == [none, none]
+  expect drawn_at(tab, "#room-0 .dry", [0, 200]) == [none, 420]
+  expect tab.count(css(".rooms .band")) == 3
+  tab.click("Wood 45–60%")
+  expect ranking(tab).size == 4 and tab.count(css(".rooms .band")) == 0
+}
+
+test "the picked object stays only if it's made of the material" {
+  tab = open_small_museum()
+  tab.click("Boat")
+  tab.click("Wood 45–60%")
+  expect tab.texts(css(".record h2")) == ["Boat"]
+  tab.click("Iron 20–40%")
+  expect tab.texts(css(".record h2")) == ["Sword"]
+}
+
+test "the material is forgotten when other records are opened" {
+  tab = open_tab("/")
+  tab.click("Iron 20–40%")
+  open_files(tab)
+  expect ranking(tab).size == 4
+}
