@@ -1,7 +1,8 @@
 // Finds the sudden swings in an object's record.
 //
-// A swing is a change of more than the material's limit within 24 measured hours. The clock stops
-// while nothing is measured, since there's no evidence that a change during a gap was gentle.
+// A swing is a change of more than the material's limit within 24 measured hours, and it lasts for
+// as long as each reading carries it further. The clock stops while nothing is measured, since
+// there's no evidence that a change during a gap was gentle.
 import ./museum { Humidity }
 import ./span { Span }
 import ./splice { Felt }
@@ -50,8 +51,12 @@ spec fn is_sudden(levels: [Humidity], from: Int, to: Int, limit: Int) -> Bool {
 }
 
 fn find_leaps(levels: [Humidity], limit: Humidity) -> List<Leap> {
-  // Every swing is a real one, and no change is charged twice.
-  claim every leap in result { is_sudden(levels, leap.from, leap.to, limit) }
+  // Every swing begins with a sudden change, and no change is charged twice.
+  claim every leap in result {
+    any to in 0..=leap.to { is_sudden(levels, leap.from, to, limit) }
+  }
+
+  claim every leap in result { (levels[leap.to] - levels[leap.from]).abs() > limit }
   claim every i in 1..result.size { result[i - 1].to <= result[i].from }
 
   // No sudden change goes unnoticed.
@@ -71,32 +76,25 @@ fn find_leaps(levels: [Humidity], limit: Humidity) -> List<Leap> {
     }
 
     earliest = max(leaps.last()?.to else 0, now - swing_window)
-    from = most_different(levels, earliest, now)
-    if (levels[now] - levels[from]).abs() > limit { leaps.push(Leap { from, to: now }) }
+    if swing_start(levels, earliest, now, limit) is some(from) {
+      leaps.push(Leap { from, to: now })
+    }
   }
 
   leaps
 }
 
-// Whether the reading at `now` carries a swing further in the same direction, within its day.
+// Whether the reading at `now` comes straight after a swing, and carries it further.
 fn goes_further(levels: [Humidity], leap: Leap, now: Size) -> Bool {
   (start, end) = (levels[leap.from], levels[leap.to])
-  now - leap.from <= swing_window and (start < end < levels[now] or start > end > levels[now])
+  now == leap.to + 1 and (start < end < levels[now] or start > end > levels[now])
 }
 
-// Returns the reading since `earliest` that differs most from the one at `now`. The latest wins a
-// tie, which keeps a swing as short as it really was.
-fn most_different(levels: [Humidity], earliest: Size, now: Size) -> Size {
-  require earliest <= now < levels.size
-  claim earliest <= result <= now
-  claim every at in earliest..now {
-    (levels[now] - levels[at]).abs() <= (levels[now] - levels[result]).abs()
+// Returns the latest reading since `earliest` that's more than the limit from the one at `now`.
+fn swing_start(levels: [Humidity], earliest: Size, now: Size, limit: Humidity) -> Size? {
+  for at in reverse earliest..now {
+    if (levels[now] - levels[at]).abs() > limit { return at }
   }
 
-  var best = earliest
-  for at in earliest..now {
-    if (levels[now] - levels[at]).abs() >= (levels[now] - levels[best]).abs() { best = at }
-  }
-
-  best
+  none
 }

@@ -22,6 +22,16 @@ test "a rise that keeps going is one swing, and the fall after it is another" {
   expect swings_in(record) == [(1, 4, 360, :room), (5, 6, -260, :room)]
 }
 
+test "an unbroken rise isn't split in two because it began from a low point the day before" {
+  rise = steady(510, 1) + steady(600, 1) + steady(700, 1)
+  expect swings_in(steady(400, 1) + steady(410, 23) + rise) == [(0, 26, 300, :room)]
+}
+
+test "a jump isn't stretched out to the small wobbles on either side of it" {
+  record = steady(590, 1) + steady(580, 5) + steady(460, 5) + steady(450, 1)
+  expect swings_in(record) == [(5, 6, -120, :room)]
+}
+
 test "a move between two steady rooms is a swing" {
   expect swings_in(steady(580, 30) + steady(460, 30, room: 1)) == [(29, 30, -120, :move)]
 }
