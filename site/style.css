@@ -137,3 +137,11 @@ path:is(.within, .damp, .dry) { fill: var(--verdict) }
 .materials [aria-pressed]:hover { border-color: var(--primary-text) }
 .materials [aria-pressed="true"] { background: var(--primary); color: var(--primary-foreground) }
 .materials small { color: inherit; font-weight: 400; opacity: 0.8 }
+
+/* Brushing */
+
+.brushable { cursor: col-resize; touch-action: pan-y; user-select: none }
+.brush { border-inline: 2px solid var(--lamp); background: color-mix(in srgb, var(--lamp) 28%, transparent); box-shadow: 0 0 12px color-mix(in srgb, var(--lamp) 45%, transparent); pointer-events: none }
+.brush-bar { display: flex; flex-wrap: wrap; align-items: center; gap: 4px; margin-top: 2px; font-size: 0.84rem }
+.brush-bar p { flex: 1 1 18rem }
+.brush-bar mark { padding: 2px 6px; border-radius: 4px; background: var(--lamplight); color: inherit; font-weight: 600 }

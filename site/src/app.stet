@@ -1,5 +1,6 @@
 import ./focus
 import ./records
+import ./views/brushing
 import ./views/inspection { Inspection }
 import ./views/materials { Materials }
 import ./views/opening { OpenRecords }
@@ -7,7 +8,7 @@ import ./views/record { Record }
 import ./views/rooms { Rooms }
 
 view Page() {
-  <main class="dashboard">
+  <main class="dashboard" on.keydown.escape={if not event.in_text_field { brushing.escape() }}>
     <header class="masthead">
       <hgroup>
         <h1>"The Climate Each Object Felt"</h1>

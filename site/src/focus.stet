@@ -1,19 +1,39 @@
 // What the conservator is looking at, and the ranking that follows from it.
+import ./brush { Brush }
 import ./museum { Museum }
 import ./ranking { Weights, rank, score }
 import ./records
 
 pub var weights = Weights {}
+pub var brush: Brush? = none
 pub var material: Size? = none
 
 // Until an object is picked, the page shows whichever tops the ranking.
 var picked: Size? = none
 
 pub live limits = @material.map(position => records.museum.materials[position].limits)
-pub live period = records.whole_period
+pub live period = @brush?.span else records.whole_period
+pub live brushed_room: Size? = @brush?.room
+
+pub live brushed_place: Text =
+  @brushed_room.map(room => records.museum.rooms[room].name) else "All rooms"
+
+// The objects that the brush lights up.
+pub live present = records.lives.map(life => life.object).filter(object => is_present(object))
+
 pub live scores = records.lives.map(life => score(life, @period, @weights))
-pub live ranked = rank(@scores.filter(it => is_of_material(it.object)))
+pub live ranked = rank(@scores.filter(it => is_ranked(it.object)))
 pub live selected: Size? = if @picked is none { @ranked.first()?.object } else { @picked }
+
+fn is_present(object: Size) -> Bool {
+  @brush is some(brush) and brush.catches(records.museum.objects[object].history)
+}
+
+// A brush over all the rooms leaves nothing out of the ranking, since an object that was in none
+// of them still has its unknown hours to answer for.
+fn is_ranked(object: Size) -> Bool {
+  is_of_material(object) and (@brushed_room is none or is_present(object))
+}
 
 fn is_of_material(object: Size) -> Bool {
   @material is none or @material == records.museum.objects[object].material
@@ -31,10 +51,13 @@ pub fn toggle_material(position: Size) {
   if @picked is some(object) and not is_of_material(object) { @picked = none }
 }
 
+pub fn set_brush(chosen: Brush?) { @brush = chosen }
+
 // Nothing that was chosen among the old records means anything among the new ones.
 pub fn open(take museum: Museum) {
   @picked = none
   @material = none
+  @brush = none
   records.open(museum)
 }
 

@@ -23,6 +23,9 @@ pub Entry is fields.Fields
 
 live entries = focus.ranked.map(score => entry_for(score))
 
+live material_name: Text =
+  focus.material.map(it => records.museum.materials[it].name) else "All materials"
+
 fn entry_for(score: Score) -> Entry {
   Entry {
     object: score.object,
@@ -57,7 +60,7 @@ pub view Inspection() {
       <div class="row"><WeightsButton/></div>
     </header>
     <p class="muted scope">
-      "{@entries.size.with_noun("object", "objects")}, {records.calendar.days(focus.period)}"
+      "{@material_name} · {focus.brushed_place} · {records.calendar.days(focus.period)}"
     </p>
     <data_table.Table
       table={@table}

@@ -2,6 +2,8 @@
 import ../focus
 import ../plot { Scale }
 import ../records
+import ./brush_bar { BrushBar }
+import ./brushing { Brushable }
 import ./chart { DateAxis, Trace }
 import ./route { Route }
 
@@ -22,12 +24,13 @@ pub view Rooms() {
     </header>
     <div class="lane calendar">
       <span></span>
-      <div class="plot"><DateAxis period={records.whole_period}/></div>
+      <Brushable room={none}><DateAxis period={records.whole_period}/></Brushable>
     </div>
     <div class="lanes">
       for room in 0..records.museum.rooms.size { <Lane room={room}/> }
       if focus.selected is some(object) { <Route life={records.lives[object]}/> }
     </div>
+    <BrushBar/>
   </section>
 }
 
@@ -36,13 +39,13 @@ view Lane(room: Size) {
 
   <div class="lane" id="room-{room}">
     <div class="lane-name">{@details.name} <small>{@details.building}</small></div>
-    <div class="plot">
+    <Brushable room={room}>
       <Trace
         readings={@details.readings}
         period={records.whole_period}
         scale={@scale}
         limits={focus.limits}
       />
-    </div>
+    </Brushable>
   </div>
 }

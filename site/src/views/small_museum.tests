@@ -71,3 +71,12 @@ pub fn point_at_hour(tab: BrowserTab, selector: Str, hour: Int) {
   width = tab.bounding_box(css(selector)).width
   tab.point_at(css(selector), (F64(hour) + 0.5) / 240.0 * width, 10.0)
 }
+
+pub fn drag(tab: BrowserTab, selector: Str, from: Int, to: Int) {
+  point_at_hour(tab, selector, from)
+  tab.pointer_down()
+  point_at_hour(tab, selector, to)
+  tab.pointer_up()
+}
+
+pub fn brushed(tab: BrowserTab) -> Text { tab.texts(css(".brush-bar p"))[0] }
