@@ -1,3 +1,4 @@
+import widgets/tooltips
 import ./focus
 import ./records
 import ./views/brushing
@@ -22,5 +23,6 @@ view Page() {
       if focus.selected is some(object) { <Record life={records.lives[object]}/> }
     </div>
     <Inspection/>
+    <tooltips.Tooltips delay={100ms}/>
   </main>
 }

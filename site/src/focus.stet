@@ -35,7 +35,7 @@ fn is_ranked(object: Size) -> Bool {
   is_of_material(object) and (@brushed_room is none or is_present(object))
 }
 
-fn is_of_material(object: Size) -> Bool {
+pub fn is_of_material(object: Size) -> Bool {
   @material is none or @material == records.museum.objects[object].material
 }
 

@@ -1,9 +1,11 @@
 // One object's personal record.
+import icons { Icon }
 import ../focus
 import ../ranking { Life }
 import ../records
 import ../wording { allowed_range, hours, percent }
 import ./record_chart { RecordChart }
+import ./shelf { picture_of }
 
 pub view Record(life: Life) {
   live object = records.museum.objects[life.object]
@@ -11,6 +13,7 @@ pub view Record(life: Life) {
 
   <section class="panel record" id="record" aria-label="Personal record">
     <header>
+      <span class="portrait"><Icon name={picture_of(@object.name)}/></span>
       <hgroup>
         <h2>{@object.name}</h2>
         <p class="muted">

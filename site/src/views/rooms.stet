@@ -6,6 +6,7 @@ import ./brush_bar { BrushBar }
 import ./brushing { Brushable }
 import ./chart { DateAxis, Trace }
 import ./route { Route }
+import ./shelf { Shelf }
 
 live scale = Scale.for_rooms(records.museum, focus.limits)
 
@@ -30,6 +31,7 @@ pub view Rooms() {
       for room in 0..records.museum.rooms.size { <Lane room={room}/> }
       if focus.selected is some(object) { <Route life={records.lives[object]}/> }
     </div>
+    <Shelf/>
     <BrushBar/>
   </section>
 }

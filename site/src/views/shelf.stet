@@ -1,0 +1,54 @@
+// The whole collection on one shelf, where the brush lights up what was present.
+import icons { Drawing, Icon }
+import ../focus
+import ../records
+
+pub view Shelf() {
+  <div class="shelf" role="group" aria-label="The collection">
+    for position, object in records.museum.objects key position {
+      is_lit = focus.present.has(position)
+      <button
+        class="plain"
+        class.lit={is_lit}
+        class.dim={
+          if focus.brush is none { not focus.is_of_material(position) } else { not is_lit }
+        }
+        aria-label="Show {object.name}{if is_lit { ", which was there" } else { "" }}"
+        aria-pressed={focus.selected == position}
+        data-tip={object.name}
+        on.click={focus.pick(position)}
+      >
+        <Icon name={picture_of(object.name)}/>
+      </button>
+    }
+  </div>
+}
+
+// The records have no pictures, so one is chosen by how the object's name ends.
+pub fn picture_of(name: Str) -> Drawing {
+  pictures.first_where(it => name.lower_ascii().ends_with(it.0))?.1 else icons.package
+}
+
+const pictures: List<(Str, Drawing)> = [
+  ("anchor", icons.anchor),
+  ("bag", icons.briefcase_medical),
+  ("banner", icons.flag),
+  ("boat", icons.sailboat),
+  ("book", icons.book_open),
+  ("boots", icons.footprints),
+  ("chair", icons.armchair),
+  ("crown", icons.crown),
+  ("drum", icons.drum),
+  ("fan", icons.fan),
+  ("fern", icons.leaf),
+  ("guitar", icons.guitar),
+  ("jar", icons.amphora),
+  ("key", icons.key_round),
+  ("map", icons.map),
+  ("mask", icons.venetian_mask),
+  ("rabbit", icons.rabbit),
+  ("ribbon", icons.ribbon),
+  ("robe", icons.shirt),
+  ("scroll", icons.scroll),
+  ("sword", icons.sword),
+]
