@@ -81,3 +81,16 @@ test "the brush is forgotten when other records are opened" {
   open_files(tab)
   expect tab.is_disabled("Clear") and ranking(tab).size == 4
 }
+
+test "a brush can be set and adjusted without a pointer" {
+  tab = open_small_museum()
+  tab.click("Dampest week")
+  tab.click("Choose days")
+  tab.press_in("First day", "right")
+  tab.type("Last day", "2")
+  expect brushed(tab) == "Cellar, 3 Mar – 4 Mar 2026 2 objects were there."
+  tab.type("Room", "Shed, Depot")
+  expect brushed(tab) == "Shed, 3 Mar – 4 Mar 2026 2 objects were there."
+  tab.type("Room", "All rooms")
+  expect brushed(tab) == "All rooms, 3 Mar – 4 Mar 2026 4 objects were there."
+}
