@@ -100,6 +100,7 @@ path:is(.within, .damp, .dry) { fill: var(--verdict) }
 .place { display: inline-block; min-width: 1.5em; color: var(--muted-foreground); font-weight: 400; white-space: pre }
 
 @media screen {
+  .diary .compact { max-height: 22rem }
   .inspection .compact { max-height: calc(100dvh - 10.6rem) }
 }
 

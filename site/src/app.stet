@@ -2,6 +2,7 @@ import widgets/tooltips
 import ./focus
 import ./records
 import ./views/brushing
+import ./views/diary { Diary }
 import ./views/inspection { Inspection }
 import ./views/materials { Materials }
 import ./views/opening { OpenRecords }
@@ -20,7 +21,10 @@ view Page() {
     <Materials/>
     <div class="charts">
       <Rooms/>
-      if focus.selected is some(object) { <Record life={records.lives[object]}/> }
+      if focus.selected is some(object) {
+        <Record life={records.lives[object]}/>
+        <Diary life={records.lives[object]}/>
+      }
     </div>
     <Inspection/>
     <tooltips.Tooltips delay={100ms}/>

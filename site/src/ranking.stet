@@ -1,5 +1,5 @@
 // Ranks the objects for inspection, by what they went through in a period.
-import ./exposure { Tally, tally }
+import ./exposure { Tally, Verdict, judge, tally }
 import ./museum { Limits }
 import ./span { Span }
 import ./splice { Felt }
@@ -11,6 +11,8 @@ pub data Life { object: Size, limits: Limits, record: List<Felt>, swings: List<S
 pub fn Life.new(object: Size, take record: List<Felt>, limits: Limits) -> Life {
   Life { object, limits, swings: find_swings(record, limits.swing), record }
 }
+
+pub fn Life.verdicts(self) -> List<Verdict> { @record.map(felt => judge(felt.humidity(), @limits)) }
 
 // A swing counts in any period that it touches, so the edge of a period can't hide one.
 pub fn Life.swings_in(self, period: Span) -> List<Swing> {

@@ -1,11 +1,11 @@
 // An object's hours in one strip, colored by how each was judged.
-import ../exposure { Verdict, judge }
+import ../exposure { Verdict }
 import ../ranking { Life }
 import ../runs { spans_where }
 import ../span { Span }
 
 pub view Ribbon(life: Life, period: Span) {
-  live verdicts = life.record.map(felt => judge(felt.humidity(), life.limits))
+  live verdicts = life.verdicts()
   live within = bars(@verdicts, :within)
   live damp = bars(@verdicts, :damp)
   live dry = bars(@verdicts, :dry)
