@@ -1,8 +1,10 @@
-// Writes a museum's sheets, so that people have a pattern for their own.
+// Writes CSV files: a museum's sheets, as a pattern for people's own, and a list to inspect from.
 import csv
 import ./calendar { Calendar }
 import ./museum { Museum }
+import ./ranking { Score }
 import ./sheets { Sheet }
+import ./span { Span }
 import ./wording { decimal }
 
 pub fn write_sheet(museum: Museum, sheet: Sheet) -> Text {
@@ -58,4 +60,41 @@ fn write_limits(edit writer: csv.Writer, museum: Museum) {
       decimal(limits.swing),
     ])
   }
+}
+
+const list_header = [
+  "object", "name", "last room", "last shelf", "period", "hours within", "hours outside",
+  "hours unknown", "swings", "points",
+]
+
+// Whoever inspects an object has to find it, so each row has its latest shelf, whatever the period.
+pub fn write_inspection_list(museum: Museum, ranked: [Score], period: Span) -> Text {
+  days = Calendar { first_day: museum.first_day }.days(period)
+  var writer = csv.Writer.for_people(',', [:words])
+  for column in list_header { writer.write_cell(column) }
+  writer.end_row()
+  for score in ranked {
+    object = museum.objects[score.object]
+    latest =
+      object.history.stays.max_by(stay => stay.span.from) else panic("an object comes from a stay")
+    room = museum.rooms[latest.room]
+    words: List<Text> = [
+      object.number,
+      object.name,
+      "{room.name} ({room.building})",
+      latest.shelf,
+      days,
+    ]
+    figures: List<Int> = [
+      score.hours.within,
+      score.hours.outside(),
+      score.hours.unknown,
+      score.swings,
+      score.points,
+    ]
+    writer.write_row(words + figures.map(figure => "{figure}"))
+  }
+
+  // Excel needs this mark to read the file as UTF-8.
+  "\u{feff}{writer.take_text()}"
 }

@@ -1,4 +1,5 @@
 // The ranking for inspection, and the weights behind it.
+import browser
 import fields
 import icons { Icon }
 import extra/data_table
@@ -7,6 +8,7 @@ import ../focus
 import ../ranking { Score, Weights }
 import ../records
 import ../wording { hours }
+import ../writing { write_inspection_list }
 import ./ribbon { Legend, Ribbon }
 
 pub data Entry {
@@ -38,6 +40,11 @@ fn entry_for(score: Score) -> Entry {
   }
 }
 
+fn save_list() {
+  text = write_inspection_list(records.museum, focus.ranked, focus.period)
+  Files.download(File([text], "inspection-list.csv"))
+}
+
 pub view Inspection() {
   live columns = [
     data_table.column("name", "Object"),
@@ -57,7 +64,12 @@ pub view Inspection() {
   <section class="panel inspection" aria-label="Ranking">
     <header>
       <h2>"Inspect these first"</h2>
-      <div class="row"><WeightsButton/></div>
+      <div class="row">
+        <WeightsButton/>
+        <button class="ghost small" disabled={@entries.is_empty()} on.click={save_list()}>
+          <Icon name={icons.download}/>"Save"
+        </button>
+      </div>
     </header>
     <p class="muted scope">
       "{@material_name} · {focus.brushed_place} · {records.calendar.days(focus.period)}"
