@@ -18,7 +18,7 @@
   --lamplight: light-dark(#ffe9a3, #57460f);
 }
 
-body { background: var(--paper) }
+html, body { background: var(--paper) }
 
 /* The frame */
 
@@ -37,6 +37,9 @@ body { background: var(--paper) }
 .masthead h1 { font-size: 1.75rem; font-weight: 600 }
 .masthead hgroup p { margin: 0; font: italic 1.05rem var(--font-heading) }
 
+.masthead .source { font-size: 0.8rem }
+.masthead > button { border: 1px solid var(--border); background: var(--sheet) }
+
 .charts { display: grid; grid-template-columns: minmax(0, 1fr); gap: 10px }
 
 .panel { padding: 10px 14px 12px; border: 1px solid var(--border); border-radius: 10px; background: var(--sheet) }
@@ -52,7 +55,8 @@ body { background: var(--paper) }
 .trace { position: absolute; inset: 0; width: 100%; height: 100% }
 .trace * { vector-effect: non-scaling-stroke }
 .trace .line { fill: none; stroke: var(--foreground); stroke-width: 1; stroke-linejoin: round }
-.trace .water { fill: var(--primary); opacity: 0.2 }
+.trace .water { fill: light-dark(#3c9db3, #4fb4c9); opacity: 0.35 }
+.trace :is(.damp, .dry) { opacity: 0.8 }
 .stretch { position: absolute; top: 0; bottom: 0; min-width: 1px }
 .hatched { background: repeating-linear-gradient(135deg, var(--unknown) 0 1px, var(--sheet) 1px 4px) }
 
@@ -63,8 +67,13 @@ body { background: var(--paper) }
 
 .lane-name { font-size: 0.8rem; font-weight: 600; line-height: 1.15 }
 .lane-name small { display: block; color: var(--muted-foreground); font-size: 0.68rem; font-weight: 400 }
-.rooms .lane[id] .plot { min-height: 38px; margin-bottom: 2px; background: var(--well) }
-.lanes { position: relative }
+.rooms .lane[id] .plot { min-height: clamp(36px, 10dvh - 44px, 56px); margin-bottom: 2px; background: var(--well) }
+
+/* The name in the legend changes during a drag, and mustn't wrap and push the charts down. */
+.rooms .legend { flex: 1 1 26rem; flex-wrap: nowrap; justify-content: end; min-width: 0; white-space: nowrap }
+.rooms .legend span { overflow: hidden; text-overflow: ellipsis }
+
+.lanes { position: relative; display: grid; grid-auto-rows: 1fr }
 .route { position: absolute; top: 0; right: 0; width: calc(100% - var(--gutter, 8rem)); height: 100%; overflow: visible; pointer-events: none }
 .route path { fill: none; stroke: var(--primary-text); stroke-width: 1.5; vector-effect: non-scaling-stroke }
 .route .moves { stroke-width: 1; stroke-dasharray: 2 3 }
@@ -91,17 +100,24 @@ path:is(.within, .damp, .dry) { fill: var(--verdict) }
 
 .inspection { position: sticky; top: 10px; display: grid; grid-template-columns: minmax(0, 1fr); gap: 4px }
 .inspection header .row { --gap: 0 }
-.compact { --background: var(--sheet); margin-inline: -6px }
+.compact { --row-background: var(--sheet); margin-inline: -10px; padding-inline: 4px }
 .compact table { min-width: 0 !important; font-size: 0.82rem }
 .compact :is(td, th) { height: auto; padding: 4px 6px }
-.compact th { font-size: 0.72rem }
+.compact th { background: var(--sheet); font-size: 0.72rem }
+
+/* The columns are narrow, so only the one that's sorted makes room for an arrow. */
+.compact th button { gap: 1px }
+.compact th svg { width: 11px; height: 11px }
+.compact th:not([aria-sort$="ending"]) svg { display: none }
+.compact th, .compact th * { overflow: visible }
+
 .inspection td:first-child { padding-bottom: 7px }
 .object-name { display: block; width: 100%; margin-bottom: 1px; overflow: hidden; font-weight: 500; text-align: start; text-overflow: ellipsis; white-space: nowrap }
 .place { display: inline-block; min-width: 1.5em; color: var(--muted-foreground); font-weight: 400; white-space: pre }
 
 @media screen {
   .diary .compact { max-height: 22rem }
-  .inspection .compact { max-height: calc(100dvh - 10.6rem) }
+  .inspection .compact { max-height: calc(100dvh - 12.6rem) }
 }
 
 /* An object's record */
@@ -111,10 +127,10 @@ path:is(.within, .damp, .dry) { fill: var(--verdict) }
 .gutter { padding-right: 8px; text-align: right }
 .whereabouts { height: 20px; margin-bottom: 6px }
 .whereabouts div { overflow: hidden; border-right: 1px solid var(--sheet); border-radius: 3px; background: var(--primary); color: var(--primary-foreground); font-size: 0.7rem; line-height: 20px; text-indent: 5px; text-overflow: ellipsis; white-space: nowrap }
-.felt { height: clamp(130px, 100dvh - 690px, 260px); background: var(--well); cursor: crosshair; touch-action: pan-y }
+.felt { height: clamp(112px, 40dvh - 216px, 240px); background: var(--well); cursor: crosshair; touch-action: pan-y }
 .felt .line { stroke-width: 1.2 }
 .band { fill: var(--within); opacity: 0.35 }
-.trace .swing { stroke: var(--swing); stroke-width: 3.5; stroke-linecap: round; opacity: 0.85 }
+.trace .swing { fill: none; stroke-linejoin: round; stroke: var(--swing); stroke-width: 3.5; stroke-linecap: round; opacity: 0.85 }
 .cursor { background: var(--foreground); opacity: 0.35 }
 .humidity-axis { position: relative; color: var(--muted-foreground); font-size: 0.7rem }
 .humidity-axis span { position: absolute; right: 8px; translate: 0 -50% }
@@ -158,3 +174,29 @@ path:is(.within, .damp, .dry) { fill: var(--verdict) }
 .shelf button[aria-pressed="true"] { border-color: var(--primary-text) }
 .portrait { display: grid; place-items: center; width: 40px; height: 40px; border-radius: 50%; background: var(--primary); color: var(--primary-foreground) }
 .portrait svg { width: 22px; height: 22px; stroke-width: 1.6 }
+
+/* Smaller screens */
+
+@media (max-width: 68rem) {
+  .dashboard { grid-template-columns: minmax(0, 1fr) }
+  .charts { display: contents }
+  .record, .diary { order: 1 }
+  .inspection { position: static }
+}
+
+@media screen and (max-width: 68rem) {
+  .inspection .compact { max-height: 16rem }
+}
+
+@media (max-width: 40rem) {
+  .dashboard { --gutter: 5rem; padding-inline: 8px }
+  .panel { padding-inline: 10px }
+  .record { --gutter: 2.2rem }
+  .gutter { height: 0; visibility: hidden }
+  .readout { min-height: 3em }
+  .lane-name { font-size: 0.68rem }
+  .lane-name small { font-size: 0.6rem }
+  .rooms .legend { flex-direction: column }
+  .date-axis span:nth-child(even) { display: none }
+  .inspection .place { display: none }
+}

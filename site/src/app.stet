@@ -16,6 +16,9 @@ view Page() {
         <h1>"The Climate Each Object Felt"</h1>
         <p>"Sensors stay in their rooms. Objects don't."</p>
       </hgroup>
+      <span class="muted source">
+        if records.is_sample { "Made-up records" } else { "Your records" }
+      </span>
       <OpenRecords/>
     </header>
     <Materials/>

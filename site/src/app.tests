@@ -7,3 +7,10 @@ test "the page opens on the sample's rooms, and hatches their silences" {
   expect tab.count(css(".rooms .line")) == 6
   expect tab.count(css(".rooms .hatched")) == 2
 }
+
+test "the page fits a phone" {
+  tab = open_tab("/")
+  tab.resize(390, 800)
+  tab.click("Dampest week")
+  expect not tab.overflows_horizontally(css("html"))
+}

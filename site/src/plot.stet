@@ -51,6 +51,16 @@ pub fn line_path(readings: [Humidity?]) -> Text {
   path
 }
 
+// Joins the middles of the readings in a span, even across a gap.
+pub fn stroke_path(readings: [Humidity?], span: Span) -> Text {
+  var points = List<Text>()
+  for hour in span.from..span.until {
+    if readings[hour] is some(level) { points.push("{hour}.5 {-level}") }
+  }
+
+  "M{points.join("L")}"
+}
+
 // Fills the space between the readings and the humidity `base`.
 pub fn area_path(readings: [Humidity?], base: Int) -> Text {
   var path = ""

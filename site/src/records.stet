@@ -5,8 +5,10 @@ import ./ranking { Life }
 import ./sample { sample_museum }
 import ./splice { splice }
 
-pub var museum = sample_museum()
+pub live sample = sample_museum()
+pub var museum = @sample
 
+pub live is_sample = @museum == @sample
 pub live calendar = Calendar { first_day: @museum.first_day }
 pub live whole_period = @museum.span()
 pub live lives = List.filled_by(@museum.objects.size, object => life_of(@museum, object))

@@ -75,7 +75,7 @@ fn objects() -> List<Object> {
     object("1931.15", "Dance mask", :wood, [(0, :basement), (33, :lab), (80, :gallery)]),
     object("1899.41", "Chess queen", :ivory, [(0, :gallery), (66, :lab)]),
     object("1912.6", "Painted fan", :ivory, [(0, :lab), (17, :vault), (22, :lab), (84, :gallery)]),
-    object("1923.30", "Rabbit netsuke", :ivory, [(0, :gallery), (52, :lab), (86, :gallery)]),
+    object("1923.30", "Carved rabbit", :ivory, [(0, :gallery), (52, :lab), (86, :gallery)]),
     object("1887.2", "Harbor map", :paper, [(0, :basement), (37, :lab), (78, :gallery)]),
     object("1940.17", "Whaler's logbook", :paper, [(0, :hall), (58, :lab)]),
     object("1975.9", "Temple scroll", :paper, [(0, :loft), (50, :lab), (71, :basement)]),

@@ -5,7 +5,7 @@ import uploads
 import widgets/dialog
 import ../focus
 import ../reading { read_museum }
-import ../sample { sample_museum }
+import ../records
 import ../sheets { Sheet, identify }
 import ../writing { write_sheet }
 
@@ -46,7 +46,7 @@ fn open_chosen() {
 }
 
 fn open_sample() {
-  focus.open(sample_museum())
+  focus.open(records.sample)
   close()
 }
 
@@ -56,7 +56,7 @@ fn close() {
 }
 
 fn download_sample(sheet: Sheet) {
-  Files.download(File([write_sheet(sample_museum(), sheet)], "{sheet.name}.csv"))
+  Files.download(File([write_sheet(records.sample, sheet)], "{sheet.name}.csv"))
 }
 
 pub view OpenRecords() {

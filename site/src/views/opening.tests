@@ -7,8 +7,10 @@ test "opened files take the sample's place, until the sample is asked for" {
   tab = open_small_museum()
   expect tab.texts(css(".lane[id] .lane-name")) == ["Gallery Main", "Cellar Main", "Shed Depot"]
   expect drawn_at(tab, "#room-1 .line", [47, 48, 72, 78, 96]) == [580, 660, none, 660, 580]
+  expect tab.is_visible("Your records")
   tab.click("Open records")
   tab.click("Use the sample")
+  expect tab.is_visible("Made-up records")
   expect tab.count(css(".rooms .line")) == 6
 }
 

@@ -1,5 +1,5 @@
 // The humidity that one object felt, under the names of the rooms that it came from.
-import ../plot { Scale, hour_at }
+import ../plot { Scale, hour_at, stroke_path }
 import ../ranking { Life }
 import ../records
 import ../runs { runs_of }
@@ -29,8 +29,7 @@ pub view RecordChart(life: Life, period: Span) {
     >
       <Trace readings={@readings} period={period} scale={@scale} limits={life.limits}>
         for swing in life.swings_in(period) key swing.start.hour {
-          (start, end) = (swing.start, swing.end)
-          <path class="swing" d="M{start.hour}.5 {-start.humidity}L{end.hour}.5 {-end.humidity}"/>
+          <path class="swing" d={stroke_path(@readings, swing.span())}/>
         }
       </Trace>
       if @cursor is some(hour) {

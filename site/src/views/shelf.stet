@@ -6,7 +6,7 @@ import ../records
 pub view Shelf() {
   <div class="shelf" role="group" aria-label="The collection">
     for position, object in records.museum.objects key position {
-      is_lit = focus.present.has(position)
+      is_lit = focus.present.has(Size(position))
       <button
         class="plain"
         class.lit={is_lit}
@@ -37,7 +37,6 @@ const pictures: List<(Str, Drawing)> = [
   ("book", icons.book_open),
   ("boots", icons.footprints),
   ("chair", icons.armchair),
-  ("crown", icons.crown),
   ("drum", icons.drum),
   ("fan", icons.fan),
   ("fern", icons.leaf),
@@ -46,6 +45,7 @@ const pictures: List<(Str, Drawing)> = [
   ("key", icons.key_round),
   ("map", icons.map),
   ("mask", icons.venetian_mask),
+  ("queen", icons.crown),
   ("rabbit", icons.rabbit),
   ("ribbon", icons.ribbon),
   ("robe", icons.shirt),
