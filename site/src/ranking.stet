@@ -33,6 +33,9 @@ pub fn score(life: Life, period: Span, weights: Weights) -> Score {
       + result.hours.unknown * weights.unknown
       + result.swings * weights.swing
 
+  claim result.hours.within + result.hours.outside() + result.hours.unknown
+    == period.until - period.from
+
   // An object gets a clean score only if every hour was measured, and was within its limits.
   claim if result.points <= 0 {
     every felt in life.record[period.from..period.until] {

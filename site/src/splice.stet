@@ -30,8 +30,10 @@ pub fn splice(rooms: [Room], history: History, hours: Size) -> List<Felt> {
 
   // It's charged with every such reading, unless it was in another building the hour before.
   claim every hour, felt in result {
-    if history.room_at(hour) is some(room) and not is_trip(rooms, history.room_at(hour - 1), room) {
-      felt.room() == room and felt.humidity() == rooms[room].reading_at(hour)
+    if history.room_at(hour) is some(room) and hour < rooms[room].readings.size {
+      previous = history.room_at(hour - 1) else room
+      rooms[previous].building != rooms[room].building
+        or felt.humidity() == rooms[room].readings[hour]
     }
   }
 

@@ -44,3 +44,12 @@ test "a change across a long trip or a long silence isn't assumed to have been g
   expect swings_in(steady(580, 1) + silence[..1] + steady(460, 1)) == [(0, 2, -120, :gap)]
   expect swings_in(silence).is_empty()
 }
+
+test "every jump from one hour to the next lies inside a swing" (record: List<Felt>) {
+  swings = find_swings(record, 100)
+  for hour in 1..record.size {
+    before = record[hour - 1].humidity() else continue
+    after = record[hour].humidity() else continue
+    if (after - before).abs() > 100 { expect swings.any(it => it.start.hour < hour <= it.end.hour) }
+  }
+}

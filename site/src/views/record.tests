@@ -49,3 +49,20 @@ test "an object is picked from the ranking, and forgotten when other records are
   open_files(tab)
   expect tab.texts(css(".record h2")) == ["Mask"]
 }
+
+test "the axes are labeled where their dates and humidities are drawn" {
+  tab = open_small_museum()
+  expect tab.texts(css(".record .date-axis span")) == ["2 Mar", "4 Mar", "6 Mar", "8 Mar", "10 Mar"]
+  expect tab.attribute(css(".felt .trace"), "viewBox") == "0 -700 240 500"
+  chart = tab.bounding_box(css(".felt"))
+  date = tab.bounding_box(css(".record .date-axis span", text: "4 Mar"))
+  level = tab.bounding_box(css(".humidity-axis span", text: "60%"))
+  expect (date.x - chart.x - chart.width / 5.0).abs() < 1.0
+  expect (level.y + level.height / 2.0 - chart.y - chart.height / 5.0).abs() < 1.0
+}
+
+test "an object that never moved has no swing blamed on a move" {
+  tab = open_tab("/")
+  tab.click("Show Town gate key")
+  expect tab.texts(css(".figures .swing")) == ["Sudden swings 2 0 across a move"]
+}
