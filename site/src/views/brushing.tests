@@ -94,3 +94,15 @@ test "a brush can be set and adjusted without a pointer" {
   tab.type("Room", "All rooms")
   expect brushed(tab) == "All rooms, 3 Mar – 4 Mar 2026 4 objects were there."
 }
+
+test "the ribbons, the hatching and the count of moves all follow the brush" {
+  tab = open_small_museum()
+  drag(tab, "#room-1 .plot", 55, 90)
+  expect tab.count(css(".ribbon")) == 3 and tab.count(css(".ribbon[viewBox='48 0 48 1']")) == 3
+  expect tab.texts(css(".figures .swing")) == ["Sudden swings 1 1 across a move"]
+  expect tab.texts(css(".whereabouts div")) == ["Gallery", "Cellar"]
+
+  (chart, silence) = (tab.bounding_box(css(".felt")), tab.bounding_box(css(".felt .hatched")))
+  expect (silence.x - chart.x - chart.width / 2.0).abs() < 1.0
+  expect (silence.width - chart.width / 8.0).abs() < 1.0
+}

@@ -66,3 +66,9 @@ test "an object that never moved has no swing blamed on a move" {
   tab.click("Show Town gate key")
   expect tab.texts(css(".figures .swing")) == ["Sudden swings 2 0 across a move"]
 }
+
+test "the shading begins at the limit that was crossed" {
+  tab = open_small_museum()
+  expect tab.attribute(css(".felt .damp"), "d")?.starts_with("M60 -600V-660") == true
+  expect tab.attribute(css(".felt .dry"), "d")?.starts_with("M130 -450V-300") == true
+}
