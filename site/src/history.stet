@@ -41,10 +41,22 @@ pub fn History.room_at(self, hour: Int) -> Size? {
 
 // The room that the object had most recently left by this hour.
 pub fn History.room_before(self, hour: Int) -> Size? {
+  claim (result is none) == every stay in @stays { hour < stay.span.until }
+  claim every stay in @stays {
+    is_latest = every other in @stays { not (stay.span.until < other.span.until <= hour) }
+    if stay.span.until <= hour and is_latest { result == stay.room }
+  }
+
   @stays.filter(stay => stay.span.until <= hour).max_by(stay => stay.span.until)?.room
 }
 
 // The next room that the object reached after this hour.
 pub fn History.room_after(self, hour: Int) -> Size? {
+  claim (result is none) == every stay in @stays { stay.span.from <= hour }
+  claim every stay in @stays {
+    is_next = every other in @stays { not (hour < other.span.from < stay.span.from) }
+    if hour < stay.span.from and is_next { result == stay.room }
+  }
+
   @stays.filter(stay => stay.span.from > hour).min_by(stay => stay.span.from)?.room
 }

@@ -7,10 +7,14 @@ import ./museum { Humidity, Room }
 pub type Felt = measured(room: Size, humidity: Humidity) | silent(room: Size) | traveling | unplaced
 
 pub fn Felt.humidity(self) -> Humidity? {
+  claim if self is :measured(_, humidity) { result == humidity } else { result is none }
+
   if self is :measured(_, humidity) { humidity } else { none }
 }
 
 pub fn Felt.room(self) -> Size? {
+  claim if self is :measured(room, _) | :silent(room) { result == room } else { result is none }
+
   match self {
     :measured(room, _) | :silent(room) => room
     :traveling | :unplaced => none
@@ -44,7 +48,60 @@ pub fn splice(rooms: [Room], history: History, hours: Size) -> List<Felt> {
     }
   }
 
+  // A trip that was given no time costs the hour of the arrival, whatever either sensor did.
+  claim every hour, felt in result {
+    if history.room_at(hour) is some(reached) {
+      (felt is :traveling)
+        == (history.room_at(hour - 1) is some(left) and are_apart(rooms, left, reached))
+    }
+  }
+
+  // Otherwise an hour on a shelf is spent in that shelf's room, even if its sensor is silent.
+  claim every hour, felt in result {
+    if felt is not :traveling { felt.room() == history.room_at(hour) }
+  }
+
+  // A hole in the history is a trip just if the stays on either side are in different buildings.
+  claim every hour, felt in result {
+    if history.room_at(hour) is none {
+      (felt is :traveling)
+        == (history.room_before(hour) is some(left)
+          and history.room_after(hour) is some(reached)
+          and are_apart(rooms, left, reached))
+    }
+  }
+
   List.filled_by(hours, hour => felt_at(rooms, history, hour))
+}
+
+spec fn are_apart(rooms: [Room], one: Size, other: Size) -> Bool {
+  one < rooms.size and other < rooms.size and rooms[one].building != rooms[other].building
+}
+
+// No trip is free. If an object was in one building and later in another, then an hour after the
+// first and no later than the second is unmeasured, however its history fills the time between.
+pub proof fn every_trip_costs_an_hour(
+  rooms: [Room],
+  history: History,
+  hours: Size,
+  earlier: Size,
+  later: Size,
+) {
+  require earlier < later < hours
+  require history.room_at(earlier) is some(left)
+    and history.room_at(later) is some(reached)
+    and are_apart(rooms, left, reached)
+
+  claim if splice(rooms, history, hours) returns record {
+    any hour in earlier + 1..=later { record[hour] is not :measured(_, _) }
+  }
+
+  if earlier + 1 < later
+      and history.room_at(earlier) is some(left)
+      and history.room_at(later - 1) is some(previous)
+      and are_apart(rooms, left, previous) {
+    every_trip_costs_an_hour(rooms, history, hours, earlier, later - 1)
+  }
 }
 
 fn felt_at(rooms: [Room], history: History, hour: Size) -> Felt {

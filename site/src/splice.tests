@@ -34,6 +34,15 @@ test "a trip that was given no time still costs an hour" {
   expect felt_in([(1, 0, 2), (2, 2, 5)])[1..4] == [:measured(1, 510), :traveling, :measured(2, 330)]
 }
 
+test "a trip that was given no time costs an hour, even if a sensor at either end was silent" {
+  expect felt_in([(0, 0, 3), (2, 3, 5)])[2..] == [:silent(0), :traveling, :measured(2, 340)]
+  expect felt_in([(2, 0, 2), (0, 2, 5)])[1..4] == [:measured(2, 310), :traveling, :measured(0, 730)]
+}
+
+test "a trip that ends as the records begin costs their first hour" {
+  expect felt_in([(2, -9, 0), (1, 0, 5)])[..2] == [:traveling, :measured(1, 510)]
+}
+
 test "any other gap leaves the object unplaced" {
   expect felt_in([(0, 1, 2), (1, 3, 4)])
     == [:unplaced, :measured(0, 710), :unplaced, :measured(1, 530), :unplaced]
