@@ -44,6 +44,10 @@ Humidity is rounded to a tenth of a percent.
 - A swing is a change of more than the material's limit within 24 measured hours, in one room or
   across a move. Unmeasured hours don't count toward the 24, so a change across a gap is never
   assumed to have been gentle. A swing counts in any period that it touches.
+- Swings are found in order. The first reading that completes such a change makes a swing, which
+  starts at the latest reading that it's too far from. The swing goes on for as long as each next
+  reading is further the same way, and ends where the humidity holds or turns. So an unbroken rise
+  or fall never counts twice. The next swing can start no earlier than that end.
 - An hour outside limits scores 2 points, an unknown hour 1, and a swing 48. Those weights and the
   sample's limits are made up, and aren't conservation advice. A weight can be changed, but not to 0.
   How far outside the limits an hour was is shown, and isn't scored.

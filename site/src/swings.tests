@@ -22,6 +22,18 @@ test "a rise that keeps going is one swing, and the fall after it is another" {
   expect swings_in(record) == [(1, 4, 360, :room), (5, 6, -260, :room)]
 }
 
+test "a fall that keeps going is one swing too" {
+  record = steady(760, 2) + steady(640, 1) + steady(520, 1) + steady(400, 2) + steady(660, 1)
+  expect swings_in(record) == [(1, 4, -360, :room), (5, 6, 260, :room)]
+}
+
+test "a swing ends where the humidity holds, and the next may start where it turned" {
+  expect swings_in(steady(400, 1) + steady(520, 2) + steady(640, 1))
+    == [(0, 1, 120, :room), (2, 3, 120, :room)]
+  expect swings_in(steady(520, 1) + steady(400, 1) + steady(520, 1))
+    == [(0, 1, -120, :room), (1, 2, 120, :room)]
+}
+
 test "an unbroken rise isn't split in two because it began from a low point the day before" {
   rise = steady(510, 1) + steady(600, 1) + steady(700, 1)
   expect swings_in(steady(400, 1) + steady(410, 23) + rise) == [(0, 26, 300, :room)]
