@@ -7,6 +7,8 @@ import ./museum { Humidity }
 import ./span { Span }
 import ./splice { Felt }
 
+part proofs/swings
+
 const swing_window = 24
 
 // One measured hour of a record.
@@ -25,12 +27,35 @@ pub fn Swing.span(self) -> Span { Span { from: @start.hour, until: @end.hour + 1
 pub fn Swing.change(self) -> Int { @end.humidity - @start.humidity }
 
 pub fn find_swings(record: [Felt], limit: Humidity) -> List<Swing> {
+  claim are_swings_of(result, record, limit)
+
+  // No object is charged with a change that its material allows, or twice with the same one.
+  claim every swing in result {
+    swing.start.hour < swing.end.hour and swing.change().abs() > limit
+  }
+
+  claim every i in 1..result.size { result[i - 1].end.hour <= result[i].start.hour }
+
+  // No silence or trip can hide a sudden change, however long it lasts.
+  claim every to in 0..record.size {
+    every from in 0..to {
+      if is_sudden_in(record, from, to, limit) {
+        any swing in result { swing.start.hour < to and from < swing.end.hour }
+      }
+    }
+  }
+
   samples = samples_of(record)
   leaps = find_leaps(samples.map(sample => sample.humidity), limit)
+  proof causes_are_right(record, samples, leaps)
+  proof leaps_cover_sudden_hours(record, samples, leaps, limit)
   leaps.map(leap => swing_through(samples[leap.from..=leap.to]))
 }
 
 fn samples_of(record: [Felt]) -> List<Sample> {
+  claim result.map(sample => sample.humidity) == levels_of(record)
+  claim are_samples_of(result, record)
+
   var samples = List<Sample>()
   for hour, felt in record {
     if felt is :measured(room, humidity) { samples.push(Sample { hour, room, humidity }) }
@@ -44,55 +69,6 @@ fn swing_through(samples: [Sample]) -> Swing {
   has_moved = samples.any(sample => sample.room != start.room)
   has_gap = end.hour - start.hour >= samples.size
   Swing { start, end, cause: if has_moved { :move } else if has_gap { :gap } else { :room } }
-}
-
-spec fn is_sudden(levels: [Humidity], from: Int, to: Int, limit: Int) -> Bool {
-  0 <= from < to < levels.size and to - from <= 24 and (levels[to] - levels[from]).abs() > limit
-}
-
-// Whether there's no sudden change among the readings from `since` up to `until`.
-spec fn is_calm(levels: [Humidity], since: Int, until: Int, limit: Int) -> Bool {
-  every to in since..until {
-    every from in since..to { not is_sudden(levels, from, to, limit) }
-  }
-}
-
-spec fn rises(levels: [Humidity], from: Int, to: Int) -> Bool {
-  0 <= from < to < levels.size and levels[from] < levels[to]
-}
-
-spec fn falls(levels: [Humidity], from: Int, to: Int) -> Bool {
-  0 <= from < to < levels.size and levels[from] > levels[to]
-}
-
-// Whether the reading after `at` goes on the way that the humidity has gone since `from`.
-spec fn carries_on(levels: [Humidity], from: Int, at: Int) -> Bool {
-  (rises(levels, from, at) and rises(levels, at, at + 1))
-    or (falls(levels, from, at) and falls(levels, at, at + 1))
-}
-
-// The first swing after `since` is noticed at the first reading that completes a sudden change. It
-// starts at the latest reading from which that change is sudden, and each later one carries it on.
-spec fn is_first_leap(leap: Leap, levels: [Humidity], since: Int, limit: Int) -> Bool {
-  any noticed in leap.from..=leap.to {
-    since <= leap.from
-      and is_calm(levels, since, noticed, limit)
-      and is_sudden(levels, leap.from, noticed, limit)
-      and (every later in leap.from + 1..noticed { not is_sudden(levels, later, noticed, limit) })
-      and (every at in noticed..leap.to { carries_on(levels, leap.from, at) })
-  }
-}
-
-// Where the search goes on from, after this many swings.
-spec fn end_after(leaps: [Leap], count: Int) -> Int {
-  if 0 < count <= leaps.size { leaps[count - 1].to } else { 0 }
-}
-
-// Each swing is the first since the one before, none stops early, and there's none after the last.
-spec fn are_leaps_of(leaps: [Leap], levels: [Humidity], limit: Int) -> Bool {
-  (every i, leap in leaps { is_first_leap(leap, levels, end_after(leaps, i), limit) })
-    and (every leap in leaps { not carries_on(levels, leap.from, leap.to) })
-    and is_calm(levels, end_after(leaps, leaps.size), levels.size, limit)
 }
 
 fn find_leaps(levels: [Humidity], limit: Humidity) -> List<Leap> {
@@ -157,20 +133,107 @@ fn swing_start(levels: [Humidity], earliest: Size, now: Size, limit: Humidity) -
   none
 }
 
-// A series of readings has just one list of swings, so the claims leave no choice of count.
-pub proof fn leaps_are_settled(one: [Leap], other: [Leap], levels: [Humidity], limit: Int) {
-  require are_leaps_of(one, levels, limit) and are_leaps_of(other, levels, limit)
+// The rest of this file states the rule for the claims. It shares no code with the search.
+
+// The swings run between the record's own readings, follow the rule for the series of all those
+// readings, and name their causes truly.
+pub spec fn are_swings_of(swings: [Swing], record: [Felt], limit: Int) -> Bool {
+  (every swing in swings { is_from(swing.start, record) and is_from(swing.end, record) })
+    and are_leaps_of(swings.map(swing => leap_of(swing, record)), levels_of(record), limit)
+    and every swing in swings { swing.cause == cause_between(record, swing.start, swing.end) }
+}
+
+// A record has just one list of swings, so the rule leaves no choice of how many to count.
+pub proof fn swings_are_settled(one: [Swing], other: [Swing], record: [Felt], limit: Int) {
+  require are_swings_of(one, record, limit) and are_swings_of(other, record, limit)
 
   claim one == other
 
-  first_leaps_agree(one, other, levels, limit, min(one.size, other.size))
+  leaps_are_settled(
+    one.map(swing => leap_of(swing, record)),
+    other.map(swing => leap_of(swing, record)),
+    levels_of(record),
+    limit,
+  )
 }
 
-proof fn first_leaps_agree(one: [Leap], other: [Leap], levels: [Humidity], limit: Int, count: Int) {
-  require are_leaps_of(one, levels, limit) and are_leaps_of(other, levels, limit)
-  require 0 <= count <= min(one.size, other.size)
+spec fn levels_of(record: [Felt]) -> [Humidity] { record.filter_map(felt => felt.humidity()) }
 
-  claim every i in 0..count { one[i] == other[i] }
+// How many hours were measured before this one, which is its position in the series of readings.
+spec fn position_of(record: [Felt], hour: Size) -> Size {
+  record[..min(hour, record.size)].count(felt => felt is :measured(_, _))
+}
 
-  if count > 0 { first_leaps_agree(one, other, levels, limit, count - 1) }
+spec fn is_from(sample: Sample, record: [Felt]) -> Bool {
+  sample.hour < record.size and record[sample.hour] == :measured(sample.room, sample.humidity)
+}
+
+spec fn leap_of(swing: Swing, record: [Felt]) -> Leap {
+  Leap { from: position_of(record, swing.start.hour), to: position_of(record, swing.end.hour) }
+}
+
+spec fn cause_between(record: [Felt], start: Sample, end: Sample) -> Cause {
+  has_moved = any hour in start.hour..=end.hour {
+    record.get(hour) is some(:measured(room, _)) and room != start.room
+  }
+
+  has_gap = any hour in start.hour..=end.hour { record.get(hour) is not some(:measured(_, _)) }
+  if has_moved { :move } else if has_gap { :gap } else { :room }
+}
+
+spec fn is_sudden_in(record: [Felt], from: Int, to: Int, limit: Int) -> Bool {
+  0 <= from < to < record.size
+    and record[from] is :measured(_, before)
+    and record[to] is :measured(_, after)
+    and (after - before).abs() > limit
+    and record[from..to].count(felt => felt is :measured(_, _)) <= 24
+}
+
+spec fn is_sudden(levels: [Humidity], from: Int, to: Int, limit: Int) -> Bool {
+  0 <= from < to < levels.size and to - from <= 24 and (levels[to] - levels[from]).abs() > limit
+}
+
+// Whether there's no sudden change among the readings from `since` up to `until`.
+spec fn is_calm(levels: [Humidity], since: Int, until: Int, limit: Int) -> Bool {
+  every to in since..until {
+    every from in since..to { not is_sudden(levels, from, to, limit) }
+  }
+}
+
+spec fn rises(levels: [Humidity], from: Int, to: Int) -> Bool {
+  0 <= from < to < levels.size and levels[from] < levels[to]
+}
+
+spec fn falls(levels: [Humidity], from: Int, to: Int) -> Bool {
+  0 <= from < to < levels.size and levels[from] > levels[to]
+}
+
+// Whether the reading after `at` goes on the way that the humidity has gone since `from`.
+spec fn carries_on(levels: [Humidity], from: Int, at: Int) -> Bool {
+  (rises(levels, from, at) and rises(levels, at, at + 1))
+    or (falls(levels, from, at) and falls(levels, at, at + 1))
+}
+
+// The first swing after `since` is noticed at the first reading that completes a sudden change. It
+// starts at the latest reading from which that change is sudden, and each later one carries it on.
+spec fn is_first_leap(leap: Leap, levels: [Humidity], since: Int, limit: Int) -> Bool {
+  any noticed in leap.from..=leap.to {
+    since <= leap.from
+      and is_calm(levels, since, noticed, limit)
+      and is_sudden(levels, leap.from, noticed, limit)
+      and (every later in leap.from + 1..noticed { not is_sudden(levels, later, noticed, limit) })
+      and (every at in noticed..leap.to { carries_on(levels, leap.from, at) })
+  }
+}
+
+// Where the search goes on from, after this many swings.
+spec fn end_after(leaps: [Leap], count: Int) -> Int {
+  if 0 < count <= leaps.size { leaps[count - 1].to } else { 0 }
+}
+
+// Each swing is the first since the one before, none stops early, and there's none after the last.
+spec fn are_leaps_of(leaps: [Leap], levels: [Humidity], limit: Int) -> Bool {
+  (every i, leap in leaps { is_first_leap(leap, levels, end_after(leaps, i), limit) })
+    and (every leap in leaps { not carries_on(levels, leap.from, leap.to) })
+    and is_calm(levels, end_after(leaps, leaps.size), levels.size, limit)
 }

@@ -1,0 +1,89 @@
+part of swings
+
+// The samples are all of the record's measured hours, in order.
+spec fn are_samples_of(samples: [Sample], record: [Felt]) -> Bool {
+  (every i, sample in samples {
+    is_from(sample, record) and position_of(record, sample.hour) == i
+  })
+    and (every j in 0..samples.size {
+      every i in 0..j { samples[j].hour - samples[i].hour >= j - i }
+    })
+    and every hour, felt in record {
+      if felt is :measured(_, _) {
+        position_of(record, hour) < samples.size and samples[position_of(record, hour)].hour == hour
+      }
+    }
+}
+
+proof fn causes_are_right(record: [Felt], samples: [Sample], leaps: [Leap]) {
+  require are_samples_of(samples, record)
+  require every leap in leaps { leap.from < leap.to < samples.size }
+
+  claim every leap in leaps {
+    swing_through(samples[leap.from..=leap.to]).cause
+      == cause_between(record, samples[leap.from], samples[leap.to])
+  } by {
+    cause_is_right(record, samples, leap.from, leap.to)
+  }
+}
+
+proof fn cause_is_right(record: [Felt], samples: [Sample], from: Size, to: Size) {
+  require are_samples_of(samples, record) and from < to < samples.size
+
+  claim swing_through(samples[from..=to]).cause == cause_between(record, samples[from], samples[to])
+
+  (start, end) = (samples[from], samples[to])
+  prove record[start.hour..end.hour].count(felt => felt is :measured(_, _)) == to - from
+  prove (end.hour - start.hour > to - from)
+    == any hour in start.hour..=end.hour { record.get(hour) is not some(:measured(_, _)) }
+  prove samples[from..=to].any(sample => sample.room != start.room)
+    == any hour in start.hour..=end.hour {
+      record.get(hour) is some(:measured(room, _)) and room != start.room
+    }
+}
+
+// A sudden change between two hours is also one between their positions in the series.
+proof fn leaps_cover_sudden_hours(record: [Felt], samples: [Sample], leaps: [Leap], limit: Int) {
+  require are_samples_of(samples, record)
+  require every leap in leaps { leap.from < leap.to < samples.size }
+  require every to in 0..samples.size {
+    every from in 0..to {
+      if is_sudden(samples.map(sample => sample.humidity), from, to, limit) {
+        any leap in leaps { leap.from < to and from < leap.to }
+      }
+    }
+  }
+
+  claim every to in 0..record.size {
+    every from in 0..to {
+      if is_sudden_in(record, from, to, limit) {
+        any leap in leaps {
+          samples[leap.from].hour < to and from < samples[leap.to].hour
+        }
+      }
+    }
+  } by {
+    spec first = position_of(record, from)
+    spec last = position_of(record, to)
+    prove last - first == record[from..to].count(felt => felt is :measured(_, _))
+    prove is_sudden(samples.map(sample => sample.humidity), first, last, limit)
+    prove any leap in leaps { leap.from < last and first < leap.to }
+  }
+}
+
+proof fn leaps_are_settled(one: [Leap], other: [Leap], levels: [Humidity], limit: Int) {
+  require are_leaps_of(one, levels, limit) and are_leaps_of(other, levels, limit)
+
+  claim one == other
+
+  first_leaps_agree(one, other, levels, limit, min(one.size, other.size))
+}
+
+proof fn first_leaps_agree(one: [Leap], other: [Leap], levels: [Humidity], limit: Int, count: Int) {
+  require are_leaps_of(one, levels, limit) and are_leaps_of(other, levels, limit)
+  require 0 <= count <= min(one.size, other.size)
+
+  claim every i in 0..count { one[i] == other[i] }
+
+  if count > 0 { first_leaps_agree(one, other, levels, limit, count - 1) }
+}
