@@ -6,6 +6,10 @@ pub type Verdict = within | damp | dry | unknown
 
 // A reading that's exactly on a limit is within it.
 pub fn judge(reading: Humidity?, limits: Limits) -> Verdict {
+  claim (result is :unknown) == (reading is none)
+  claim (result is :damp) == (reading is some(level) and level > limits.high)
+  claim (result is :dry) == (reading is some(level) and level < limits.low)
+
   humidity = reading else return :unknown
   if humidity > limits.high { :damp } else if humidity < limits.low { :dry } else { :within }
 }

@@ -3,20 +3,43 @@ import ./exposure { Tally, Verdict, judge, tally }
 import ./museum { Limits }
 import ./span { Span }
 import ./splice { Felt }
-import ./swings { Swing, find_swings }
+import ./swings { Swing, are_swings_of, covers_sudden_changes, find_swings, is_sudden_in }
 
 // All that one object lived through. `object` is its position in the museum's objects.
-pub data Life { object: Size, limits: Limits, record: List<Felt>, swings: List<Swing> }
+pub type Life {
+  pub readonly object: Size,
+  pub readonly limits: Limits,
+  pub readonly record: List<Felt>,
+  pub readonly swings: List<Swing>,
+}
+  // Its swings are just those of its own record, by its own limit.
+  claim are_swings_of(@swings, @record, @limits.swing)
+  claim covers_sudden_changes(@swings, @record, @limits.swing)
+  claim every swing in @swings { swing.start.hour < swing.end.hour }
 
 pub fn Life.new(object: Size, take record: List<Felt>, limits: Limits) -> Life {
+  claim result.object == object and result.record == old record and result.limits == limits
+
   Life { object, limits, swings: find_swings(record, limits.swing), record }
 }
 
-pub fn Life.verdicts(self) -> List<Verdict> { @record.map(felt => judge(felt.humidity(), @limits)) }
+pub fn Life.verdicts(self) -> List<Verdict> {
+  claim result.size == @record.size
+  claim every hour, felt in @record { result[hour] == judge(felt.humidity(), @limits) }
+
+  @record.map(felt => judge(felt.humidity(), @limits))
+}
 
 // A swing counts in any period that it touches, so the edge of a period can't hide one.
 pub fn Life.swings_in(self, period: Span) -> List<Swing> {
+  claim result == @swings.filter(swing => touches(swing, period))
+
   @swings.filter(swing => swing.span().overlaps(period))
+}
+
+// Whether any hour from the swing's first reading to its last is in the period.
+spec fn touches(swing: Swing, period: Span) -> Bool {
+  swing.start.hour < period.until and period.from <= swing.end.hour
 }
 
 // No weight can be zero, or the ranking could treat an unknown hour as a safe one.
@@ -35,6 +58,18 @@ pub fn score(life: Life, period: Span, weights: Weights) -> Score {
 
   claim result.hours.within + result.hours.outside() + result.hours.unknown
     == period.until - period.from
+
+  // The hours and the swings that are counted are this life's, in this period.
+  claim result.object == life.object
+  claim result.hours == tally(life.record[period.from..period.until], life.limits)
+  claim result.swings == life.swings.count(swing => touches(swing, period))
+
+  // A sudden change within the period is never free.
+  claim every to in period.from..period.until {
+    every from in period.from..to {
+      if is_sudden_in(life.record, from, to, life.limits.swing) { result.swings > 0 }
+    }
+  }
 
   // An object gets a clean score only if every hour was measured, and was within its limits.
   claim if result.points <= 0 {

@@ -16,6 +16,14 @@ test "a period has only its own hours, and the swings that touch it" {
   expect score(mask(), Span { from: 2, until: 4 }, Weights {}).points == 3
 }
 
+test "every swing in a period is counted, however many there are, by the material's own limit" {
+  record = List.filled_by(100, hour => Felt.measured(0, if hour % 2 == 0 { 460 } else { 570 }))
+  expect score(Life(0, record, wood), Span { from: 0, until: 100 }, Weights {}).swings == 99
+  expect score(Life(0, record, wood), Span { from: 24, until: 48 }, Weights {}).swings == 25
+  sturdy = Limits { ..wood, swing: 110 }
+  expect score(Life(0, record, sturdy), Span { from: 0, until: 100 }, Weights {}).points == 0
+}
+
 test "an object that nobody measured ranks above those that were safe, and ties keep their order" {
   lives = [
     Life(0, [:measured(0, 500)], wood),

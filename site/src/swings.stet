@@ -37,13 +37,7 @@ pub fn find_swings(record: [Felt], limit: Humidity) -> List<Swing> {
   claim every i in 1..result.size { result[i - 1].end.hour <= result[i].start.hour }
 
   // No silence or trip can hide a sudden change, however long it lasts.
-  claim every to in 0..record.size {
-    every from in 0..to {
-      if is_sudden_in(record, from, to, limit) {
-        any swing in result { swing.start.hour < to and from < swing.end.hour }
-      }
-    }
-  }
+  claim covers_sudden_changes(result, record, limit)
 
   samples = samples_of(record)
   leaps = find_leaps(samples.map(sample => sample.humidity), limit)
@@ -181,7 +175,17 @@ spec fn cause_between(record: [Felt], start: Sample, end: Sample) -> Cause {
   if has_moved { :move } else if has_gap { :gap } else { :room }
 }
 
-spec fn is_sudden_in(record: [Felt], from: Int, to: Int, limit: Int) -> Bool {
+pub spec fn covers_sudden_changes(swings: [Swing], record: [Felt], limit: Int) -> Bool {
+  every to in 0..record.size {
+    every from in 0..to {
+      if is_sudden_in(record, from, to, limit) {
+        any swing in swings { swing.start.hour < to and from < swing.end.hour }
+      }
+    }
+  }
+}
+
+pub spec fn is_sudden_in(record: [Felt], from: Int, to: Int, limit: Int) -> Bool {
   0 <= from < to < record.size
     and record[from] is :measured(_, before)
     and record[to] is :measured(_, after)
