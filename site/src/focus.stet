@@ -1,8 +1,9 @@
 // What the conservator is looking at, and the ranking that follows from it.
 import ./brush { Brush }
 import ./museum { Museum }
-import ./ranking { Weights, rank, score }
+import ./ranking { Weights, score }
 import ./records
+import ./shortlist
 
 pub var weights = Weights {}
 pub var brush: Brush? = none
@@ -19,24 +20,14 @@ pub live brushed_place: Text =
   @brushed_room.map(room => records.museum.rooms[room].name) else "All rooms"
 
 // The objects that the brush lights up.
-pub live present = records.lives.map(life => life.object).filter(object => is_present(object))
+pub live present = shortlist.present_under(records.museum, @brush)
 
 pub live scores = records.lives.map(life => score(life, @period, @weights))
-pub live ranked = rank(@scores.filter(it => is_ranked(it.object)))
+pub live ranked = shortlist.ranked_under(records.museum, @scores, @brush, @material)
 pub live selected: Size? = if @picked is none { @ranked.first()?.object } else { @picked }
 
-fn is_present(object: Size) -> Bool {
-  @brush is some(brush) and brush.catches(records.museum.objects[object].history)
-}
-
-// A brush over all the rooms leaves nothing out of the ranking, since an object that was in none
-// of them still has its unknown hours to answer for.
-fn is_ranked(object: Size) -> Bool {
-  is_of_material(object) and (@brushed_room is none or is_present(object))
-}
-
 pub fn is_of_material(object: Size) -> Bool {
-  @material is none or @material == records.museum.objects[object].material
+  shortlist.is_of_material(records.museum, object, @material)
 }
 
 // The rooms and the record never show different limits, so of a pick and a material that disagree,

@@ -89,6 +89,11 @@ pub fn score(life: Life, period: Span, weights: Weights) -> Score {
 pub fn rank(scores: [Score]) -> List<Score> {
   claim is_permutation(result, scores)
   claim every i in 1..result.size { result[i - 1].points >= result[i].points }
+  claim if every i in 1..scores.size { scores[i - 1].object < scores[i].object } {
+    every i in 1..result.size {
+      result[i - 1].points > result[i].points or result[i - 1].object < result[i].object
+    }
+  }
 
   scores.sorted_by(it => -it.points)
 }
