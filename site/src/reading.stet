@@ -42,16 +42,38 @@ fn hour_in(museum: Museum, row: Row, column: Str) -> Int {
 
 fn add_readings(edit museum: Museum, readings: Str) {
   var row = Sheet.readings.rows(readings)
-  while row.next() {
-    room = find_or_add_room(edit museum, row)
-    if row.is_blank("humidity") { continue }
-    (hour, humidity) = (hour_in(museum, row, "time"), row.humidity("humidity"))
-    if museum.rooms[room].readings[hour] is some(earlier) and earlier != humidity {
-      fail row.problem("{row.text("room")} already has a different reading for this hour.")
-    }
+  while row.next() { add_reading(edit museum, row) }
+}
 
-    museum.rooms[room].readings[hour] = humidity
+fn add_reading(edit museum: Museum, row: Row) {
+  // The reading goes to the room and the hour that the row names.
+  claim if succeeds and not row.is_blank("humidity") {
+    any room in museum.rooms {
+      is_named_by(row, room)
+        and room.reading_at(hour_in(old museum, row, "time")) == row.humidity("humidity")
+    }
   }
+
+  // It fills in no other silent hour, in that room or in any other, and replaces no reading.
+  claim every position, room in museum.rooms {
+    every hour, reading in room.readings {
+      before = (old museum).rooms.get(position)?.reading_at(hour)
+      reading == before
+        or (before is none
+          and not row.is_blank("humidity")
+          and is_named_by(row, room)
+          and hour == hour_in(old museum, row, "time"))
+    }
+  }
+
+  room = find_or_add_room(edit museum, row)
+  if row.is_blank("humidity") { return }
+  (hour, humidity) = (hour_in(museum, row, "time"), row.humidity("humidity"))
+  if museum.rooms[room].readings[hour] is some(earlier) and earlier != humidity {
+    fail row.problem("{row.text("room")} already has a different reading for this hour.")
+  }
+
+  museum.rooms[room].readings[hour] = humidity
 }
 
 fn add_materials(edit museum: Museum, limits: Str) {
@@ -67,17 +89,62 @@ fn add_materials(edit museum: Museum, limits: Str) {
 
 fn add_stays(edit museum: Museum, shelves: Str) {
   var row = Sheet.shelves.rows(shelves)
-  while row.next() {
-    object = find_or_add_object(edit museum, row)
-    room = find_or_add_room(edit museum, row)
-    from = hour_in(museum, row, "from")
-    until = if row.is_blank("until") { forever } else { hour_in(museum, row, "until") }
-    if until <= from { fail row.problem("the stay has to end after it begins.") }
-    stay = Stay { room, shelf: row.text("shelf"), span: Span { from, until } }
-    if not museum.objects[object].history.add(stay) {
-      fail row.problem("{row.text("object")} would be in two places at once.")
+  while row.next() { add_stay(edit museum, row) }
+}
+
+fn add_stay(edit museum: Museum, row: Row) {
+  // The stay goes to the object that the row names, in the room that it names, for its hours.
+  claim if succeeds {
+    any object in museum.objects {
+      object.number == row.text("object")
+        and object.material < museum.materials.size
+        and museum.materials[object.material].name == row.text("material")
+        and object.history.stays.last() is some(stay)
+        and stay.room < museum.rooms.size
+        and is_named_by(row, museum.rooms[stay.room])
+        and stay.span == span_in(old museum, row)
     }
   }
+
+  // No earlier stay is lost, no other object is changed, and no room's readings are.
+  claim every position, object in old museum.objects {
+    position < museum.objects.size
+      and museum.objects[position].history.stays.starts_with(object.history.stays)
+  }
+
+  claim every position, object in old museum.objects {
+    object.number == row.text("object") or museum.objects.get(position) == object
+  }
+
+  claim every position, room in old museum.rooms { museum.rooms.get(position) == room }
+
+  object = find_or_add_object(edit museum, row)
+  room = find_or_add_room(edit museum, row)
+  stay = Stay { room, shelf: row.text("shelf"), span: span_in(museum, row) }
+  if not museum.objects[object].history.add(stay) {
+    fail row.problem("{row.text("object")} would be in two places at once.")
+  }
+}
+
+fn span_in(museum: Museum, row: Row) -> Span {
+  claim if succeeds { result.from == hour_in(museum, row, "from") }
+  claim if succeeds and not row.is_blank("until") { result.until == hour_in(museum, row, "until") }
+
+  // With a blank `until`, the object is still there at the end of any day that has a date.
+  claim if succeeds and row.is_blank("until") {
+    every day: time.Date {
+      result.until >= (day.day_number() - museum.first_day.day_number() + 1) * 24
+    }
+  }
+
+  from = hour_in(museum, row, "from")
+  until = if row.is_blank("until") { forever } else { hour_in(museum, row, "until") }
+  if until <= from { fail row.problem("the stay has to end after it begins.") }
+  Span { from, until }
+}
+
+spec fn is_named_by(row: Row, room: Room) -> Bool {
+  room.name == row.text("room") and room.building == row.text("building")
 }
 
 // A room that only the shelf histories mention has no sensor, so all its hours are silent.

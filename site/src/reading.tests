@@ -25,6 +25,20 @@ test "readings may come in any order, and an hour that's blank or left out is si
   expect museum.materials[0].limits == Limits { low: 450, high: 600, swing: 100 }
 }
 
+test "an object with a blank until is still on its shelf after two years" {
+  museum = read(readings: "{one_reading}\n2028-03-01 23:00,Main,Hall,70")
+  history = museum.objects[0].history
+  expect museum.span().until == 17_544
+  expect history.room_at(17_543) == 0 and museum.rooms[0].readings[17_543] == 700
+}
+
+test "a stay with a blank until may begin on any date, and no later stay can follow it" {
+  expect refusal(shelves: "A1,Mask,Wood,Main,Hall,,9999-12-31 23:00,") == "accepted"
+  late_stay = "A1,Mask,Wood,Main,Attic,,9999-12-31 22:00,9999-12-31 23:00"
+  expect refusal(readings: "0001-01-01,Main,Hall,50", shelves: "{one_stay}\n{late_stay}")
+    == "Shelf histories, line 3: A1 would be in two places at once."
+}
+
 test "a room doesn't borrow the readings of its namesake in another building" {
   museum = read(shelves: "A1,Mask,Wood,Depot,Hall,B2,2026-03-01,")
   expect museum.objects[0].history.room_at(5) == 1
