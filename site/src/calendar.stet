@@ -11,7 +11,7 @@ pub fn parse_hour(text: Str) -> Int? {
   (day, clock) = spaced.cut(' ')
   date = try time.Date.parse(day)
   time_of_day = try time.TimeOfDay.parse(clock else "00:00")
-  if time_of_day.minute != 0 or time_of_day.second != 0 { return none }
+  if time_of_day.minute != 0 or time_of_day.second != 0 or time_of_day.ms != 0 { return none }
   Int(date.day_number()) * hours_a_day + time_of_day.hour
 }
 

@@ -8,6 +8,13 @@ test "times are read only if they're on the hour" {
   expect parse_hour("2/1/1970") is none
 }
 
+test "a time that's just past the hour, or has a zone, isn't taken for that hour" {
+  expect parse_hour("1970-01-02 03:00:00.000") == 27
+  expect parse_hour(
+    "1970-01-02 {each("03:00:01", "03:00:00.5", "03:00Z", "03:00+02:00", "03:00 PM")}"
+  ) is none
+}
+
 test "a period is named by its first and last days" {
   expect calendar.days(Span { from: 0, until: 24 }) == "30 Dec 2026"
   expect calendar.days(Span { from: 0, until: 48 }) == "30 Dec – 31 Dec 2026"

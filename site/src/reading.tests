@@ -73,6 +73,38 @@ test "bad shelf histories are refused" {
   expect refusal(limits: "") == "Shelf histories, line 2: there are no limits for Wood."
 }
 
+test "a row that's cut short isn't read as if its until were blank" {
+  expect refusal(shelves: "A1,Mask,Wood,Main,Hall,B2,2026-03-01")
+    == "Shelf histories, line 2: a row has a different number of cells than the header."
+}
+
+test "an object can't change its material" {
+  expect refusal(
+    shelves: "{one_stay}\nA1,Mask,Iron,Main,Hall,,2025-01-01,2025-01-02",
+    limits: "{wood}\nIron,20,40,15",
+  ) == "Shelf histories, line 3: A1 has a different name or material on an earlier line."
+}
+
+test "a reading may be repeated, and a blank row doesn't erase it" {
+  museum = read(readings: "{one_reading}\n{one_reading}\n2026-03-02 05:00,Main,Hall,")
+  expect museum.rooms[0].readings[5] == 500
+}
+
+test "a header that lacks a column, or has one twice, is refused" {
+  (shelves, limits) = (Sheet.shelves.header, Sheet.limits.header)
+  expect read_museum("time,room,humidity\n2026-03-02,Hall,50", shelves, limits) fails Problem {
+    sheet: :readings,
+    line: 1,
+    message: "there's no column called “building”.",
+  }
+
+  expect read_museum(
+    "{Sheet.readings.header},Humidity\n{one_reading},60",
+    shelves,
+    limits,
+  ) fails Problem { sheet: :readings, line: 1, message: "two columns have the same name." }
+}
+
 test "bad limits are refused" {
   expect refusal(limits: "Wood,60,45,10") == "Limits, line 2: the low limit is above the high one."
   expect refusal(limits: "{wood}\n{wood}") == "Limits, line 3: Wood is listed twice."
