@@ -1,0 +1,225 @@
+// Compares the whole way from three files to a ranking with a plain model of README.md's rules.
+// The model works from the made-up facts that the files are written from, hour by hour. It must
+// call none of the code that it checks.
+import random
+import ./brush { Brush }
+import ./episodes { Chapter, episodes }
+import ./ranking { Weights, score }
+import ./reading { read_museum }
+import ./shortlist { lives_of, present_under, ranked_under }
+import ./span { Span }
+
+// The readings cover four days, across a new year. The histories run for a day more at each end.
+const dates: List<Text> = [
+  "2027-12-29", "2027-12-30", "2027-12-31", "2028-01-01", "2028-01-02", "2028-01-03", "2028-01-04",
+]
+
+const measured_hours = 96
+const margin = 24
+
+// The two halls share a name, and the hut has no sensor.
+table Place | building: Str | room: Str {
+  hall      | "Main"        | "Hall"
+  cellar    | "Main"        | "Cellar"
+  far_hall  | "Depot"       | "Hall"
+  hut       | "Depot"       | "Hut"
+}
+
+table Stuff | low: Int | high: Int | swing: Int {
+  wood      | 450      | 600       | 100
+  ivory     | 475      | 550       | 50
+}
+
+// `places` has an entry for each hour, from a day before the readings.
+data Thing { number: Text, stuff: Stuff, places: List<Place?> }
+
+data World { levels: Map<(Place, Int), Int>, things: List<Thing> }
+
+// Humidity moves in steps of 2.5%, so that readings and changes are often exactly on a limit.
+fn make_levels(edit rng: random.Rng) -> Map<(Place, Int), Int> {
+  var levels = Map<(Place, Int), Int>()
+  for place in [Place.hall, :cellar, :far_hall] {
+    restlessness = if rng.chance(0.5) { 0.1 } else { 0.8 }
+    var level = 500, silent_until = 0
+    for hour in 0..measured_hours {
+      if rng.chance(restlessness) { level = (level + 25 * (rng.below(7) - 3)).clamp(0, 1000) }
+      if rng.chance(0.05) {
+        silent_until = hour + 1 + rng.below(if rng.chance(0.2) { 30 } else { 3 })
+      }
+
+      if hour >= silent_until { levels[(place, hour)] = level }
+    }
+  }
+
+  levels
+}
+
+fn make_thing(edit rng: random.Rng, number: Str) -> Thing {
+  var places: List<Place?> = [Place.hall]
+  while places.size < measured_hours + 2 * margin {
+    place = Place.all.get(rng.below(Place.all.size + 1))
+    places.grow_by(1 + rng.below(if rng.chance(0.5) { 3 } else { 50 }), place)
+  }
+
+  places.truncate(measured_hours + 2 * margin)
+  Thing { number, stuff: Stuff.all[rng.below(2)], places }
+}
+
+fn Thing.place_at(self, hour: Int) -> Place? { @places[hour + margin] }
+
+fn time_of(hour: Int) -> Text {
+  "{dates[(hour + margin) / 24]} {((hour + margin) % 24).zero_pad(2)}:00"
+}
+
+fn percent_of(tenths: Int) -> Text { "{tenths / 10}.{tenths % 10}" }
+
+fn shuffled(edit rng: random.Rng, header: Str, take rows: List<Text>) -> Text {
+  rng.shuffle(edit rows)
+  "{header}\n{rows.join("\n")}"
+}
+
+// The main hall's silent hours are blank, and the other rooms' are left out.
+fn readings_file(edit rng: random.Rng, world: World) -> Text {
+  var rows = List<Text>()
+  for place in Place.all {
+    for hour in 0..measured_hours {
+      level = world.levels.get((place, hour)).map(it => percent_of(it)) else ""
+      if level != "" or place == :hall {
+        rows.push("{time_of(hour)},{place.building},{place.room},{level}")
+      }
+    }
+  }
+
+  shuffled(edit rng, "time,building,room,humidity", rows)
+}
+
+// A stay that lasts to the end has a blank `until`.
+fn shelves_file(edit rng: random.Rng, world: World) -> Text {
+  var rows = List<Text>()
+  for thing in world.things {
+    var from = 0
+    for until in 1..=thing.places.size {
+      is_last = until == thing.places.size
+      if not is_last and thing.places[until] == thing.places[from] { continue }
+      if thing.places[from] is some(place) {
+        times = "{time_of(from - margin)},{if is_last { "" } else { time_of(until - margin) }}"
+        rows.push("{thing.number},Pot,{thing.stuff.name},{place.building},{place.room},A,{times}")
+      }
+
+      from = until
+    }
+  }
+
+  shuffled(edit rng, "object,name,material,building,room,shelf,from,until", rows)
+}
+
+fn limits_file(edit rng: random.Rng) -> Text {
+  rows = Stuff.all.map(
+    it => "{it.name},{percent_of(it.low)},{percent_of(it.high)},{percent_of(it.swing)}"
+  )
+  shuffled(edit rng, "material,low,high,swing", rows)
+}
+
+fn World.felt(self, thing: Thing, hour: Int) -> Int? {
+  place = try thing.place_at(hour)
+  if thing.place_at(hour - 1) is some(left) and left.building != place.building { return none }
+  @levels.get((place, hour))
+}
+
+// Returns the first and last hour of each swing.
+fn World.swings(self, thing: Thing) -> List<(Int, Int)> {
+  hours =
+    List.filled_by(measured_hours, hour => Int(hour)).filter(hour => @felt(thing, hour) is not none)
+  levels = hours.filter_map(hour => @felt(thing, hour))
+  var swings = List<(Int, Int)>(), since = 0, now = 0
+  while now < levels.size {
+    var start: Int? = none
+    for earlier in since..now {
+      if now - earlier <= 24 and (levels[now] - levels[earlier]).abs() > thing.stuff.swing {
+        start = earlier
+      }
+    }
+
+    if start is some(from) {
+      change = levels[now] - levels[from]
+      while now + 1 < levels.size and (levels[now + 1] - levels[now]) * change > 0 { now += 1 }
+      swings.push((hours[from], hours[now]))
+      since = now
+    }
+
+    now += 1
+  }
+
+  swings
+}
+
+data Figures { number: Text, damp: Int, dry: Int, unknown: Int, swings: Int, points: Int }
+
+fn World.figures(self, thing: Thing, hours: [Int], weights: Weights) -> Figures {
+  levels = hours.filter_map(hour => @felt(thing, hour))
+  damp = levels.count(level => level > thing.stuff.high)
+  dry = levels.count(level => level < thing.stuff.low)
+  unknown = hours.size - levels.size
+  swings = @swings(thing).count(((first, last)) => hours.any(hour => first <= hour <= last))
+  points = (damp + dry) * weights.outside + unknown * weights.unknown + swings * weights.swing
+  Figures { number: thing.number, damp, dry, unknown, swings, points }
+}
+
+test "files are lit, ranked and told as the plain model says" (seed: u64, weights: Weights) {
+  var rng = random.new(seed)
+  things = List.filled_by(4, i => make_thing(edit rng, "N{i}"))
+  world = World { levels: make_levels(edit rng), things }
+  museum = read_museum(
+    readings_file(edit rng, world),
+    shelves_file(edit rng, world),
+    limits_file(edit rng),
+  )
+
+  // Some days are brushed, perhaps in one room, and a material may be chosen.
+  first_day = rng.below(4)
+  period = Span { from: first_day * 24, until: (first_day + 1 + rng.below(4 - first_day)) * 24 }
+  hours = List.filled_by(period.until - period.from, i => period.from + i)
+  (place, stuff) = ([Place.hall, :cellar, :far_hall].get(rng.below(6)), Stuff.all.get(rng.below(6)))
+  room = museum.rooms.find_where(it => it.name == place?.room and it.building == place?.building)
+  material = museum.materials.find_where(it => it.name == stuff?.name)
+  brush = Brush { span: period, room }
+
+  // The museum's order is that of the shuffled rows, and it settles ties.
+  in_order =
+    museum.objects.filter_map(object => things.first_where(it => it.number == object.number))
+  expect in_order.size == things.size and museum.objects.size == things.size
+  present = in_order.filter(thing => {
+    hours.any(hour => thing.place_at(hour) is some(there) and (place is none or place == there))
+  })
+
+  expect present_under(museum, brush).map(it => museum.objects[it].number)
+    == present.map(it => it.number)
+
+  expected = (if place is none { in_order } else { present })
+    .filter(thing => stuff is none or stuff == thing.stuff)
+    .map(thing => world.figures(thing, hours, weights))
+    .sorted_by(it => -it.points)
+  lives = lives_of(museum)
+  scores = lives.map(life => score(life, period, weights))
+  ranked = ranked_under(museum, scores, brush, material).map(it => Figures {
+    number: museum.objects[it.object].number,
+    damp: it.hours.damp,
+    dry: it.hours.dry,
+    unknown: it.hours.unknown,
+    swings: it.swings,
+    points: it.points,
+  })
+
+  expect ranked == expected
+
+  // The diary's lists account for the same hours and swings.
+  for position, thing in in_order {
+    (life, figures) = (lives[position], world.figures(thing, hours, weights))
+    expect life.swings.map(it => (Int(it.start.hour), Int(it.end.hour))) == world.swings(thing)
+    expect episodes(:spells, museum, life, period).sum(it => it.hours) == figures.damp + figures.dry
+    expect episodes(:gaps, museum, life, period).sum(it => it.hours) == figures.unknown
+    expect episodes(:swings, museum, life, period).size == figures.swings
+    expect episodes(:stays, museum, life, period).sum(it => it.hours)
+      == hours.count(hour => thing.place_at(hour) is not none)
+  }
+}
