@@ -38,8 +38,13 @@ fn readings() -> Text {
 }
 
 pub fn open_files(tab: BrowserTab, shelf_histories: Str = shelves) {
-  tab.add_file("a.csv", "text/csv", "material,low,high,swing\nWood,45,60,10\nIron,20,40,15".bytes)
-  tab.add_file("b.csv", "text/csv", readings().bytes)
+  limits = "material,low,high,swing\nWood,45,60,10\nIron,20,40,15"
+  open_sheets(tab, readings(), shelf_histories, limits)
+}
+
+pub fn open_sheets(tab: BrowserTab, room_readings: Str, shelf_histories: Str, limits: Str) {
+  tab.add_file("a.csv", "text/csv", limits.bytes)
+  tab.add_file("b.csv", "text/csv", room_readings.bytes)
   tab.add_file("c.csv", "text/csv", shelf_histories.bytes)
   tab.click("Open records")
   tab.drop_files(css(".drop-zone"), ["a.csv", "b.csv", "c.csv"])
@@ -66,10 +71,10 @@ fn ends_hour(step: Str, hour: Int) -> Bool { "{step.replace("M", "V")}V".contain
 // Each row has a place, a name, the hours outside and unknown, the swings and the points.
 pub fn ranking(tab: BrowserTab) -> List<Text> { tab.texts(css(".inspection tr:has(.ribbon)")) }
 
-// Points at the middle of an hour, on a chart of all 240.
-pub fn point_at_hour(tab: BrowserTab, selector: Str, hour: Int) {
+// Points at the middle of an hour, on a chart that has `hours` of them.
+pub fn point_at_hour(tab: BrowserTab, selector: Str, hour: Int, hours: Int = 240) {
   width = tab.bounding_box(css(selector)).width
-  tab.point_at(css(selector), (F64(hour) + 0.5) / 240.0 * width, 10.0)
+  tab.point_at(css(selector), (F64(hour) + 0.5) / F64(hours) * width, 10.0)
 }
 
 pub fn drag(tab: BrowserTab, selector: Str, from: Int, to: Int) {
