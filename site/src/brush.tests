@@ -27,3 +27,11 @@ test "silent hours don't make a damp week look drier" {
   expect dampest_week(museum_with([steady, patchy]))
     == Brush { span: Span { from: 96, until: 264 }, room: 1 }
 }
+
+test "one damp hour doesn't make the dampest week" {
+  var hall = Room { name: "Hall", building: "Main", readings: List.filled<Humidity?>(336, 500) }
+  hall.readings[10] = 900
+  for hour in 264..336 { hall.readings[hour] = 600 }
+  expect dampest_week(museum_with([hall]))
+    == Brush { span: Span { from: 264, until: 336 }, room: 0 }
+}

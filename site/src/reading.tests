@@ -39,6 +39,11 @@ test "a stay with a blank until may begin on any date, and no later stay can fol
     == "Shelf histories, line 3: A1 would be in two places at once."
 }
 
+test "a reading from before 1970 lands on its own day" {
+  museum = read(readings: "1969-12-31 05:00,Main,Hall,50")
+  expect "{museum.first_day}" == "1969-12-31" and museum.rooms[0].readings[5] == 500
+}
+
 test "a room doesn't borrow the readings of its namesake in another building" {
   museum = read(shelves: "A1,Mask,Wood,Depot,Hall,B2,2026-03-01,")
   expect museum.objects[0].history.room_at(5) == 1
@@ -107,6 +112,7 @@ test "a header that lacks a column, or has one twice, is refused" {
 
 test "bad limits are refused" {
   expect refusal(limits: "Wood,60,45,10") == "Limits, line 2: the low limit is above the high one."
+  expect refusal(limits: "Wood,50,50,0") == "accepted"
   expect refusal(limits: "{wood}\n{wood}") == "Limits, line 3: Wood is listed twice."
 }
 

@@ -66,6 +66,14 @@ test "a touch that's interrupted leaves no brush" {
   expect tab.count(css(".brush")) == 0
 }
 
+test "a right click brushes nothing" {
+  tab = open_small_museum()
+  tab.right_click(css("#room-0 .plot"))
+  expect tab.count(css(".brush")) == 0
+  tab.click(css("#room-0 .plot"))
+  expect tab.count(css(".brush")) == 1
+}
+
 test "closing the weights with Escape keeps the brush" {
   tab = open_small_museum()
   tab.click("Dampest week")
