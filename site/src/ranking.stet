@@ -14,6 +14,7 @@ pub type Life {
 }
   // Its swings are just those of its own record, by its own limit.
   claim are_swings_of(@swings, @record, @limits.swing)
+  // Every sudden change overlaps one of them, and each runs forward in time.
   claim covers_sudden_changes(@swings, @record, @limits.swing)
   claim every swing in @swings { swing.start.hour < swing.end.hour }
 
@@ -89,6 +90,8 @@ pub fn score(life: Life, period: Span, weights: Weights) -> Score {
 pub fn rank(scores: [Score]) -> List<Score> {
   claim is_permutation(result, scores)
   claim every i in 1..result.size { result[i - 1].points >= result[i].points }
+
+  // If the scores come in the museum's order, so do any that tie.
   claim if every i in 1..scores.size { scores[i - 1].object < scores[i].object } {
     every i in 1..result.size {
       result[i - 1].points > result[i].points or result[i - 1].object < result[i].object

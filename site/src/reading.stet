@@ -37,6 +37,10 @@ fn empty_museum(extent: (Int, Int)) -> Museum {
 }
 
 fn hour_in(museum: Museum, row: Row, column: Str) -> Int {
+  claim if succeeds {
+    museum.first_day.day_number() * 24 + result == row.hour(column)
+  }
+
   row.hour(column) - Int(museum.first_day.day_number()) * hours_a_day
 }
 

@@ -9,10 +9,20 @@ pub fn Span.hours(self) -> Int { @until - @from }
 
 pub fn Span.has(self, hour: Int) -> Bool { @from <= hour < @until }
 
-pub fn Span.overlaps(self, other: Span) -> Bool { @from < other.until and other.from < @until }
+pub fn Span.overlaps(self, other: Span) -> Bool {
+  // Spans that only meet don't overlap, so an object can arrive in the hour that it left.
+  claim result == (max(@from, other.from) < min(@until, other.until))
+
+  @from < other.until and other.from < @until
+}
 
 // Returns the hours that are in both spans.
 pub fn Span.shared_with(self, other: Span) -> Span? {
+  claim every hour: Int {
+    (result is some(shared) and shared.from <= hour < shared.until)
+      == (@from <= hour < @until and other.from <= hour < other.until)
+  }
+
   if not @overlaps(other) { return none }
   Span { from: max(@from, other.from), until: min(@until, other.until) }
 }
