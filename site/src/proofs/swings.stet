@@ -22,24 +22,7 @@ proof fn causes_are_right(record: [Felt], samples: [Sample], leaps: [Leap]) {
   claim every leap in leaps {
     swing_through(samples[leap.from..=leap.to]).cause
       == cause_between(record, samples[leap.from], samples[leap.to])
-  } by {
-    cause_is_right(record, samples, leap.from, leap.to)
   }
-}
-
-proof fn cause_is_right(record: [Felt], samples: [Sample], from: Size, to: Size) {
-  require are_samples_of(samples, record) and from < to < samples.size
-
-  claim swing_through(samples[from..=to]).cause == cause_between(record, samples[from], samples[to])
-
-  (start, end) = (samples[from], samples[to])
-  prove record[start.hour..end.hour].count(felt => felt is :measured(_, _)) == to - from
-  prove (end.hour - start.hour > to - from)
-    == any hour in start.hour..=end.hour { record.get(hour) is not some(:measured(_, _)) }
-  prove samples[from..=to].any(sample => sample.room != start.room)
-    == any hour in start.hour..=end.hour {
-      record.get(hour) is some(:measured(room, _)) and room != start.room
-    }
 }
 
 // A sudden change between two hours is also one between their positions in the series.
@@ -65,9 +48,7 @@ proof fn leaps_cover_sudden_hours(record: [Felt], samples: [Sample], leaps: [Lea
   } by {
     spec first = position_of(record, from)
     spec last = position_of(record, to)
-    prove last - first == record[from..to].count(felt => felt is :measured(_, _))
     prove is_sudden(samples.map(sample => sample.humidity), first, last, limit)
-    prove any leap in leaps { leap.from < last and first < leap.to }
   }
 }
 
