@@ -48,36 +48,67 @@ Humidity is rounded to a tenth of a percent.
   starts at the latest reading that it's too far from. The swing goes on for as long as each next
   reading is further the same way, and ends where the humidity holds or turns. So an unbroken rise
   or fall never counts twice. The next swing can start no earlier than that end.
+- A swing is "across a move" if it was measured in more than one room. Otherwise it's "across a gap"
+  if any of its hours is unknown, even if the object spent them elsewhere.
+- An object with a blank `until` stays on that shelf for good, so no later stay can follow it.
 - An hour outside limits scores 2 points, an unknown hour 1, and a swing 48. Those weights and the
   sample's limits are made up, and aren't conservation advice. A weight can be changed, but not to 0.
   How far outside the limits an hour was is shown, and isn't scored.
 
 ## What's proved
 
-- A shelf history never has an object in two places at once (history.stet).
+A proof says what a call returns, and not that it does return. Indexes and sums that aren't proved
+safe are checked as the page runs.
+
+- A shelf history never has an object in two places at once, and refuses a stay only if it shares
+  an hour with another (history.stet).
+- When a row of readings is accepted, its humidity goes to the room and hour that it names, and fills
+  no other hour. When a row of a shelf history is accepted, its stay goes to the object, room and
+  hours that it names, and no earlier stay is lost. A blank `until` outlasts every date
+  (reading.stet). Those proofs are about one row, once its cells have been read. Reading a cell as a
+  time or a percentage, taking every row, which rows are refused, which days the records cover, and
+  the file of limits are only tested.
+- Each object's record is spliced from its own history, for all of the days, and it's judged by its
+  own material's limits (shortlist.stet).
 - Every reading in an object's record is that of the room it was in, for that hour. It gets all of
-  those, except in an hour that follows one in another building. It never has measured hours in two
-  buildings back to back (splice.stet).
+  those, except in an hour that follows one in another building, which is always a trip, whatever
+  the sensors did. A hole in its history is a trip just if it lies between two buildings. It never
+  gets from one building to another without an unknown hour (splice.stet).
 - The hours within, outside and unknown add up to the period. Those within are just the ones that
   were measured inside the limits, and those unknown are just the unmeasured ones (exposure.stet).
-- In a series of readings, each swing begins with a sudden change, no two swings overlap, and every
-  sudden change overlaps a swing (swings.stet). Taking that series from the record, dating a swing,
-  naming its cause and counting it in a period are only tested.
-- The points are the weighted sum above, and are 0 only if every hour was measured and within
-  limits. Sorting the scores loses none, and puts the highest first (ranking.stet).
-- A brush catches just the objects that spent at least an hour under it (brush.stet).
+- A record's swings start, end and get their causes just as the rules above say, and those rules
+  allow only one list of swings for a record. Each swing is larger than the limit, no two share more
+  than the reading where they meet, and none stops partway through an unbroken rise or fall. Every
+  sudden change overlaps a swing, however long a gap it crosses (swings.stet).
+- A score counts that object's hours in the period, and just those of its swings that touch the
+  period. A sudden change within the period always costs at least one swing. The points are the
+  weighted sum of those counts, and are 0 only if every hour was measured and within limits. Sorting
+  the scores loses none, puts the highest first, and keeps ties in the museum's order (ranking.stet).
+- A brush catches just the objects that spent at least an hour under it (brush.stet). An object is
+  left out of the ranking just if it's of another material than the chosen one, or was never in the
+  brushed room in those days (shortlist.stet).
+
+The proofs stop at the page's state. That records.stet and focus.stet hand these functions the open
+museum and the chosen brush, material and weights is only tested.
+
+No weight can be 0, by its type. The build refuses code that makes a request, or uses the browser's
+storage (package.stet).
 
 ## What's only tested
 
-Everything else: reading and writing files, dates, giving each object its own history and limits,
-choosing which objects are ranked, the lists of episodes, the gestures, and all that's drawn. Most
-page tests open a museum that was worked out by hand (site/src/views/small_museum.tests), and read
-back its figures, tables and charts.
+Everything else: what's named above, writing files, dates, the default weights, the numbering of
+places, the dampest week, the lists of episodes, the gestures, and all that's drawn.
+
+- site/src/model.tests makes up museums, writes them as shuffled files, and compares the objects that
+  are lit, the ranking, the swings and the diary's totals with a plain model of the rules.
+- Most page tests open one of two museums that were worked out by hand (small_museum.tests and
+  awkward_museum.tests, in site/src/views), and read back their figures, tables and charts. No test
+  checks the colors.
 
 ## The code
 
 In site/src, records.stet and focus.stet hold the shared state, and app.stet and views/ draw it. The
-other files are plain functions and types.
+other files are plain functions and types, and proofs/ has the lemmas for swings.stet.
 
 The tables, tabs, dialog, popovers, tooltips, range slider, file drop and icons are Stet's own parts.
 Stet has none for charts, so those are plain SVG. extra/zoomable was left out because it magnifies a
