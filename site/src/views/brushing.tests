@@ -66,6 +66,16 @@ test "a touch that's interrupted leaves no brush" {
   expect tab.count(css(".brush")) == 0
 }
 
+test "of two fingers, only the later one brushes" {
+  tab = open_small_museum()
+  tab.finger_down(css("#room-0 .plot"), 20.0, 10.0)
+  tab.finger_down(css("#room-1 .plot"), 20.0, 10.0, finger: 2)
+  tab.finger_up()
+  expect tab.count(css(".brush")) == 0
+  tab.finger_up(finger: 2)
+  expect brushed(tab).starts_with("Cellar, 2 Mar – 8 Mar")
+}
+
 test "a right click brushes nothing" {
   tab = open_small_museum()
   tab.right_click(css("#room-0 .plot"))

@@ -19,6 +19,14 @@ test "a ribbon colors the hours as they were judged, and leaves the unknown ones
   expect tab.attribute(css("{mask} .dry"), "d") == "M130 0V1H140V0ZM192 0V1H216V0Z"
   expect tab.attribute(css("{mask} .within"), "d")
     == "M0 0V1H60V0ZM96 0V1H120V0ZM144 0V1H192V0ZM216 0V1H240V0Z"
+  boat = ".inspection tr[aria-rowindex='4'] .ribbon"
+  expect tab.attribute(css("{boat} .within"), "d") == "M24 0V1H48V0ZM96 0V1H240V0Z"
+}
+
+test "the saved list keeps a spreadsheet from turning accession number 1895.10 into 1895.1" {
+  tab = open_tab("/")
+  tab.click("Save")
+  expect tab.downloads()[0].text().contains(`"'1895.10","Cavalry sword"`)
 }
 
 test "new weights reorder the ranking" {

@@ -1,5 +1,6 @@
 import test_tabs { css, open_tab, role }
-import ./small_museum { drawn_at, open_files, open_small_museum, shelves }
+import ../sample { sample_museum }
+import ./small_museum { drawn_at, open_files, open_sheets, open_small_museum, shelves }
 
 with test_tabs
 
@@ -12,6 +13,13 @@ test "opened files take the sample's place, until the sample is asked for" {
   tab.click("Use the sample")
   expect tab.is_visible("Made-up records")
   expect tab.count(css(".rooms .line")) == 6
+}
+
+test "records that differ from the sample in one limit aren't called made up" {
+  tab = open_tab("/")
+  sheets = Sheet.all.map(sheet => write_sheet(sample_museum(), sheet))
+  open_sheets(tab, sheets[0], sheets[1], sheets[2].replace("Wood,45", "Wood,46"))
+  expect tab.is_visible("Your records")
 }
 
 test "contradictory records change nothing, and the one file can be corrected" {
