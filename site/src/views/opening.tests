@@ -51,3 +51,28 @@ test "the sample's sheets can be downloaded" {
   tab.click("Sample limits")
   expect tab.downloads()[0].text().starts_with("material,low,high,swing\r\nWood,45,60,10\r\n")
 }
+
+test "of two shelf histories that are dropped together, neither is passed over in silence" {
+  tab = open_small_museum()
+  rows = shelves.lines()
+  tab.add_file("keys.csv", "text/csv", "{rows[0]}\n{rows[1]}".bytes)
+  tab.add_file("masks.csv", "text/csv", "{rows[0]}\n{rows[2]}".bytes)
+  tab.click("Open records")
+  tab.drop_files(css(".drop-zone"), ["keys.csv", "masks.csv"])
+  expect tab.texts(css(".opening .badge")) == ["b.csv", "Needed", "a.csv"]
+  expect tab.texts(css(".alert")) == [
+    "Shelf histories: keys.csv is one of several files. Put their rows in one.",
+    "Shelf histories: masks.csv is one of several files. Put their rows in one.",
+  ]
+}
+
+test "a corrected file that can't be read doesn't leave its old version standing in for it" {
+  tab = open_small_museum()
+  latin_1 = concat(["{shelves}\nF1,", [u8(0xc9)], "ventail,Wood,Main,Cellar,,2026-03-02,"])
+  tab.add_file("c.csv", "text/csv", latin_1)
+  tab.click("Open records")
+  tab.drop_files(css(".drop-zone"), ["c.csv"])
+  expect tab.has_text(css(".alert"), "c.csv isn't")
+  expect tab.texts(css(".opening .badge")) == ["b.csv", "Needed", "a.csv"]
+  expect tab.is_disabled("Open these")
+}
