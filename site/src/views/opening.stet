@@ -3,32 +3,34 @@ import browser
 import icons { Icon }
 import uploads
 import widgets/dialog
+import ../choice { GivenFile, take_files }
 import ../focus
 import ../reading { read_museum }
 import ../records
 import ../sheets { Sheet, identify }
 import ../writing { write_sheet }
 
-data ChosenFile { name: Text, text: Text }
-
 var is_open = false
 var problems: List<Text> = []
 
 // These outlast the dialog, so that one file can be corrected without choosing the others again.
-var chosen = Map<Sheet, ChosenFile>()
+var chosen = Map<Sheet, GivenFile>()
 
 action choose(files: List<File>) {
   queue if running
 
   @problems = []
+  var given = List<GivenFile>()
   for file in files {
-    name = Files.name(file)
-    if await Files.read_text(file) is some(text) and identify(text) is some(sheet) {
-      @chosen[sheet] = ChosenFile { name, text }
-    } else {
-      @problems.push("{name} isn't a UTF-8 CSV file with one of these three sets of columns.")
-    }
+    text = await Files.read_text(file) else ""
+    given.push(GivenFile { name: Files.name(file), sheet: identify(text), text })
   }
+
+  @problems = take_files(edit @chosen, given).map(file => why_refused(file))
+}
+
+fn why_refused(file: GivenFile) -> Text {
+  "{file.name} isn't a UTF-8 CSV file with one of these three sets of columns."
 }
 
 fn open_chosen() {

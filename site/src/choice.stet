@@ -1,0 +1,31 @@
+// Decides which of the files that a conservator gives are the ones to open.
+import ./sheets { Sheet }
+
+// `sheet` is none for a file that isn't any of the three.
+pub data GivenFile { name: Text, text: Text, sheet: Sheet? }
+
+// Takes files that were given together, and returns those that can't be used.
+pub fn take_files(edit chosen: Map<Sheet, GivenFile>, files: [GivenFile]) -> List<GivenFile> {
+  // No file is passed over in silence.
+  claim every file in files {
+    result.has(file) or (file.sheet is some(sheet) and chosen.get(sheet) == file)
+  }
+
+  // A file is refused only if it's no sheet, or isn't the only one for its sheet.
+  claim every file in result {
+    file.sheet is none or files.count(other => other.sheet == file.sheet) > 1
+  }
+
+  // An earlier file never stands in for one that was refused.
+  claim every sheet: Sheet {
+    if chosen.get(sheet) is some(kept) and not files.has(kept) {
+      every file in result { file.sheet != sheet and file.name != kept.name }
+    }
+  }
+
+  for file in files {
+    if file.sheet is some(sheet) { chosen[sheet] = file }
+  }
+
+  files.filter(file => file.sheet is none)
+}
