@@ -30,7 +30,11 @@ action choose(files: List<File>) {
 }
 
 fn why_refused(file: GivenFile) -> Text {
-  "{file.name} isn't a UTF-8 CSV file with one of these three sets of columns."
+  if file.sheet is some(sheet) {
+    "{sheet.title}: {file.name} is one of several files. Put their rows in one."
+  } else {
+    "{file.name} isn't a UTF-8 CSV file with one of these three sets of columns."
+  }
 }
 
 fn open_chosen() {
