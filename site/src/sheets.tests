@@ -13,3 +13,7 @@ test "a file is known by its header, and a malformed one isn't known" {
   for sheet in Sheet.all { expect identify(sheet.header) == sheet }
   expect identify("\"time,humidity") is none
 }
+
+test "a shelf history that also notes a humidity isn't taken for the readings" {
+  expect identify("{Sheet.shelves.header},humidity") == :shelves
+}
