@@ -1,3 +1,5 @@
+import random
+
 test "every hundredth of a percent is rounded to the nearest tenth" {
   for hundredths in 0..=10_000 {
     text = "{hundredths / 100}.{(hundredths % 100).zero_pad(2)}"
@@ -16,4 +18,19 @@ test "a file is known by its header, and a malformed one isn't known" {
 
 test "a shelf history that also notes a humidity isn't taken for the readings" {
   expect identify("{Sheet.shelves.header},humidity") == :shelves
+}
+
+test "no other columns disguise a sheet, unless they make up another" (sheet: Sheet, seed: u64) {
+  var rng = random.new(seed), columns = Set.of(sheet.header.split(',').list())
+  for other in Sheet.all {
+    for column in other.header.split(',') {
+      if rng.chance(0.4) { columns.add(column) }
+    }
+  }
+
+  var header = List<Text>()
+  for column in columns { header.push(column) }
+  rng.shuffle(edit header)
+  found = identify(header.join(",")) else panic("it has all of one sheet's columns")
+  for column in found.header.split(',') { expect header.has(column) }
 }
