@@ -13,9 +13,14 @@ pub data Problem { sheet: Sheet, line: Int, message: Text }
 
 pub fn Problem.sentence(self) -> Text { "{@sheet.title}, line {@line}: {@message}" }
 
-// Tells which sheet a file is by a column that only that sheet has.
+// Tells which sheet a file is by its columns, of which it may have more than it needs. If it lacks
+// some, it goes by one that only that sheet has, so that reading it can say which is missing.
 pub fn identify(text: Str) -> Sheet? {
   reader = open(text) catch _ { return none }
+  for sheet in Sheet.all {
+    if sheet.header.split(',').list().all(column => reader.names.has(column)) { return sheet }
+  }
+
   Sheet.all.first_where(sheet => reader.names.has(sheet.telltale))
 }
 

@@ -13,6 +13,7 @@ test "a logger's mark for a failed reading isn't taken for a humidity" {
 
 test "a file is known by its header, and a malformed one isn't known" {
   for sheet in Sheet.all { expect identify(sheet.header) == sheet }
+  expect identify("time,room,humidity") == :readings
   expect identify("\"time,humidity") is none
 }
 
