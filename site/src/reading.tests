@@ -121,3 +121,20 @@ test "any text in a cell is read or refused, without a panic" (cell: Text) {
   _ = refusal(readings: "2026-03-02,Main,Hall,{cell}")
   _ = refusal(shelves: "A1,Mask,Wood,Main,Hall,,2026-03-02,{cell}")
 }
+
+test "a room is the same room however its accents and spaces were typed" {
+  room = each("Re\u{301}serve 1", "R\u{e9}serve 1\u{a0}", "R\u{e9}serve\u{a0}1", "R\u{e9}serve  1")
+  museum = read(
+    readings: "2026-03-02 05:00,Main,R\u{e9}serve 1,80",
+    shelves: "A1,Mask,Wood,Main,{room},B2,2026-03-01,",
+  )
+  expect museum.objects[0].history.room_at(5) == 0
+}
+
+test "a place that differs from another only in its capitals is refused" {
+  expect refusal(shelves: "A1,Mask,Wood,Main,hall,B2,2026-03-01,")
+    == "Shelf histories, line 2: “hall” is spelled “Hall” elsewhere."
+  expect refusal(readings: "{one_reading}\n2026-03-02 05:00,MAIN,Attic,50")
+    == "Readings, line 3: “MAIN” is spelled “Main” elsewhere."
+  expect refusal(shelves: "A1,Mask,Wood,Depot,hall,B2,2026-03-01,") == "accepted"
+}
