@@ -20,7 +20,7 @@ const margin = 24
 // The two halls share a name, and the hut has no sensor.
 table Place | building: Str | room: Str {
   hall      | "Main"        | "Hall"
-  cellar    | "Main"        | "Cellar"
+  cellar    | "Main"        | "Réserve 1"
   far_hall  | "Depot"       | "Hall"
   hut       | "Depot"       | "Hut"
 }
@@ -73,6 +73,21 @@ fn time_of(hour: Int) -> Text {
 
 fn percent_of(tenths: Int) -> Text { "{tenths / 10}.{tenths % 10}" }
 
+// Types a name in one of the ways that look the same on a screen.
+fn retyped(edit rng: random.Rng, name: Str) -> Text {
+  margins: List<Text> = ["", "", " ", "\u{a0}", "\u{feff}", "\u{200b}"]
+  spaces: List<Text> = [" ", "  ", "\u{a0}"]
+  accented = if rng.chance(0.5) { name.replace("é", "e\u{301}") } else { name }
+  spaced = accented.replace(" ", spaces[rng.below(spaces.size)])
+  "{margins[rng.below(margins.size)]}{spaced}{margins[rng.below(margins.size)]}"
+}
+
+fn retyped_cells(edit rng: random.Rng, names: [Str]) -> Text {
+  var cells = List<Text>()
+  for name in names { cells.push(retyped(edit rng, name)) }
+  cells.join(",")
+}
+
 fn shuffled(edit rng: random.Rng, header: Str, take rows: List<Text>) -> Text {
   rng.shuffle(edit rows)
   "{header}\n{rows.join("\n")}"
@@ -85,7 +100,8 @@ fn readings_file(edit rng: random.Rng, world: World) -> Text {
     for hour in 0..measured_hours {
       level = world.levels.get((place, hour)).map(it => percent_of(it)) else ""
       if level != "" or place == :hall {
-        rows.push("{time_of(hour)},{place.building},{place.room},{level}")
+        names = retyped_cells(edit rng, [place.building, place.room])
+        rows.push("{time_of(hour)},{names},{level}")
       }
     }
   }
@@ -103,7 +119,14 @@ fn shelves_file(edit rng: random.Rng, world: World) -> Text {
       if not is_last and thing.places[until] == thing.places[from] { continue }
       if thing.places[from] is some(place) {
         times = "{time_of(from - margin)},{if is_last { "" } else { time_of(until - margin) }}"
-        rows.push("{thing.number},Pot,{thing.stuff.name},{place.building},{place.room},A,{times}")
+        names = retyped_cells(edit rng, [
+          thing.number,
+          "Pot",
+          thing.stuff.name,
+          place.building,
+          place.room,
+        ])
+        rows.push("{names},A,{times}")
       }
 
       from = until

@@ -1,6 +1,7 @@
 // Builds a museum from its three sheets. Records that contradict each other are refused, since
 // any guess could charge an object with a room that it wasn't in.
 import time
+import unicode
 import ./history { History, Stay }
 import ./museum { DayCount, Humidity, Limits, Material, Museum, Object, Room, max_days }
 import ./sheets { Problem, Row, Sheet }
@@ -70,6 +71,8 @@ fn add_reading(edit museum: Museum, row: Row) {
     }
   }
 
+  claim if are_distinct(old museum.rooms) { are_distinct(museum.rooms) }
+
   room = find_or_add_room(edit museum, row)
   if row.is_blank("humidity") { return }
   (hour, humidity) = (hour_in(museum, row, "time"), row.humidity("humidity"))
@@ -122,6 +125,12 @@ fn add_stay(edit museum: Museum, row: Row) {
 
   claim every position, room in old museum.rooms { museum.rooms.get(position) == room }
 
+  // No room is split in two, and no object's history is.
+  claim if are_distinct(old museum.rooms) { are_distinct(museum.rooms) }
+  claim if (old museum).objects.any(it => it.number == row.text("object")) {
+    museum.objects.size == old museum.objects.size
+  }
+
   object = find_or_add_object(edit museum, row)
   room = find_or_add_room(edit museum, row)
   stay = Stay { room, shelf: row.text("shelf"), span: span_in(museum, row) }
@@ -149,6 +158,18 @@ fn span_in(museum: Museum, row: Row) -> Span {
 
 spec fn is_named_by(row: Row, room: Room) -> Bool {
   room.name == row.text("room") and room.building == row.text("building")
+}
+
+// No room or building is listed under two names that differ only in their capitals.
+spec fn are_distinct(rooms: [Room]) -> Bool {
+  every i, one in rooms {
+    every j, other in rooms {
+      i == j
+        or unicode.name_key(one.building) != unicode.name_key(other.building)
+        or (one.building == other.building
+          and unicode.name_key(one.name) != unicode.name_key(other.name))
+    }
+  }
 }
 
 // A room that only the shelf histories mention has no sensor, so all its hours are silent.
