@@ -71,6 +71,7 @@ fn add_reading(edit museum: Museum, row: Row) {
     }
   }
 
+  // No room is split in two.
   claim if are_distinct(old museum.rooms) { are_distinct(museum.rooms) }
 
   room = find_or_add_room(edit museum, row)
@@ -176,9 +177,21 @@ spec fn are_distinct(rooms: [Room]) -> Bool {
 fn find_or_add_room(edit museum: Museum, row: Row) -> Size {
   (name, building) = (row.name("room"), row.name("building"))
   museum.rooms.find_where(it => it.name == name and it.building == building) else {
+    for other in museum.rooms {
+      check_spelling(row, building, other.building)
+      if other.building == building { check_spelling(row, name, other.name) }
+    }
+
     readings = List.filled<Humidity?>(museum.span().until, none)
     museum.rooms.push(Room { name, building, readings })
     museum.rooms.size - 1
+  }
+}
+
+// "Cellar" and "cellar" are likely to be one place, but only the conservator can say.
+fn check_spelling(row: Row, name: Str, known: Str) {
+  if name != known and unicode.name_key(name) == unicode.name_key(known) {
+    fail row.problem("“{name}” is spelled “{known}” elsewhere.")
   }
 }
 

@@ -1,5 +1,6 @@
 // The three CSV files that hold a museum's records, and how their cells are read.
 import csv
+import unicode
 import ./calendar { parse_hour }
 import ./museum { Humidity }
 
@@ -26,7 +27,7 @@ pub fn identify(text: Str) -> Sheet? {
 
 fn open(text: Str) -> csv.Reader {
   var reader = csv.named_reader(text, csv.guess_separator(text))
-  reader.rename_columns(name => name.trim().lower_ascii())
+  reader.rename_columns(name => tidy(name).lower_ascii())
   reader
 }
 
@@ -57,8 +58,15 @@ pub fn Row.problem(self, message: Str) -> Problem {
   Problem { sheet: @sheet, line: @reader.line, message }
 }
 
-pub fn Row.text(self, column: Str) -> Str {
-  (@reader.get(column) else panic("the header was checked")).trim()
+pub fn Row.text(self, column: Str) -> Text {
+  tidy(@reader.get(column) else panic("the header was checked"))
+}
+
+// Evens out what a person can't see: the spaces, any invisible marks at either end, and whether an
+// accented letter was typed as one character or two.
+fn tidy(cell: Str) -> Text {
+  trimmed = unicode.trim_where(cell, it => it.is_space() or unicode.is_default_ignorable(it))
+  unicode.nfc(unicode.words(trimmed).join(" "))
 }
 
 pub fn Row.is_blank(self, column: Str) -> Bool { @text(column).is_empty() }
