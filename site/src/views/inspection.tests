@@ -63,3 +63,11 @@ test "the saved list has the brushed ranking, and where each object is now" {
     "B1,Boat,Cellar (Main),C2,2 Mar – 8 Mar 2026,96,42,30,0,114",
   ]
 }
+
+test "a weight that's typed just before Save is in the saved list" {
+  tab = open_small_museum()
+  tab.click("Weights")
+  tab.type("Points for an unknown hour", "10")
+  tab.click("Save")
+  expect tab.downloads()[0].text().lines()[1].ends_with(",156,64,20,3,472")
+}
