@@ -71,3 +71,28 @@ test "a weight that's typed just before Save is in the saved list" {
   tab.click("Save")
   expect tab.downloads()[0].text().lines()[1].ends_with(",156,64,20,3,472")
 }
+
+// The mask has 64 hours outside, 20 unknown and 3 swings.
+table Field | label: Str                          | mask_at_seven: Str {
+  outside   | "Points for an hour outside limits" | "Points 612 64×7 + 20×1 + 3×48"
+  unknown   | "Points for an unknown hour"        | "Points 412 64×2 + 20×7 + 3×48"
+  swing     | "Points for a sudden swing"         | "Points 169 64×2 + 20×1 + 3×7"
+}
+
+type Exit = outside_click | own_button | escape | tab_key
+
+test "every weight is kept, however its field is left" {
+  set_time_limit(120s)
+  (field, exit) = (each(Field.all), each(Exit.all))
+  tab = open_small_museum()
+  tab.click("Weights")
+  tab.type(field.label, "7")
+  match exit {
+    :outside_click => tab.click(css("h1"))
+    :own_button => tab.click("Weights")
+    :escape => tab.press("escape")
+    :tab_key => tab.press("tab")
+  }
+
+  expect tab.texts(css(".figures .points")) == [field.mask_at_seven]
+}
