@@ -107,33 +107,24 @@ view NameCell(entry: Entry) {
   <Ribbon life={records.lives[entry.object]} period={focus.period}/>
 }
 
+// A weight applies as it's typed, since a field reports no change once its popover has closed.
 view WeightsButton() {
+  var typed = focus.weights
+
   <menus.Popover class="ghost small" popup_label="Points in the ranking">
     view label() { <Icon name={icons.scale}/>"Weights" }
-    <div class="stack">
+    <div class="stack" on.input={focus.weigh(@typed)}>
       <label>
         "Points for an hour outside limits"
-        <input
-          inputmode="numeric"
-          value={focus.weights.outside}
-          on.change={focus.weigh(Weights { ..focus.weights, outside: value })}
-        />
+        <input inputmode="numeric" value={edit @typed.outside}/>
       </label>
       <label>
         "Points for an unknown hour"
-        <input
-          inputmode="numeric"
-          value={focus.weights.unknown}
-          on.change={focus.weigh(Weights { ..focus.weights, unknown: value })}
-        />
+        <input inputmode="numeric" value={edit @typed.unknown}/>
       </label>
       <label>
         "Points for a sudden swing"
-        <input
-          inputmode="numeric"
-          value={focus.weights.swing}
-          on.change={focus.weigh(Weights { ..focus.weights, swing: value })}
-        />
+        <input inputmode="numeric" value={edit @typed.swing}/>
       </label>
       <p class="muted">"None can be 0, so an unknown hour never passes for a safe one."</p>
     </div>

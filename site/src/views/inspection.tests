@@ -72,27 +72,42 @@ test "a weight that's typed just before Save is in the saved list" {
   expect tab.downloads()[0].text().lines()[1].ends_with(",156,64,20,3,472")
 }
 
-// The mask has 64 hours outside, 20 unknown and 3 swings.
-table Field | label: Str                          | mask_at_seven: Str {
-  outside   | "Points for an hour outside limits" | "Points 612 64×7 + 20×1 + 3×48"
-  unknown   | "Points for an unknown hour"        | "Points 412 64×2 + 20×7 + 3×48"
-  swing     | "Points for a sudden swing"         | "Points 169 64×2 + 20×1 + 3×7"
-}
+const weight_labels: List<Text> = [
+  "Points for an hour outside limits",
+  "Points for an unknown hour",
+  "Points for a sudden swing",
+]
 
 type Exit = outside_click | own_button | escape | tab_key
 
 test "every weight is kept, however its field is left" {
-  set_time_limit(120s)
-  (field, exit) = (each(Field.all), each(Exit.all))
+  tab = open_small_museum()
+  tab.click("Mask")
+  var weights = [2, 1, 48]
+  for field, label in weight_labels {
+    for exit in Exit.all {
+      weights[field] += 1
+      if not tab.is_visible(label) { tab.click("Weights") }
+      tab.type(label, "{weights[field]}")
+      match exit {
+        :outside_click => tab.click(css("h1"))
+        :own_button => tab.click("Weights")
+        :escape => tab.press("escape")
+        :tab_key => tab.press("tab")
+      }
+
+      expect tab.texts(css(".points dd + dd"))
+        == ["64×{weights[0]} + 20×{weights[1]} + 3×{weights[2]}"]
+    }
+  }
+}
+
+test "a weight that's typed past 999 leaves the old one, and not its first three digits" {
   tab = open_small_museum()
   tab.click("Weights")
-  tab.type(field.label, "7")
-  match exit {
-    :outside_click => tab.click(css("h1"))
-    :own_button => tab.click("Weights")
-    :escape => tab.press("escape")
-    :tab_key => tab.press("tab")
-  }
-
-  expect tab.texts(css(".figures .points")) == [field.mask_at_seven]
+  tab.type("Points for a sudden swing", "100")
+  expect ranking(tab)[0] == "1 Mask 64 h 20 h 3 448"
+  tab.press("0")
+  tab.click(css("h1"))
+  expect ranking(tab)[0] == "1 Mask 64 h 20 h 3 292"
 }
