@@ -70,7 +70,9 @@ const list_header = [
 // Whoever inspects an object has to find it, so each row has its latest shelf, whatever the period.
 pub fn write_inspection_list(museum: Museum, ranked: [Score], period: Span) -> Text {
   days = Calendar { first_day: museum.first_day }.days(period)
-  var writer = csv.Writer.for_people(',', [:words])
+
+  // Otherwise a spreadsheet would make a date of shelf 3-4, and 1895.1 of object 1895.10.
+  var writer = csv.Writer.for_people(',', [:codes, :words, :words, :codes])
   for column in list_header { writer.write_cell(column) }
   writer.end_row()
   for score in ranked {
