@@ -1,5 +1,5 @@
-import test_tabs { BrowserTab, css }
-import ./small_museum { brushed, drag, open_small_museum }
+import test_tabs { BrowserTab, css, open_tab }
+import ./small_museum { brushed, drag, open_sheets, open_small_museum, point_at_hour }
 
 with test_tabs
 
@@ -53,4 +53,34 @@ test "an episode brushes its own days, and keeps its object" {
   expect brushed(tab) == "Gallery, 10 Mar 2026 1 object was there."
   drag(tab, "#room-1 .plot", 195, 210)
   expect tab.texts(css(".record h2")) == ["Mask"]
+}
+
+test "spells a year apart, or in rooms that share a name, don't read the same" {
+  readings = """
+    time,building,room,humidity
+    2025-10-12,Main,Store,80
+    2026-10-12,Main,Store,80
+    2026-10-14,Depot,Store,30
+    """
+  shelves = """
+    object,name,material,building,room,shelf,from,until
+    M1,Mask,Wood,Main,Store,A,2025-01-01,2026-10-13
+    M1,Mask,Wood,Depot,Store,A,2026-10-13,
+    """
+  tab = open_tab("/")
+  open_sheets(tab, readings, shelves, "material,low,high,swing\nWood,45,60,10")
+  expect read_chapter(tab, "Spells (3)") == [
+    "Too damp, up to 80% Store (Main) 12 Oct 2025 00:00 1",
+    "Too damp, up to 80% Store (Main) 12 Oct 2026 00:00 1",
+    "Too dry, down to 30% Store (Depot) 14 Oct 2026 00:00 1",
+  ]
+  expect read_chapter(tab, "Swings (1)")
+    == ["−50% across a move Store (Main) → Store (Depot) 12 Oct 2026 00:00 48"]
+  expect tab.texts(css(".whereabouts div")) == ["Store (Main)", "Store (Depot)"]
+
+  tab.click("Spells (3)")
+  tab.click("Too dry, down to 30%")
+  expect brushed(tab) == "Store (Depot), 14 Oct 2026 1 object was there."
+  point_at_hour(tab, ".felt", 0, hours: 24)
+  expect tab.texts(css(".readout")) == ["14 Oct 00:00 · Store (Depot), 30%: too dry"]
 }
