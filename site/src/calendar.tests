@@ -21,3 +21,8 @@ test "a period is named by its first and last days" {
   expect calendar.days(Span { from: 0, until: 49 }) == "30 Dec 2026 – 1 Jan 2027"
   expect calendar.moment(-1) == "29 Dec 23:00"
 }
+
+test "no two hours in two years of records read the same" {
+  moments = List.filled_by(731 * 24, hour => calendar.moment(hour))
+  expect Set.of(moments).size == moments.size
+}
