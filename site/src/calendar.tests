@@ -19,7 +19,7 @@ test "a period is named by its first and last days" {
   expect calendar.days(Span { from: 0, until: 24 }) == "30 Dec 2026"
   expect calendar.days(Span { from: 0, until: 48 }) == "30 Dec – 31 Dec 2026"
   expect calendar.days(Span { from: 0, until: 49 }) == "30 Dec 2026 – 1 Jan 2027"
-  expect calendar.moment(-1) == "29 Dec 23:00"
+  expect calendar.moment(-1) == "29 Dec 2026 23:00"
 }
 
 test "no two hours in two years of records read the same" {

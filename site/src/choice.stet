@@ -23,9 +23,8 @@ pub fn take_files(edit chosen: Map<Sheet, GivenFile>, files: [GivenFile]) -> Lis
     }
   }
 
-  refused = files.filter(
-    file => file.sheet is none or files.count(other => other.sheet == file.sheet) > 1
-  )
+  refused =
+    files.filter(file => file.sheet is none or files.count(other => other.sheet == file.sheet) > 1)
   chosen.retain(
     (sheet, earlier) => refused.all(file => file.sheet != sheet and file.name != earlier.name)
   )

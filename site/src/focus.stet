@@ -4,6 +4,7 @@ import ./museum { Museum }
 import ./ranking { Weights, score }
 import ./records
 import ./shortlist
+import ./wording { room_name }
 
 pub var weights = Weights {}
 pub var brush: Brush? = none
@@ -17,7 +18,7 @@ pub live period = @brush?.span else records.whole_period
 pub live brushed_room: Size? = @brush?.room
 
 pub live brushed_place: Text =
-  @brushed_room.map(room => records.museum.rooms[room].name) else "All rooms"
+  @brushed_room.map(room => room_name(records.museum.rooms, room)) else "All rooms"
 
 // The objects that the brush lights up.
 pub live present = shortlist.present_under(records.museum, @brush)

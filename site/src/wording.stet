@@ -18,6 +18,13 @@ pub fn hours(count: Int) -> Text { "{count.with_commas()} h" }
 
 pub fn allowed_range(limits: Limits) -> Text { "{decimal(limits.low)}–{percent(limits.high)}" }
 
+// As in "Cellar", or "Cellar (Depot)" if another building has one too.
+pub fn room_name(rooms: [Room], position: Size) -> Text {
+  room = rooms[position]
+  has_namesake = rooms.count(other => other.name == room.name) > 1
+  if has_namesake { "{room.name} ({room.building})" } else { room.name }
+}
+
 table verdict_words(verdict: Verdict) -> Str {
   :within  => "within limits"
   :damp    => "too damp"
@@ -28,8 +35,8 @@ table verdict_words(verdict: Verdict) -> Str {
 // As in "Cellar, 66%: too damp".
 pub fn describe_hour(felt: Felt, rooms: [Room], limits: Limits) -> Text {
   facts = match felt {
-    :measured(room, humidity) => "{rooms[room].name}, {percent(humidity)}"
-    :silent(room) => "{rooms[room].name}, sensor silent"
+    :measured(room, humidity) => "{room_name(rooms, room)}, {percent(humidity)}"
+    :silent(room) => "{room_name(rooms, room)}, sensor silent"
     :traveling => "Between buildings"
     :unplaced => "No shelf recorded"
   }

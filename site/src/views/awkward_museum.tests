@@ -76,22 +76,24 @@ fn readout_at(tab: BrowserTab, hour: Int, hours: Int = 72) -> Text {
 
 test "an hour is read by the object's own limits, and in the brushed days" {
   tab = open_awkward_museum()
-  expect readout_at(tab, 9) == "2 Mar 09:00 · Attic, 30%: within limits"
-  expect readout_at(tab, 48) == "4 Mar 00:00 · No shelf recorded: unknown"
+  expect readout_at(tab, 9) == "2 Mar 2026 09:00 · Attic, 30%: within limits"
+  expect readout_at(tab, 48) == "4 Mar 2026 00:00 · No shelf recorded: unknown"
   tab.click("Too dry, down to 5%")
-  expect readout_at(tab, 2, hours: 24) == "4 Mar 02:00 · Vault, 5%: too dry"
+  expect readout_at(tab, 2, hours: 24) == "4 Mar 2026 02:00 · Vault, 5%: too dry"
 }
 
 test "the diary names each cause of a swing, and a hole that isn't a trip" {
   tab = open_awkward_museum()
   tab.click("Unknown (2)")
-  expect tab.texts(css(".diary tr:has(.row-link)"))
-    == ["The sensor was silent Attic 3 Mar 06:00 1", "No shelf was recorded — 4 Mar 00:00 2"]
+  expect tab.texts(css(".diary tr:has(.row-link)")) == [
+    "The sensor was silent Attic 3 Mar 2026 06:00 1",
+    "No shelf was recorded — 4 Mar 2026 00:00 2",
+  ]
   tab.click("Swings (3)")
   expect tab.texts(css(".diary tr:has(.row-link)")) == [
-    "+20% where it stood Attic 2 Mar 09:00 2",
-    "−21% across a gap Attic 3 Mar 05:00 2",
-    "−20% across a move Attic → Vault 3 Mar 23:00 3",
+    "+20% where it stood Attic 2 Mar 2026 09:00 2",
+    "−21% across a gap Attic 3 Mar 2026 05:00 2",
+    "−20% across a move Attic → Vault 3 Mar 2026 23:00 3",
   ]
 }
 

@@ -7,13 +7,14 @@ import ../episodes { Chapter, Episode, episodes }
 import ../focus
 import ../ranking { Life }
 import ../records
+import ../wording { room_name }
 
 pub data Line { from: Int, until: Int, summary: Text, place: Text, room: Size?, hours: Int }
 
 pub Line is fields.Fields
 
 fn line_for(episode: Episode) -> Line {
-  names = episode.rooms.map(room => copy records.museum.rooms[room].name)
+  names = episode.rooms.map(room => room_name(records.museum.rooms, room))
   Line {
     from: episode.span.from,
     until: episode.span.until,
@@ -38,7 +39,7 @@ pub view Diary(life: Life) {
   live columns = [
     data_table.column("summary", "What happened"),
     data_table.column("place", "Where"),
-    data_table.column("from", "From", width: 120),
+    data_table.column("from", "From", width: 150),
     data_table.column("hours", "Hours", width: 80),
   ]
   live table =

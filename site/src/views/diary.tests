@@ -11,26 +11,26 @@ fn read_chapter(tab: BrowserTab, title: Str) -> List<Text> {
 test "the diary accounts for the mask's 64 hours outside, 3 swings and 20 unknown hours" {
   tab = open_small_museum()
   expect read_chapter(tab, "Spells (4)") == [
-    "Too damp, up to 66% Cellar 4 Mar 12:00 12",
-    "Too damp, up to 66% Cellar 5 Mar 06:00 18",
-    "Too dry, down to 30% Shed 7 Mar 10:00 10",
-    "Too dry, down to 42% Gallery 10 Mar 00:00 24",
+    "Too damp, up to 66% Cellar 4 Mar 2026 12:00 12",
+    "Too damp, up to 66% Cellar 5 Mar 2026 06:00 18",
+    "Too dry, down to 30% Shed 7 Mar 2026 10:00 10",
+    "Too dry, down to 42% Gallery 10 Mar 2026 00:00 24",
   ]
   expect read_chapter(tab, "Swings (3)") == [
-    "+16% across a move Gallery → Cellar 4 Mar 11:00 1",
-    "−28% across a move Cellar → Shed 6 Mar 23:00 11",
-    "+20% across a move Shed → Gallery 7 Mar 19:00 5",
+    "+16% across a move Gallery → Cellar 4 Mar 2026 11:00 1",
+    "−28% across a move Cellar → Shed 6 Mar 2026 23:00 11",
+    "+20% across a move Shed → Gallery 7 Mar 2026 19:00 5",
   ]
   expect read_chapter(tab, "Unknown (3)") == [
-    "The sensor was silent Cellar 5 Mar 00:00 6",
-    "A trip between buildings — 7 Mar 00:00 10",
-    "A trip between buildings — 7 Mar 20:00 4",
+    "The sensor was silent Cellar 5 Mar 2026 00:00 6",
+    "A trip between buildings — 7 Mar 2026 00:00 10",
+    "A trip between buildings — 7 Mar 2026 20:00 4",
   ]
   expect read_chapter(tab, "Shelves (4)") == [
-    "Shelf G1 Gallery 2 Mar 00:00 60",
-    "Shelf C1 Cellar 4 Mar 12:00 60",
-    "Shelf S2 Shed 7 Mar 10:00 10",
-    "Shelf G2 Gallery 8 Mar 00:00 96",
+    "Shelf G1 Gallery 2 Mar 2026 00:00 60",
+    "Shelf C1 Cellar 4 Mar 2026 12:00 60",
+    "Shelf S2 Shed 7 Mar 2026 10:00 10",
+    "Shelf G2 Gallery 8 Mar 2026 00:00 96",
   ]
 }
 
@@ -38,13 +38,13 @@ test "a spell is cut to the brushed days, as the figures are" {
   tab = open_small_museum()
   tab.click("Boat")
   drag(tab, "#room-1 .plot", 75, 90)
-  expect read_chapter(tab, "Spells (1)") == ["Too damp, up to 66% Cellar 5 Mar 06:00 18"]
-  expect read_chapter(tab, "Shelves (1)") == ["Shelf C2 Cellar 5 Mar 00:00 24"]
+  expect read_chapter(tab, "Spells (1)") == ["Too damp, up to 66% Cellar 5 Mar 2026 06:00 18"]
+  expect read_chapter(tab, "Shelves (1)") == ["Shelf C2 Cellar 5 Mar 2026 00:00 24"]
   expect read_chapter(tab, "Swings (0)").is_empty()
     and tab.is_visible("No sudden swing was measured.")
   tab.click("Show Sword")
   drag(tab, "#room-0 .plot", 30, 40)
-  expect read_chapter(tab, "Spells (1)") == ["Too damp, up to 50% Gallery 3 Mar 00:00 24"]
+  expect read_chapter(tab, "Spells (1)") == ["Too damp, up to 50% Gallery 3 Mar 2026 00:00 24"]
 }
 
 test "an episode brushes its own days, and keeps its object" {
@@ -82,5 +82,5 @@ test "spells a year apart, or in rooms that share a name, don't read the same" {
   tab.click("Too dry, down to 30%")
   expect brushed(tab) == "Store (Depot), 14 Oct 2026 1 object was there."
   point_at_hour(tab, ".felt", 0, hours: 24)
-  expect tab.texts(css(".readout")) == ["14 Oct 00:00 · Store (Depot), 30%: too dry"]
+  expect tab.texts(css(".readout")) == ["14 Oct 2026 00:00 · Store (Depot), 30%: too dry"]
 }

@@ -37,9 +37,9 @@ fn readout_at(tab: BrowserTab, hour: Int) -> Text {
 
 test "pointing at an hour says what was felt in it" {
   tab = open_small_museum()
-  expect readout_at(tab, 60) == "4 Mar 12:00 · Cellar, 66%: too damp"
-  expect readout_at(tab, 75) == "5 Mar 03:00 · Cellar, sensor silent: unknown"
-  expect readout_at(tab, 125) == "7 Mar 05:00 · Between buildings: unknown"
+  expect readout_at(tab, 60) == "4 Mar 2026 12:00 · Cellar, 66%: too damp"
+  expect readout_at(tab, 75) == "5 Mar 2026 03:00 · Cellar, sensor silent: unknown"
+  expect readout_at(tab, 125) == "7 Mar 2026 05:00 · Between buildings: unknown"
 }
 
 test "an object is picked from the ranking, and forgotten when other records are opened" {

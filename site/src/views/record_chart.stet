@@ -4,7 +4,7 @@ import ../ranking { Life }
 import ../records
 import ../runs { runs_of }
 import ../span { Span }
-import ../wording { describe_hour, percent }
+import ../wording { describe_hour, percent, room_name }
 import ./chart { DateAxis, Stretch, Trace }
 import ./ribbon { Ribbon }
 
@@ -55,7 +55,7 @@ view Whereabouts(life: Life, period: Span) {
   <div class="plot whereabouts">
     for visit in @visits key visit.span.from {
       room = visit.value else continue
-      name = records.museum.rooms[room].name
+      name = room_name(records.museum.rooms, room)
       <Stretch span={visit.span} period={period} title={name}>{name}</Stretch>
     }
   </div>
