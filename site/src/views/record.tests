@@ -72,3 +72,21 @@ test "the shading begins at the limit that was crossed" {
   expect tab.attribute(css(".felt .damp"), "d")?.starts_with("M60 -600V-660") == true
   expect tab.attribute(css(".felt .dry"), "d")?.starts_with("M130 -450V-300") == true
 }
+
+fn readout_after(tab: BrowserTab, keys: [Str]) -> Text {
+  for key in keys { tab.press_in(css(".felt"), key) }
+  tab.texts(css(".readout"))[0]
+}
+
+test "the keyboard reads an hour too, and stays within the days that are shown" {
+  tab = open_small_museum()
+  expect readout_after(tab, ["right"]) == "2 Mar 2026 00:00 · Gallery, 50%: within limits"
+  expect readout_after(tab, ["up", "up", "up", "left"])
+    == "4 Mar 2026 23:00 · Cellar, 66%: too damp"
+  expect readout_after(tab, ["right"]) == "5 Mar 2026 00:00 · Cellar, sensor silent: unknown"
+  expect readout_after(tab, ["end", "right", "down"]) == "10 Mar 2026 23:00 · Gallery, 42%: too dry"
+  tab.click("Too dry, down to 30%")
+  expect readout_after(tab, ["left", "left"]) == "7 Mar 2026 00:00 · Between buildings: unknown"
+  expect readout_after(tab, ["up"]) == "7 Mar 2026 23:00 · Between buildings: unknown"
+  expect readout_after(tab, ["home"]) == "7 Mar 2026 00:00 · Between buildings: unknown"
+}
