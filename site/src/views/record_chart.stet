@@ -3,7 +3,7 @@ import ../plot { Scale, hour_at, stroke_path }
 import ../ranking { Life }
 import ../records
 import ../runs { runs_of }
-import ../span { Span }
+import ../span { Span, hours_a_day }
 import ../wording { describe_hour, percent, room_name }
 import ./chart { DateAxis, Stretch, Trace }
 import ./ribbon { Ribbon }
@@ -14,6 +14,29 @@ pub view RecordChart(life: Life, period: Span) {
   live readings = life.record.map(felt => felt.humidity())
   live scale = Scale.around(@readings.filter_map(it => it) + [life.limits.low, life.limits.high])
   live cursor = if @pointed is some(hour) and period.has(hour) { @pointed } else { none }
+  live readout = @cursor.map(hour => {
+    facts = describe_hour(life.record[hour], records.museum.rooms, life.limits)
+    "{records.calendar.moment(hour)} · {facts}"
+  })
+
+  // With no cursor yet, any arrow puts it on the first hour.
+  fn hour_after(hours: Int) -> Int { @cursor.map(hour => hour + hours) else period.from }
+
+  fn move_cursor(event: KeyEvent) {
+    if event.alt or event.ctrl or event.meta { return }
+    hour = match event.key {
+      "ArrowLeft" => hour_after(-1)
+      "ArrowRight" => hour_after(1)
+      "ArrowDown" => hour_after(-hours_a_day)
+      "ArrowUp" => hour_after(hours_a_day)
+      "Home" => period.from
+      "End" => period.until - 1
+      else => return
+    }
+
+    event.prevent_default()
+    @pointed = hour.clamp(period.from, period.until - 1)
+  }
 
   <div class="lane">
     <p class="muted gutter">"Where it was"</p>
@@ -21,8 +44,14 @@ pub view RecordChart(life: Life, period: Span) {
     <HumidityAxis scale={@scale}/>
     <div
       class="plot felt"
-      role="img"
+      role="slider"
+      tabindex="0"
       aria-label="The humidity that it felt"
+      aria-valuemin={period.from}
+      aria-valuemax={period.until - 1}
+      aria-valuenow={@cursor else period.from}
+      aria-valuetext={@readout else "No hour is chosen"}
+      on.keydown={move_cursor(event)}
       on.pointerdown={@pointed = hour_at(period, event.x, event.width)}
       on.pointermove={@pointed = hour_at(period, event.x, event.width)}
       on.pointerleave={if not event.touch { @pointed = none }}
@@ -40,11 +69,10 @@ pub view RecordChart(life: Life, period: Span) {
     <div><Ribbon life={life} period={period}/><DateAxis period={period}/></div>
   </div>
   <p class="muted readout" class.reading={@cursor is not none}>
-    if @cursor is some(hour) {
-      "{records.calendar.moment(hour)} · "
-      {describe_hour(life.record[hour], records.museum.rooms, life.limits)}
+    if @readout is some(readout) {
+      {readout}
     } else {
-      "The green band is its limits, and a pink stroke is a swing. Point at any hour to read it."
+      "The green band is its limits, and a pink stroke is a swing. Point at an hour, or use the arrow keys."
     }
   </p>
 }
