@@ -138,3 +138,11 @@ test "a place that differs from another only in its capitals is refused" {
     == "Readings, line 3: “MAIN” is spelled “Main” elsewhere."
   expect refusal(shelves: "A1,Mask,Wood,Depot,hall,B2,2026-03-01,") == "accepted"
 }
+
+test "a collection that's too large for a tab is refused" {
+  set_time_limit(120s)
+  stays = List.filled_by(10_001, i => "N{i},Pot,Wood,Main,Hall,,2026-03-01,")
+  earlier_stay = "N0,Pot,Wood,Main,Hall,,2025-01-01,2025-01-02"
+  expect refusal(shelves: (stays[..10_000] + [earlier_stay] + stays[10_000..]).join("\n"))
+    == "Shelf histories, line 10003: there are more than 10,000 objects. Open them in parts."
+}
