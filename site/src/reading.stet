@@ -3,7 +3,9 @@
 import time
 import unicode
 import ./history { History, Stay }
-import ./museum { DayCount, Humidity, Limits, Material, Museum, Object, Room, max_days }
+import ./museum {
+  DayCount, Humidity, Limits, Material, Museum, Object, Room, max_days, max_objects,
+}
 import ./sheets { Problem, Row, Sheet }
 import ./span { Span, hours_a_day }
 
@@ -131,6 +133,9 @@ fn add_stay(edit museum: Museum, row: Row) {
   claim if (old museum).objects.any(it => it.number == row.text("object")) {
     museum.objects.size == old museum.objects.size
   }
+
+  // No file makes the museum too large for a tab.
+  claim if old museum.objects.size <= max_objects { museum.objects.size <= max_objects }
 
   object = find_or_add_object(edit museum, row)
   room = find_or_add_room(edit museum, row)
