@@ -163,11 +163,11 @@ path:is(.within, .damp, .dry) { fill: var(--verdict) }
 .brush-bar p { flex: 1 1 18rem }
 .brush-bar mark { padding: 2px 6px; border-radius: 4px; background: var(--lamplight); color: inherit; font-weight: 600 }
 
-/* The shelf */
+/* The shelf. It has no transitions, since thousands of them at once freeze a drag. */
 
 .shelf { display: grid; grid-template-columns: repeat(auto-fit, minmax(32px, 1fr)); gap: 4px 0; margin: 6px 0 }
-.shelf button { display: grid; place-items: center; height: 38px; padding: 0; border-bottom: 3px solid light-dark(#cdb999, #5c4f3b); border-radius: 0; background: none; transition: color 0.2s }
-.shelf svg { box-sizing: content-box; width: 20px; height: 20px; padding: 5px; border-radius: 50%; stroke-width: 1.6; transition: background 0.25s, box-shadow 0.25s, opacity 0.25s }
+.shelf button { display: grid; place-items: center; height: 38px; padding: 0; border-bottom: 3px solid light-dark(#cdb999, #5c4f3b); border-radius: 0; background: none }
+.shelf svg { box-sizing: content-box; width: 20px; height: 20px; padding: 5px; border-radius: 50%; stroke-width: 1.6 }
 .shelf button:hover svg { opacity: 1; translate: 0 -2px }
 .shelf .dim svg { opacity: 0.25 }
 .shelf .lit svg { background: #ffd84d; box-shadow: 0 0 12px 2px #ffcf3399; color: #3d2d00 }

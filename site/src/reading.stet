@@ -205,6 +205,12 @@ fn find_or_add_object(edit museum: Museum, row: Row) -> Size {
   material = museum.materials.find_where(it => it.name == material_name)
     else fail row.problem("there are no limits for {material_name}.")
   position = museum.objects.find_where(it => it.number == number) else {
+    if museum.objects.size >= max_objects {
+      fail row.problem(
+        "there are more than {max_objects.with_commas()} objects. Open them in parts."
+      )
+    }
+
     museum.objects.push(Object { number, name, material, history: History() })
     museum.objects.size - 1
   }

@@ -2,7 +2,7 @@
 import ./brush { Brush }
 import ./museum { Museum }
 import ./ranking { Life, Score, rank }
-import ./splice { splice }
+import ./splice { Measurements, splice }
 
 pub fn lives_of(museum: Museum) -> List<Life> {
   claim result.size == museum.objects.size
@@ -14,13 +14,14 @@ pub fn lives_of(museum: Museum) -> List<Life> {
       and result[position].limits == museum.materials[object.material].limits
   }
 
-  List.filled_by(museum.objects.size, position => life_of(museum, position))
+  measurements = Measurements(museum.rooms.size)
+  List.filled_by(museum.objects.size, position => life_of(museum, position, measurements))
 }
 
-fn life_of(museum: Museum, position: Size) -> Life {
+fn life_of(museum: Museum, position: Size, measurements: Measurements) -> Life {
   object = museum.objects[position]
   record = splice(museum.rooms, object.history, museum.span().until)
-  Life(position, record, museum.materials[object.material].limits)
+  Life(position, measurements.share(record), museum.materials[object.material].limits)
 }
 
 // Returns the objects that the brush lights up.

@@ -21,6 +21,25 @@ pub fn Felt.room(self) -> Size? {
   }
 }
 
+// Every measured hour that there could be, by room and by humidity. In a browser, a record that's
+// made of these takes 4 bytes for an hour, where one with values of its own takes 27.
+pub type Measurements { rooms: List<List<Felt>> }
+  claim every room, levels in @rooms {
+    every humidity, felt in levels { felt is :measured(r, h) and r == room and h == humidity }
+  }
+
+pub fn Measurements.new(room_count: Size) -> Measurements {
+  Measurements {
+    rooms: List.filled_by(room_count, room => List.filled_by(1001, it => Felt.measured(room, it))),
+  }
+}
+
+pub fn Measurements.share(self, record: [Felt]) -> List<Felt> {
+  claim result == record
+
+  record.map(felt => if felt is :measured(room, humidity) { @rooms[room][humidity] } else { felt })
+}
+
 // Returns what the object felt in each hour.
 pub fn splice(rooms: [Room], history: History, hours: Size) -> List<Felt> {
   claim result.size == hours
