@@ -128,6 +128,7 @@ path:is(.within, .damp, .dry) { fill: var(--verdict) }
 .whereabouts { height: 20px; margin-bottom: 6px }
 .whereabouts div { overflow: hidden; border-right: 1px solid var(--sheet); border-radius: 3px; background: var(--primary); color: var(--primary-foreground); font-size: 0.7rem; line-height: 20px; text-indent: 5px; text-overflow: ellipsis; white-space: nowrap }
 .felt { height: clamp(112px, 40dvh - 216px, 240px); background: var(--well); cursor: crosshair; touch-action: pan-y }
+.felt:focus-visible { outline-offset: -2px }
 .felt .line { stroke-width: 1.2 }
 .band { fill: var(--within); opacity: 0.35 }
 .trace .swing { fill: none; stroke-linejoin: round; stroke: var(--swing); stroke-width: 3.5; stroke-linecap: round; opacity: 0.85 }
