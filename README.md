@@ -11,28 +11,55 @@ It's written in Stet, whose pages are experimental, and it has only been tried i
     stet test           # the page tests need Chromium
     stet release        # writes the site to site/dist
 
+## Questions for the owner
+
+The spec leaves these open. Each says what the page does today.
+
+1. **Where should the saved list send an inspector?** Its "last shelf" is the stay that begins
+   latest, even a move that's planned for 2031. The shelf at the end of the readings would miss a
+   real move since then, so the list could give both, or go by today's date.
+2. **Should a rise that pauses count twice?** With a limit of 10%, hourly readings of 40, 52, 64 are
+   one swing, and 40, 52, 52, 64 are two, though that's gentler. A swing could last until it turns.
+3. **Is a slow drift between sparse readings a swing?** With one reading a day, a rise of 11% over
+   three weeks is one, since only measured hours count toward the 24.
+4. **Should an object be ranked for days when the museum didn't have it?** One that left in 1990 is
+   unknown in every hour, and can outrank one that was damp. It could be left out.
+5. **Is a trip out and back a move?** If nothing was measured on the way, its swing is "across a
+   gap". The points are the same.
+6. **Should a name that's nearly right be refused?** A misspelled room becomes a room with no sensor,
+   and `m1` and `M1` are two objects. Both show as unknown hours, with no warning.
+7. **Should the saved list say how it was narrowed?** It gives the days, but not the chosen room or
+   material, so it can pass for the whole collection.
+8. **Is 10,000 objects enough?** With two years of readings, that many take about 25 s to open and
+   1 GB of memory. More would need another design, in which no object keeps all of its hours.
+
 ## Using it
 
 - **Pick an object** in the ranking or on the shelf. You get its route through the rooms, the
-  humidity that it felt, and a list of its spells, swings, unknown hours and shelves.
+  humidity that it felt, and a list of its spells, swings, unknown hours and shelves. Point at its
+  chart to read an hour, or use the arrow keys: left and right for an hour, up and down for a day.
 - **Drag across a room, or click a week.** Everything that was there lights up, and is ranked by
   those days alone, wherever it spent them. Drag along the dates to brush every room. "Choose days"
   does the same by keyboard, and Escape clears the brush.
 - **Click a material** to draw its limits over the rooms, and to rank only what's made of it. An
   object is always judged by its own material's limits.
-- **Weights** changes what the ranking cares about, and **Save** downloads it.
-- **Open records** reads three CSV files of your own, and has a sample of each. Nothing is kept
+- **Weights** changes what the ranking cares about, and **Save** downloads it. Accession numbers and
+  shelves are saved with a `'` in front, so that a spreadsheet can't make a date of shelf 3-4.
+- **Open records** reads three CSV files of your own, and has a sample of each. Two files of one
+  kind are refused if they're given together, and a later one replaces an earlier. Nothing is kept
   after a reload.
 
 | File | Columns | Notes |
 |-|-|-|
 | Readings | time, building, room, humidity | Up to two years. An hour that's blank or left out is silent. |
-| Shelf histories | object, name, material, building, room, shelf, from, until | A blank `until` means that it's still there. |
+| Shelf histories | object, name, material, building, room, shelf, from, until | Up to 10,000 objects. A blank `until` means that it's still there. |
 | Limits | material, low, high, swing | Percent relative humidity. |
 
 Times are on the hour and have no zone, as in `2026-10-12 14:00`, so use a clock that doesn't change
 in summer. The records run in whole days, from that of the first reading to that of the last.
-Humidity is rounded to a tenth of a percent.
+Humidity is rounded to a tenth of a percent. Other columns are ignored, and so are extra spaces and
+the way that an accent was typed. A room or a building that's spelled with two sets of capitals is
+refused.
 
 ## The rules
 
@@ -62,12 +89,16 @@ safe are checked as the page runs.
 
 - A shelf history never has an object in two places at once, and refuses a stay only if it shares
   an hour with another (history.stet).
+- Each file that's given is either chosen or refused, and an older file never stands in for one
+  that was refused (choice.stet). Recognizing a file by its columns is only tested.
 - When a row of readings is accepted, its humidity goes to the room and hour that it names, and fills
   no other hour. When a row of a shelf history is accepted, its stay goes to the object, room and
-  hours that it names, and no earlier stay is lost. A blank `until` outlasts every date
-  (reading.stet). Those proofs are about one row, once its cells have been read. Reading a cell as a
-  time or a percentage, taking every row, which rows are refused, which days the records cover, and
-  the file of limits are only tested.
+  hours that it names, and no earlier stay is lost. A blank `until` outlasts every date. No row lists
+  an object a second time, or a room or a building, even in other capitals, and none takes the museum
+  past 10,000 objects (reading.stet).
+- Those proofs are about one row, once its cells have been read. Reading a cell as a name, a time or
+  a percentage, taking every row, which rows are refused, which days the records cover, and the file
+  of limits are only tested.
 - Each object's record is spliced from its own history, for all of the days, and it's judged by its
   own material's limits (shortlist.stet).
 - Every reading in an object's record is that of the room it was in, for that hour. It gets all of
@@ -97,7 +128,8 @@ storage (package.stet).
 ## What's only tested
 
 Everything else: what's named above, writing files, dates, the default weights, the numbering of
-places, the dampest week, the lists of episodes, the gestures, and all that's drawn.
+places, the dampest week, the lists of episodes, the gestures, the memory that an object takes, and
+all that's drawn. No test checks the page's speed.
 
 - site/src/model.tests makes up museums, writes them as shuffled files, and compares the objects that
   are lit, the ranking, the swings and the diary's totals with a plain model of the rules.
