@@ -43,8 +43,8 @@ The spec leaves these open. Each says what the page does today.
   does the same by keyboard, and Escape clears the brush.
 - **Click a material** to draw its limits over the rooms, and to rank only what's made of it. An
   object is always judged by its own material's limits.
-- **Weights** changes what the ranking cares about, and **Save** downloads it. Accession numbers and
-  shelves are saved with a `'` in front, so that a spreadsheet can't make a date of shelf 3-4.
+- **Weights** changes what the ranking cares about, and **Save** downloads it. Most accession numbers
+  and shelves are saved with a `'` in front, so that a spreadsheet can't make a date of shelf 3-4.
 - **Open records** reads three CSV files of your own, and has a sample of each. Two files of one
   kind are refused if they're given together, and a later one replaces an earlier. Nothing is kept
   after a reload.
@@ -89,13 +89,13 @@ safe are checked as the page runs.
 
 - A shelf history never has an object in two places at once, and refuses a stay only if it shares
   an hour with another (history.stet).
-- Each file that's given is either chosen or refused, and an older file never stands in for one
-  that was refused (choice.stet). Recognizing a file by its columns is only tested.
+- Each file that's given is either chosen or refused. If it's refused, no older file of its name or
+  kind stays chosen (choice.stet). Recognizing a file by its columns is only tested.
 - When a row of readings is accepted, its humidity goes to the room and hour that it names, and fills
   no other hour. When a row of a shelf history is accepted, its stay goes to the object, room and
-  hours that it names, and no earlier stay is lost. A blank `until` outlasts every date. No row lists
-  an object a second time, or a room or a building, even in other capitals, and none takes the museum
-  past 10,000 objects (reading.stet).
+  hours that it names, and no earlier stay is lost. A blank `until` outlasts every date. No row adds
+  a second object with the same number, or a second room or building whose name differs only in its
+  capitals, or takes the museum past 10,000 objects (reading.stet).
 - Those proofs are about one row, once its cells have been read. Reading a cell as a name, a time or
   a percentage, taking every row, which rows are refused, which days the records cover, and the file
   of limits are only tested.
