@@ -9,19 +9,29 @@ test "the sample's sheets read back as the same museum" {
   expect read_museum(texts[0], texts[1], texts[2]) == museum
 }
 
-// Returns the cells of the saved list's row for an object with this number, on this shelf.
-fn saved_row(number: Str, shelf: Str) -> List<Text> {
+// Returns the saved list's rows for these stays. The Hall reads 50% for all of 2 March 2026.
+fn saved_rows(stays: [Str]) -> List<List<Text>> {
+  readings = List.filled_by(24, hour => "2026-03-02 {hour.zero_pad(2)}:00,Main,Hall,50")
   museum = read_museum(
-    "{Sheet.readings.header}\n2026-03-02,Main,Hall,50",
-    "{Sheet.shelves.header}\n{number},Mask,Wood,Main,Hall,{shelf},2026-03-02,",
+    "{Sheet.readings.header}\n{readings.join("\n")}",
+    "{Sheet.shelves.header}\n{stays.join("\n")}",
     "{Sheet.limits.header}\nWood,45,60,10",
   )
   scores = lives_of(museum).map(life => score(life, museum.span(), Weights {}))
-  csv.rows(write_inspection_list(museum, scores, museum.span()), ',')[1]
+  csv.rows(write_inspection_list(museum, scores, museum.span()), ',')[1..]
 }
 
 test "a spreadsheet is kept from making a date or a number of a shelf or an accession number" {
   code = each("3-4", "1.10", "007", "2E3", "MAR12")
-  row = saved_row(code, code)
+  row = saved_rows(["{code},Mask,Wood,Main,Hall,{code},2026-03-02,"])[0]
   expect row[3] == "'{code}" and row[0] == "'{code}"
+}
+
+test "a move that's only planned doesn't send the inspector to another shelf" {
+  row = saved_rows([
+    "M1,Mask,Wood,Depot,Loft,C9,2031-01-01 00:00,",
+    "M1,Mask,Wood,Main,Hall,B2,2026-03-01 00:00,2026-03-05 00:00",
+    "M1,Mask,Wood,Main,Cellar,4,2026-03-05 00:00,2031-01-01 00:00",
+  ])[0]
+  expect row[2..4] == ["Hall (Main)", "'B2"]
 }
