@@ -1,13 +1,16 @@
 // Compares the whole way from three files to a ranking with a plain model of README.md's rules.
 // The model works from the made-up facts that the files are written from, hour by hour. It must
 // call none of the code that it checks.
+import csv
 import random
 import ./brush { Brush }
 import ./episodes { Chapter, episodes }
+import ./museum { Museum }
 import ./ranking { Weights, score }
 import ./reading { read_museum }
 import ./shortlist { lives_of, present_under, ranked_under }
 import ./span { Span }
+import ./writing { write_inspection_list }
 
 // The readings cover four days, across a new year. The histories run for a day more at each end.
 const dates: List<Text> = [
@@ -30,8 +33,11 @@ table Stuff | low: Int | high: Int | swing: Int {
   ivory     | 475      | 550       | 50
 }
 
-// `places` has an entry for each hour, from a day before the readings.
-data Thing { number: Text, stuff: Stuff, places: List<Place?> }
+type Shelf = top | bottom
+data Spot { place: Place, shelf: Shelf }
+
+// `spots` has an entry for each hour, from a day before the readings.
+data Thing { number: Text, stuff: Stuff, spots: List<Spot?> }
 
 data World { levels: Map<(Place, Int), Int>, things: List<Thing> }
 
@@ -54,18 +60,31 @@ fn make_levels(edit rng: random.Rng) -> Map<(Place, Int), Int> {
   levels
 }
 
+// Some things arrive late, even after the readings have ended.
 fn make_thing(edit rng: random.Rng, number: Str) -> Thing {
-  var places: List<Place?> = [Place.hall]
-  while places.size < measured_hours + 2 * margin {
-    place = Place.all.get(rng.below(Place.all.size + 1))
-    places.grow_by(1 + rng.below(if rng.chance(0.5) { 3 } else { 50 }), place)
+  arrival = if rng.chance(0.2) { rng.below(measured_hours + 2 * margin) } else { 0 }
+  var spots = List.filled<Spot?>(arrival, none)
+  spots.push(Spot { place: :hall, shelf: :top })
+  while spots.size < measured_hours + 2 * margin {
+    shelf = Shelf.all[rng.below(2)]
+    spot = Place.all.get(rng.below(Place.all.size + 1)).map(place => Spot { place, shelf })
+    spots.grow_by(1 + rng.below(if rng.chance(0.5) { 3 } else { 50 }), spot)
   }
 
-  places.truncate(measured_hours + 2 * margin)
-  Thing { number, stuff: Stuff.all[rng.below(2)], places }
+  spots.truncate(measured_hours + 2 * margin)
+  Thing { number, stuff: Stuff.all[rng.below(2)], spots }
 }
 
-fn Thing.place_at(self, hour: Int) -> Place? { @places[hour + margin] }
+fn make_world(edit rng: random.Rng) -> World {
+  things = List.filled_by(4, i => make_thing(edit rng, "N{i}"))
+  World { levels: make_levels(edit rng), things }
+}
+
+fn Thing.spot_at(self, hour: Int) -> Spot? { @spots[hour + margin] }
+
+fn Thing.place_at(self, hour: Int) -> Place? { @spot_at(hour)?.place }
+
+fn Place.full_name(self) -> Text { "{@room} ({@building})" }
 
 fn time_of(hour: Int) -> Text {
   "{dates[(hour + margin) / 24]} {((hour + margin) % 24).zero_pad(2)}:00"
@@ -114,19 +133,19 @@ fn shelves_file(edit rng: random.Rng, world: World) -> Text {
   var rows = List<Text>()
   for thing in world.things {
     var from = 0
-    for until in 1..=thing.places.size {
-      is_last = until == thing.places.size
-      if not is_last and thing.places[until] == thing.places[from] { continue }
-      if thing.places[from] is some(place) {
+    for until in 1..=thing.spots.size {
+      is_last = until == thing.spots.size
+      if not is_last and thing.spots[until] == thing.spots[from] { continue }
+      if thing.spots[from] is some(spot) {
         times = "{time_of(from - margin)},{if is_last { "" } else { time_of(until - margin) }}"
         names = retyped_cells(edit rng, [
           thing.number,
           "Pot",
           thing.stuff.name,
-          place.building,
-          place.room,
+          spot.place.building,
+          spot.place.room,
         ])
-        rows.push("{names},A,{times}")
+        rows.push("{names},{spot.shelf.name},{times}")
       }
 
       from = until
@@ -141,6 +160,10 @@ fn limits_file(edit rng: random.Rng) -> Text {
     it => "{it.name},{percent_of(it.low)},{percent_of(it.high)},{percent_of(it.swing)}"
   )
   shuffled(edit rng, "material,low,high,swing", rows)
+}
+
+fn open_files(edit rng: random.Rng, world: World) -> Museum {
+  read_museum(readings_file(edit rng, world), shelves_file(edit rng, world), limits_file(edit rng))
 }
 
 fn World.felt(self, thing: Thing, hour: Int) -> Int? {
@@ -190,13 +213,8 @@ fn World.figures(self, thing: Thing, hours: [Int], weights: Weights) -> Figures 
 
 test "files are lit, ranked and told as the plain model says" (seed: u64, weights: Weights) {
   var rng = random.new(seed)
-  things = List.filled_by(4, i => make_thing(edit rng, "N{i}"))
-  world = World { levels: make_levels(edit rng), things }
-  museum = read_museum(
-    readings_file(edit rng, world),
-    shelves_file(edit rng, world),
-    limits_file(edit rng),
-  )
+  world = make_world(edit rng)
+  (things, museum) = (world.things, open_files(edit rng, world))
 
   // Some days are brushed, perhaps in one room, and a material may be chosen.
   first_day = rng.below(4)
@@ -244,5 +262,29 @@ test "files are lit, ranked and told as the plain model says" (seed: u64, weight
     expect episodes(:swings, museum, life, period).size == figures.swings
     expect episodes(:stays, museum, life, period).sum(it => it.hours)
       == hours.count(hour => thing.place_at(hour) is not none)
+  }
+}
+
+// Returns the last hour that the thing spent on a shelf, up to the end of the readings.
+fn Thing.last_shelved(self) -> Int? {
+  for hour in reverse -margin..measured_hours {
+    if @spot_at(hour) is not none { return hour }
+  }
+
+  none
+}
+
+test "the saved list says where each thing was last, whichever day is brushed" (seed: u64) {
+  var rng = random.new(seed)
+  world = make_world(edit rng)
+  museum = open_files(edit rng, world)
+  day = rng.below(4)
+  period = Span { from: day * 24, until: (day + 1) * 24 }
+  scores = lives_of(museum).map(life => score(life, period, Weights {}))
+  rows = csv.rows(write_inspection_list(museum, scores, period), ',')
+  for thing in world.things {
+    row = rows.first_where(it => it[0] == "'{thing.number}") else panic("every thing is listed")
+    spot = thing.spot_at(thing.last_shelved() else 0)
+    expect row[2..4] == [spot?.place.full_name() else "", spot?.shelf.name else ""]
   }
 }
