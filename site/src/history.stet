@@ -39,6 +39,23 @@ pub fn History.room_at(self, hour: Int) -> Size? {
   @stay_at(hour)?.room
 }
 
+// The latest stay that has begun by this hour, even if it has ended.
+pub fn History.last_stay_by(self, hour: Int) -> Stay? {
+  claim (result is none) == every stay in @stays { hour < stay.span.from }
+  claim if result is some(last) {
+    @stays.has(last)
+      and last.span.from <= hour
+      and every stay in @stays { not (last.span.from < stay.span.from <= hour) }
+  }
+
+  // Nobody is sent to one shelf while the object is on another.
+  claim every stay in @stays {
+    if stay.span.from <= hour < stay.span.until { result == stay }
+  }
+
+  @stays.filter(stay => stay.span.from <= hour).max_by(stay => stay.span.from)
+}
+
 // The room that the object had most recently left by this hour.
 pub fn History.room_before(self, hour: Int) -> Size? {
   claim (result is none) == every stay in @stays { hour < stay.span.until }

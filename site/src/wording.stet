@@ -18,11 +18,13 @@ pub fn hours(count: Int) -> Text { "{count.with_commas()} h" }
 
 pub fn allowed_range(limits: Limits) -> Text { "{decimal(limits.low)}–{percent(limits.high)}" }
 
+pub fn full_room_name(room: Room) -> Text { "{room.name} ({room.building})" }
+
 // As in "Cellar", or "Cellar (Depot)" if another building has one too.
 pub fn room_name(rooms: [Room], position: Size) -> Text {
   room = rooms[position]
   has_namesake = rooms.count(other => other.name == room.name) > 1
-  if has_namesake { "{room.name} ({room.building})" } else { room.name }
+  if has_namesake { full_room_name(room) } else { room.name }
 }
 
 table verdict_words(verdict: Verdict) -> Str {

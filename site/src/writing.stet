@@ -1,11 +1,12 @@
 // Writes CSV files: a museum's sheets, as a pattern for people's own, and a list to inspect from.
 import csv
 import ./calendar { Calendar }
+import ./history { History }
 import ./museum { Museum }
 import ./ranking { Score }
 import ./sheets { Sheet }
 import ./span { Span }
-import ./wording { decimal }
+import ./wording { decimal, full_room_name }
 
 pub fn write_sheet(museum: Museum, sheet: Sheet) -> Text {
   var writer = csv.Writer.for_people(',')
@@ -67,7 +68,6 @@ const list_header = [
   "hours unknown", "swings", "points",
 ]
 
-// Whoever inspects an object has to find it, so each row has its latest shelf, whatever the period.
 pub fn write_inspection_list(museum: Museum, ranked: [Score], period: Span) -> Text {
   days = Calendar { first_day: museum.first_day }.days(period)
 
@@ -77,16 +77,7 @@ pub fn write_inspection_list(museum: Museum, ranked: [Score], period: Span) -> T
   writer.end_row()
   for score in ranked {
     object = museum.objects[score.object]
-    latest =
-      object.history.stays.max_by(stay => stay.span.from) else panic("an object comes from a stay")
-    room = museum.rooms[latest.room]
-    words: List<Text> = [
-      object.number,
-      object.name,
-      "{room.name} ({room.building})",
-      latest.shelf,
-      days,
-    ]
+    words = [object.number, object.name] + whereabouts(museum, object.history) + [days]
     figures: List<Int> = [
       score.hours.within,
       score.hours.outside(),
@@ -99,4 +90,11 @@ pub fn write_inspection_list(museum: Museum, ranked: [Score], period: Span) -> T
 
   // Excel needs this mark to read the file as UTF-8.
   "\u{feff}{writer.take_text()}"
+}
+
+// Whoever inspects an object has to find it, so this goes by the end of the records, whatever the
+// period.
+fn whereabouts(museum: Museum, history: History) -> List<Text> {
+  last = history.last_stay_by(museum.span().until - 1) else return ["", ""]
+  [full_room_name(museum.rooms[last.room]), last.shelf]
 }
