@@ -79,8 +79,9 @@ refused.
   if any of its hours is unknown, even if the object spent them elsewhere.
 - An object with a blank `until` stays on that shelf for good, so no later stay can follow it.
 - The saved list's "last room" and "last shelf" are those of the latest stay that has begun by the
-  last hour of the records, whatever is brushed. They're blank if none has. Today's date plays no
-  part.
+  last hour of the records, whatever is brushed. They're blank if none has. "Until" is that stay's
+  end, if it has one. "Later moves" has every stay that begins after that hour, earliest first, as
+  in `2026-03-05 00:00 Cellar (Main), shelf 4`. Today's date plays no part.
 - An hour outside limits scores 2 points, an unknown hour 1, and a swing 48. Those weights and the
   sample's limits are made up, and aren't conservation advice. A weight can be changed, but not to 0.
   How far outside the limits an hour was is shown, and isn't scored.

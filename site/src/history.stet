@@ -1,6 +1,9 @@
 // An object's shelf history says where it was kept, and when.
 import ./span { Span }
 
+// A stay with no end lasts until this hour, which is later than any date.
+pub const forever = 1_000_000_000
+
 // `room` is a position in the museum's list of rooms.
 pub data Stay { room: Size, shelf: Text, span: Span }
 
@@ -54,6 +57,14 @@ pub fn History.last_stay_by(self, hour: Int) -> Stay? {
   }
 
   @stays.filter(stay => stay.span.from <= hour).max_by(stay => stay.span.from)
+}
+
+// The stays that begin after this hour, earliest first.
+pub fn History.stays_after(self, hour: Int) -> List<Stay> {
+  claim is_permutation(result, @stays.filter(stay => hour < stay.span.from))
+  claim every i in 1..result.size { result[i - 1].span.from <= result[i].span.from }
+
+  @stays.filter(stay => stay.span.from > hour).sorted_by(stay => stay.span.from)
 }
 
 // The room that the object had most recently left by this hour.

@@ -265,16 +265,31 @@ test "files are lit, ranked and told as the plain model says" (seed: u64, weight
   }
 }
 
-// Returns the last hour that the thing spent on a shelf, up to the end of the readings.
-fn Thing.last_shelved(self) -> Int? {
+// Returns the last room and shelf that the thing had by the end of the readings, and when it left.
+fn Thing.last_stay(self) -> List<Text> {
   for hour in reverse -margin..measured_hours {
-    if @spot_at(hour) is not none { return hour }
+    spot = @spot_at(hour) else continue
+    left = @spots[hour + margin..].find_where(later => later != spot)
+    return [spot.place.full_name(), spot.shelf.name, left.map(it => time_of(hour + it)) else ""]
   }
 
-  none
+  ["", "", ""]
 }
 
-test "the saved list says where each thing was last, whichever day is brushed" (seed: u64) {
+fn Thing.later_moves(self) -> Text {
+  var moves = List<Text>()
+  for hour in measured_hours..measured_hours + margin {
+    if @spot_at(hour) is some(spot) and @spot_at(hour - 1) != spot {
+      moves.push("{time_of(hour)} {spot.place.full_name()}, shelf {spot.shelf.name}")
+    }
+  }
+
+  moves.join("; ")
+}
+
+test "the saved list says where each thing was last and goes next, whatever is brushed" (
+  seed: u64,
+) {
   var rng = random.new(seed)
   world = make_world(edit rng)
   museum = open_files(edit rng, world)
@@ -284,7 +299,6 @@ test "the saved list says where each thing was last, whichever day is brushed" (
   rows = csv.rows(write_inspection_list(museum, scores, period), ',')
   for thing in world.things {
     row = rows.first_where(it => it[0] == "'{thing.number}") else panic("every thing is listed")
-    spot = thing.spot_at(thing.last_shelved() else 0)
-    expect row[2..4] == [spot?.place.full_name() else "", spot?.shelf.name else ""]
+    expect row[2..5] == thing.last_stay() and row[5] == thing.later_moves()
   }
 }

@@ -2,15 +2,12 @@
 // any guess could charge an object with a room that it wasn't in.
 import time
 import unicode
-import ./history { History, Stay }
+import ./history { History, Stay, forever }
 import ./museum {
   DayCount, Humidity, Limits, Material, Museum, Object, Room, max_days, max_objects,
 }
 import ./sheets { Problem, Row, Sheet }
 import ./span { Span, hours_a_day }
-
-// A stay with no end lasts until this hour, which is later than any date.
-const forever = 1_000_000_000
 
 pub fn read_museum(readings: Str, shelves: Str, limits: Str) -> Museum fails Problem {
   var museum = empty_museum(read_extent(readings))

@@ -1,7 +1,7 @@
 // Writes CSV files: a museum's sheets, as a pattern for people's own, and a list to inspect from.
 import csv
 import ./calendar { Calendar }
-import ./history { History }
+import ./history { History, Stay, forever }
 import ./museum { Museum }
 import ./ranking { Score }
 import ./sheets { Sheet }
@@ -64,8 +64,8 @@ fn write_limits(edit writer: csv.Writer, museum: Museum) {
 }
 
 const list_header = [
-  "object", "name", "last room", "last shelf", "period", "hours within", "hours outside",
-  "hours unknown", "swings", "points",
+  "object", "name", "last room", "last shelf", "until", "later moves", "period", "hours within",
+  "hours outside", "hours unknown", "swings", "points",
 ]
 
 pub fn write_inspection_list(museum: Museum, ranked: [Score], period: Span) -> Text {
@@ -95,6 +95,17 @@ pub fn write_inspection_list(museum: Museum, ranked: [Score], period: Span) -> T
 // Whoever inspects an object has to find it, so this goes by the end of the records, whatever the
 // period.
 fn whereabouts(museum: Museum, history: History) -> List<Text> {
-  last = history.last_stay_by(museum.span().until - 1) else return ["", ""]
-  [full_room_name(museum.rooms[last.room]), last.shelf]
+  last_hour = museum.span().until - 1
+  moves = history.stays_after(last_hour).map(stay => describe_move(museum, stay)).join("; ")
+  last = history.last_stay_by(last_hour) else return ["", "", "", moves]
+  calendar = Calendar { first_day: museum.first_day }
+  until = if last.span.until == forever { "" } else { calendar.timestamp(last.span.until) }
+  [full_room_name(museum.rooms[last.room]), last.shelf, until, moves]
+}
+
+// As in "2026-03-05 00:00 Cellar (Main), shelf 4".
+fn describe_move(museum: Museum, stay: Stay) -> Text {
+  start = Calendar { first_day: museum.first_day }.timestamp(stay.span.from)
+  shelf = if stay.shelf.is_empty() { "" } else { ", shelf {stay.shelf}" }
+  "{start} {full_room_name(museum.rooms[stay.room])}{shelf}"
 }

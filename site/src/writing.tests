@@ -33,5 +33,25 @@ test "a move that's only planned doesn't send the inspector to another shelf" {
     "M1,Mask,Wood,Main,Hall,B2,2026-03-01 00:00,2026-03-05 00:00",
     "M1,Mask,Wood,Main,Cellar,4,2026-03-05 00:00,2031-01-01 00:00",
   ])[0]
-  expect row[2..4] == ["Hall (Main)", "'B2"]
+  expect row[2..6] == [
+    "Hall (Main)",
+    "'B2",
+    "2026-03-05 00:00",
+    "2026-03-05 00:00 Cellar (Main), shelf 4; 2031-01-01 00:00 Loft (Depot), shelf C9",
+  ]
+}
+
+test "an object that left long ago is listed with the end of its stay, and its unknown hours" {
+  row = saved_rows(["D1,Drum,Wood,Main,Hall,B2,1990-01-01,1999-01-01"])[0]
+  expect row[2..]
+    == ["Hall (Main)", "'B2", "1999-01-01 00:00", "", "2 Mar 2026", "0", "0", "24", "0", "24"]
+}
+
+test "a stay that begins in the last hour of the records is the last, and one after it is a move" {
+  rows = saved_rows([
+    "B1,Bowl,Wood,Main,Hall,,2026-03-03 00:00,",
+    "C1,Cup,Wood,Main,Hall,A,2026-03-02 23:00,",
+  ])
+  expect rows[0][2..6] == ["", "", "", "2026-03-03 00:00 Hall (Main)"]
+  expect rows[1][2..6] == ["Hall (Main)", "A", "", ""]
 }
