@@ -82,6 +82,8 @@ refused.
   last hour of the records, whatever is brushed. They're blank if none has. "Until" is that stay's
   end, if it has one. "Later moves" has every stay that begins after that hour, earliest first, as
   in `2026-03-05 00:00 Cellar (Main), shelf 4`. Today's date plays no part.
+- Every saved row gives the period, the brushed room with its building, and the chosen material, or
+  "All rooms" and "All materials".
 - An hour outside limits scores 2 points, an unknown hour 1, and a swing 48. Those weights and the
   sample's limits are made up, and aren't conservation advice. A weight can be changed, but not to 0.
   How far outside the limits an hour was is shown, and isn't scored.

@@ -296,7 +296,7 @@ test "the saved list says where each thing was last and goes next, whatever is b
   day = rng.below(4)
   period = Span { from: day * 24, until: (day + 1) * 24 }
   scores = lives_of(museum).map(life => score(life, period, Weights {}))
-  rows = csv.rows(write_inspection_list(museum, scores, period), ',')
+  rows = csv.rows(write_inspection_list(museum, scores, period, none, none), ',')
   for thing in world.things {
     row = rows.first_where(it => it[0] == "'{thing.number}") else panic("every thing is listed")
     expect row[2..5] == thing.last_stay() and row[5] == thing.later_moves()

@@ -63,21 +63,34 @@ fn write_limits(edit writer: csv.Writer, museum: Museum) {
   }
 }
 
-const list_header = [
-  "object", "name", "last room", "last shelf", "until", "later moves", "period", "hours within",
-  "hours outside", "hours unknown", "swings", "points",
+// Without its format, a spreadsheet would make a date of shelf 3-4, and 1895.1 of object 1895.10.
+const list_columns: List<(Text, csv.ColumnFormat)> = [
+  ("object", :codes), ("name", :words), ("last room", :words), ("last shelf", :codes),
+  ("until", :general), ("later moves", :general), ("period", :general), ("room chosen", :words),
+  ("material chosen", :words), ("hours within", :general), ("hours outside", :general),
+  ("hours unknown", :general), ("swings", :general), ("points", :general),
 ]
 
-pub fn write_inspection_list(museum: Museum, ranked: [Score], period: Span) -> Text {
-  days = Calendar { first_day: museum.first_day }.days(period)
+// Each row says how the ranking was narrowed, so that part of a collection can't pass for all.
+pub fn write_inspection_list(
+  museum: Museum,
+  ranked: [Score],
+  period: Span,
+  room: Size?,
+  material: Size?,
+) -> Text {
+  scope: List<Text> = [
+    Calendar { first_day: museum.first_day }.days(period),
+    room.map(it => full_room_name(museum.rooms[it])) else "All rooms",
+    material.map(it => museum.materials[it].name) else "All materials",
+  ]
 
-  // Otherwise a spreadsheet would make a date of shelf 3-4, and 1895.1 of object 1895.10.
-  var writer = csv.Writer.for_people(',', [:codes, :words, :words, :codes])
-  for column in list_header { writer.write_cell(column) }
+  var writer = csv.Writer.for_people(',', list_columns.map(column => column.1))
+  for (title, _) in list_columns { writer.write_cell(title) }
   writer.end_row()
   for score in ranked {
     object = museum.objects[score.object]
-    words = [object.number, object.name] + whereabouts(museum, object.history) + [days]
+    words = [object.number, object.name] + whereabouts(museum, object.history) + scope
     figures: List<Int> = [
       score.hours.within,
       score.hours.outside(),

@@ -18,7 +18,7 @@ fn saved_rows(stays: [Str]) -> List<List<Text>> {
     "{Sheet.limits.header}\nWood,45,60,10",
   )
   scores = lives_of(museum).map(life => score(life, museum.span(), Weights {}))
-  csv.rows(write_inspection_list(museum, scores, museum.span()), ',')[1..]
+  csv.rows(write_inspection_list(museum, scores, museum.span(), none, none), ',')[1..]
 }
 
 test "a spreadsheet is kept from making a date or a number of a shelf or an accession number" {
@@ -43,8 +43,10 @@ test "a move that's only planned doesn't send the inspector to another shelf" {
 
 test "an object that left long ago is listed with the end of its stay, and its unknown hours" {
   row = saved_rows(["D1,Drum,Wood,Main,Hall,B2,1990-01-01,1999-01-01"])[0]
-  expect row[2..]
-    == ["Hall (Main)", "'B2", "1999-01-01 00:00", "", "2 Mar 2026", "0", "0", "24", "0", "24"]
+  expect row[2..] == [
+    "Hall (Main)", "'B2", "1999-01-01 00:00", "", "2 Mar 2026", "All rooms", "All materials", "0",
+    "0", "24", "0", "24",
+  ]
 }
 
 test "a stay that begins in the last hour of the records is the last, and one after it is a move" {

@@ -41,7 +41,9 @@ fn entry_for(score: Score) -> Entry {
 }
 
 fn save_list() {
-  text = write_inspection_list(records.museum, focus.ranked, focus.period)
+  text = write_inspection_list(
+    records.museum, focus.ranked, focus.period, focus.brushed_room, focus.material,
+  )
   Files.download(File([text], "inspection-list.csv"))
 }
 

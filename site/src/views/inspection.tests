@@ -1,5 +1,6 @@
-import test_tabs { css, open_tab }
-import ./small_museum { open_files, open_small_museum, ranking, shelves }
+import csv
+import test_tabs { BrowserTab, css, open_tab }
+import ./small_museum { drag, open_files, open_small_museum, ranking, shelves }
 
 with test_tabs
 
@@ -59,9 +60,27 @@ test "the saved list has the brushed ranking, and where each object is now" {
   tab.click("Dampest week")
   tab.click("Save")
   expect tab.downloads()[0].text().lines()[1..] == [
-    `"'M1","Mask","Gallery (Main)","'G2","","","2 Mar – 8 Mar 2026","108","40","20","3","244"`,
-    `"'B1","Boat","Cellar (Main)","'C2","","","2 Mar – 8 Mar 2026","96","42","30","0","114"`,
+    `"'M1","Mask","Gallery (Main)","'G2","","","2 Mar – 8 Mar 2026","Cellar (Main)","All materials","108","40","20","3","244"`,
+    `"'B1","Boat","Cellar (Main)","'C2","","","2 Mar – 8 Mar 2026","Cellar (Main)","All materials","96","42","30","0","114"`,
   ]
+}
+
+// Saves the list, and returns each row's room chosen and material chosen.
+fn save_choices(tab: BrowserTab) -> List<Text> {
+  tab.click("Save")
+  saved = tab.downloads().last() else panic("it was just saved")
+  csv.rows(saved.text(), ',')[1..].map(row => "{row[7]}, {row[8]}")
+}
+
+test "every saved row says which room and material were chosen" {
+  tab = open_small_museum()
+  expect save_choices(tab) == List.filled<Text>(4, "All rooms, All materials")
+  drag(tab, ".calendar .plot", 30, 100)
+  tab.click("Iron 20–40%")
+  expect save_choices(tab) == ["All rooms, Iron", "All rooms, Iron"]
+  drag(tab, "#room-1 .plot", 30, 100)
+  tab.click("Wood 45–60%")
+  expect save_choices(tab) == ["Cellar (Main), Wood", "Cellar (Main), Wood"]
 }
 
 test "a weight that's typed just before Save is in the saved list" {
