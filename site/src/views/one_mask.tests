@@ -1,0 +1,42 @@
+// The owner's own cases. They follow a wooden mask and the Hall's readings, from 2 March 2026.
+import test_tabs { BrowserTab, css, open_tab }
+import ../sheets { Sheet }
+import ./small_museum { open_sheets, ranking }
+
+with test_tabs
+
+// `hall` has each reading, and for how many hours it holds.
+fn open_mask(hall: [(Str, Size)], stays: [Str] = ["Main,Hall,B2,2026-03-01,"]) -> BrowserTab {
+  var readings = Text(Sheet.readings.header)
+  for hour, level in hall.flat_map(((level, hours)) => List.filled(hours, level)) {
+    readings.add("\n2026-03-0{2 + hour / 24} {(hour % 24).zero_pad(2)}:00,Main,Hall,{level}")
+  }
+
+  shelves = "{Sheet.shelves.header}\n{stays.map(stay => "M1,Mask,Wood,{stay}").join("\n")}"
+  tab = open_tab("/")
+  open_sheets(tab, readings, shelves, "{Sheet.limits.header}\nWood,45,60,10")
+  tab
+}
+
+fn diary_swings(tab: BrowserTab) -> List<Text> {
+  tab.click(css(".diary [role=tab]:nth-child(2)"))
+  tab.texts(css(".diary tr:has(.row-link)"))
+}
+
+const before_trip = "Main,Hall,B2,2026-03-01,2026-03-02 10:00"
+const trip = "Depot,Loft,C9,2026-03-02 10:00,2026-03-02 14:00"
+const after_trip = "Main,Hall,B2,2026-03-02 14:00,"
+
+test "a trip out and back is a move, though nothing was measured on the way" {
+  tab = open_mask([("50", 10), ("65", 14)], stays: [before_trip, trip, after_trip])
+  expect diary_swings(tab) == ["+15% across a move Hall → Loft → Hall 2 Mar 2026 09:00 6"]
+  expect ranking(tab) == ["1 Mask 9 h 5 h 1 71"]
+  expect tab.texts(css(".figures .within dt + dd")) == ["10 h"]
+  expect tab.texts(css(".figures .swing")) == ["Sudden swings 1 1 across a move"]
+}
+
+test "a hole between two stays in one room is only a gap" {
+  tab = open_mask([("50", 10), ("65", 14)], stays: [before_trip, after_trip])
+  expect diary_swings(tab) == ["+15% across a gap Hall 2 Mar 2026 09:00 5"]
+  expect ranking(tab) == ["1 Mask 10 h 4 h 1 72"]
+}
