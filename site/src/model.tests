@@ -199,6 +199,12 @@ fn World.swings(self, thing: Thing) -> List<(Int, Int)> {
   swings
 }
 
+fn World.cause(self, thing: Thing, first: Int, last: Int) -> Text {
+  hours = List.filled_by(last - first + 1, i => first + i)
+  if Set.of(hours.filter_map(hour => thing.place_at(hour))).size > 1 { return "move" }
+  if hours.any(hour => @felt(thing, hour) is none) { "gap" } else { "room" }
+}
+
 data Figures { number: Text, damp: Int, dry: Int, unknown: Int, swings: Int, points: Int }
 
 fn World.figures(self, thing: Thing, hours: [Int], weights: Weights) -> Figures {
@@ -257,6 +263,10 @@ test "files are lit, ranked and told as the plain model says" (seed: u64, weight
   for position, thing in in_order {
     (life, figures) = (lives[position], world.figures(thing, hours, weights))
     expect life.swings.map(it => (Int(it.start.hour), Int(it.end.hour))) == world.swings(thing)
+    for swing in life.swings {
+      expect swing.cause.name == world.cause(thing, swing.start.hour, swing.end.hour)
+    }
+
     expect episodes(:spells, museum, life, period).sum(it => it.hours) == figures.damp + figures.dry
     expect episodes(:gaps, museum, life, period).sum(it => it.hours) == figures.unknown
     expect episodes(:swings, museum, life, period).size == figures.swings

@@ -1,5 +1,6 @@
 // Gives each of a museum's objects its own life, and chooses which of them are lit and ranked.
 import ./brush { Brush }
+import ./history { History }
 import ./museum { Museum }
 import ./ranking { Life, Score, rank }
 import ./splice { Measurements, splice }
@@ -14,6 +15,13 @@ pub fn lives_of(museum: Museum) -> List<Life> {
       and result[position].limits == museum.materials[object.material].limits
   }
 
+  // A swing is across a move just if the shelf history says so, whatever the sensors did.
+  claim every position, object in museum.objects {
+    every swing in result[position].swings {
+      (swing.cause == :move) == is_in_two_rooms(object.history, swing.start.hour, swing.end.hour)
+    }
+  }
+
   measurements = Measurements(museum.rooms.size)
   List.filled_by(museum.objects.size, position => life_of(museum, position, measurements))
 }
@@ -22,6 +30,14 @@ fn life_of(museum: Museum, position: Size, measurements: Measurements) -> Life {
   object = museum.objects[position]
   record = splice(museum.rooms, object.history, museum.span().until)
   Life(position, measurements.share(record), museum.materials[object.material].limits)
+}
+
+spec fn is_in_two_rooms(history: History, first: Int, last: Int) -> Bool {
+  any one in first..=last {
+    any other in first..=last {
+      history.room_at(one) is some(here) and history.room_at(other) is some(there) and here != there
+    }
+  }
 }
 
 // Returns the objects that the brush lights up.
