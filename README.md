@@ -75,8 +75,9 @@ refused.
   starts at the latest reading that it's too far from. The swing goes on for as long as each next
   reading is further the same way, and ends where the humidity holds or turns. So an unbroken rise
   or fall never counts twice. The next swing can start no earlier than that end.
-- A swing is "across a move" if it was measured in more than one room. Otherwise it's "across a gap"
-  if any of its hours is unknown, even if the object spent them elsewhere.
+- A swing is "across a move" if the shelf history puts the object in more than one room between the
+  swing's first hour and its last, measured there or not. Another shelf in the same room isn't a
+  move. Otherwise it's "across a gap" if any of its hours is unknown.
 - An object with a blank `until` stays on that shelf for good, so no later stay can follow it.
 - The saved list's "last room" and "last shelf" are those of the latest stay that has begun by the
   last hour of the records, whatever is brushed. They're blank if none has. "Until" is that stay's

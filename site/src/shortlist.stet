@@ -1,9 +1,11 @@
 // Gives each of a museum's objects its own life, and chooses which of them are lit and ranked.
 import ./brush { Brush }
 import ./history { History }
-import ./museum { Museum }
+import ./museum { Museum, Room }
 import ./ranking { Life, Score, rank }
 import ./splice { Measurements, splice }
+
+part proofs/shortlist
 
 pub fn lives_of(museum: Museum) -> List<Life> {
   claim result.size == museum.objects.size
@@ -29,7 +31,9 @@ pub fn lives_of(museum: Museum) -> List<Life> {
 fn life_of(museum: Museum, position: Size, measurements: Measurements) -> Life {
   object = museum.objects[position]
   record = splice(museum.rooms, object.history, museum.span().until)
-  Life(position, measurements.share(record), museum.materials[object.material].limits)
+  life = Life(position, measurements.share(record), museum.materials[object.material].limits)
+  proof moves_follow_history(museum.rooms, object.history, museum.span().until, life)
+  life
 }
 
 spec fn is_in_two_rooms(history: History, first: Int, last: Int) -> Bool {

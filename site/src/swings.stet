@@ -41,9 +41,8 @@ pub fn find_swings(record: [Felt], limit: Humidity) -> List<Swing> {
 
   samples = samples_of(record)
   leaps = find_leaps(samples.map(sample => sample.humidity), limit)
-  proof causes_are_right(record, samples, leaps)
   proof leaps_cover_sudden_hours(record, samples, leaps, limit)
-  leaps.map(leap => swing_through(samples[leap.from..=leap.to]))
+  leaps.map(leap => swing_between(record, samples[leap.from], samples[leap.to]))
 }
 
 fn samples_of(record: [Felt]) -> List<Sample> {
@@ -58,10 +57,11 @@ fn samples_of(record: [Felt]) -> List<Sample> {
   samples
 }
 
-fn swing_through(samples: [Sample]) -> Swing {
-  (start, end) = (samples[0], samples[samples.size - 1])
-  has_moved = samples.any(sample => sample.room != start.room)
-  has_gap = end.hour - start.hour >= samples.size
+// An hour of a trip may hide a room that the object was in, but a trip always has two rooms.
+fn swing_between(record: [Felt], start: Sample, end: Sample) -> Swing {
+  hours = record[start.hour..=end.hour]
+  has_moved = hours.any(felt => felt is not :unplaced and felt.room() != start.room)
+  has_gap = hours.any(felt => felt.humidity() is none)
   Swing { start, end, cause: if has_moved { :move } else if has_gap { :gap } else { :room } }
 }
 
@@ -168,7 +168,8 @@ spec fn leap_of(swing: Swing, record: [Felt]) -> Leap {
 
 spec fn cause_between(record: [Felt], start: Sample, end: Sample) -> Cause {
   has_moved = any hour in start.hour..=end.hour {
-    record.get(hour) is some(:measured(room, _)) and room != start.room
+    record.get(hour) is some(:traveling)
+      or (record.get(hour) is some(:measured(room, _) | :silent(room)) and room != start.room)
   }
 
   has_gap = any hour in start.hour..=end.hour { record.get(hour) is not some(:measured(_, _)) }

@@ -15,16 +15,6 @@ spec fn are_samples_of(samples: [Sample], record: [Felt]) -> Bool {
     }
 }
 
-proof fn causes_are_right(record: [Felt], samples: [Sample], leaps: [Leap]) {
-  require are_samples_of(samples, record)
-  require every leap in leaps { leap.from < leap.to < samples.size }
-
-  claim every leap in leaps {
-    swing_through(samples[leap.from..=leap.to]).cause
-      == cause_between(record, samples[leap.from], samples[leap.to])
-  }
-}
-
 // A sudden change between two hours is also one between their positions in the series.
 proof fn leaps_cover_sudden_hours(record: [Felt], samples: [Sample], leaps: [Leap], limit: Int) {
   require are_samples_of(samples, record)

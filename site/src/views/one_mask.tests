@@ -35,6 +35,21 @@ test "a trip out and back is a move, though nothing was measured on the way" {
   expect tab.texts(css(".figures .swing")) == ["Sudden swings 1 1 across a move"]
 }
 
+test "a trip is a move even if its only hour is that of the arrival" {
+  short_trip = "Depot,Loft,C9,2026-03-02 10:00,2026-03-02 11:00"
+  tab = open_mask([("50", 10), ("65", 14)], stays: [
+    before_trip,
+    short_trip,
+    "Main,Hall,B2,2026-03-02 11:00,",
+  ])
+  expect diary_swings(tab) == ["+15% across a move Hall 2 Mar 2026 09:00 3"]
+}
+
+test "another shelf in the same room isn't a move" {
+  tab = open_mask([("50", 10), ("65", 14)], stays: [before_trip, "Main,Hall,B3,2026-03-02 10:00,"])
+  expect diary_swings(tab) == ["+15% where it stood Hall 2 Mar 2026 09:00 1"]
+}
+
 test "a hole between two stays in one room is only a gap" {
   tab = open_mask([("50", 10), ("65", 14)], stays: [before_trip, after_trip])
   expect diary_swings(tab) == ["+15% across a gap Hall 2 Mar 2026 09:00 5"]
