@@ -23,6 +23,35 @@ fn diary_swings(tab: BrowserTab) -> List<Text> {
   tab.texts(css(".diary tr:has(.row-link)"))
 }
 
+test "a rise that pauses is one swing, in the figures, the diary, the chart and the saved list" {
+  pause = each("52", "51.5")
+  tab = open_mask([("40", 1), ("52", 1), (pause, 1), ("64", 21)])
+  expect ranking(tab) == ["1 Mask 22 h 0 h 1 92"]
+  expect diary_swings(tab) == ["+24% where it stood Hall 2 Mar 2026 00:00 3"]
+  expect tab.attribute(css(".felt .swing"), "d")
+    == "M0.5 -400L1.5 -520L2.5 -{if pause == "52" { 520 } else { 515 }}L3.5 -640"
+  tab.click("Save")
+  expect tab.downloads()[0].text().lines()[1].ends_with(`,"2","22","0","1","92"`)
+}
+
+test "a rise, a fall and a rise are three swings" {
+  tab = open_mask([("40", 1), ("52", 1), ("40", 1), ("52", 21)])
+  expect ranking(tab) == ["1 Mask 2 h 0 h 3 148"]
+}
+
+test "a pause of 24 hours joins two rises" {
+  tab = open_mask([("40", 1), ("52", 25), ("64", 22)])
+  expect diary_swings(tab) == ["+24% where it stood Hall 2 Mar 2026 00:00 26"]
+}
+
+test "a pause of 25 hours doesn't join them, even if some of it wasn't measured" {
+  tab = open_mask([("40", 1), ("52", 9), (each("52", ""), 10), ("52", 7), ("64", 21)])
+  expect diary_swings(tab) == [
+    "+12% where it stood Hall 2 Mar 2026 00:00 1",
+    "+12% where it stood Hall 3 Mar 2026 02:00 1",
+  ]
+}
+
 const before_trip = "Main,Hall,B2,2026-03-01,2026-03-02 10:00"
 const trip = "Depot,Loft,C9,2026-03-02 10:00,2026-03-02 14:00"
 const after_trip = "Main,Hall,B2,2026-03-02 14:00,"
