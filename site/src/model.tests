@@ -172,8 +172,8 @@ fn World.felt(self, thing: Thing, hour: Int) -> Int? {
   @levels.get((place, hour))
 }
 
-// Returns the first and last hour of each swing.
-fn World.swings(self, thing: Thing) -> List<(Int, Int)> {
+// Returns the first and last hour of each swing, before any are joined.
+fn World.unjoined_swings(self, thing: Thing) -> List<(Int, Int)> {
   hours =
     List.filled_by(measured_hours, hour => Int(hour)).filter(hour => @felt(thing, hour) is not none)
   levels = hours.filter_map(hour => @felt(thing, hour))
@@ -194,6 +194,19 @@ fn World.swings(self, thing: Thing) -> List<(Int, Int)> {
     }
 
     now += 1
+  }
+
+  swings
+}
+
+fn World.swings(self, thing: Thing) -> List<(Int, Int)> {
+  parts = @unjoined_swings(thing)
+  rises = parts.map(((first, last)) => (@felt(thing, first) else 0) < (@felt(thing, last) else 0))
+  var swings = copy parts
+  for i in reverse 1..parts.size {
+    if rises[i] == rises[i - 1] and parts[i].0 - parts[i - 1].1 <= 24 {
+      swings[i - 1].1 = swings.remove(i).1
+    }
   }
 
   swings

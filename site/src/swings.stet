@@ -36,6 +36,12 @@ pub fn find_swings(record: [Felt], limit: Humidity) -> List<Swing> {
 
   claim every i in 1..result.size { result[i - 1].end.hour <= result[i].start.hour }
 
+  // No rise or fall is charged again for pausing, unless the pause is longer than a day.
+  claim every i in 1..result.size {
+    (result[i - 1].change() > 0) != (result[i].change() > 0)
+      or result[i].start.hour - result[i - 1].end.hour > 24
+  }
+
   // No silence or trip can hide a sudden change, however long it lasts.
   claim covers_sudden_changes(result, record, limit)
 
