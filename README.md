@@ -75,6 +75,10 @@ refused.
   starts at the latest reading that it's too far from. The swing goes on for as long as each next
   reading is further the same way, and ends where the humidity holds or turns. So an unbroken rise
   or fall never counts twice. The next swing can start no earlier than that end.
+- Then, where a swing goes the same way as the one just before it, and starts at most 24 hours after
+  that one ends, the two are a single swing, from the first's start to the second's end. Longer
+  chains join too. These 24 hours go by the clock, measured or not, so a long silence never joins
+  two swings.
 - A swing is "across a move" if the shelf history puts the object in more than one room between the
   swing's first hour and its last, measured there or not. Another shelf in the same room isn't a
   move. Otherwise it's "across a gap" if any of its hours is unknown.

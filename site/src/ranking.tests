@@ -1,3 +1,5 @@
+import ./museum { Humidity }
+
 const wood = Limits { low: 450, high: 600, swing: 100 }
 
 // It starts out safe, is moved to a damp room for two hours, and then that room's sensor stops.
@@ -14,6 +16,12 @@ test "a period has only its own hours, and the swings that touch it" {
   expect score(mask(), Span { from: 0, until: 1 }, Weights {}).points == 48
   expect score(mask(), Span { from: 1, until: 2 }, Weights {}).points == 50
   expect score(mask(), Span { from: 2, until: 4 }, Weights {}).points == 3
+}
+
+test "a joined swing counts in a period that has only its pause" {
+  levels: List<Humidity> = [450, 560, 560, 560, 670]
+  life = Life(0, levels.map(it => Felt.measured(0, it)), wood)
+  expect score(life, Span { from: 2, until: 3 }, Weights {}).swings == 1
 }
 
 test "every swing in a period is counted, however many there are, by the material's own limit" {

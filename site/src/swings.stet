@@ -1,8 +1,11 @@
 // Finds the sudden swings in an object's record.
 //
-// A swing is a change of more than the material's limit within 24 measured hours, and it lasts for
+// A leap is a change of more than the material's limit within 24 measured hours, and it lasts for
 // as long as each reading carries it further. The clock stops while nothing is measured, since
 // there's no evidence that a change during a gap was gentle.
+//
+// A swing is a leap, or a chain of leaps that go the same way with at most 24 hours between them.
+// There the clock never stops, so that a long silence can't make one swing of two.
 import ./museum { Humidity }
 import ./span { Span }
 import ./splice { Felt }
@@ -10,12 +13,16 @@ import ./splice { Felt }
 part proofs/swings
 
 const swing_window = 24
+const longest_pause = 24
 
 // One measured hour of a record.
 pub data Sample { hour: Size, room: Size, humidity: Humidity }
 
-// The positions of the two readings that a swing runs between.
+// The positions of the two readings that a leap runs between.
 data Leap { from: Size, to: Size }
+
+// A leap, or a chain of them, by its first and last readings, which know their hours.
+data Surge { start: Sample, end: Sample }
 
 // A swing happens in one room while it's watched, across a move, or across a gap in the record.
 pub type Cause = room | move | gap
@@ -45,11 +52,61 @@ pub fn find_swings(record: [Felt], limit: Humidity) -> List<Swing> {
   // No silence or trip can hide a sudden change, however long it lasts.
   claim covers_sudden_changes(result, record, limit)
 
+  find_chains(record, limit).map(chain => swing_between(record, chain.start, chain.end))
+}
+
+fn find_chains(record: [Felt], limit: Humidity) -> List<Surge> {
+  claim any surges: List<Surge> {
+    are_surges_of(surges, record, limit) and are_chains_of(result, surges, surges.size)
+  }
+
+  claim every chain in result { is_from(chain.start, record) and is_from(chain.end, record) }
+  claim every chain in result { change_of(chain).abs() > limit }
+  claim are_in_order(result)
+  claim every i in 0..result.size { begins_chain(result, i) }
+  claim cover_sudden_hours(result, record, limit)
+
+  surges = find_surges(record, limit)
+  var chains = List<Surge>()
+  for i, surge in surges {
+    invariant (i == 0) == chains.is_empty() and are_chains_of(chains, surges, i)
+    invariant if chains.last() is some(chain) {
+      chain.end == surges[i - 1].end and chain.is_rise() == surges[i - 1].is_rise()
+    }
+
+    invariant every chain in chains { is_from(chain.start, record) and is_from(chain.end, record) }
+    invariant every chain in chains { change_of(chain).abs() > limit }
+    invariant are_in_order(chains) and lie_within(surges[..i], chains)
+    invariant every at in 0..chains.size { begins_chain(chains, at) }
+
+    if i > 0 and surge.resumes(surges[i - 1]) {
+      chains[chains.size - 1].end = surge.end
+    } else {
+      chains.push(surge)
+    }
+  }
+
+  proof chains_cover_as_much(surges, chains, record, limit)
+  chains
+}
+
+fn find_surges(record: [Felt], limit: Humidity) -> List<Surge> {
+  claim are_surges_of(result, record, limit)
+  claim every surge in result { change_of(surge).abs() > limit }
+  claim are_in_order(result) and resumptions_go_further(result)
+  claim cover_sudden_hours(result, record, limit)
+
   samples = samples_of(record)
   leaps = find_leaps(samples.map(sample => sample.humidity), limit)
   proof leaps_cover_sudden_hours(record, samples, leaps, limit)
-  leaps.map(leap => swing_between(record, samples[leap.from], samples[leap.to]))
+  leaps.map(leap => Surge { start: samples[leap.from], end: samples[leap.to] })
 }
+
+fn Surge.resumes(self, earlier: Surge) -> Bool {
+  @is_rise() == earlier.is_rise() and @start.hour - earlier.end.hour <= longest_pause
+}
+
+fn Surge.is_rise(self) -> Bool { @start.humidity < @end.humidity }
 
 fn samples_of(record: [Felt]) -> List<Sample> {
   claim result.map(sample => sample.humidity) == levels_of(record)
@@ -74,7 +131,7 @@ fn swing_between(record: [Felt], start: Sample, end: Sample) -> Swing {
 fn find_leaps(levels: [Humidity], limit: Humidity) -> List<Leap> {
   claim are_leaps_of(result, levels, limit)
 
-  // Every swing begins with a sudden change, and no change is charged twice.
+  // Every leap begins with a sudden change, and no change is charged twice.
   claim every leap in result {
     any to in 0..=leap.to { is_sudden(levels, leap.from, to, limit) }
   }
@@ -82,7 +139,7 @@ fn find_leaps(levels: [Humidity], limit: Humidity) -> List<Leap> {
   claim every leap in result { (levels[leap.to] - levels[leap.from]).abs() > limit }
   claim every i in 1..result.size { result[i - 1].to <= result[i].from }
 
-  // No swing stops partway through an unbroken rise or fall, whose rest could be charged again.
+  // No leap stops partway through an unbroken rise or fall, whose rest could be charged again.
   claim every leap in result { not carries_on(levels, leap.to - 1, leap.to) }
 
   // No sudden change goes unnoticed.
@@ -110,22 +167,20 @@ fn find_leaps(levels: [Humidity], limit: Humidity) -> List<Leap> {
     }
 
     earliest = max(leaps.last()?.to else 0, now - swing_window)
-    if swing_start(levels, earliest, now, limit) is some(from) {
-      leaps.push(Leap { from, to: now })
-    }
+    if leap_start(levels, earliest, now, limit) is some(from) { leaps.push(Leap { from, to: now }) }
   }
 
   leaps
 }
 
-// Whether the reading at `now` comes straight after a swing, and carries it further.
+// Whether the reading at `now` comes straight after a leap, and carries it further.
 fn goes_further(levels: [Humidity], leap: Leap, now: Size) -> Bool {
   (start, end) = (levels[leap.from], levels[leap.to])
   now == leap.to + 1 and (start < end < levels[now] or start > end > levels[now])
 }
 
 // Returns the latest reading since `earliest` that's more than the limit from the one at `now`.
-fn swing_start(levels: [Humidity], earliest: Size, now: Size, limit: Humidity) -> Size? {
+fn leap_start(levels: [Humidity], earliest: Size, now: Size, limit: Humidity) -> Size? {
   for at in reverse earliest..now {
     if (levels[now] - levels[at]).abs() > limit { return at }
   }
@@ -135,11 +190,13 @@ fn swing_start(levels: [Humidity], earliest: Size, now: Size, limit: Humidity) -
 
 // The rest of this file states the rule for the claims. It shares no code with the search.
 
-// The swings run between the record's own readings, follow the rule for the series of all those
-// readings, and name their causes truly.
+// The swings are the record's leaps, joined, and name their causes truly.
 pub spec fn are_swings_of(swings: [Swing], record: [Felt], limit: Int) -> Bool {
   (every swing in swings { is_from(swing.start, record) and is_from(swing.end, record) })
-    and are_leaps_of(swings.map(swing => leap_of(swing, record)), levels_of(record), limit)
+    and (any surges: List<Surge> {
+      are_surges_of(surges, record, limit)
+        and are_chains_of(swings.map(surge_of), surges, surges.size)
+    })
     and every swing in swings { swing.cause == cause_between(record, swing.start, swing.end) }
 }
 
@@ -149,13 +206,48 @@ pub proof fn swings_are_settled(one: [Swing], other: [Swing], record: [Felt], li
 
   claim one == other
 
-  leaps_are_settled(
-    one.map(swing => leap_of(swing, record)),
-    other.map(swing => leap_of(swing, record)),
-    levels_of(record),
-    limit,
-  )
+  prove every these: List<Surge> {
+    every those: List<Surge> {
+      if are_surges_of(these, record, limit) and are_surges_of(those, record, limit) {
+        these == those
+      }
+    }
+  } by {
+    leaps_are_settled(
+      these.map(surge => leap_of(surge, record)),
+      those.map(surge => leap_of(surge, record)),
+      levels_of(record),
+      limit,
+    )
+  }
 }
+
+spec fn surge_of(swing: Swing) -> Surge { Surge { start: swing.start, end: swing.end } }
+
+// The surges run between the record's own readings, and follow the rule for the series of all
+// those readings.
+spec fn are_surges_of(surges: [Surge], record: [Felt], limit: Int) -> Bool {
+  (every surge in surges { is_from(surge.start, record) and is_from(surge.end, record) })
+    and are_leaps_of(surges.map(surge => leap_of(surge, record)), levels_of(record), limit)
+}
+
+// Among the first `count` surges, each chain runs from one that begins a chain to the one before
+// the next such, or to the last.
+spec fn are_chains_of(chains: [Surge], surges: [Surge], count: Size) -> Bool {
+  firsts = range_list(0, count).filter(at => begins_chain(surges, at))
+  chains.size == firsts.size and every i, chain in chains {
+    chain.start == surges[firsts[i]].start
+      and chain.end == surges[(firsts.get(i + 1) else count) - 1].end
+  }
+}
+
+spec fn begins_chain(surges: [Surge], at: Int) -> Bool {
+  not (0 < at < surges.size
+    and (change_of(surges[at - 1]) > 0) == (change_of(surges[at]) > 0)
+    and surges[at].start.hour - surges[at - 1].end.hour <= 24)
+}
+
+spec fn change_of(surge: Surge) -> Int { surge.end.humidity - surge.start.humidity }
 
 spec fn levels_of(record: [Felt]) -> [Humidity] { record.filter_map(felt => felt.humidity()) }
 
@@ -168,8 +260,8 @@ spec fn is_from(sample: Sample, record: [Felt]) -> Bool {
   sample.hour < record.size and record[sample.hour] == :measured(sample.room, sample.humidity)
 }
 
-spec fn leap_of(swing: Swing, record: [Felt]) -> Leap {
-  Leap { from: position_of(record, swing.start.hour), to: position_of(record, swing.end.hour) }
+spec fn leap_of(surge: Surge, record: [Felt]) -> Leap {
+  Leap { from: position_of(record, surge.start.hour), to: position_of(record, surge.end.hour) }
 }
 
 spec fn cause_between(record: [Felt], start: Sample, end: Sample) -> Cause {
@@ -225,7 +317,7 @@ spec fn carries_on(levels: [Humidity], from: Int, at: Int) -> Bool {
     or (falls(levels, from, at) and falls(levels, at, at + 1))
 }
 
-// The first swing after `since` is noticed at the first reading that completes a sudden change. It
+// The first leap after `since` is noticed at the first reading that completes a sudden change. It
 // starts at the latest reading from which that change is sudden, and each later one carries it on.
 spec fn is_first_leap(leap: Leap, levels: [Humidity], since: Int, limit: Int) -> Bool {
   any noticed in leap.from..=leap.to {
@@ -237,12 +329,12 @@ spec fn is_first_leap(leap: Leap, levels: [Humidity], since: Int, limit: Int) ->
   }
 }
 
-// Where the search goes on from, after this many swings.
+// Where the search goes on from, after this many leaps.
 spec fn end_after(leaps: [Leap], count: Int) -> Int {
   if 0 < count <= leaps.size { leaps[count - 1].to } else { 0 }
 }
 
-// Each swing is the first since the one before, none stops early, and there's none after the last.
+// Each leap is the first since the one before, none stops early, and there's none after the last.
 spec fn are_leaps_of(leaps: [Leap], levels: [Humidity], limit: Int) -> Bool {
   (every i, leap in leaps { is_first_leap(leap, levels, end_after(leaps, i), limit) })
     and (every leap in leaps { not carries_on(levels, leap.from, leap.to) })

@@ -27,11 +27,26 @@ test "a fall that keeps going is one swing too" {
   expect swings_in(record) == [(1, 4, -360, :room), (5, 6, 260, :room)]
 }
 
-test "a swing ends where the humidity holds, and the next may start where it turned" {
-  expect swings_in(steady(400, 1) + steady(520, 2) + steady(640, 1))
-    == [(0, 1, 120, :room), (2, 3, 120, :room)]
+test "a swing goes on after a pause, and the next may start where it turned" {
+  expect swings_in(steady(400, 1) + steady(520, 2) + steady(640, 1)) == [(0, 3, 240, :room)]
   expect swings_in(steady(520, 1) + steady(400, 1) + steady(520, 1))
     == [(0, 1, -120, :room), (1, 2, 120, :room)]
+}
+
+test "a chain of falls is one swing, however long it takes in all" {
+  record = steady(900, 1) + steady(780, 25) + steady(660, 25) + steady(540, 26) + steady(420, 1)
+  expect swings_in(record) == [(0, 51, -360, :room), (76, 77, -120, :room)]
+}
+
+test "a joined swing is still more than the limit if the pause gave back all that it could" {
+  record = steady(400, 1) + steady(501, 1) + steady(401, 1) + steady(502, 1)
+  expect swings_in(record) == [(0, 3, 102, :room)]
+}
+
+test "what happens during a pause is part of the joined swing's cause" {
+  (first, second) = (steady(400, 1) + steady(520, 1), steady(520, 1) + steady(640, 1))
+  expect swings_in(first + [Felt.silent(0)] + second) == [(0, 4, 240, :gap)]
+  expect swings_in(first + [Felt.silent(1)] + second) == [(0, 4, 240, :move)]
 }
 
 test "an unbroken rise isn't split in two because it began from a low point the day before" {

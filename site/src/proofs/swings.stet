@@ -15,6 +15,44 @@ spec fn are_samples_of(samples: [Sample], record: [Felt]) -> Bool {
     }
 }
 
+spec fn are_in_order(surges: [Surge]) -> Bool {
+  (every surge in surges { surge.start.hour < surge.end.hour })
+    and every i in 1..surges.size { surges[i - 1].end.hour <= surges[i].start.hour }
+}
+
+// A short pause gives back no more than the limit, or that would be a surge of its own, and the
+// next surge gains more than the limit. That's why joining can't make a swing too small.
+spec fn resumptions_go_further(surges: [Surge]) -> Bool {
+  every i in 1..surges.size {
+    begins_chain(surges, i)
+      or (change_of(surges[i]) > 0) == (surges[i].end.humidity > surges[i - 1].end.humidity)
+  }
+}
+
+spec fn lie_within(surges: [Surge], chains: [Surge]) -> Bool {
+  every surge in surges {
+    any chain in chains {
+      chain.start.hour <= surge.start.hour and surge.end.hour <= chain.end.hour
+    }
+  }
+}
+
+spec fn cover_sudden_hours(surges: [Surge], record: [Felt], limit: Int) -> Bool {
+  every to in 0..record.size {
+    every from in 0..to {
+      if is_sudden_in(record, from, to, limit) {
+        any surge in surges { surge.start.hour < to and from < surge.end.hour }
+      }
+    }
+  }
+}
+
+proof fn chains_cover_as_much(surges: [Surge], chains: [Surge], record: [Felt], limit: Int) {
+  require cover_sudden_hours(surges, record, limit) and lie_within(surges, chains)
+
+  claim cover_sudden_hours(chains, record, limit)
+}
+
 // A sudden change between two hours is also one between their positions in the series.
 proof fn leaps_cover_sudden_hours(record: [Felt], samples: [Sample], leaps: [Leap], limit: Int) {
   require are_samples_of(samples, record)

@@ -1,7 +1,7 @@
 // A second museum that's worked out by hand, with the cases that the small one lacks. Its 72 hours
 // begin on Monday 2 March 2026.
 //
-// Attic  30%, then 42% and 50% in hours 10 and 11, 46% from 12, silent in 30, and 25% from 31.
+// Attic  30%, then 42% and 50% in hours 10 and 11, 46% from 12, silent in 19, and 25% from 20.
 // Vault  5%.
 //
 // Mask   Vault throughout. Its name would be a formula in a spreadsheet.
@@ -25,8 +25,8 @@ table attic(hour: Int) -> Str {
   0..=9   => "30"
   10      => "42"
   11      => "50"
-  12..=29 => "46"
-  30      => ""
+  12..=18 => "46"
+  19      => ""
   else    => "25"
 }
 
@@ -45,25 +45,25 @@ fn open_awkward_museum() -> BrowserTab {
 test "the figures round the safe share down, blame only moves on moves, and follow the weights" {
   tab = open_awkward_museum()
   expect tab.texts(css(".inspection th")) == ["Object", "Outside", "Unknown", "Swings", "Points"]
-  expect ranking(tab) == ["1 Sword 42 h 3 h 3 231", "2 =Mask 72 h 0 h 0 144"]
+  expect ranking(tab) == ["1 Sword 31 h 3 h 3 209", "2 =Mask 72 h 0 h 0 144"]
   tab.click("Weights")
   tab.type("Points for an hour outside limits", "3")
   tab.type("Points for an unknown hour", "5")
   tab.type("Points for a sudden swing", "70")
   tab.press("enter")
   expect tab.texts(css(".figures > div")) == [
-    "Within limits 27 h 37% of the time",
-    "Outside limits 42 h 20 damp, 22 dry",
+    "Within limits 38 h 52% of the time",
+    "Outside limits 31 h 9 damp, 22 dry",
     "Unknown 3 h never counted as safe",
     "Sudden swings 3 1 across a move",
-    "Points 351 42×3 + 3×5 + 3×70",
+    "Points 318 31×3 + 3×5 + 3×70",
   ]
 }
 
 test "an object's chart has its own material's limits, and every swing" {
   tab = open_awkward_museum()
   expect tab.attribute(css(".felt .band"), "y") == "-400"
-  expect drawn_at(tab, ".felt .damp", [9, 10, 29, 31]) == [none, 420, 460, none]
+  expect drawn_at(tab, ".felt .damp", [9, 10, 18, 20]) == [none, 420, 460, none]
   expect drawn_at(tab, ".felt .dry", [9, 47, 50]) == [none, none, 50]
   expect tab.count(css(".felt .swing")) == 3
   expect tab.attribute(css(".felt .line + .swing"), "d") == "M9.5 -300L10.5 -420L11.5 -500"
@@ -86,13 +86,13 @@ test "the diary names each cause of a swing, and a hole that isn't a trip" {
   tab = open_awkward_museum()
   tab.click("Unknown (2)")
   expect tab.texts(css(".diary tr:has(.row-link)")) == [
-    "The sensor was silent Attic 3 Mar 2026 06:00 1",
+    "The sensor was silent Attic 2 Mar 2026 19:00 1",
     "No shelf was recorded — 4 Mar 2026 00:00 2",
   ]
   tab.click("Swings (3)")
   expect tab.texts(css(".diary tr:has(.row-link)")) == [
     "+20% where it stood Attic 2 Mar 2026 09:00 2",
-    "−21% across a gap Attic 3 Mar 2026 05:00 2",
+    "−21% across a gap Attic 2 Mar 2026 18:00 2",
     "−20% across a move Attic → Vault 3 Mar 2026 23:00 3",
   ]
 }
@@ -111,7 +111,7 @@ test "a single unknown hour is drawn as unknown, and each row has its own ribbon
   expect tab.count(css(".ribbon.hatched")) == 3
   expect tab.texts(css(".legend span:has(.hatched)")) == ["Unknown"]
   (sword, mask) = (".inspection tr[aria-rowindex='2']", ".inspection tr[aria-rowindex='3']")
-  expect tab.attribute(css("{sword} .ribbon .within"), "d") == "M0 0V1H10V0ZM31 0V1H48V0Z"
+  expect tab.attribute(css("{sword} .ribbon .within"), "d") == "M0 0V1H10V0ZM20 0V1H48V0Z"
   expect tab.attribute(css("{mask} .ribbon .dry"), "d") == "M0 0V1H72V0Z"
 }
 
@@ -130,7 +130,7 @@ test "the saved list is in ranked order, has the latest shelf, and holds no form
   tab.click("Save")
   expect tab.downloads()[0].text().replace("\u{feff}", "").lines() == [
     "object,name,last room,last shelf,until,later moves,period,room chosen,material chosen,hours within,hours outside,hours unknown,swings,points",
-    `"'S1","Sword","Vault (Main)","'V2","","","2 Mar – 4 Mar 2026","All rooms","All materials","27","42","3","3","231"`,
+    `"'S1","Sword","Vault (Main)","'V2","","","2 Mar – 4 Mar 2026","All rooms","All materials","38","31","3","3","209"`,
     `"'M1","'=Mask","Vault (Main)","'V1","","","2 Mar – 4 Mar 2026","All rooms","All materials","0","72","0","0","144"`,
   ]
 }
