@@ -139,6 +139,16 @@ test "a place that differs from another only in its capitals is refused" {
   expect refusal(shelves: "A1,Mask,Wood,Depot,hall,B2,2026-03-01,") == "accepted"
 }
 
+test "accession numbers that differ only in their capitals are refused" {
+  (earlier, later) =
+    ("Mask,Wood,Main,Hall,B2,2026-01-01,2026-03-01", "Mask,Wood,Main,Hall,B2,2026-03-01,")
+  expect refusal(shelves: "m1,{earlier}\nM1,{later}")
+    == "Shelf histories, line 3: “M1” is spelled “m1” elsewhere."
+  expect refusal(shelves: "É1,{earlier}\nE1,{earlier}\né1,{later}")
+    == "Shelf histories, line 4: “é1” is spelled “É1” elsewhere."
+  expect read(shelves: "m1,{earlier}\nm1,{later}").objects.map(it => it.number) == ["m1"]
+}
+
 test "a collection that's too large for a tab is refused" {
   set_time_limit(120s)
   stays = List.filled_by(10_001, i => "N{i},Pot,Wood,Main,Hall,,2026-03-01,")
