@@ -95,6 +95,15 @@ fn add_materials(edit museum: Museum, limits: Str) {
 }
 
 fn add_stays(edit museum: Museum, shelves: Str) {
+  // No object is split in two by the capitals in its number.
+  claim if succeeds and old museum.objects.is_empty() {
+    every i, one in museum.objects {
+      every j, other in museum.objects {
+        i == j or unicode.name_key(one.number) != unicode.name_key(other.number)
+      }
+    }
+  }
+
   var row = Sheet.shelves.rows(shelves)
   while row.next() { add_stay(edit museum, row) }
 }
