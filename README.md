@@ -58,8 +58,8 @@ The spec leaves these open. Each says what the page does today.
 Times are on the hour and have no zone, as in `2026-10-12 14:00`, so use a clock that doesn't change
 in summer. The records run in whole days, from that of the first reading to that of the last.
 Humidity is rounded to a tenth of a percent. Other columns are ignored, and so are extra spaces and
-the way that an accent was typed. A room or a building that's spelled with two sets of capitals is
-refused.
+the way that an accent was typed. A room, a building or an accession number that's spelled with two
+sets of capitals is refused.
 
 ## The rules
 

@@ -10,6 +10,9 @@ import ./sheets { Problem, Row, Sheet }
 import ./span { Span, hours_a_day }
 
 pub fn read_museum(readings: Str, shelves: Str, limits: Str) -> Museum fails Problem {
+  // No object is split in two by the capitals in its number.
+  claim if succeeds { are_numbered_apart(result.objects) }
+
   var museum = empty_museum(read_extent(readings))
   add_readings(edit museum, readings)
   add_materials(edit museum, limits)
@@ -95,17 +98,21 @@ fn add_materials(edit museum: Museum, limits: Str) {
 }
 
 fn add_stays(edit museum: Museum, shelves: Str) {
-  // No object is split in two by the capitals in its number.
-  claim if succeeds and old museum.objects.is_empty() {
-    every i, one in museum.objects {
-      every j, other in museum.objects {
-        i == j or unicode.name_key(one.number) != unicode.name_key(other.number)
-      }
-    }
-  }
+  claim if succeeds and old museum.objects.is_empty() { are_numbered_apart(museum.objects) }
 
-  var row = Sheet.shelves.rows(shelves)
-  while row.next() { add_stay(edit museum, row) }
+  // Each number's first spelling is kept by its key, as there are too many to compare in pairs.
+  var row = Sheet.shelves.rows(shelves), spellings = Map<Text, Text>()
+  while row.next() {
+    invariant every folded, spelling in spellings { folded == unicode.name_key(spelling) }
+    invariant if old museum.objects.is_empty() {
+      are_numbered_apart(museum.objects)
+        and every it in museum.objects { spellings.get(unicode.name_key(it.number)) == it.number }
+    }
+
+    number = row.name("object")
+    check_spelling(row, number, spellings.get_or_insert(unicode.name_key(number), number))
+    add_stay(edit museum, row)
+  }
 }
 
 fn add_stay(edit museum: Museum, row: Row) {
@@ -138,6 +145,12 @@ fn add_stay(edit museum: Museum, row: Row) {
   claim if are_distinct(old museum.rooms) { are_distinct(museum.rooms) }
   claim if (old museum).objects.any(it => it.number == row.text("object")) {
     museum.objects.size == old museum.objects.size
+  }
+
+  // No object is renumbered, and the only one that can be new is the row's.
+  claim every position, object in museum.objects {
+    object.number == ((old museum).objects.get(position)?.number else row.text("object"))
+      and position <= old museum.objects.size
   }
 
   // No file makes the museum too large for a tab.
@@ -180,6 +193,14 @@ spec fn are_distinct(rooms: [Room]) -> Bool {
         or unicode.name_key(one.building) != unicode.name_key(other.building)
         or (one.building == other.building
           and unicode.name_key(one.name) != unicode.name_key(other.name))
+    }
+  }
+}
+
+spec fn are_numbered_apart(objects: [Object]) -> Bool {
+  every i, one in objects {
+    every j, other in objects {
+      i == j or unicode.name_key(one.number) != unicode.name_key(other.number)
     }
   }
 }
