@@ -95,6 +95,21 @@ test "a reading may be repeated, and a blank row doesn't erase it" {
   expect museum.rooms[0].readings[5] == 500
 }
 
+test "a stay may be repeated, and counts once" {
+  expect read(shelves: "{one_stay}\n{one_stay}") == read()
+}
+
+test "a stay that's repeated with any difference is refused" {
+  other = each(
+    "A1,Mask,Wood,Main,Hall,B3,2026-03-01,",
+    "A1,Mask,Wood,Main,Attic,B2,2026-03-01,",
+    "A1,Mask,Wood,Main,Hall,B2,2026-03-01 01:00,",
+    "A1,Mask,Wood,Main,Hall,B2,2026-03-01,2026-04-01",
+  )
+  expect refusal(shelves: "{one_stay}\n{other}")
+    == "Shelf histories, line 3: A1 would be in two places at once."
+}
+
 test "a header that lacks a column, or has one twice, is refused" {
   (shelves, limits) = (Sheet.shelves.header, Sheet.limits.header)
   expect read_museum("time,room,humidity\n2026-03-02,Hall,50", shelves, limits) fails Problem {
