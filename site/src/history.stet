@@ -19,7 +19,8 @@ pub fn History.new() -> History { History { stays: [] } }
 
 // Stays can be added in any order. Returns false for one that overlaps another.
 pub fn History.add(edit self, stay: Stay) -> Bool {
-  claim result == every other in old @stays { not other.span.overlaps(stay.span) }
+  // A stay is refused just if a different one shares an hour with it.
+  claim result == every other in old @stays { other == stay or not other.span.overlaps(stay.span) }
   claim if result { @stays == old @stays + [stay] } else { identical(self, old self) }
 
   if @stays.any(other => other.span.overlaps(stay.span)) { return false }

@@ -128,7 +128,7 @@ fn readings_file(edit rng: random.Rng, world: World) -> Text {
   shuffled(edit rng, "time,building,room,humidity", rows)
 }
 
-// A stay that lasts to the end has a blank `until`.
+// A stay that lasts to the end has a blank `until`. Some stays are given twice.
 fn shelves_file(edit rng: random.Rng, world: World) -> Text {
   var rows = List<Text>()
   for thing in world.things {
@@ -145,7 +145,7 @@ fn shelves_file(edit rng: random.Rng, world: World) -> Text {
           spot.place.building,
           spot.place.room,
         ])
-        rows.push("{names},{spot.shelf.name},{times}")
+        rows.grow_by(if rng.chance(0.1) { 2 } else { 1 }, "{names},{spot.shelf.name},{times}")
       }
 
       from = until
