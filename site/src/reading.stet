@@ -116,16 +116,18 @@ fn add_stays(edit museum: Museum, shelves: Str) {
 }
 
 fn add_stay(edit museum: Museum, row: Row) {
-  // The stay goes to the object that the row names, in the room that it names, for its hours.
+  // The stay goes to the object that the row names, on the shelf that it names, for its hours.
   claim if succeeds {
     any object in museum.objects {
       object.number == row.text("object")
         and object.material < museum.materials.size
         and museum.materials[object.material].name == row.text("material")
-        and object.history.stays.last() is some(stay)
-        and stay.room < museum.rooms.size
-        and is_named_by(row, museum.rooms[stay.room])
-        and stay.span == span_in(old museum, row)
+        and any stay in object.history.stays {
+          stay.room < museum.rooms.size
+            and is_named_by(row, museum.rooms[stay.room])
+            and stay.shelf == row.text("shelf")
+            and stay.span == span_in(old museum, row)
+        }
     }
   }
 
