@@ -95,6 +95,21 @@ test "a reading may be repeated, and a blank row doesn't erase it" {
   expect museum.rooms[0].readings[5] == 500
 }
 
+test "a spreadsheet's last row of bare commas is skipped, in each file" {
+  expect read(readings: "{one_reading}\n,,,", shelves: "{one_stay}\n,,,,,,,", limits: "{wood}\n,,,")
+    == read()
+}
+
+test "a blank row keeps its line, and a row with anything in it isn't skipped" {
+  expect refusal(limits: ",,,\n{wood}\n,,,10") == "Limits, line 4: the material is missing."
+  expect refusal(readings: ",,,") == "Readings, line 2: there are no readings."
+  expect read_museum(
+    "{Sheet.readings.header},note\n{one_reading},\n,,,,flooded",
+    Sheet.shelves.header,
+    Sheet.limits.header,
+  ) fails Problem { sheet: :readings, line: 3, .. }
+}
+
 test "a stay may be repeated, and counts once" {
   expect read(shelves: "{one_stay}\n{one_stay}") == read()
 }
