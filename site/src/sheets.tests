@@ -35,3 +35,28 @@ test "no other columns disguise a sheet, unless they make up another" (sheet: Sh
   found = identify(header.join(",")) else panic("it has all of one sheet's columns")
   for column in found.header.split(',') { expect header.has(column) }
 }
+
+fn blank_row(edit rng: random.Rng, separator: Str) -> Text {
+  blanks: List<Text> = ["", "", " ", "\"\"", "\u{a0}", "\u{200b}"]
+  List.filled_by(1 + rng.below(10), _ => blanks[rng.below(blanks.size)]).join(separator)
+}
+
+test "blank rows of any width, anywhere, change neither a file's sheet nor its rows" (
+  sheet: Sheet,
+  seed: u64,
+) {
+  var rng = random.new(seed), lines = List<Text>(), expected = List<(Int, Text)>()
+  separator = if rng.chance(0.5) { "," } else { ";" }
+  columns = sheet.header.split(',').list()
+  for number in 0..=3 {
+    while rng.chance(0.4) { lines.push(blank_row(edit rng, separator)) }
+    lines.push(columns.map(it => if number == 0 { "{it}" } else { "{it}{number}" }).join(separator))
+    if number > 0 { expected.push((lines.size, "{sheet.telltale}{number}")) }
+  }
+
+  text = (lines + [blank_row(edit rng, separator)]).join("\r\n")
+  expect identify(text) == sheet
+  var row = sheet.rows(text), found = List<(Int, Text)>()
+  while row.next() { found.push((row.problem("").line, row.text(sheet.telltale))) }
+  expect found == expected
+}
