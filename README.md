@@ -59,7 +59,8 @@ Times are on the hour and have no zone, as in `2026-10-12 14:00`, so use a clock
 in summer. The records run in whole days, from that of the first reading to that of the last.
 Humidity is rounded to a tenth of a percent. Other columns are ignored, and so are extra spaces and
 the way that an accent was typed. A room, a building or an accession number that's spelled with two
-sets of capitals is refused. A reading or a stay that's repeated exactly counts once.
+sets of capitals is refused. A reading or a stay that's repeated exactly counts once, and a row
+whose cells are all blank is skipped.
 
 ## The rules
 

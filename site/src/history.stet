@@ -21,7 +21,11 @@ pub fn History.new() -> History { History { stays: [] } }
 pub fn History.add(edit self, stay: Stay) -> Bool {
   // A stay is refused just if a different one shares an hour with it.
   claim result == every other in old @stays { other == stay or not other.span.overlaps(stay.span) }
-  claim if result and not old @stays.has(stay) { @stays == old @stays + [stay] } else { identical(self, old self) }
+  claim if result and not old @stays.has(stay) {
+    @stays == old @stays + [stay]
+  } else {
+    identical(self, old self)
+  }
 
   if @stays.has(stay) { return true }
   if @stays.any(other => other.span.overlaps(stay.span)) { return false }

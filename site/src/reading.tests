@@ -83,6 +83,11 @@ test "a row that's cut short isn't read as if its until were blank" {
     == "Shelf histories, line 2: a row has a different number of cells than the header."
 }
 
+test "a row with a cell too many is refused, since a comma may have split one" {
+  expect refusal(readings: "{one_reading},5")
+    == "Readings, line 2: a row has a different number of cells than the header."
+}
+
 test "an object can't change its material" {
   expect refusal(
     shelves: "{one_stay}\nA1,Mask,Iron,Main,Hall,,2025-01-01,2025-01-02",
@@ -138,6 +143,15 @@ test "a header that lacks a column, or has one twice, is refused" {
     shelves,
     limits,
   ) fails Problem { sheet: :readings, line: 1, message: "two columns have the same name." }
+}
+
+test "columns with no name may be repeated" {
+  museum = read_museum(
+    "{Sheet.readings.header},,\n{one_reading},,",
+    Sheet.shelves.header,
+    Sheet.limits.header,
+  )
+  expect museum.rooms[0].readings[5] == 500
 }
 
 test "bad limits are refused" {

@@ -17,33 +17,53 @@ pub fn Problem.sentence(self) -> Text { "{@sheet.title}, line {@line}: {@message
 // Tells which sheet a file is by its columns, of which it may have more than it needs. If it lacks
 // some, it goes by one that only that sheet has, so that reading it can say which is missing.
 pub fn identify(text: Str) -> Sheet? {
-  reader = open(text) catch _ { return none }
+  (_, columns) = open(text) catch _ { return none }
   for sheet in Sheet.all {
-    if sheet.header.split(',').list().all(column => reader.names.has(column)) { return sheet }
+    if sheet.header.split(',').list().all(column => columns.has(column)) { return sheet }
   }
 
-  Sheet.all.first_where(sheet => reader.names.has(sheet.telltale))
+  Sheet.all.first_where(sheet => columns.has(sheet.telltale))
 }
 
-fn open(text: Str) -> csv.Reader {
-  var reader = csv.named_reader(text, csv.guess_separator(text))
-  reader.rename_columns(name => tidy(name).lower_ascii())
-  reader
+// Returns a reader that's on the header, and the names of the columns. A `csv.named_reader` would
+// refuse a blank row of another width, and take one at the top for the header.
+fn open(text: Str) -> (csv.Reader, List<Text>) {
+  var reader = csv.reader(text, csv.guess_separator(text))
+  columns: List<Text> = if next_filled(edit reader) {
+    reader.row.map(name => tidy(name).lower_ascii())
+  } else {
+    []
+  }
+
+  named = columns.filter(name => not name.is_empty())
+  if Set.of(named).size < named.size {
+    fail csv.ParseError { line: reader.line, kind: :duplicate_column }
+  }
+
+  (reader, columns)
+}
+
+// Goes on to the next row that has anything in it.
+fn next_filled(edit reader: csv.Reader) -> Bool {
+  while reader.next() {
+    if reader.row.any(cell => not trim(cell).is_empty()) { return true }
+  }
+
+  false
 }
 
 // The row of a sheet that's being read.
-pub type Row { sheet: Sheet, reader: csv.Reader }
+pub type Row { sheet: Sheet, reader: csv.Reader, columns: List<Text> }
 
 // The result is on the header, so call `next` before reading a cell.
 pub fn Sheet.rows(self, text: Str) -> Row {
-  reader = open(text) catch e { fail malformed(self, e) }
+  (reader, columns) = open(text) catch e { fail malformed(self, e) }
+  row = Row { sheet: self, reader, columns }
   for column in @header.split(',') {
-    if not reader.names.has(column) {
-      fail Problem { sheet: self, line: 1, message: "there's no column called “{column}”." }
-    }
+    if not row.columns.has(column) { fail row.problem("there's no column called “{column}”.") }
   }
 
-  Row { sheet: self, reader }
+  row
 }
 
 fn malformed(sheet: Sheet, error: csv.ParseError) -> Problem {
@@ -51,7 +71,12 @@ fn malformed(sheet: Sheet, error: csv.ParseError) -> Problem {
 }
 
 pub fn Row.next(edit self) -> Bool {
-  @reader.next() catch e { fail malformed(@sheet, e) }
+  has_row = next_filled(edit @reader) catch e { fail malformed(@sheet, e) }
+  if has_row and @reader.row.size != @columns.size {
+    fail malformed(@sheet, csv.ParseError { line: @reader.line, kind: :wrong_cell_count })
+  }
+
+  has_row
 }
 
 pub fn Row.problem(self, message: Str) -> Problem {
@@ -59,14 +84,15 @@ pub fn Row.problem(self, message: Str) -> Problem {
 }
 
 pub fn Row.text(self, column: Str) -> Text {
-  tidy(@reader.get(column) else panic("the header was checked"))
+  tidy(@reader.row[@columns.find(column) else panic("the header was checked")])
 }
 
 // Evens out what a person can't see: the spaces, any invisible marks at either end, and whether an
 // accented letter was typed as one character or two.
-fn tidy(cell: Str) -> Text {
-  trimmed = unicode.trim_where(cell, it => it.is_space() or unicode.is_default_ignorable(it))
-  unicode.nfc(unicode.words(trimmed).join(" "))
+fn tidy(cell: Str) -> Text { unicode.nfc(unicode.words(trim(cell)).join(" ")) }
+
+fn trim(cell: Str) -> Str {
+  unicode.trim_where(cell, it => it.is_space() or unicode.is_default_ignorable(it))
 }
 
 pub fn Row.is_blank(self, column: Str) -> Bool { @text(column).is_empty() }
