@@ -90,6 +90,9 @@ whose cells are all blank is skipped.
   in `2026-03-05 00:00 Cellar (Main), shelf 4`. Today's date plays no part.
 - Every saved row gives the period, the brushed room with its building, and the chosen material, or
   "All rooms" and "All materials".
+- A room with no reading at all is accepted, since it may be real. If it held objects during the
+  records' days, a notice at the top of the page gives it, its building and how many objects it held,
+  whatever is brushed. Past the first four, such rooms are folded away.
 - An hour outside limits scores 2 points, an unknown hour 1, and a swing 48. Those weights and the
   sample's limits are made up, and aren't conservation advice. A weight can be changed, but not to 0.
   How far outside the limits an hour was is shown, and isn't scored.

@@ -86,6 +86,13 @@ dialog.opening { width: min(38rem, 100vw - 2rem); max-width: none }
 .opening .drop-zone { display: grid; gap: 8px; margin: 14px 0; padding: 4px 14px 14px; border: 1px dashed var(--input); border-radius: 8px }
 .opening .alert { margin-bottom: 12px }
 
+/* Rooms with no readings */
+
+.notice { grid-column: 1 / -1; display: grid; gap: 4px; font-size: 0.84rem; overflow-wrap: anywhere }
+.notice :is(p, ul, details) { margin: 0; padding-block: 0; border: 0 }
+.notice summary { width: fit-content; min-height: 24px; padding: 0; font-weight: 600 }
+.notice ul { display: grid; grid-template-columns: repeat(auto-fill, minmax(min(18rem, 100%), 1fr)); gap: 0 24px; padding-left: 18px }
+
 /* Verdicts */
 
 .within { --verdict: var(--within) }

@@ -5,6 +5,7 @@ import ./views/brushing
 import ./views/diary { Diary }
 import ./views/inspection { Inspection }
 import ./views/materials { Materials }
+import ./views/notice { Notice }
 import ./views/opening { OpenRecords }
 import ./views/record { Record }
 import ./views/rooms { Rooms }
@@ -21,6 +22,7 @@ view Page() {
       </span>
       <OpenRecords/>
     </header>
+    <Notice/>
     <Materials/>
     <div class="charts">
       <Rooms/>

@@ -62,6 +62,7 @@ test "a trip out and back is a move, though nothing was measured on the way" {
   expect ranking(tab) == ["1 Mask 9 h 5 h 1 71"]
   expect tab.texts(css(".figures .within dt + dd")) == ["10 h"]
   expect tab.texts(css(".figures .swing")) == ["Sudden swings 1 1 across a move"]
+  expect tab.texts(css(".notice li")) == ["Loft (Depot) held 1 object"]
 }
 
 test "a trip is a move even if its only hour is that of the arrival" {
@@ -83,4 +84,14 @@ test "a hole between two stays in one room is only a gap" {
   tab = open_mask([("50", 10), ("65", 14)], stays: [before_trip, after_trip])
   expect diary_swings(tab) == ["+15% across a gap Hall 2 Mar 2026 09:00 5"]
   expect ranking(tab) == ["1 Mask 10 h 4 h 1 72"]
+  expect tab.count(css(".notice")) == 0
+}
+
+test "rooms that the mask only reaches after the records aren't said to lack readings" {
+  tab = open_mask([("50", 24)], stays: [
+    "Main,Hall,B2,2026-03-01,2026-03-05 00:00",
+    "Main,Cellar,4,2026-03-05 00:00,2031-01-01 00:00",
+    "Depot,Loft,C9,2031-01-01 00:00,",
+  ])
+  expect ranking(tab) == ["1 Mask 0 h 0 h 0 0"] and tab.count(css(".notice")) == 0
 }
