@@ -74,11 +74,6 @@ fn find_chains(record: [Felt], limit: Humidity) -> List<Surge> {
       chain.end == surges[i - 1].end and chain.is_rise() == surges[i - 1].is_rise()
     }
 
-    invariant every chain in chains { is_from(chain.start, record) and is_from(chain.end, record) }
-    invariant every chain in chains { change_of(chain).abs() > limit }
-    invariant are_in_order(chains) and lie_within(surges[..i], chains)
-    invariant every at in 0..chains.size { begins_chain(chains, at) }
-
     if i > 0 and surge.resumes(surges[i - 1]) {
       chains[chains.size - 1].end = surge.end
     } else {

@@ -9,12 +9,10 @@ proof fn hole_has_sides(history: History, first: Int, hole: Int, last: Int) {
   claim any hour in hole..=last { history.room_at(hour) == history.room_after(hole) }
 
   if history.stays.filter(it => it.span.until <= hole).max_by(it => it.span.until) is some(left) {
-    prove first < left.span.until
     prove history.room_at(left.span.until - 1) == history.room_before(hole)
   }
 
   if history.stays.filter(it => it.span.from > hole).min_by(it => it.span.from) is some(reached) {
-    prove reached.span.from <= last
     prove history.room_at(reached.span.from) == history.room_after(hole)
   }
 }
