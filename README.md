@@ -11,27 +11,22 @@ It's written in Stet, whose pages are experimental, and it has only been tried i
     stet test           # the page tests need Chromium
     stet release        # writes the site to site/dist
 
-## Questions for the owner
+## The owner's answers
 
-The spec leaves these open. Each says what the page does today.
+The spec leaves these open, and the owner has settled them. "The rules" has the details.
 
-1. **Where should the saved list send an inspector?** Its "last shelf" is the stay that begins
-   latest, even a move that's planned for 2031. The shelf at the end of the readings would miss a
-   real move since then, so the list could give both, or go by today's date.
-2. **Should a rise that pauses count twice?** With a limit of 10%, hourly readings of 40, 52, 64 are
-   one swing, and 40, 52, 52, 64 are two, though that's gentler. A swing could last until it turns.
-3. **Is a slow drift between sparse readings a swing?** With one reading a day, a rise of 11% over
+1. **The saved list sends an inspector to the last shelf that the object had reached** by the end of
+   the records. It also says when that stay ends, and gives every later move.
+2. **A rise or a fall that pauses counts once,** if the pause is at most 24 hours.
+3. **A slow drift between sparse readings is a swing.** With one reading a day, a rise of 11% over
    three weeks is one, since only measured hours count toward the 24.
-4. **Should an object be ranked for days when the museum didn't have it?** One that left in 1990 is
-   unknown in every hour, and can outrank one that was damp. It could be left out.
-5. **Is a trip out and back a move?** If nothing was measured on the way, its swing is "across a
-   gap". The points are the same.
-6. **Should a name that's nearly right be refused?** A misspelled room becomes a room with no sensor,
-   and `m1` and `M1` are two objects. Both show as unknown hours, with no warning.
-7. **Should the saved list say how it was narrowed?** It gives the days, but not the chosen room or
-   material, so it can pass for the whole collection.
-8. **Is 10,000 objects enough?** With two years of readings, that many take about 25 s to open and
-   1 GB of memory. More would need another design, in which no object keeps all of its hours.
+4. **An object with no shelf in the period is ranked by its unknown hours,** since it may be lost.
+5. **A trip out and back is a move,** even if nothing was measured on the way.
+6. **A room with no readings is accepted, and named in a notice,** since it may be real or a slip.
+   Accession numbers that differ only in capitals, such as `m1` and `M1`, are refused.
+7. **The saved list says which room and material were chosen,** in every row.
+8. **10,000 objects is enough.** With two years of readings, that many take 15 to 25 s to open and a
+   little over 1 GB of memory.
 
 ## Using it
 
@@ -59,8 +54,8 @@ Times are on the hour and have no zone, as in `2026-10-12 14:00`, so use a clock
 in summer. The records run in whole days, from that of the first reading to that of the last.
 Humidity is rounded to a tenth of a percent. Other columns are ignored, and so are extra spaces and
 the way that an accent was typed. A room, a building or an accession number that's spelled with two
-sets of capitals is refused. A reading or a stay that's repeated exactly counts once, and a row
-whose cells are all blank is skipped.
+sets of capitals is refused. A reading or a stay that's repeated exactly counts once, but a
+material can't be listed twice. A row whose cells are all blank is skipped.
 
 ## The rules
 
@@ -82,7 +77,8 @@ whose cells are all blank is skipped.
   two swings.
 - A swing is "across a move" if the shelf history puts the object in more than one room between the
   swing's first hour and its last, measured there or not. Another shelf in the same room isn't a
-  move. Otherwise it's "across a gap" if any of its hours is unknown.
+  move. Otherwise it's "across a gap" if any of its hours is unknown. The diary names no room for
+  the hour of a trip, so a visit that lasted only that hour shows just under "Shelves".
 - An object with a blank `until` stays on that shelf for good, so no later stay can follow it.
 - The saved list's "last room" and "last shelf" are those of the latest stay that has begun by the
   last hour of the records, whatever is brushed. They're blank if none has. "Until" is that stay's
@@ -91,8 +87,8 @@ whose cells are all blank is skipped.
 - Every saved row gives the period, the brushed room with its building, and the chosen material, or
   "All rooms" and "All materials".
 - A room with no reading at all is accepted, since it may be real. If it held objects during the
-  records' days, a notice at the top of the page gives it, its building and how many objects it held,
-  whatever is brushed. Past the first four, such rooms are folded away.
+  records' days, a notice at the top of the page gives it, its building and how many objects it
+  held, whatever is brushed. They come in the order of the charts, and all but four are folded away.
 - An hour outside limits scores 2 points, an unknown hour 1, and a swing 48. Those weights and the
   sample's limits are made up, and aren't conservation advice. A weight can be changed, but not to 0.
   How far outside the limits an hour was is shown, and isn't scored.
@@ -103,17 +99,24 @@ A proof says what a call returns, and not that it does return. Indexes and sums 
 safe are checked as the page runs.
 
 - A shelf history never has an object in two places at once, and refuses a stay only if it shares
-  an hour with another (history.stet).
+  an hour with a different one. A stay that's repeated changes nothing (history.stet).
+- The last stay by a given hour is the latest that has begun, so it's the one that the object is in
+  if it's in any. The later stays are all those that begin afterward, earliest first (history.stet).
+  That the saved list asks about the last hour of the records, and how it writes the answers, is
+  only tested.
 - Each file that's given is either chosen or refused. If it's refused, no older file of its name or
   kind stays chosen (choice.stet). Recognizing a file by its columns is only tested.
 - When a row of readings is accepted, its humidity goes to the room and hour that it names, and fills
-  no other hour. When a row of a shelf history is accepted, its stay goes to the object, room and
-  hours that it names, and no earlier stay is lost. A blank `until` outlasts every date. No row adds
-  a second object with the same number, or a second room or building whose name differs only in its
-  capitals, or takes the museum past 10,000 objects (reading.stet).
+  no other hour. When a row of a shelf history is accepted, its stay goes to the object, room, shelf
+  and hours that it names, and no earlier stay is lost. A blank `until` outlasts every date. No row
+  adds a second object with the same number, or a second room or building whose name differs only in
+  its capitals, or takes the museum past 10,000 objects (reading.stet).
 - Those proofs are about one row, once its cells have been read. Reading a cell as a name, a time or
-  a percentage, taking every row, which rows are refused, which days the records cover, and the file
-  of limits are only tested.
+  a percentage, taking every row that isn't blank, which rows are refused, which days the records
+  cover, and the file of limits are only tested.
+- Files that open never have two objects whose numbers differ only in their capitals (reading.stet).
+- The rooms for the notice are just those that have no reading and held an object during the
+  records' days. Each comes once, with the number of objects that it held (unmeasured.stet).
 - Each object's record is spliced from its own history, for all of the days, and it's judged by its
   own material's limits (shortlist.stet).
 - Every reading in an object's record is that of the room it was in, for that hour. It gets all of
@@ -122,10 +125,13 @@ safe are checked as the page runs.
   gets from one building to another without an unknown hour (splice.stet).
 - The hours within, outside and unknown add up to the period. Those within are just the ones that
   were measured inside the limits, and those unknown are just the unmeasured ones (exposure.stet).
-- A record's swings start, end and get their causes just as the rules above say, and those rules
-  allow only one list of swings for a record. Each swing is larger than the limit, no two share more
-  than the reading where they meet, and none stops partway through an unbroken rise or fall. Every
-  sudden change overlaps a swing, however long a gap it crosses (swings.stet).
+- A record's swings start, end, join and get their causes just as the rules above say, and those
+  rules allow only one list of swings for a record. Each swing is larger than the limit, even a
+  joined one, no two share more than the reading where they meet, and none stops partway through an
+  unbroken rise or fall. Two in a row that go the same way are more than 24 hours apart. Every sudden
+  change overlaps a swing, however long a gap it crosses (swings.stet).
+- A swing is across a move just if the object's shelf history has it in two rooms during that swing
+  (shortlist.stet).
 - A score counts that object's hours in the period, and just those of its swings that touch the
   period. A sudden change within the period always costs at least one swing. The points are the
   weighted sum of those counts, and are 0 only if every hour was measured and within limits. Sorting
@@ -147,15 +153,17 @@ places, the dampest week, the lists of episodes, the gestures, the memory that a
 all that's drawn. No test checks the page's speed.
 
 - site/src/model.tests makes up museums, writes them as shuffled files, and compares the objects that
-  are lit, the ranking, the swings and the diary's totals with a plain model of the rules.
+  are lit, the ranking, the swings and their causes, the diary's totals and the saved list's shelves
+  and moves with a plain model of the rules.
 - Most page tests open one of two museums that were worked out by hand (small_museum.tests and
-  awkward_museum.tests, in site/src/views), and read back their figures, tables and charts. No test
-  checks the colors.
+  awkward_museum.tests, in site/src/views), and read back their figures, tables and charts.
+  one_mask.tests has the owner's cases of swings. No test checks the colors.
 
 ## The code
 
 In site/src, records.stet and focus.stet hold the shared state, and app.stet and views/ draw it. The
-other files are plain functions and types, and proofs/ has the lemmas for swings.stet.
+other files are plain functions and types, and proofs/ has the lemmas for swings.stet and
+shortlist.stet.
 
 The tables, tabs, dialog, popovers, tooltips, range slider, file drop and icons are Stet's own parts.
 Stet has none for charts, so those are plain SVG. extra/zoomable was left out because it magnifies a

@@ -18,7 +18,8 @@ pub fn unmeasured_rooms(museum: Museum) -> List<Unmeasured> {
   // Each room is named once, and each object counts once, however many stays it had there.
   claim every i in 1..result.size { result[i - 1].room < result[i].room }
   claim every named in result {
-    named.room < museum.rooms.size and named.objects == museum.objects.count(object => was_in(object, named.room, museum.days))
+    named.room < museum.rooms.size
+      and named.objects == museum.objects.count(object => was_in(object, named.room, museum.days))
   }
 
   var found = List<Unmeasured>()

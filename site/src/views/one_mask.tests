@@ -1,4 +1,4 @@
-// The owner's own cases. They follow a wooden mask and the Hall's readings, from 2 March 2026.
+// Cases that follow one wooden mask and the Hall's readings, from 2 March 2026.
 import test_tabs { BrowserTab, css, open_tab }
 import ../sheets { Sheet }
 import ./small_museum { open_sheets, ranking }
