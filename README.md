@@ -40,22 +40,32 @@ The spec leaves these open, and the owner has settled them. "The rules" has the 
   object is always judged by its own material's limits.
 - **Weights** changes what the ranking cares about, and **Save** downloads it. Most accession numbers
   and shelves are saved with a `'` in front, so that a spreadsheet can't make a date of shelf 3-4.
-- **Open records** reads three CSV files of your own, and has a sample of each. Two files of one
-  kind are refused if they're given together, and a later one replaces an earlier. Nothing is kept
-  after a reload.
+- **Search** keeps the rows whose name or accession number contains the text, whatever the capitals.
+  Each keeps its place, and the page says how many matches the brush or the material hides. It
+  changes neither what's lit nor the saved list.
+- **Mark inspected,** in the record, takes a time, and offers the hour after the museum's last
+  reading. Any inspection can be removed again. **Save inspections** downloads all of them as the
+  fourth file, whatever is brushed, chosen or searched for.
+- **Open records** reads three CSV files of your own, or four with the inspections, and has a sample
+  of each. Two files of one kind are refused if they're given together, and a later one replaces an
+  earlier. The inspections can be taken away again before opening.
+- **Nothing is kept after a reload,** so the page shows when the inspections have unsaved changes.
+  Opening records or the sample starts afresh, and asks first if there are any. Files that are
+  refused lose nothing.
 
 | File | Columns | Notes |
 |-|-|-|
 | Readings | time, building, room, humidity | Up to two years. An hour that's blank or left out is silent. |
 | Shelf histories | object, name, material, building, room, shelf, from, until | Up to 10,000 objects. A blank `until` means that it's still there. |
 | Limits | material, low, high, swing | Percent relative humidity. |
+| Inspections | object, inspected | Optional. An object may have many rows, and needs a shelf history. |
 
 Times are on the hour and have no zone, as in `2026-10-12 14:00`, so use a clock that doesn't change
 in summer. The records run in whole days, from that of the first reading to that of the last.
 Humidity is rounded to a tenth of a percent. Other columns are ignored, and so are extra spaces and
 the way that an accent was typed. A room, a building or an accession number that's spelled with two
-sets of capitals is refused. A reading or a stay that's repeated exactly counts once, but a
-material can't be listed twice. A row whose cells are all blank is skipped.
+sets of capitals is refused. A row that's repeated exactly counts once, but two different rows for
+one material are refused. A row whose cells are all blank is skipped.
 
 ## The rules
 
@@ -85,13 +95,27 @@ material can't be listed twice. A row whose cells are all blank is skipped.
   end, if it has one. "Later moves" has every stay that begins after that hour, earliest first, as
   in `2026-03-05 00:00 Cellar (Main), shelf 4`. Today's date plays no part.
 - Every saved row gives the period, the brushed room with its building, and the chosen material, or
-  "All rooms" and "All materials".
+  "All rooms" and "All materials". Then come "last inspected", which is blank if it never was, and
+  "points cleared".
 - A room with no reading at all is accepted, since it may be real. If it held objects during the
   records' days, a notice at the top of the page gives it, its building and how many objects it
   held, whatever is brushed. They come in the order of the charts, and all but four are folded away.
-- An hour outside limits scores 2 points, an unknown hour 1, and a swing 48. Those weights and the
-  sample's limits are made up, and aren't conservation advice. A weight can be changed, but not to 0.
-  How far outside the limits an hour was is shown, and isn't scored.
+- An hour outside limits earns 2 points for each 5%, or part of 5%, by which it passes the limit. A
+  swing earns 48 for each 5%, or part, by which its whole change passes the swing limit. An unknown
+  hour earns 1. Those weights and the sample's limits are made up, and aren't conservation advice. A
+  weight can be changed, but not to 0.
+- An object's latest inspection clears the points of every hour before it, unknown ones too, and of
+  every swing whose last hour is before it. Any other swing scores in full, in any period that it
+  touches. This holds whatever is brushed, and for a time outside the records. Today's date plays no
+  part.
+- An inspection changes only points, and only its own object's. The object is still lit and ranked,
+  and its hours, swings and diary cover the whole period. Its points and its points cleared add up
+  to its points with no inspection.
+- An object has 0 points only if every hour of the period that isn't cleared was measured and within
+  limits.
+- Saved inspections reopen as the same inspections of the same objects.
+- The shelf is at most about three rows high, and has lit objects in view if a brush catches any.
+- The date axes give the year if the records' first and last days are in different years.
 
 ## What's proved
 
