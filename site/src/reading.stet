@@ -92,8 +92,10 @@ fn add_materials(edit museum: Museum, limits: Str) {
     name = row.name("material")
     (low, high, swing) = (row.humidity("low"), row.humidity("high"), row.humidity("swing"))
     if low > high { fail row.problem("the low limit is above the high one.") }
+    material = Material { name, limits: Limits { low, high, swing } }
+    if museum.materials.has(material) { continue }
     if museum.materials.any(it => it.name == name) { fail row.problem("{name} is listed twice.") }
-    museum.materials.push(Material { name, limits: Limits { low, high, swing } })
+    museum.materials.push(material)
   }
 }
 

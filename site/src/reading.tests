@@ -157,7 +157,15 @@ test "columns with no name may be repeated" {
 test "bad limits are refused" {
   expect refusal(limits: "Wood,60,45,10") == "Limits, line 2: the low limit is above the high one."
   expect refusal(limits: "Wood,50,50,0") == "accepted"
-  expect refusal(limits: "{wood}\n{wood}") == "Limits, line 3: Wood is listed twice."
+}
+
+test "a material's limits may be repeated, and count once" {
+  expect read(limits: "{wood}\n{wood}") == read()
+}
+
+test "a material's limits that are repeated with any difference are refused" {
+  other = each("Wood,44,60,10", "Wood,45,60.1,10", "Wood,45,60,5")
+  expect refusal(limits: "{wood}\n{other}") == "Limits, line 3: Wood is listed twice."
 }
 
 test "any text in a cell is read or refused, without a panic" (cell: Text) {
