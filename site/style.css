@@ -152,6 +152,7 @@ path:is(.within, .damp, .dry) { fill: var(--verdict) }
 .figures .outside { border-image: linear-gradient(90deg, var(--damp) 50%, var(--dry) 50%) 1 }
 .figures :is(dt, dd) { margin: 0; color: var(--muted-foreground); font-size: 0.74rem }
 .figures dt + dd { color: var(--foreground); font: 600 1.45rem/1.1 var(--font-heading) }
+.record .working { margin-top: 6px }
 .inspection tr:has([aria-pressed="true"]) { --row-background: var(--selected) }
 
 /* Materials */

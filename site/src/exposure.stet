@@ -14,8 +14,18 @@ pub fn judge(reading: Humidity?, limits: Limits) -> Verdict {
   if humidity > limits.high { :damp } else if humidity < limits.low { :dry } else { :within }
 }
 
-// Numbers of hours.
-pub data Tally { within: Size, damp: Size, dry: Size, unknown: Size }
+// How far a limit was passed is counted in steps of 5%, which is this many tenths.
+pub const step_size = 50
+
+pub fn steps_in(excess: Size) -> Size {
+  // Part of a step counts as a whole one.
+  claim (result - 1) * 50 < excess <= result * 50
+
+  excess.ceil_div(step_size)
+}
+
+// Numbers of hours. `steps` adds up how far each hour outside the limits passed them.
+pub data Tally { within: Size, damp: Size, dry: Size, unknown: Size, steps: Int }
 
 pub fn Tally.outside(self) -> Int { @damp + @dry }
 
@@ -30,7 +40,11 @@ pub fn tally(record: [Felt], limits: Limits) -> Tally {
   claim result.damp == record.count(it => it is :measured(_, h) and h > limits.high)
   claim result.dry == record.count(it => it is :measured(_, h) and h < limits.low)
 
-  var hours = Tally { within: 0, damp: 0, dry: 0, unknown: 0 }
+  // An hour outside the limits counts once for each 5%, or part of 5%, and so at least once.
+  claim result.steps == record.sum(felt => steps_outside(felt, limits))
+  claim result.steps >= result.outside()
+
+  var hours = Tally { within: 0, damp: 0, dry: 0, unknown: 0, steps: 0 }
   for felt in record {
     match judge(felt.humidity(), limits) {
       :within => hours.within += 1
@@ -38,7 +52,20 @@ pub fn tally(record: [Felt], limits: Limits) -> Tally {
       :dry => hours.dry += 1
       :unknown => hours.unknown += 1
     }
+
+    if felt is :measured(_, humidity) {
+      if humidity > limits.high { hours.steps += steps_in(humidity - limits.high) }
+      if humidity < limits.low { hours.steps += steps_in(limits.low - humidity) }
+    }
   }
 
   hours
+}
+
+pub spec fn steps_outside(felt: Felt, limits: Limits) -> Int {
+  match felt {
+    :measured(_, h) if h > limits.high => (h - limits.high + 49) / 50
+    :measured(_, h) if h < limits.low => (limits.low - h + 49) / 50
+    else => 0
+  }
 }

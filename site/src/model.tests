@@ -218,6 +218,23 @@ fn World.cause(self, thing: Thing, first: Int, last: Int) -> Text {
   if hours.any(hour => @felt(thing, hour) is none) { "gap" } else { "room" }
 }
 
+// How many times 5% has to be taken off to bring this back to the limit.
+fn times_past(amount: Int, limit: Int) -> Int {
+  var times = 0
+  while amount - times * 50 > limit { times += 1 }
+  times
+}
+
+fn World.hour_points(self, thing: Thing, hour: Int, weights: Weights) -> Int {
+  level = @felt(thing, hour) else return weights.unknown
+  (times_past(level, thing.stuff.high) + times_past(thing.stuff.low, level)) * weights.outside
+}
+
+fn World.swing_points(self, thing: Thing, swing: (Int, Int), weights: Weights) -> Int {
+  change = (@felt(thing, swing.1) else 0) - (@felt(thing, swing.0) else 0)
+  times_past(change.abs(), thing.stuff.swing) * weights.swing
+}
+
 data Figures { number: Text, damp: Int, dry: Int, unknown: Int, swings: Int, points: Int }
 
 fn World.figures(self, thing: Thing, hours: [Int], weights: Weights) -> Figures {
@@ -225,9 +242,10 @@ fn World.figures(self, thing: Thing, hours: [Int], weights: Weights) -> Figures 
   damp = levels.count(level => level > thing.stuff.high)
   dry = levels.count(level => level < thing.stuff.low)
   unknown = hours.size - levels.size
-  swings = @swings(thing).count(((first, last)) => hours.any(hour => first <= hour <= last))
-  points = (damp + dry) * weights.outside + unknown * weights.unknown + swings * weights.swing
-  Figures { number: thing.number, damp, dry, unknown, swings, points }
+  swings = @swings(thing).filter(((first, last)) => hours.any(hour => first <= hour <= last))
+  points = hours.sum(hour => @hour_points(thing, hour, weights))
+    + swings.sum(swing => @swing_points(thing, swing, weights))
+  Figures { number: thing.number, damp, dry, unknown, swings: swings.size, points }
 }
 
 test "files are lit, ranked and told as the plain model says" (seed: u64, weights: Weights) {

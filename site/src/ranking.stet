@@ -1,5 +1,5 @@
 // Ranks the objects for inspection, by what they went through in a period.
-import ./exposure { Tally, Verdict, judge, tally }
+import ./exposure { Tally, Verdict, judge, steps_in, steps_outside, tally }
 import ./museum { Limits }
 import ./span { Span }
 import ./splice { Felt }
@@ -17,6 +17,8 @@ pub type Life {
   // Every sudden change overlaps one of them, and each runs forward in time.
   claim covers_sudden_changes(@swings, @record, @limits.swing)
   claim every swing in @swings { swing.start.hour < swing.end.hour }
+  // Each passes the limit, so none is free.
+  claim every swing in @swings { swing.change().abs() > @limits.swing }
 
 pub fn Life.new(object: Size, take record: List<Felt>, limits: Limits) -> Life {
   claim result.object == object and result.record == old record and result.limits == limits
@@ -46,16 +48,41 @@ spec fn touches(swing: Swing, period: Span) -> Bool {
 // No weight can be zero, or the ranking could treat an unknown hour as a safe one.
 pub type Weight = Int where 1 <= it <= 999, "Enter a whole number from 1 to 999."
 
-// The points for an hour outside the limits, for an unknown hour, and for a swing.
+// The points for each step of an hour outside the limits, for an unknown hour, and for each step
+// of a swing.
 pub data Weights { outside: Weight = 2, unknown: Weight = 1, swing: Weight = 48 }
 
-pub data Score { object: Size, hours: Tally, swings: Size, points: Int }
+// The hours and the swings that some points are for.
+pub data Charge { hours: Tally, swings: Size, swing_steps: Int }
+
+fn Charge.new(hours: Tally, swings: [Swing], limits: Limits) -> Charge {
+  swing_steps = swings.sum(swing => Int(steps_in(swing.change().abs() - limits.swing)))
+  Charge { hours, swings: swings.size, swing_steps }
+}
+
+fn Charge.points(self, weights: Weights) -> Int {
+  @hours.steps * weights.outside + @hours.unknown * weights.unknown + @swing_steps * weights.swing
+}
+
+pub data Score { object: Size, hours: Tally, swings: Size, charge: Charge, points: Int }
+
+spec fn points_for(hours: [Felt], swings: [Swing], limits: Limits, weights: Weights) -> Int {
+  hours.sum(felt => steps_outside(felt, limits)) * weights.outside
+    + hours.count(felt => felt is :silent(_) | :traveling | :unplaced) * weights.unknown
+    + swings.sum(swing => steps_past(swing, limits)) * weights.swing
+}
+
+spec fn steps_past(swing: Swing, limits: Limits) -> Int {
+  ((swing.end.humidity - swing.start.humidity).abs() - limits.swing + 49) / 50
+}
 
 pub fn score(life: Life, period: Span, weights: Weights) -> Score {
-  claim result.points
-    == result.hours.outside() * weights.outside
-      + result.hours.unknown * weights.unknown
-      + result.swings * weights.swing
+  claim result.points == points_for(
+    life.record[period.from..period.until],
+    life.swings.filter(swing => touches(swing, period)),
+    life.limits,
+    weights,
+  )
 
   claim result.hours.within + result.hours.outside() + result.hours.unknown
     == period.until - period.from
@@ -80,10 +107,9 @@ pub fn score(life: Life, period: Span, weights: Weights) -> Score {
   }
 
   hours = tally(life.record[period.from..period.until], life.limits)
-  swings = life.swings_in(period).size
-  points =
-    hours.outside() * weights.outside + hours.unknown * weights.unknown + swings * weights.swing
-  Score { object: life.object, hours, swings, points }
+  swings = life.swings_in(period)
+  charge = Charge(hours, swings, life.limits)
+  Score { object: life.object, hours, swings: swings.size, charge, points: charge.points(weights) }
 }
 
 // Puts the most urgent first. Objects that tie stay in the museum's order.

@@ -19,7 +19,7 @@ const shelves = """
   S1,Sword,Iron,Main,Attic,A1,2026-03-02,2026-03-04
   """
 
-const limits = "material,low,high,swing\nWood,45,60,10\nPaper,35,58,10\nIron,20,40,15"
+const limits = "material,low,high,swing\nWood,10,60,10\nPaper,35,58,10\nIron,20,40,15"
 
 table attic(hour: Int) -> Str {
   0..=9   => "30"
@@ -45,7 +45,7 @@ fn open_awkward_museum() -> BrowserTab {
 test "the figures round the safe share down, blame only moves on moves, and follow the weights" {
   tab = open_awkward_museum()
   expect tab.texts(css(".inspection th")) == ["Object", "Outside", "Unknown", "Swings", "Points"]
-  expect ranking(tab) == ["1 Sword 31 h 3 h 3 209", "2 =Mask 72 h 0 h 0 144"]
+  expect ranking(tab) == ["1 Sword 31 h 3 h 3 361", "2 =Mask 72 h 0 h 0 144"]
   tab.click("Weights")
   tab.type("Points for an hour outside limits", "3")
   tab.type("Points for an unknown hour", "5")
@@ -56,7 +56,7 @@ test "the figures round the safe share down, blame only moves on moves, and foll
     "Outside limits 31 h 9 damp, 22 dry",
     "Unknown 3 h never counted as safe",
     "Sudden swings 3 1 across a move",
-    "Points 318 31×3 + 3×5 + 3×70",
+    "Points 544 83×3 + 3×5 + 4×70",
   ]
 }
 
@@ -120,7 +120,7 @@ test "the charts make room for limits that no reading comes near" {
   tab.click("Iron 20–40%")
   expect tab.attribute(css("#room-0 .band"), "y") == "-400"
   expect tab.attribute(css("#room-0 .trace"), "viewBox") == "0 -600 72 600"
-  tab.click("Wood 45–60%")
+  tab.click("Wood 10–60%")
   expect tab.attribute(css("#room-0 .trace"), "viewBox") == "0 -700 72 700"
   expect tab.attribute(css(".felt .trace"), "viewBox") == "0 -700 72 700"
 }
@@ -130,7 +130,7 @@ test "the saved list is in ranked order, has the latest shelf, and holds no form
   tab.click("Save")
   expect tab.downloads()[0].text().replace("\u{feff}", "").lines() == [
     "object,name,last room,last shelf,until,later moves,period,room chosen,material chosen,hours within,hours outside,hours unknown,swings,points",
-    `"'S1","Sword","Vault (Main)","'V2","","","2 Mar – 4 Mar 2026","All rooms","All materials","38","31","3","3","209"`,
+    `"'S1","Sword","Vault (Main)","'V2","","","2 Mar – 4 Mar 2026","All rooms","All materials","38","31","3","3","361"`,
     `"'M1","'=Mask","Vault (Main)","'V1","","","2 Mar – 4 Mar 2026","All rooms","All materials","0","72","0","0","144"`,
   ]
 }
@@ -139,5 +139,5 @@ test "an object that's still there is charged with the last hour of two years" {
   readings = "time,building,room,humidity\n2026-03-02,Main,Vault,50\n2028-03-01 23:00,Main,Vault,70"
   tab = open_tab("/")
   open_sheets(tab, readings, shelves.lines()[..2].join("\n"), limits)
-  expect ranking(tab) == ["1 =Mask 1 h 17,542 h 1 17,592"]
+  expect ranking(tab) == ["1 =Mask 1 h 17,542 h 1 17,642"]
 }

@@ -7,9 +7,9 @@ test "a brush ranks what was in that room, by those days alone" {
   tab = open_small_museum()
   drag(tab, "#room-1 .plot", 90, 55)
   expect brushed(tab) == "Cellar, 4 Mar – 5 Mar 2026 2 objects were there."
-  expect ranking(tab) == ["1 Mask 30 h 6 h 1 114", "2 Boat 42 h 6 h 0 90"]
+  expect ranking(tab) == ["1 Mask 30 h 6 h 1 222", "2 Boat 42 h 6 h 0 174"]
   expect tab.texts(css(".scope")) == ["All materials · Cellar · 4 Mar – 5 Mar 2026"]
-  expect tab.texts(css(".figures dt + dd")) == ["12 h", "30 h", "6 h", "1", "114"]
+  expect tab.texts(css(".figures dt + dd")) == ["12 h", "30 h", "6 h", "1", "222"]
   expect tab.attribute(css(".felt .trace"), "viewBox") == "48 -700 48 500"
 
   (plot, brush) = (tab.bounding_box(css("#room-1 .plot")), tab.bounding_box(css(".brush")))
@@ -31,7 +31,7 @@ test "a brush on the dates still ranks an object that was in no room" {
   drag(tab, ".calendar .plot", 5, 15)
   expect brushed(tab) == "All rooms, 2 Mar 2026 3 objects were there."
   expect ranking(tab)
-    == ["1 Sword 24 h 0 h 0 48", "2 Boat 0 h 24 h 0 24", "3 Key 0 h 0 h 0 0", "3 Mask 0 h 0 h 0 0"]
+    == ["1 Sword 24 h 0 h 0 96", "2 Boat 0 h 24 h 0 24", "3 Key 0 h 0 h 0 0", "3 Mask 0 h 0 h 0 0"]
 }
 
 test "a click brushes its week, and a drag stops at the edge of the records" {

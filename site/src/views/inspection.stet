@@ -4,10 +4,11 @@ import fields
 import icons { Icon }
 import extra/data_table
 import widgets/menus
+import ../exposure { step_size }
 import ../focus
 import ../ranking { Score, Weights }
 import ../records
-import ../wording { hours }
+import ../wording { hours, percent }
 import ../writing { write_inspection_list }
 import ./ribbon { Legend, Ribbon }
 
@@ -128,6 +129,10 @@ view WeightsButton() {
         "Points for a sudden swing"
         <input inputmode="numeric" value={edit @typed.swing}/>
       </label>
+      <p class="muted">
+        "An hour outside limits or a swing earns its points once for each {percent(step_size)}, "
+        "or part of it, past the limit."
+      </p>
       <p class="muted">"None can be 0, so an unknown hour never passes for a safe one."</p>
     </div>
   </menus.Popover>

@@ -6,9 +6,9 @@ with test_tabs
 
 test "the ranking has each object's own hours and swings" {
   expect ranking(open_small_museum()) == [
-    "1 Mask 64 h 20 h 3 292",
-    "2 Sword 48 h 1 h 1 145",
-    "3 Boat 42 h 30 h 0 114",
+    "1 Mask 64 h 20 h 3 632",
+    "2 Sword 48 h 1 h 1 241",
+    "3 Boat 42 h 30 h 0 198",
     "4 Key 0 h 0 h 0 0",
   ]
 }
@@ -38,7 +38,7 @@ test "new weights reorder the ranking" {
   tab.type("Points for a sudden swing", "5")
   tab.press("enter")
   expect ranking(tab)[..3]
-    == ["1 Boat 42 h 30 h 0 342", "2 Mask 64 h 20 h 3 279", "3 Sword 48 h 1 h 1 63"]
+    == ["1 Boat 42 h 30 h 0 384", "2 Mask 64 h 20 h 3 354", "3 Sword 48 h 1 h 1 111"]
 }
 
 test "unknown hours can't be made free" {
@@ -46,7 +46,7 @@ test "unknown hours can't be made free" {
   tab.click("Weights")
   tab.type("Points for an unknown hour", "0")
   tab.press("enter")
-  expect ranking(tab)[2] == "3 Boat 42 h 30 h 0 114"
+  expect ranking(tab)[2] == "3 Boat 42 h 30 h 0 198"
 }
 
 test "a museum with no objects has an empty ranking" {
@@ -60,8 +60,8 @@ test "the saved list has the brushed ranking, and where each object is now" {
   tab.click("Dampest week")
   tab.click("Save")
   expect tab.downloads()[0].text().lines()[1..] == [
-    `"'M1","Mask","Gallery (Main)","'G2","","","2 Mar – 8 Mar 2026","Cellar (Main)","All materials","108","40","20","3","244"`,
-    `"'B1","Boat","Cellar (Main)","'C2","","","2 Mar – 8 Mar 2026","Cellar (Main)","All materials","96","42","30","0","114"`,
+    `"'M1","Mask","Gallery (Main)","'G2","","","2 Mar – 8 Mar 2026","Cellar (Main)","All materials","108","40","20","3","584"`,
+    `"'B1","Boat","Cellar (Main)","'C2","","","2 Mar – 8 Mar 2026","Cellar (Main)","All materials","96","42","30","0","198"`,
   ]
 }
 
@@ -88,7 +88,7 @@ test "a weight that's typed just before Save is in the saved list" {
   tab.click("Weights")
   tab.type("Points for an unknown hour", "10")
   tab.click("Save")
-  expect tab.downloads()[0].text().lines()[1].ends_with(`,"156","64","20","3","472"`)
+  expect tab.downloads()[0].text().lines()[1].ends_with(`,"156","64","20","3","812"`)
 }
 
 const weight_labels: List<Text> = [
@@ -116,7 +116,7 @@ test "every weight is kept, however its field is left" {
       }
 
       expect tab.texts(css(".points dd + dd"))
-        == ["64×{weights[0]} + 20×{weights[1]} + 3×{weights[2]}"]
+        == ["114×{weights[0]} + 20×{weights[1]} + 8×{weights[2]}"]
     }
   }
 }
@@ -125,8 +125,8 @@ test "a weight that's typed past 999 leaves the old one, and not its first three
   tab = open_small_museum()
   tab.click("Weights")
   tab.type("Points for a sudden swing", "100")
-  expect ranking(tab)[0] == "1 Mask 64 h 20 h 3 448"
+  expect ranking(tab)[0] == "1 Mask 64 h 20 h 3 1,048"
   tab.press("0")
   tab.click(css("h1"))
-  expect ranking(tab)[0] == "1 Mask 64 h 20 h 3 292"
+  expect ranking(tab)[0] == "1 Mask 64 h 20 h 3 632"
 }

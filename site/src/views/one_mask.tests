@@ -26,12 +26,12 @@ fn diary_swings(tab: BrowserTab) -> List<Text> {
 test "a rise that pauses is one swing, in the figures, the diary, the chart and the saved list" {
   pause = each("52", "51.5")
   tab = open_mask([("40", 1), ("52", 1), (pause, 1), ("64", 21)])
-  expect ranking(tab) == ["1 Mask 22 h 0 h 1 92"]
+  expect ranking(tab) == ["1 Mask 22 h 0 h 1 188"]
   expect diary_swings(tab) == ["+24% where it stood Hall 2 Mar 2026 00:00 3"]
   expect tab.attribute(css(".felt .swing"), "d")
     == "M0.5 -400L1.5 -520L2.5 -{if pause == "52" { 520 } else { 515 }}L3.5 -640"
   tab.click("Save")
-  expect tab.downloads()[0].text().lines()[1].ends_with(`,"2","22","0","1","92"`)
+  expect tab.downloads()[0].text().lines()[1].ends_with(`,"2","22","0","1","188"`)
 }
 
 test "a rise, a fall and a rise are three swings" {

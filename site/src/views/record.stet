@@ -1,5 +1,6 @@
 // One object's personal record.
 import icons { Icon }
+import ../exposure { step_size }
 import ../focus
 import ../ranking { Life }
 import ../records
@@ -33,6 +34,7 @@ pub view Record(life: Life) {
 view Figures(life: Life) {
   live score = focus.scores[life.object]
   live tally = @score.hours
+  live charge = @score.charge
   live from_moves = life.swings_in(focus.period).count(swing => swing.cause == :move)
 
   <dl class="figures">
@@ -54,9 +56,17 @@ view Figures(life: Life) {
     <div class="points">
       <dt>"Points"</dt><dd>{@score.points.with_commas()}</dd>
       <dd>
-        "{@tally.outside()}×{focus.weights.outside} + {@tally.unknown}×{focus.weights.unknown} + "
-        "{@score.swings}×{focus.weights.swing}"
+        "{@charge.hours.steps}×{focus.weights.outside} + "
+        "{@charge.hours.unknown}×{focus.weights.unknown} + "
+        "{@charge.swing_steps}×{focus.weights.swing}"
       </dd>
     </div>
   </dl>
+  <p class="muted working">
+    "Scored: {hours(@charge.hours.outside())} outside limits as {steps(@charge.hours.steps)}, "
+    "{hours(@charge.hours.unknown)} unknown, and {@charge.swings.with_noun("swing", "swings")} as "
+    "{steps(@charge.swing_steps)}. A step is each {percent(step_size)}, or part of it, past the limit."
+  </p>
 }
+
+fn steps(count: Int) -> Text { count.with_noun("step", "steps") }

@@ -13,7 +13,11 @@ test "the record opens on the most urgent object, and its hours add up" {
     "Outside limits 64 h 30 damp, 34 dry",
     "Unknown 20 h never counted as safe",
     "Sudden swings 3 3 across a move",
-    "Points 292 64×2 + 20×1 + 3×48",
+    "Points 632 114×2 + 20×1 + 8×48",
+  ]
+  expect tab.texts(css(".working")) == [
+    "Scored: 64 h outside limits as 114 steps, 20 h unknown, and 3 swings as 8 steps. "
+      + "A step is each 5%, or part of it, past the limit.",
   ]
 }
 
