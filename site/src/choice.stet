@@ -1,7 +1,7 @@
 // Decides which of the files that a conservator gives are the ones to open.
 import ./sheets { Sheet }
 
-// `sheet` is none for a file that isn't any of the three.
+// `sheet` is none for a file that isn't any of the sheets.
 pub data GivenFile { name: Text, text: Text, sheet: Sheet? }
 
 // Takes files that were given together, and returns those that can't be used.

@@ -1,5 +1,6 @@
 // What the conservator is looking at, and the ranking that follows from it.
 import ./brush { Brush }
+import ./inspections { Inspections }
 import ./museum { Museum }
 import ./ranking { Weights, score }
 import ./records
@@ -46,11 +47,11 @@ pub fn toggle_material(position: Size) {
 pub fn set_brush(chosen: Brush?) { @brush = chosen }
 
 // Nothing that was chosen among the old records means anything among the new ones.
-pub fn open(take museum: Museum) {
+pub fn open(take museum: Museum, take inspections: Inspections) {
   @picked = none
   @material = none
   @brush = none
-  records.open(museum)
+  records.open(museum, inspections)
 }
 
 pub fn weigh(chosen: Weights) { @weights = chosen }

@@ -1,8 +1,11 @@
-// Builds a museum from its three sheets. Records that contradict each other are refused, since
-// any guess could charge an object with a room that it wasn't in.
+// Builds a museum from its three sheets, and reads its inspections from a fourth. Records that
+// contradict each other are refused, since any guess could charge an object with a room that it
+// wasn't in.
+import csv
 import time
 import unicode
 import ./history { History, Stay, forever }
+import ./inspections { Inspections }
 import ./museum {
   DayCount, Humidity, Limits, Material, Museum, Object, Room, max_days, max_objects,
 }
@@ -251,4 +254,30 @@ fn find_or_add_object(edit museum: Museum, row: Row) -> Size {
   }
 
   position
+}
+
+pub fn read_inspections(museum: Museum, text: Str) -> Inspections fails Problem {
+  var positions = Map<Text, Size>()
+  for position, object in museum.objects { positions[object.number] = position }
+  var row = Sheet.inspections.rows(text), inspections = Inspections(museum.objects.size)
+  while row.next() {
+    object = find_inspected(row, positions)
+    hour = row.marked_hour("inspected") - Int(museum.first_day.day_number()) * hours_a_day
+    inspections.add(object, hour)
+  }
+
+  inspections
+}
+
+// A saved row has a ' before its time, and before most numbers. But a number may begin with a ' of
+// its own, so in any other row it's first looked for as it's written.
+fn find_inspected(row: Row, positions: Map<Text, Size>) -> Size {
+  written = row.name("object")
+  is_saved = row.text("inspected").starts_with("'")
+  if not is_saved and positions.get(written) is some(position) { return position }
+  number = csv.unescape_formula(written)
+  positions.get(number) else {
+    for known, _ in positions { check_spelling(row, number, known) }
+    fail row.problem("{written} has no shelf history.")
+  }
 }

@@ -208,3 +208,48 @@ test "a collection that's too large for a tab is refused" {
   expect refusal(shelves: (stays[..10_000] + [earlier_stay] + stays[10_000..]).join("\n"))
     == "Shelf histories, line 10003: there are more than 10,000 objects. Open them in parts."
 }
+
+// Reads inspections for objects with these numbers, and returns each one's hours.
+fn inspected(rows: Str, numbers: [Str] = ["A1", "B2"]) -> List<List<Int>> {
+  stays = numbers.map(number => "{number},Mask,Wood,Main,Hall,,2026-03-01,")
+  inspections =
+    read_inspections(read(shelves: stays.join("\n")), "{Sheet.inspections.header}\n{rows}")
+  List.filled_by(numbers.size, object => inspections.of(object))
+}
+
+fn inspections_refusal(rows: Str) -> Text {
+  _ = inspected(rows) catch problem { return problem.sentence() }
+  "accepted"
+}
+
+test "inspections come in any order, at any time, and one that's repeated counts once" {
+  expect inspected("B2,2026-03-04\n,\n B2 ,2026-03-01 23:00\nB2,2026-03-04 00:00") == [[], [-1, 48]]
+  expect inspected("") == [[], []]
+}
+
+test "an inspection of an unknown object, or at a bad time, is refused" {
+  expect inspections_refusal("A1,2026-03-02\nX9,2026-03-02")
+    == "Inspections, line 3: X9 has no shelf history."
+  expect inspections_refusal("a1,2026-03-02")
+    == "Inspections, line 2: “a1” is spelled “A1” elsewhere."
+  expect inspections_refusal(",2026-03-02") == "Inspections, line 2: the object is missing."
+  for time in ["", "2026-02-30", "2026-03-02 05:30"] {
+    expect inspections_refusal("A1,{time}")
+      == "Inspections, line 2: “{time}” isn't a time on the hour, such as 2026-10-12 14:00."
+  }
+}
+
+test "a number's own ' is told from the one that a saved row has" {
+  expect inspected("'3-4,2026-03-02", numbers: ["3-4", "'3-4"]) == [[], [0]]
+  expect inspected("'3-4,'2026-03-02", numbers: ["3-4", "'3-4"]) == [[0], []]
+  expect inspected("'3-4,'2026-03-02", numbers: ["'3-4"]) fails Problem { line: 2, .. }
+}
+
+test "a number that's copied from the saved list, with its ', is understood" {
+  expect inspected("'B2,2026-03-02") == [[], [0]]
+}
+
+test "any text in an inspection's cell is read or refused, without a panic" (cell: Text) {
+  _ = inspections_refusal("{cell},2026-03-02")
+  _ = inspections_refusal("A1,{cell}")
+}

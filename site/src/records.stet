@@ -1,15 +1,22 @@
 // The records that are open, and each object's life as it's worked out from them.
 import ./calendar { Calendar }
+import ./inspections { Inspections }
 import ./museum { Museum }
-import ./sample { sample_museum }
+import ./sample { sample_inspections, sample_museum }
 import ./shortlist { lives_of }
 
 pub live sample = sample_museum()
 pub var museum = @sample
+
+// These are kept apart from the museum, so that a change to them doesn't splice every life again.
+pub var inspections = sample_inspections()
 
 pub live is_sample = @museum == @sample
 pub live calendar = Calendar { first_day: @museum.first_day }
 pub live whole_period = @museum.span()
 pub live lives = lives_of(@museum)
 
-pub fn open(take opened: Museum) { @museum = opened }
+pub fn open(take opened: Museum, take inspected: Inspections) {
+  @museum = opened
+  @inspections = inspected
+}

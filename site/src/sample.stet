@@ -2,12 +2,14 @@
 // the depot. In November the heating dries out the gallery, and the vault's dehumidifier fails.
 import time
 import ./history { History, Stay }
+import ./inspections { Inspections }
 import ./museum { Limits, Material, Museum, Object, Room }
 import ./sample_climate { Climate, Incident }
 import ./span { Span, hours_a_day }
 
 const days = 112
 const moving_hour = 10
+const inspecting_hour = 14
 const trip_hours = 30
 
 table Place | title: Str         | building: Str {
@@ -36,6 +38,22 @@ pub fn sample_museum() -> Museum {
     materials: Substance.all.map(material_of),
     objects: objects(),
   }
+}
+
+// Each has an accession number and a day. Most follow the flood, and one the dry spell.
+const inspection_days: List<(Str, Int)> = [
+  ("1908.3", 46), ("1887.2", 39), ("1895.10", 25), ("1962.12", 43), ("1962.12", 78),
+]
+
+pub fn sample_inspections() -> Inspections {
+  numbers = objects().map(it => it.number)
+  var inspections = Inspections(numbers.size)
+  for (number, day) in inspection_days {
+    position = numbers.find(number) else panic("it's one of the sample's objects")
+    inspections.add(position, day * hours_a_day + inspecting_hour)
+  }
+
+  inspections
 }
 
 fn room_at(place: Place) -> Room {

@@ -1,4 +1,4 @@
-// The three CSV files that hold a museum's records, and how their cells are read.
+// The CSV files that hold a museum's records, and how their cells are read.
 import csv
 import unicode
 import ./calendar { parse_hour }
@@ -8,7 +8,10 @@ pub table Sheet | title: Str        | header: Str                   | telltale: 
   readings      | "Readings"        | "time,building,room,humidity" | "humidity"
   shelves       | "Shelf histories" | "object,name,material,building,room,shelf,from,until" | "object"
   limits        | "Limits"          | "material,low,high,swing"     | "swing"
+  inspections   | "Inspections"     | "object,inspected"            | "inspected"
 }
+
+pub fn Sheet.is_needed(self) -> Bool { self != :inspections }
 
 pub data Problem { sheet: Sheet, line: Int, message: Text }
 
@@ -18,11 +21,16 @@ pub fn Problem.sentence(self) -> Text { "{@sheet.title}, line {@line}: {@message
 // some, it goes by one that only that sheet has, so that reading it can say which is missing.
 pub fn identify(text: Str) -> Sheet? {
   (_, columns) = open(text) catch _ { return none }
-  for sheet in Sheet.all {
-    if sheet.header.split(',').list().all(column => columns.has(column)) { return sheet }
-  }
+  complete = Sheet.all.first_where(sheet => sheet.count_missing(columns) == 0)
 
+  // Shelf histories that note inspections mustn't turn into them because of one slip in a header.
+  if complete == :inspections and Sheet.shelves.count_missing(columns) == 1 { return :shelves }
+  if complete is not none { return complete }
   Sheet.all.first_where(sheet => columns.has(sheet.telltale))
+}
+
+fn Sheet.count_missing(self, columns: [Text]) -> Size {
+  @header.split(',').list().count(column => not columns.has(column))
 }
 
 // Returns a reader that's on the header, and the names of the columns. A `csv.named_reader` would
@@ -103,8 +111,16 @@ pub fn Row.name(self, column: Str) -> Text {
 }
 
 pub fn Row.hour(self, column: Str) -> Int {
-  parse_hour(@text(column))
-    else fail @problem("“{@text(column)}” isn't a time on the hour, such as 2026-10-12 14:00.")
+  parse_hour(@text(column)) else fail @problem(not_a_time(@text(column)))
+}
+
+// Reads a time that may have been saved with a ' in front, to keep a spreadsheet from changing it.
+pub fn Row.marked_hour(self, column: Str) -> Int {
+  parse_hour(csv.unescape_formula(@text(column))) else fail @problem(not_a_time(@text(column)))
+}
+
+pub fn not_a_time(text: Str) -> Text {
+  "“{text}” isn't a time on the hour, such as 2026-10-12 14:00."
 }
 
 pub fn Row.humidity(self, column: Str) -> Humidity {

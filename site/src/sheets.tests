@@ -21,6 +21,12 @@ test "a shelf history that also notes a humidity isn't taken for the readings" {
   expect identify("{Sheet.shelves.header},humidity") == :shelves
 }
 
+test "a shelf history that also notes inspections isn't taken for them, even if it lacks a column" {
+  expect identify("{Sheet.shelves.header},inspected") == :shelves
+  expect identify("{Sheet.shelves.header.replace("until", "untill")},inspected") == :shelves
+  expect identify("object,name,material,building,room,shelf,inspected") == :inspections
+}
+
 test "no other columns disguise a sheet, unless they make up another" (sheet: Sheet, seed: u64) {
   var rng = random.new(seed), columns = Set.of(sheet.header.split(',').list())
   for other in Sheet.all {
@@ -33,7 +39,8 @@ test "no other columns disguise a sheet, unless they make up another" (sheet: Sh
   for column in columns { header.push(column) }
   rng.shuffle(edit header)
   found = identify(header.join(",")) else panic("it has all of one sheet's columns")
-  for column in found.header.split(',') { expect header.has(column) }
+  missing = found.header.split(',').list().count(column => not header.has(column))
+  expect missing == 0 or (sheet == :inspections and found == :shelves and missing == 1)
 }
 
 fn blank_row(edit rng: random.Rng, separator: Str) -> Text {

@@ -1,23 +1,30 @@
-// Writes CSV files: a museum's sheets, as a pattern for people's own, and a list to inspect from.
+// Writes CSV files: a museum's sheets, to open again or as a pattern, and a list to inspect from.
 import csv
 import ./calendar { Calendar }
 import ./history { History, Stay, forever }
+import ./inspections { Inspections }
 import ./museum { Museum }
 import ./ranking { Score }
 import ./sheets { Sheet }
 import ./span { Span }
 import ./wording { decimal, full_room_name }
 
-pub fn write_sheet(museum: Museum, sheet: Sheet) -> Text {
-  var writer = csv.Writer.for_people(',')
+// Excel needs this mark to read a file as UTF-8.
+const byte_order_mark = "\u{feff}"
+
+pub fn write_sheet(museum: Museum, inspections: Inspections, sheet: Sheet) -> Text {
+  // Inspections are saved to be opened again, so a spreadsheet mustn't change a number or a time.
+  is_kept = sheet == :inspections
+  var writer = csv.Writer.for_people(',', if is_kept { [:codes, :codes] } else { [] })
   for column in sheet.header.split(',') { writer.write_cell(column) }
   match sheet {
     :readings => write_readings(edit writer, museum)
     :shelves => write_stays(edit writer, museum)
     :limits => write_limits(edit writer, museum)
+    :inspections => write_inspections(edit writer, museum, inspections)
   }
 
-  writer.take_text()
+  "{if is_kept { byte_order_mark } else { "" }}{writer.take_text()}"
 }
 
 fn write_readings(edit writer: csv.Writer, museum: Museum) {
@@ -63,6 +70,15 @@ fn write_limits(edit writer: csv.Writer, museum: Museum) {
   }
 }
 
+fn write_inspections(edit writer: csv.Writer, museum: Museum, inspections: Inspections) {
+  calendar = Calendar { first_day: museum.first_day }
+  for position, object in museum.objects {
+    for hour in inspections.of(position) {
+      writer.write_row([object.number, calendar.timestamp(hour)])
+    }
+  }
+}
+
 // Without its format, a spreadsheet would make a date of shelf 3-4, and 1895.1 of object 1895.10.
 const list_columns: List<(Text, csv.ColumnFormat)> = [
   ("object", :codes), ("name", :words), ("last room", :words), ("last shelf", :codes),
@@ -101,8 +117,7 @@ pub fn write_inspection_list(
     writer.write_row(words + figures.map(figure => "{figure}"))
   }
 
-  // Excel needs this mark to read the file as UTF-8.
-  "\u{feff}{writer.take_text()}"
+  "{byte_order_mark}{writer.take_text()}"
 }
 
 // Whoever inspects an object has to find it, so this goes by the end of the records, whatever the

@@ -1,12 +1,79 @@
 import ./ranking { Weights, score }
-import ./reading { read_museum }
-import ./sample { sample_museum }
+import ./reading { read_inspections, read_museum }
+import ./sample { sample_inspections, sample_museum }
 import ./shortlist { lives_of }
+import ./sheets { identify }
 
 test "the sample's sheets read back as the same museum" {
   museum = sample_museum()
-  texts = Sheet.all.map(sheet => write_sheet(museum, sheet))
+  texts = Sheet.all.map(sheet => write_sheet(museum, sample_inspections(), sheet))
   expect read_museum(texts[0], texts[1], texts[2]) == museum
+  expect read_inspections(museum, texts[3]) == sample_inspections()
+}
+
+// Opens a museum with these numbers, leaving out any that are refused.
+fn museum_with(numbers: [Text]) -> Museum {
+  readings = "{Sheet.readings.header}\n2026-03-02,Main,Hall,50"
+  limits = "{Sheet.limits.header}\nWood,45,60,10"
+  var shelves = Text(Sheet.shelves.header)
+  for number in numbers {
+    longer = "{shelves}\n\"{number.replace("\"", "\"\"")}\",Pot,Wood,Main,Hall,,2026-03-01,"
+    _ = read_museum(readings, longer, limits) catch _ { continue }
+    shelves = longer
+  }
+
+  read_museum(readings, shelves, limits)
+}
+
+fn expect_to_reopen(museum: Museum, inspections: Inspections) {
+  text = write_sheet(museum, inspections, :inspections)
+  expect identify(text) == :inspections
+  expect read_inspections(museum, text) == inspections
+}
+
+// What a spreadsheet or a CSV reader would treat specially.
+table Piece | text: Str {
+  mark      | "'"
+  quote     | "\""
+  equals    | "="
+  minus     | "-"
+  at        | "@"
+  comma     | ","
+  semicolon | ";"
+  bar       | "|"
+  space     | " "
+  digit     | "7"
+  letter    | "a"
+  word      | "true"
+  accent    | "\u{301}"
+}
+
+type Pieces = List<Piece> where it.size <= 5
+
+test "saved inspections reopen the same, even if numbers differ only by a ' in front" (
+  pieces: Pieces,
+  other: Text,
+  made: List<(u8, i16)>,
+) {
+  number = pieces.map(it => it.text).join("")
+  museum = museum_with([number, "'{number}", "''{number}", other])
+  var inspections = Inspections(museum.objects.size)
+  for (object, hour) in made { inspections.add(Int(object) % museum.objects.size, hour) }
+  expect_to_reopen(museum, inspections)
+}
+
+test "saved inspections reopen the same, from the first hour that has a date to the last" {
+  museum = museum_with(["=1+1", "'7, a", "7, a", "1895.10"])
+  inspections = read_inspections(
+    museum,
+    "object,inspected\n=1+1,0000-01-01\n\"'7, a\",9999-12-31 23:00\n1895.10,2026-03-02 05:00",
+  )
+  expect_to_reopen(museum, inspections)
+  expect csv.rows(write_sheet(museum, inspections, :inspections), ',')[1..] == [
+    ["'=1+1", "'0000-01-01 00:00"],
+    ["''7, a", "'9999-12-31 23:00"],
+    ["'1895.10", "'2026-03-02 05:00"],
+  ]
 }
 
 // Returns the saved list's rows for these stays. The Hall reads 50% for all of 2 March 2026.

@@ -5,8 +5,11 @@ import uploads
 import widgets/dialog
 import ../choice { GivenFile, take_files }
 import ../focus
-import ../reading { read_museum }
+import ../inspections { Inspections }
+import ../museum { Museum }
+import ../reading { read_inspections, read_museum }
 import ../records
+import ../sample { sample_inspections }
 import ../sheets { Sheet, identify }
 import ../writing { write_sheet }
 
@@ -33,26 +36,33 @@ fn why_refused(file: GivenFile) -> Text {
   if file.sheet is some(sheet) {
     "{sheet.title}: {file.name} is one of several files. Put their rows in one."
   } else {
-    "{file.name} isn't a UTF-8 CSV file with one of these three sets of columns."
+    "{file.name} isn't a UTF-8 CSV file with one of these four sets of columns."
   }
 }
 
+fn take_away(sheet: Sheet) {
+  _ = @chosen.swap_remove(sheet)
+  @problems = []
+}
+
+fn read_chosen() -> (Museum, Inspections) {
+  museum = read_museum(@chosen[:readings].text, @chosen[:shelves].text, @chosen[:limits].text)
+  file = @chosen.get(:inspections) else return (museum, Inspections(museum.objects.size))
+  (museum, read_inspections(museum, file.text))
+}
+
 fn open_chosen() {
-  museum = read_museum(
-    @chosen[:readings].text,
-    @chosen[:shelves].text,
-    @chosen[:limits].text,
-  ) catch problem {
+  (museum, inspections) = read_chosen() catch problem {
     @problems = [problem.sentence()]
     return
   }
 
-  focus.open(museum)
+  focus.open(museum, inspections)
   close()
 }
 
 fn open_sample() {
-  focus.open(records.sample)
+  focus.open(records.sample, sample_inspections())
   close()
 }
 
@@ -62,7 +72,8 @@ fn close() {
 }
 
 fn download_sample(sheet: Sheet) {
-  Files.download(File([write_sheet(records.sample, sheet)], "{sheet.name}.csv"))
+  text = write_sheet(records.sample, sample_inspections(), sheet)
+  Files.download(File([text], "{sheet.name}.csv"))
 }
 
 pub view OpenRecords() {
@@ -71,7 +82,8 @@ pub view OpenRecords() {
     <dialog.Dialog class="opening" aria-label="Your own records" on.close={close()}>
       <h2>"Your own records"</h2>
       <p class="muted">
-        "Choose three CSV files, with times on the hour, as in 2026-10-12 14:00. "
+        "Choose three CSV files, and a fourth if you have inspections, with times on the hour, "
+        "as in 2026-10-12 14:00. "
         "They're read on this device, and are never sent anywhere."
       </p>
       <uploads.DropZone on.files={choose(value)}>
@@ -88,7 +100,7 @@ pub view OpenRecords() {
         <button class="end" on.click={close()}>"Cancel"</button>
         <button
           class="primary"
-          disabled={@chosen.size < Sheet.all.size or choose.running}
+          disabled={Sheet.all.any(it => it.is_needed() and not @chosen.has(it)) or choose.running}
           on.click={open_chosen()}
         >
           "Open these"
@@ -103,8 +115,19 @@ view SheetRow(sheet: Sheet) {
     <div>{sheet.title} <small>{sheet.header.replace(",", ", ")}</small></div>
     if @chosen.get(sheet) is some(file) {
       <span class="badge success">{file.name}</span>
+      if not sheet.is_needed() {
+        <button
+          class="ghost small icon"
+          aria-label="Take away {file.name}"
+          on.click={take_away(sheet)}
+        >
+          <Icon name={icons.x}/>
+        </button>
+      }
     } else {
-      <span class="badge">"Needed"</span>
+      <span class="badge">
+        if sheet.is_needed() { "Needed" } else { "Optional" }
+      </span>
     }
     <button class="ghost small" aria-label="Sample {sheet.name}" on.click={download_sample(sheet)}>
       <Icon name={icons.download}/>"Sample"

@@ -17,7 +17,7 @@ test "opened files take the sample's place, until the sample is asked for" {
 
 test "records that differ from the sample in one limit aren't called made up" {
   tab = open_tab("/")
-  sheets = Sheet.all.map(sheet => write_sheet(sample_museum(), sheet))
+  sheets = Sheet.all.map(sheet => write_sheet(sample_museum(), sample_inspections(), sheet))
   open_sheets(tab, sheets[0], sheets[1], sheets[2].replace("Wood,45", "Wood,46"))
   expect tab.is_visible("Your records")
 }
@@ -41,7 +41,7 @@ test "a stray file is named, and nothing opens until all three sheets are there"
   tab.click("Open records")
   tab.drop_files(css(".drop-zone"), ["menu.csv", "moves.csv"])
   expect tab.has_text(css(".alert"), "menu.csv isn't")
-  expect tab.texts(css(".opening .badge")) == ["Needed", "moves.csv", "Needed"]
+  expect tab.texts(css(".opening .badge")) == ["Needed", "moves.csv", "Needed", "Optional"]
   expect tab.is_disabled("Open these")
 }
 
@@ -50,6 +50,8 @@ test "the sample's sheets can be downloaded" {
   tab.click("Open records")
   tab.click("Sample limits")
   expect tab.downloads()[0].text().starts_with("material,low,high,swing\r\nWood,45,60,10\r\n")
+  tab.click("Sample inspections")
+  expect tab.downloads()[1].text().lines()[1] == `"'1908.3","'2026-10-23 14:00"`
 }
 
 test "of two shelf histories that are dropped together, neither is passed over in silence" {
@@ -59,7 +61,7 @@ test "of two shelf histories that are dropped together, neither is passed over i
   tab.add_file("masks.csv", "text/csv", "{rows[0]}\n{rows[2]}".bytes)
   tab.click("Open records")
   tab.drop_files(css(".drop-zone"), ["keys.csv", "masks.csv"])
-  expect tab.texts(css(".opening .badge")) == ["b.csv", "Needed", "a.csv"]
+  expect tab.texts(css(".opening .badge")) == ["b.csv", "Needed", "a.csv", "Optional"]
   expect tab.texts(css(".alert")) == [
     "Shelf histories: keys.csv is one of several files. Put their rows in one.",
     "Shelf histories: masks.csv is one of several files. Put their rows in one.",
@@ -73,6 +75,28 @@ test "a corrected file that can't be read doesn't leave its old version standing
   tab.click("Open records")
   tab.drop_files(css(".drop-zone"), ["c.csv"])
   expect tab.has_text(css(".alert"), "c.csv isn't")
-  expect tab.texts(css(".opening .badge")) == ["b.csv", "Needed", "a.csv"]
+  expect tab.texts(css(".opening .badge")) == ["b.csv", "Needed", "a.csv", "Optional"]
+  expect tab.is_disabled("Open these")
+}
+
+test "inspections that are refused open nothing, and can be taken away" {
+  tab = open_tab("/")
+  open_files(tab, inspections: "object,inspected\nM1,2026-03-04\nX9,2026-03-04")
+  expect tab.texts(css(".alert")) == ["Inspections, line 3: X9 has no shelf history."]
+  expect tab.is_visible("Made-up records")
+  tab.click("Take away d.csv")
+  expect tab.texts(css(".opening .badge")) == ["b.csv", "c.csv", "a.csv", "Optional"]
+  expect tab.count(css(".alert")) == 0
+  tab.click("Open these")
+  expect tab.is_visible("Your records")
+}
+
+test "inspections don't make up for a file that's needed" {
+  tab = open_small_museum()
+  tab.add_file("c.csv", "text/csv", "soup,price".bytes)
+  tab.add_file("d.csv", "text/csv", "object,inspected".bytes)
+  tab.click("Open records")
+  tab.drop_files(css(".drop-zone"), ["c.csv", "d.csv"])
+  expect tab.texts(css(".opening .badge")) == ["b.csv", "Needed", "a.csv", "d.csv"]
   expect tab.is_disabled("Open these")
 }

@@ -37,17 +37,28 @@ fn readings() -> Text {
   text
 }
 
-pub fn open_files(tab: BrowserTab, shelf_histories: Str = shelves) {
+pub fn open_files(tab: BrowserTab, shelf_histories: Str = shelves, inspections: Str? = none) {
   limits = "material,low,high,swing\nWood,45,60,10\nIron,20,40,15"
-  open_sheets(tab, readings(), shelf_histories, limits)
+  open_sheets(tab, readings(), shelf_histories, limits, inspections: inspections)
 }
 
-pub fn open_sheets(tab: BrowserTab, room_readings: Str, shelf_histories: Str, limits: Str) {
+pub fn open_sheets(
+  tab: BrowserTab,
+  room_readings: Str,
+  shelf_histories: Str,
+  limits: Str,
+  inspections: Str? = none,
+) {
   tab.add_file("a.csv", "text/csv", limits.bytes)
   tab.add_file("b.csv", "text/csv", room_readings.bytes)
   tab.add_file("c.csv", "text/csv", shelf_histories.bytes)
   tab.click("Open records")
   tab.drop_files(css(".drop-zone"), ["a.csv", "b.csv", "c.csv"])
+  if inspections is some(text) {
+    tab.add_file("d.csv", "text/csv", text.bytes)
+    tab.drop_files(css(".drop-zone"), ["d.csv"])
+  }
+
   tab.click("Open these")
 }
 
