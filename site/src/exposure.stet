@@ -29,6 +29,16 @@ pub data Tally { within: Size, damp: Size, dry: Size, unknown: Size, steps: Int 
 
 pub fn Tally.outside(self) -> Int { @damp + @dry }
 
+pub fn Tally.plus(self, other: Tally) -> Tally {
+  Tally {
+    within: @within + other.within,
+    damp: @damp + other.damp,
+    dry: @dry + other.dry,
+    unknown: @unknown + other.unknown,
+    steps: @steps + other.steps,
+  }
+}
+
 pub fn tally(record: [Felt], limits: Limits) -> Tally {
   // The hours divide exactly into within limits, outside limits and unknown.
   claim result.within + result.outside() + result.unknown == record.size

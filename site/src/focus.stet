@@ -2,7 +2,7 @@
 import ./brush { Brush }
 import ./inspections { Inspections }
 import ./museum { Museum }
-import ./ranking { Weights, score }
+import ./ranking { Weights }
 import ./records
 import ./shortlist
 import ./wording { room_name }
@@ -24,7 +24,7 @@ pub live brushed_place: Text =
 // The objects that the brush lights up.
 pub live present = shortlist.present_under(records.museum, @brush)
 
-pub live scores = records.lives.map(life => score(life, @period, @weights))
+pub live scores = shortlist.scores_of(records.lives, records.inspections, @period, @weights)
 pub live ranked = shortlist.ranked_under(records.museum, @scores, @brush, @material)
 pub live selected: Size? = if @picked is none { @ranked.first()?.object } else { @picked }
 

@@ -1,4 +1,4 @@
-// Compares the whole way from three files to a ranking with a plain model of README.md's rules.
+// Compares the whole way from four files to a ranking with a plain model of README.md's rules.
 // The model works from the made-up facts that the files are written from, hour by hour. It must
 // call none of the code that it checks.
 import csv
@@ -6,9 +6,9 @@ import random
 import ./brush { Brush }
 import ./episodes { Chapter, episodes }
 import ./museum { Museum }
-import ./ranking { Weights, score }
-import ./reading { read_museum }
-import ./shortlist { lives_of, present_under, ranked_under }
+import ./ranking { Weights }
+import ./reading { read_inspections, read_museum }
+import ./shortlist { lives_of, present_under, ranked_under, scores_of }
 import ./span { Span }
 import ./writing { write_inspection_list }
 
@@ -37,7 +37,7 @@ type Shelf = top | bottom
 data Spot { place: Place, shelf: Shelf }
 
 // `spots` has an entry for each hour, from a day before the readings.
-data Thing { number: Text, stuff: Stuff, spots: List<Spot?> }
+data Thing { number: Text, stuff: Stuff, spots: List<Spot?>, inspections: List<Int> }
 
 data World { levels: Map<(Place, Int), Int>, things: List<Thing> }
 
@@ -72,7 +72,8 @@ fn make_thing(edit rng: random.Rng, number: Str) -> Thing {
   }
 
   spots.truncate(measured_hours + 2 * margin)
-  Thing { number, stuff: Stuff.all[rng.below(2)], spots }
+  inspections = List.filled_by(rng.below(3), _ => rng.below(measured_hours + 2 * margin) - margin)
+  Thing { number, stuff: Stuff.all[rng.below(2)], spots, inspections }
 }
 
 fn make_world(edit rng: random.Rng) -> World {
@@ -162,6 +163,19 @@ fn limits_file(edit rng: random.Rng) -> Text {
   shuffled(edit rng, "material,low,high,swing", rows)
 }
 
+// Some inspections are given twice.
+fn inspections_file(edit rng: random.Rng, world: World) -> Text {
+  var rows = List<Text>()
+  for thing in world.things {
+    for hour in thing.inspections {
+      row = "{retyped(edit rng, thing.number)},{time_of(hour)}"
+      rows.grow_by(if rng.chance(0.1) { 2 } else { 1 }, row)
+    }
+  }
+
+  shuffled(edit rng, "object,inspected", rows)
+}
+
 fn open_files(edit rng: random.Rng, world: World) -> Museum {
   read_museum(readings_file(edit rng, world), shelves_file(edit rng, world), limits_file(edit rng))
 }
@@ -235,7 +249,17 @@ fn World.swing_points(self, thing: Thing, swing: (Int, Int), weights: Weights) -
   times_past(change.abs(), thing.stuff.swing) * weights.swing
 }
 
-data Figures { number: Text, damp: Int, dry: Int, unknown: Int, swings: Int, points: Int }
+fn Thing.is_inspected_after(self, hour: Int) -> Bool { @inspections.any(time => hour < time) }
+
+data Figures {
+  number: Text,
+  damp: Int,
+  dry: Int,
+  unknown: Int,
+  swings: Int,
+  points: Int,
+  cleared: Int,
+}
 
 fn World.figures(self, thing: Thing, hours: [Int], weights: Weights) -> Figures {
   levels = hours.filter_map(hour => @felt(thing, hour))
@@ -243,9 +267,13 @@ fn World.figures(self, thing: Thing, hours: [Int], weights: Weights) -> Figures 
   dry = levels.count(level => level < thing.stuff.low)
   unknown = hours.size - levels.size
   swings = @swings(thing).filter(((first, last)) => hours.any(hour => first <= hour <= last))
-  points = hours.sum(hour => @hour_points(thing, hour, weights))
-    + swings.sum(swing => @swing_points(thing, swing, weights))
-  Figures { number: thing.number, damp, dry, unknown, swings: swings.size, points }
+
+  // Each of these has its last hour, and its points.
+  items = hours.map(hour => (hour, @hour_points(thing, hour, weights)))
+    + swings.map(swing => (swing.1, @swing_points(thing, swing, weights)))
+  points = items.filter(it => not thing.is_inspected_after(it.0)).sum(it => it.1)
+  cleared = items.filter(it => thing.is_inspected_after(it.0)).sum(it => it.1)
+  Figures { number: thing.number, damp, dry, unknown, swings: swings.size, points, cleared }
 }
 
 test "files are lit, ranked and told as the plain model says" (seed: u64, weights: Weights) {
@@ -278,7 +306,8 @@ test "files are lit, ranked and told as the plain model says" (seed: u64, weight
     .map(thing => world.figures(thing, hours, weights))
     .sorted_by(it => -it.points)
   lives = lives_of(museum)
-  scores = lives.map(life => score(life, period, weights))
+  inspections = read_inspections(museum, inspections_file(edit rng, world))
+  scores = scores_of(lives, inspections, period, weights)
   ranked = ranked_under(museum, scores, brush, material).map(it => Figures {
     number: museum.objects[it.object].number,
     damp: it.hours.damp,
@@ -286,6 +315,7 @@ test "files are lit, ranked and told as the plain model says" (seed: u64, weight
     unknown: it.hours.unknown,
     swings: it.swings,
     points: it.points,
+    cleared: it.cleared,
   })
 
   expect ranked == expected
@@ -328,7 +358,7 @@ fn Thing.later_moves(self) -> Text {
   moves.join("; ")
 }
 
-test "the saved list says where each thing was last and goes next, whatever is brushed" (
+test "the saved list says where each thing is, goes next and was inspected, whatever is brushed" (
   seed: u64,
 ) {
   var rng = random.new(seed)
@@ -336,10 +366,12 @@ test "the saved list says where each thing was last and goes next, whatever is b
   museum = open_files(edit rng, world)
   day = rng.below(4)
   period = Span { from: day * 24, until: (day + 1) * 24 }
-  scores = lives_of(museum).map(life => score(life, period, Weights {}))
+  inspections = read_inspections(museum, inspections_file(edit rng, world))
+  scores = scores_of(lives_of(museum), inspections, period, Weights {})
   rows = csv.rows(write_inspection_list(museum, scores, period, none, none), ',')
   for thing in world.things {
     row = rows.first_where(it => it[0] == "'{thing.number}") else panic("every thing is listed")
     expect row[2..5] == thing.last_stay() and row[5] == thing.later_moves()
+    expect row[9] == (thing.inspections.max().map(hour => time_of(hour)) else "")
   }
 }

@@ -64,7 +64,17 @@ fn Charge.points(self, weights: Weights) -> Int {
   @hours.steps * weights.outside + @hours.unknown * weights.unknown + @swing_steps * weights.swing
 }
 
-pub data Score { object: Size, hours: Tally, swings: Size, charge: Charge, points: Int }
+// `hours` and `swings` cover the whole period. `charge` has those that the latest inspection
+// leaves, which `points` are for, and `cleared` is the points for the rest.
+pub data Score {
+  object: Size,
+  hours: Tally,
+  swings: Size,
+  inspected: Int?,
+  charge: Charge,
+  points: Int,
+  cleared: Int,
+}
 
 spec fn points_for(hours: [Felt], swings: [Swing], limits: Limits, weights: Weights) -> Int {
   hours.sum(felt => steps_outside(felt, limits)) * weights.outside
@@ -76,40 +86,89 @@ spec fn steps_past(swing: Swing, limits: Limits) -> Int {
   ((swing.end.humidity - swing.start.humidity).abs() - limits.swing + 49) / 50
 }
 
-pub fn score(life: Life, period: Span, weights: Weights) -> Score {
-  claim result.points == points_for(
-    life.record[period.from..period.until],
-    life.swings.filter(swing => touches(swing, period)),
+// How many of the period's hours are before an inspection.
+spec fn hours_before(inspected: Int?, period: Span) -> Int {
+  if inspected is some(time) { max(0, min(time, period.until) - period.from) } else { 0 }
+}
+
+spec fn is_before(hour: Int, inspected: Int?) -> Bool { inspected is some(time) and hour < time }
+
+// `inspected` is the hour of the object's latest inspection, if it has one.
+pub fn score(life: Life, period: Span, weights: Weights, inspected: Int? = none) -> Score {
+  spec felt_hours = life.record[period.from..period.until]
+  spec touching = life.swings.filter(swing => touches(swing, period))
+
+  // An inspection clears just the hours before it, and the swings whose last hour is before it.
+  claim result.cleared == points_for(
+    felt_hours[..hours_before(inspected, period)],
+    touching.filter(swing => is_before(swing.end.hour, inspected)),
     life.limits,
     weights,
   )
 
+  claim result.points == points_for(
+    felt_hours[hours_before(inspected, period)..],
+    touching.filter(swing => not is_before(swing.end.hour, inspected)),
+    life.limits,
+    weights,
+  )
+
+  // No point is lost or made up by an inspection.
+  claim result.points + result.cleared == points_for(felt_hours, touching, life.limits, weights)
+  claim result.points >= 0 and result.cleared >= 0
+  claim if inspected is none { result.cleared == 0 }
+
   claim result.hours.within + result.hours.outside() + result.hours.unknown
     == period.until - period.from
 
-  // The hours and the swings that are counted are this life's, in this period.
-  claim result.object == life.object
+  // The hours and the swings that are counted are this life's, in this period, inspected or not.
+  claim result.object == life.object and result.inspected == inspected
   claim result.hours == tally(life.record[period.from..period.until], life.limits)
   claim result.swings == life.swings.count(swing => touches(swing, period))
 
-  // A sudden change within the period is never free.
+  // A sudden change within the period is always counted, and is never free unless the object was
+  // inspected after it began.
   claim every to in period.from..period.until {
     every from in period.from..to {
-      if is_sudden_in(life.record, from, to, life.limits.swing) { result.swings > 0 }
+      if is_sudden_in(life.record, from, to, life.limits.swing) {
+        result.swings > 0 and (is_before(from, inspected) or result.points >= weights.swing)
+      }
     }
   }
 
-  // An object gets a clean score only if every hour was measured, and was within its limits.
+  // An object gets a clean score only if every hour since its inspection was measured, and was
+  // within its limits.
   claim if result.points <= 0 {
-    every felt in life.record[period.from..period.until] {
-      felt is :measured(_, humidity) and life.limits.low <= humidity <= life.limits.high
+    every hour in period.from..period.until {
+      is_before(hour, inspected)
+        or (life.record[hour] is :measured(_, humidity)
+          and life.limits.low <= humidity <= life.limits.high)
     }
   }
 
-  hours = tally(life.record[period.from..period.until], life.limits)
+  // No swing ends before the records begin, so hour 0 is as good as no inspection.
+  since = inspected else 0
+  split = since.clamp(period.from, period.until)
   swings = life.swings_in(period)
-  charge = Charge(hours, swings, life.limits)
-  Score { object: life.object, hours, swings: swings.size, charge, points: charge.points(weights) }
+  earlier = Charge(
+    tally(life.record[period.from..split], life.limits),
+    swings.filter(swing => swing.end.hour < since),
+    life.limits,
+  )
+  later = Charge(
+    tally(life.record[split..period.until], life.limits),
+    swings.filter(swing => swing.end.hour >= since),
+    life.limits,
+  )
+  Score {
+    object: life.object,
+    hours: earlier.hours.plus(later.hours),
+    swings: swings.size,
+    inspected,
+    charge: later,
+    points: later.points(weights),
+    cleared: earlier.points(weights),
+  }
 }
 
 // Puts the most urgent first. Objects that tie stay in the museum's order.

@@ -41,3 +41,8 @@ test "an object that nobody measured ranks above those that were safe, and ties 
   scores = lives.map(life => score(life, Span { from: 0, until: 1 }, Weights {}))
   expect rank(scores).map(it => it.object) == [1, 0, 2]
 }
+
+test "a swing that hadn't ended scores in full, even in a period whose hours are all cleared" {
+  first_hour = score(mask(), Span { from: 0, until: 1 }, Weights {}, inspected: 1)
+  expect first_hour.points == 48 and first_hour.cleared == 0
+}

@@ -1,8 +1,10 @@
 // Gives each of a museum's objects its own life, and chooses which of them are lit and ranked.
 import ./brush { Brush }
 import ./history { History }
+import ./inspections { Inspections }
 import ./museum { Museum, Room }
-import ./ranking { Life, Score, rank }
+import ./ranking { Life, Score, Weights, rank, score }
+import ./span { Span }
 import ./splice { Measurements, splice }
 
 part proofs/shortlist
@@ -44,6 +46,21 @@ spec fn is_in_two_rooms(history: History, first: Int, last: Int) -> Bool {
   }
 }
 
+pub fn scores_of(
+  lives: [Life],
+  inspections: Inspections,
+  period: Span,
+  weights: Weights,
+) -> List<Score> {
+  // Each object is scored by its own latest inspection, and by no other object's.
+  claim result.size == lives.size
+  claim every position, life in lives {
+    result[position] == score(life, period, weights, inspected: inspections.latest(life.object))
+  }
+
+  lives.map(life => score(life, period, weights, inspected: inspections.latest(life.object)))
+}
+
 // Returns the objects that the brush lights up.
 pub fn present_under(museum: Museum, brush: Brush?) -> List<Size> {
   claim every position, object in museum.objects {
@@ -75,13 +92,12 @@ pub fn ranked_under(
   brush: Brush?,
   material: Size?,
 ) -> List<Score> {
-  claim result
-    == rank(scores.filter(score => not is_left_out(museum, score.object, brush, material)))
+  claim result == rank(scores.filter(it => not is_left_out(museum, it.object, brush, material)))
 
   // Nothing escapes inspection unless the conservator chose a room or a material.
   claim if brush?.room is none and material is none { is_permutation(result, scores) }
 
-  rank(scores.filter(score => is_ranked(museum, score.object, brush, material)))
+  rank(scores.filter(it => is_ranked(museum, it.object, brush, material)))
 }
 
 // A brush over all the rooms leaves nothing out of the ranking, since an object that was in none

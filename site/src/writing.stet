@@ -83,8 +83,9 @@ fn write_inspections(edit writer: csv.Writer, museum: Museum, inspections: Inspe
 const list_columns: List<(Text, csv.ColumnFormat)> = [
   ("object", :codes), ("name", :words), ("last room", :words), ("last shelf", :codes),
   ("until", :general), ("later moves", :general), ("period", :general), ("room chosen", :words),
-  ("material chosen", :words), ("hours within", :general), ("hours outside", :general),
-  ("hours unknown", :general), ("swings", :general), ("points", :general),
+  ("material chosen", :words), ("last inspected", :general), ("points cleared", :general),
+  ("hours within", :general), ("hours outside", :general), ("hours unknown", :general),
+  ("swings", :general), ("points", :general),
 ]
 
 // Each row says how the ranking was narrowed, so that part of a collection can't pass for all.
@@ -95,8 +96,9 @@ pub fn write_inspection_list(
   room: Size?,
   material: Size?,
 ) -> Text {
+  calendar = Calendar { first_day: museum.first_day }
   scope: List<Text> = [
-    Calendar { first_day: museum.first_day }.days(period),
+    calendar.days(period),
     room.map(it => full_room_name(museum.rooms[it])) else "All rooms",
     material.map(it => museum.materials[it].name) else "All materials",
   ]
@@ -106,8 +108,10 @@ pub fn write_inspection_list(
   writer.end_row()
   for score in ranked {
     object = museum.objects[score.object]
-    words = [object.number, object.name] + whereabouts(museum, object.history) + scope
+    inspected = score.inspected.map(hour => calendar.timestamp(hour)) else ""
+    words = [object.number, object.name] + whereabouts(museum, object.history) + scope + [inspected]
     figures: List<Int> = [
+      score.cleared,
       score.hours.within,
       score.hours.outside(),
       score.hours.unknown,

@@ -111,8 +111,8 @@ test "a move that's only planned doesn't send the inspector to another shelf" {
 test "an object that left long ago is listed with the end of its stay, and its unknown hours" {
   row = saved_rows(["D1,Drum,Wood,Main,Hall,B2,1990-01-01,1999-01-01"])[0]
   expect row[2..] == [
-    "Hall (Main)", "'B2", "1999-01-01 00:00", "", "2 Mar 2026", "All rooms", "All materials", "0",
-    "0", "24", "0", "24",
+    "Hall (Main)", "'B2", "1999-01-01 00:00", "", "2 Mar 2026", "All rooms", "All materials", "",
+    "0", "0", "0", "24", "0", "24",
   ]
 }
 

@@ -129,9 +129,9 @@ test "the saved list is in ranked order, has the latest shelf, and holds no form
   tab = open_awkward_museum()
   tab.click("Save")
   expect tab.downloads()[0].text().replace("\u{feff}", "").lines() == [
-    "object,name,last room,last shelf,until,later moves,period,room chosen,material chosen,hours within,hours outside,hours unknown,swings,points",
-    `"'S1","Sword","Vault (Main)","'V2","","","2 Mar – 4 Mar 2026","All rooms","All materials","38","31","3","3","361"`,
-    `"'M1","'=Mask","Vault (Main)","'V1","","","2 Mar – 4 Mar 2026","All rooms","All materials","0","72","0","0","144"`,
+    "object,name,last room,last shelf,until,later moves,period,room chosen,material chosen,last inspected,points cleared,hours within,hours outside,hours unknown,swings,points",
+    `"'S1","Sword","Vault (Main)","'V2","","","2 Mar – 4 Mar 2026","All rooms","All materials","","0","38","31","3","3","361"`,
+    `"'M1","'=Mask","Vault (Main)","'V1","","","2 Mar – 4 Mar 2026","All rooms","All materials","","0","0","72","0","0","144"`,
   ]
 }
 

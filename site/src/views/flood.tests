@@ -2,9 +2,10 @@
 //
 // Drum  Always in the Hall, which reads 60.1%.
 // Mask  Always in the Cellar, which reads 95% on 4, 5 and 6 March, and 58% on the other days.
+import csv
 import test_tabs { BrowserTab, css, open_tab }
 import ../sheets { Sheet }
-import ./small_museum { open_sheets, ranking }
+import ./small_museum { drag, open_sheets, ranking }
 
 with test_tabs
 
@@ -33,17 +34,25 @@ const flood_shelves = """
   1895.10,Mask,Wood,Main,Cellar,B,2026-03-01,
   """
 
-fn open_flood() -> BrowserTab {
+fn inspections_of(number: Str, times: [Str]) -> Text? {
+  if times.is_empty() { return none }
+  "{Sheet.inspections.header}\n{times.map(time => "{number},{time}").join("\n")}"
+}
+
+// `inspected` has the times of the mask's inspections.
+fn open_flood(inspected: [Str] = []) -> BrowserTab {
   tab = open_tab("/")
-  open_sheets(tab, flood_readings(), flood_shelves, limits)
+  inspections = inspections_of("1895.10", inspected)
+  open_sheets(tab, flood_readings(), flood_shelves, limits, inspections: inspections)
   tab
 }
 
 // Opens one day of the Hall, with the drum alone.
-fn open_day(levels: [(Str, Size)]) -> BrowserTab {
+fn open_day(levels: [(Str, Size)], inspected: [Str] = []) -> BrowserTab {
   tab = open_tab("/")
   readings = "{Sheet.readings.header}{readings_of("Hall", levels)}"
-  open_sheets(tab, readings, flood_shelves.lines()[..2].join("\n"), limits)
+  shelves = flood_shelves.lines()[..2].join("\n")
+  open_sheets(tab, readings, shelves, limits, inspections: inspections_of("3-4", inspected))
   tab
 }
 
@@ -64,4 +73,47 @@ test "a steady day scores by how far it's past a limit" {
 test "a swing scores by how far it's past the swing limit" {
   expect points(open_day([("45", 12), ("60", 12)])) == "48"
   expect points(open_day([("45", 12), ("60.1", 12)])) == "120"
+}
+
+// Each row has a name, the last inspection, the points cleared, the hours within, outside and
+// unknown, the swings and the points.
+fn saved_list(tab: BrowserTab) -> List<Text> {
+  tab.click("Save")
+  saved = tab.downloads().last() else panic("it was just saved")
+  csv.rows(saved.text(), ',')[1..].map(row => ([row[1]] + row[9..]).join("|"))
+}
+
+const saved_drum = "Drum||0|0|240|0|0|480"
+
+test "an inspection clears the hours before it, but not a swing that hadn't ended" {
+  expect saved_list(open_flood(inspected: ["2026-03-06"]))
+    == ["Mask|2026-03-06 00:00|960|168|72|0|2|624", saved_drum]
+  expect saved_list(open_flood(inspected: ["2026-03-07 00:00"]))
+    == [saved_drum, "Mask|2026-03-07 00:00|1296|168|72|0|2|288"]
+}
+
+test "an inspection after the flood clears it all, and one before the records clears nothing" {
+  for time in ["2026-03-07 01:00", "2031-01-01 00:00"] {
+    expect saved_list(open_flood(inspected: [time]))
+      == [saved_drum, "Mask|{time}|1584|168|72|0|2|0"]
+  }
+
+  expect saved_list(open_flood(inspected: ["1999-01-01"]))
+    == ["Mask|1999-01-01 00:00|0|168|72|0|2|1584", saved_drum]
+}
+
+test "a brush has the points that are left and cleared in its own days, and still lights the mask" {
+  tab = open_flood(inspected: ["2026-03-07 00:00"])
+  drag(tab, "#room-1 .plot", 55, 90)
+  expect saved_list(tab) == ["Mask|2026-03-07 00:00|960|0|48|0|1|0"]
+  expect tab.name_of(css(".lit")) == "Show Mask, which was there"
+  drag(tab, "#room-1 .plot", 100, 110)
+  expect saved_list(tab) == ["Mask|2026-03-07 00:00|336|0|24|0|1|288"]
+}
+
+test "an inspection clears the points of unknown hours, which stay unknown" {
+  levels: List<(Str, Size)> = [("50", 10), ("", 4), ("65", 10)]
+  expect saved_list(open_day(levels)) == ["Drum||0|10|10|4|1|72"]
+  expect saved_list(open_day(levels, inspected: ["2026-03-02 12:00"]))
+    == ["Drum|2026-03-02 12:00|2|10|10|4|1|70"]
 }

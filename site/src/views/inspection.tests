@@ -60,8 +60,8 @@ test "the saved list has the brushed ranking, and where each object is now" {
   tab.click("Dampest week")
   tab.click("Save")
   expect tab.downloads()[0].text().lines()[1..] == [
-    `"'M1","Mask","Gallery (Main)","'G2","","","2 Mar – 8 Mar 2026","Cellar (Main)","All materials","108","40","20","3","584"`,
-    `"'B1","Boat","Cellar (Main)","'C2","","","2 Mar – 8 Mar 2026","Cellar (Main)","All materials","96","42","30","0","198"`,
+    `"'M1","Mask","Gallery (Main)","'G2","","","2 Mar – 8 Mar 2026","Cellar (Main)","All materials","","0","108","40","20","3","584"`,
+    `"'B1","Boat","Cellar (Main)","'C2","","","2 Mar – 8 Mar 2026","Cellar (Main)","All materials","","0","96","42","30","0","198"`,
   ]
 }
 
