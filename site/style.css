@@ -14,6 +14,7 @@
   --dry: light-dark(#d07314, #f0a04b);
   --unknown: light-dark(#8b8478, #958e82);
   --swing: light-dark(#b8285c, #ff7aa8);
+  --inspected: light-dark(#6b45b5, #b69af0);
   --lamp: light-dark(#e0a800, #f2c53d);
   --lamplight: light-dark(#ffe9a3, #57460f);
 }
@@ -120,6 +121,7 @@ path:is(.within, .damp, .dry) { fill: var(--verdict) }
 
 .inspection td:first-child { padding-bottom: 7px }
 .object-name { display: block; width: 100%; margin-bottom: 1px; overflow: hidden; font-weight: 500; text-align: start; text-overflow: ellipsis; white-space: nowrap }
+.object-notes { display: block; margin-bottom: 2px; color: var(--muted-foreground); font-size: 0.7rem; line-height: 1.2 }
 .place { display: inline-block; min-width: 1.5em; color: var(--muted-foreground); font-weight: 400; white-space: pre }
 
 @media screen {
@@ -154,6 +156,15 @@ path:is(.within, .damp, .dry) { fill: var(--verdict) }
 .figures dt + dd { color: var(--foreground); font: 600 1.45rem/1.1 var(--font-heading) }
 .record .working { margin-top: 6px }
 .inspection tr:has([aria-pressed="true"]) { --row-background: var(--selected) }
+
+/* Inspections */
+
+.cleared { --verdict: var(--inspected) }
+.inspection-mark { position: absolute; top: 0; bottom: 0; margin-left: -1px; border-left: 2px solid var(--inspected) }
+.inspection-mark svg { position: absolute; top: 0; left: -8px; width: 14px; height: 14px; max-width: none; padding: 2px; border-radius: 50%; background: var(--inspected); color: var(--sheet); stroke-width: 3.5 }
+.inspected { display: flex; flex-wrap: wrap; align-items: center; gap: 6px 8px; margin-top: 8px; padding-top: 8px; border-top: 1px solid var(--border) }
+.inspected ul { display: contents }
+.inspected li { display: flex; align-items: center; min-height: 26px; margin: 0; padding: 0 10px; border: 1px solid var(--inspected); border-radius: 13px; font-size: 0.78rem }
 
 /* Materials */
 

@@ -25,10 +25,11 @@ pub fn Calendar.day(self, hour: Int) -> Text {
   "{date.day} {time.month_names[date.month - 1].first_bytes(3)}"
 }
 
+// As in "12 Oct 2026".
+pub fn Calendar.full_day(self, hour: Int) -> Text { "{@day(hour)} {@date(hour).year}" }
+
 // As in "12 Oct 2026 14:00".
-pub fn Calendar.moment(self, hour: Int) -> Text {
-  "{@day(hour)} {@date(hour).year} {clock_time(hour)}"
-}
+pub fn Calendar.moment(self, hour: Int) -> Text { "{@full_day(hour)} {clock_time(hour)}" }
 
 // As in "12 Oct – 18 Oct 2026".
 pub fn Calendar.days(self, span: Span) -> Text {

@@ -117,3 +117,42 @@ test "an inspection clears the points of unknown hours, which stay unknown" {
   expect saved_list(open_day(levels, inspected: ["2026-03-02 12:00"]))
     == ["Drum|2026-03-02 12:00|2|10|10|4|1|70"]
 }
+
+fn listed_inspections(tab: BrowserTab) -> List<Text> { tab.texts(css(".inspected li")) }
+
+test "an inspected object's row and record say when, and its diary still has everything" {
+  tab = open_flood(inspected: ["2026-03-06"])
+  expect ranking(tab) == ["1 Mask Inspected 6 Mar 2026 72 h 0 h 2 624", "2 Drum 240 h 0 h 0 480"]
+  expect tab.texts(css(".figures dt + dd")) == ["168 h", "72 h", "0 h", "2", "624", "960"]
+  expect tab.texts(css(".points dd + dd")) == ["168×2 + 0×1 + 6×48"]
+  expect tab.texts(css(".working"))[0].starts_with(
+    "Scored since the last inspection: 24 h outside limits as 168 steps, 0 h unknown, and 1 swing as 6"
+  )
+  expect tab.is_visible("Swings (2)")
+  expect tab.texts(css(".diary tr:has(.row-link)"))
+    == ["Too damp, up to 95% Cellar 4 Mar 2026 00:00 72"]
+
+  (chart, mark) = (tab.bounding_box(css(".felt")), tab.bounding_box(css(".inspection-mark")))
+  expect (mark.x + mark.width / 2.0 - chart.x - chart.width * 0.4).abs() < 1.0
+  tab.click("Drum")
+  expect listed_inspections(tab).is_empty() and tab.count(css(".inspection-mark")) == 0
+}
+
+test "a record lists each inspection once and in order, and marks those in the days shown" {
+  tab = open_flood(inspected: ["2026-03-07", "2026-03-07 01:00", "2026-03-06", "2026-03-07 00:00"])
+  tab.click("Mask")
+  listed: List<Text> = ["6 Mar 2026 00:00", "7 Mar 2026 00:00", "7 Mar 2026 01:00"]
+  expect listed_inspections(tab) == listed and tab.count(css(".inspection-mark")) == 3
+  expect ranking(tab)[1] == "2 Mask Inspected 7 Mar 2026 72 h 0 h 2 0"
+  drag(tab, "#room-1 .plot", 55, 90)
+  expect listed_inspections(tab) == listed and tab.count(css(".inspection-mark")) == 1
+  expect tab.texts(css(".cleared")) == ["Points cleared 960 inspected 7 Mar 2026"]
+}
+
+test "inspections with a header alone open, and so do shelf histories that note inspections" {
+  rows = flood_shelves.lines()
+  shelves = "{rows[0]},inspected\n{rows[1]},2031-01-01\n{rows[2]},soon"
+  tab = open_tab("/")
+  open_sheets(tab, flood_readings(), shelves, limits, inspections: Sheet.inspections.header)
+  expect ranking(tab) == ["1 Mask 72 h 0 h 2 1,584", "2 Drum 240 h 0 h 0 480"]
+}

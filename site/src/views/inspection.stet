@@ -16,6 +16,7 @@ pub data Entry {
   object: Size,
   place: Int,
   name: Text,
+  inspected: Int?,
   outside: Int,
   unknown: Int,
   swings: Int,
@@ -34,6 +35,7 @@ fn entry_for(score: Score) -> Entry {
     object: score.object,
     place: 1 + focus.ranked.count(other => other.points > score.points),
     name: records.museum.objects[score.object].name,
+    inspected: score.inspected,
     outside: score.hours.outside(),
     unknown: score.hours.unknown,
     swings: score.swings,
@@ -107,6 +109,9 @@ view NameCell(entry: Entry) {
   >
     <span class="place">"{entry.place} "</span>{entry.name}
   </button>
+  if entry.inspected is some(hour) {
+    <small class="object-notes">"Inspected {records.calendar.full_day(hour)}"</small>
+  }
   <Ribbon life={records.lives[entry.object]} period={focus.period}/>
 }
 

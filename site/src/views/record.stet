@@ -5,6 +5,7 @@ import ../focus
 import ../ranking { Life }
 import ../records
 import ../wording { allowed_range, hours, percent }
+import ./inspected { Inspected }
 import ./record_chart { RecordChart }
 import ./shelf { picture_of }
 
@@ -28,6 +29,7 @@ pub view Record(life: Life) {
     </header>
     <RecordChart life={life} period={focus.period}/>
     <Figures life={life}/>
+    <Inspected object={life.object}/>
   </section>
 }
 
@@ -61,9 +63,16 @@ view Figures(life: Life) {
         "{@charge.swing_steps}×{focus.weights.swing}"
       </dd>
     </div>
+    if @score.inspected is some(hour) {
+      <div class="cleared">
+        <dt>"Points cleared"</dt><dd>{@score.cleared.with_commas()}</dd>
+        <dd>"inspected {records.calendar.full_day(hour)}"</dd>
+      </div>
+    }
   </dl>
   <p class="muted working">
-    "Scored: {hours(@charge.hours.outside())} outside limits as {steps(@charge.hours.steps)}, "
+    if @score.inspected is none { "Scored: " } else { "Scored since the last inspection: " }
+    "{hours(@charge.hours.outside())} outside limits as {steps(@charge.hours.steps)}, "
     "{hours(@charge.hours.unknown)} unknown, and {@charge.swings.with_noun("swing", "swings")} as "
     "{steps(@charge.swing_steps)}. A step is each {percent(step_size)}, or part of it, past the limit."
   </p>

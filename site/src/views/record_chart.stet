@@ -1,5 +1,6 @@
 // The humidity that one object felt, under the names of the rooms that it came from.
-import ../plot { Scale, hour_at, stroke_path }
+import icons { Icon }
+import ../plot { Scale, across, hour_at, stroke_path }
 import ../ranking { Life }
 import ../records
 import ../runs { runs_of }
@@ -61,6 +62,7 @@ pub view RecordChart(life: Life, period: Span) {
           <path class="swing" d={stroke_path(@readings, swing.span())}/>
         }
       </Trace>
+      <InspectionMarks object={life.object} period={period}/>
       if @cursor is some(hour) {
         <Stretch class="cursor" span={Span { from: hour, until: hour + 1 }} period={period}/>
       }
@@ -75,6 +77,21 @@ pub view RecordChart(life: Life, period: Span) {
       "The green band is its limits, and a pink stroke is a swing. Point at an hour, or use the arrow keys."
     }
   </p>
+}
+
+// An inspection is marked where its hour begins, so one that comes just after the period is on
+// the chart's edge.
+view InspectionMarks(object: Size, period: Span) {
+  for hour in records.inspections.of(object) {
+    if hour < period.from or hour > period.until { continue }
+    <div
+      class="inspection-mark"
+      style.left="{across(period, hour)}%"
+      title="Inspected {records.calendar.moment(hour)}"
+    >
+      <Icon name={icons.check}/>
+    </div>
+  }
 }
 
 view Whereabouts(life: Life, period: Span) {
