@@ -164,7 +164,13 @@ path:is(.within, .damp, .dry) { fill: var(--verdict) }
 .inspection-mark svg { position: absolute; top: 0; left: -8px; width: 14px; height: 14px; max-width: none; padding: 2px; border-radius: 50%; background: var(--inspected); color: var(--sheet); stroke-width: 3.5 }
 .inspected { display: flex; flex-wrap: wrap; align-items: center; gap: 6px 8px; margin-top: 8px; padding-top: 8px; border-top: 1px solid var(--border) }
 .inspected ul { display: contents }
-.inspected li { display: flex; align-items: center; min-height: 26px; margin: 0; padding: 0 10px; border: 1px solid var(--inspected); border-radius: 13px; font-size: 0.78rem }
+.inspected li { display: flex; align-items: center; min-height: 26px; margin: 0; padding: 0 0 0 10px; border: 1px solid var(--inspected); border-radius: 13px; font-size: 0.78rem }
+.inspected li button { display: grid; place-items: center; width: 26px; height: 24px; min-height: 0; padding: 0; border-radius: 12px }
+.inspected li svg { width: 13px; height: 13px }
+.inspected form { display: flex; flex-flow: row wrap; align-items: center; gap: 6px; margin: 0 0 0 auto }
+.inspected input { width: 10.5rem; min-height: 30px; padding-block: 0 }
+.inspected .alert { flex-basis: 100% }
+.unsaved:empty { position: absolute }
 
 /* Materials */
 

@@ -1,8 +1,10 @@
+import widgets/dialog
 import widgets/tooltips
 import ./focus
 import ./records
 import ./views/brushing
 import ./views/diary { Diary }
+import ./views/inspected { SaveInspections }
 import ./views/inspection { Inspection }
 import ./views/materials { Materials }
 import ./views/notice { Notice }
@@ -20,6 +22,7 @@ view Page() {
       <span class="muted source">
         if records.is_sample { "Made-up records" } else { "Your records" }
       </span>
+      <SaveInspections/>
       <OpenRecords/>
     </header>
     <Notice/>
@@ -32,6 +35,7 @@ view Page() {
       }
     </div>
     <Inspection/>
+    <dialog.ConfirmDialog/>
     <tooltips.Tooltips delay={100ms}/>
   </main>
 }

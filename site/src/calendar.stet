@@ -15,6 +15,16 @@ pub fn parse_hour(text: Str) -> Int? {
   Int(date.day_number()) * hours_a_day + time_of_day.hour
 }
 
+// Reads a time as one of the records' hours.
+pub fn Calendar.read(self, text: Str) -> Int? {
+  try parse_hour(text) - Int(@first_day.day_number()) * hours_a_day
+}
+
+// Dates end with the year 9999.
+pub fn Calendar.has_date(self, hour: Int) -> Bool {
+  @first_day.plus_days(hour.floor_div(hours_a_day)) is not none
+}
+
 pub fn Calendar.date(self, hour: Int) -> time.Date {
   @first_day.plus_days(hour.floor_div(hours_a_day)) else panic("every hour came from a date")
 }

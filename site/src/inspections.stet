@@ -27,6 +27,16 @@ pub fn Inspections.add(edit self, object: Size, hour: Int) {
   @hours[object].add(hour)
 }
 
+pub fn Inspections.remove(edit self, object: Size, hour: Int) {
+  claim every other: Size {
+    every time: Int {
+      @has(other, time) == ((old self).has(other, time) and (other != object or time != hour))
+    }
+  }
+
+  _ = @hours[object].swap_remove(hour)
+}
+
 // Returns the hours of an object's inspections, earliest first.
 pub fn Inspections.of(self, object: Size) -> List<Int> {
   claim every hour: Int { result.has(hour) == @has(object, hour) }

@@ -38,3 +38,8 @@ pub fn Museum.span(self) -> Span { Span { from: 0, until: @days * hours_a_day } 
 pub fn Room.reading_at(self, hour: Int) -> Humidity? {
   if 0 <= hour < @readings.size { @readings[hour] } else { none }
 }
+
+// The last hour in which any room was measured.
+pub fn Museum.last_reading(self) -> Size? {
+  @rooms.filter_map(room => room.readings.find_last_where(reading => reading is not none)).max()
+}

@@ -11,7 +11,11 @@ pub var museum = @sample
 // These are kept apart from the museum, so that a change to them doesn't splice every life again.
 pub var inspections = sample_inspections()
 
+// The inspections as they were last opened or saved.
+var on_file = sample_inspections()
+
 pub live is_sample = @museum == @sample
+pub live has_unsaved_changes = @inspections != @on_file
 pub live calendar = Calendar { first_day: @museum.first_day }
 pub live whole_period = @museum.span()
 pub live lives = lives_of(@museum)
@@ -19,4 +23,11 @@ pub live lives = lives_of(@museum)
 pub fn open(take opened: Museum, take inspected: Inspections) {
   @museum = opened
   @inspections = inspected
+  @on_file = inspected
 }
+
+pub fn add_inspection(object: Size, hour: Int) { @inspections.add(object, hour) }
+
+pub fn remove_inspection(object: Size, hour: Int) { @inspections.remove(object, hour) }
+
+pub fn note_saved() { @on_file = @inspections }

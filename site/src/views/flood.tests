@@ -9,7 +9,7 @@ import ./small_museum { drag, open_sheets, ranking }
 
 with test_tabs
 
-const limits = "material,low,high,swing\nWood,45,60,10"
+pub const limits = "material,low,high,swing\nWood,45,60,10"
 
 // `levels` has each reading, and for how many hours it holds.
 fn readings_of(room: Str, levels: [(Str, Size)]) -> Text {
@@ -22,13 +22,13 @@ fn readings_of(room: Str, levels: [(Str, Size)]) -> Text {
   rows
 }
 
-fn flood_readings() -> Text {
+pub fn flood_readings() -> Text {
   hall = readings_of("Hall", [("60.1", 240)])
   cellar = readings_of("Cellar", [("58", 48), ("95", 72), ("58", 120)])
   "{Sheet.readings.header}{hall}{cellar}"
 }
 
-const flood_shelves = """
+pub const flood_shelves = """
   object,name,material,building,room,shelf,from,until
   3-4,Drum,Wood,Main,Hall,A,2026-03-01,
   1895.10,Mask,Wood,Main,Cellar,B,2026-03-01,
@@ -40,7 +40,7 @@ fn inspections_of(number: Str, times: [Str]) -> Text? {
 }
 
 // `inspected` has the times of the mask's inspections.
-fn open_flood(inspected: [Str] = []) -> BrowserTab {
+pub fn open_flood(inspected: [Str] = []) -> BrowserTab {
   tab = open_tab("/")
   inspections = inspections_of("1895.10", inspected)
   open_sheets(tab, flood_readings(), flood_shelves, limits, inspections: inspections)
@@ -48,7 +48,7 @@ fn open_flood(inspected: [Str] = []) -> BrowserTab {
 }
 
 // Opens one day of the Hall, with the drum alone.
-fn open_day(levels: [(Str, Size)], inspected: [Str] = []) -> BrowserTab {
+pub fn open_day(levels: [(Str, Size)], inspected: [Str] = []) -> BrowserTab {
   tab = open_tab("/")
   readings = "{Sheet.readings.header}{readings_of("Hall", levels)}"
   shelves = flood_shelves.lines()[..2].join("\n")
@@ -56,7 +56,7 @@ fn open_day(levels: [(Str, Size)], inspected: [Str] = []) -> BrowserTab {
   tab
 }
 
-fn points(tab: BrowserTab) -> Text { tab.texts(css(".points dt + dd"))[0] }
+pub fn points(tab: BrowserTab) -> Text { tab.texts(css(".points dt + dd"))[0] }
 
 test "a three-day flood outranks ten days just past the limit" {
   tab = open_flood()
@@ -118,7 +118,7 @@ test "an inspection clears the points of unknown hours, which stay unknown" {
     == ["Drum|2026-03-02 12:00|2|10|10|4|1|70"]
 }
 
-fn listed_inspections(tab: BrowserTab) -> List<Text> { tab.texts(css(".inspected li")) }
+pub fn listed_inspections(tab: BrowserTab) -> List<Text> { tab.texts(css(".inspected li")) }
 
 test "an inspected object's row and record say when, and its diary still has everything" {
   tab = open_flood(inspected: ["2026-03-06"])

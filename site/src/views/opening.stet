@@ -57,12 +57,26 @@ fn open_chosen() {
     return
   }
 
-  focus.open(museum, inspections)
-  close()
+  start_afresh(museum, inspections)
 }
 
-fn open_sample() {
-  focus.open(records.sample, sample_inspections())
+fn open_sample() { start_afresh(records.sample, sample_inspections()) }
+
+action start_afresh(museum: Museum, inspections: Inspections) {
+  skip if running
+
+  if records.has_unsaved_changes {
+    may_lose_them = await dialog.confirm(
+      "Lose your unsaved changes?",
+      detail: "The inspections that you've marked or removed haven't been saved.",
+      accept: "Lose them",
+      decline: "Keep them",
+      is_destructive: true,
+    )
+    if not may_lose_them { return }
+  }
+
+  focus.open(museum, inspections)
   close()
 }
 
