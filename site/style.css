@@ -119,14 +119,16 @@ path:is(.within, .damp, .dry) { fill: var(--verdict) }
 .compact th:not([aria-sort$="ending"]) svg { display: none }
 .compact th, .compact th * { overflow: visible }
 
+.search input { width: 100%; min-height: 30px; padding-block: 0 }
+.search p:not(:empty) { margin-top: 4px }
 .inspection td:first-child { padding-bottom: 7px }
 .object-name { display: block; width: 100%; margin-bottom: 1px; overflow: hidden; font-weight: 500; text-align: start; text-overflow: ellipsis; white-space: nowrap }
-.object-notes { display: block; margin-bottom: 2px; color: var(--muted-foreground); font-size: 0.7rem; line-height: 1.2 }
+.object-notes { display: flex; flex-wrap: wrap; justify-content: space-between; gap: 0 8px; white-space: normal; overflow-wrap: anywhere; margin-bottom: 2px; color: var(--muted-foreground); font-size: 0.7rem; line-height: 1.2 }
 .place { display: inline-block; min-width: 1.5em; color: var(--muted-foreground); font-weight: 400; white-space: pre }
 
 @media screen {
   .diary .compact { max-height: 22rem }
-  .inspection .compact { max-height: calc(100dvh - 12.6rem) }
+  .inspection .compact { max-height: calc(100dvh - 15rem) }
 }
 
 /* An object's record */
@@ -224,5 +226,5 @@ path:is(.within, .damp, .dry) { fill: var(--verdict) }
   .lane-name small { font-size: 0.6rem }
   .rooms .legend { flex-direction: column }
   .date-axis span:nth-child(even) { display: none }
-  .inspection .place { display: none }
+  .inspection:has(.search :placeholder-shown) .place { display: none }
 }

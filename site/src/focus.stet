@@ -11,6 +11,9 @@ pub var weights = Weights {}
 pub var brush: Brush? = none
 pub var material: Size? = none
 
+// This narrows only the rows that are shown, so `ranked` doesn't depend on it.
+pub var search = ""
+
 // Until an object is picked, the page shows whichever tops the ranking.
 var picked: Size? = none
 
@@ -46,11 +49,14 @@ pub fn toggle_material(position: Size) {
 
 pub fn set_brush(chosen: Brush?) { @brush = chosen }
 
+pub fn search_for(typed: Str) { @search = typed }
+
 // Nothing that was chosen among the old records means anything among the new ones.
 pub fn open(take museum: Museum, take inspections: Inspections) {
   @picked = none
   @material = none
   @brush = none
+  @search = ""
   records.open(museum, inspections)
 }
 

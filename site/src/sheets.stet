@@ -97,7 +97,7 @@ pub fn Row.text(self, column: Str) -> Text {
 
 // Evens out what a person can't see: the spaces, any invisible marks at either end, and whether an
 // accented letter was typed as one character or two.
-fn tidy(cell: Str) -> Text { unicode.nfc(unicode.words(trim(cell)).join(" ")) }
+pub fn tidy(cell: Str) -> Text { unicode.nfc(unicode.words(trim(cell)).join(" ")) }
 
 fn trim(cell: Str) -> Str {
   unicode.trim_where(cell, it => it.is_space() or unicode.is_default_ignorable(it))

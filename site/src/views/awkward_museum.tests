@@ -45,7 +45,7 @@ fn open_awkward_museum() -> BrowserTab {
 test "the figures round the safe share down, blame only moves on moves, and follow the weights" {
   tab = open_awkward_museum()
   expect tab.texts(css(".inspection th")) == ["Object", "Outside", "Unknown", "Swings", "Points"]
-  expect ranking(tab) == ["1 Sword 31 h 3 h 3 361", "2 =Mask 72 h 0 h 0 144"]
+  expect ranking(tab) == ["1 Sword S1 31 h 3 h 3 361", "2 =Mask M1 72 h 0 h 0 144"]
   tab.click("Weights")
   tab.type("Points for an hour outside limits", "3")
   tab.type("Points for an unknown hour", "5")
@@ -139,5 +139,5 @@ test "an object that's still there is charged with the last hour of two years" {
   readings = "time,building,room,humidity\n2026-03-02,Main,Vault,50\n2028-03-01 23:00,Main,Vault,70"
   tab = open_tab("/")
   open_sheets(tab, readings, shelves.lines()[..2].join("\n"), limits)
-  expect ranking(tab) == ["1 =Mask 1 h 17,542 h 1 17,642"]
+  expect ranking(tab) == ["1 =Mask M1 1 h 17,542 h 1 17,642"]
 }

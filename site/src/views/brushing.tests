@@ -7,7 +7,7 @@ test "a brush ranks what was in that room, by those days alone" {
   tab = open_small_museum()
   drag(tab, "#room-1 .plot", 90, 55)
   expect brushed(tab) == "Cellar, 4 Mar – 5 Mar 2026 2 objects were there."
-  expect ranking(tab) == ["1 Mask 30 h 6 h 1 222", "2 Boat 42 h 6 h 0 174"]
+  expect ranking(tab) == ["1 Mask M1 30 h 6 h 1 222", "2 Boat B1 42 h 6 h 0 174"]
   expect tab.texts(css(".scope")) == ["All materials · Cellar · 4 Mar – 5 Mar 2026"]
   expect tab.texts(css(".figures dt + dd")) == ["12 h", "30 h", "6 h", "1", "222"]
   expect tab.attribute(css(".felt .trace"), "viewBox") == "48 -700 48 500"
@@ -30,8 +30,12 @@ test "a brush on the dates still ranks an object that was in no room" {
   tab = open_small_museum()
   drag(tab, ".calendar .plot", 5, 15)
   expect brushed(tab) == "All rooms, 2 Mar 2026 3 objects were there."
-  expect ranking(tab)
-    == ["1 Sword 24 h 0 h 0 96", "2 Boat 0 h 24 h 0 24", "3 Key 0 h 0 h 0 0", "3 Mask 0 h 0 h 0 0"]
+  expect ranking(tab) == [
+    "1 Sword S1 24 h 0 h 0 96",
+    "2 Boat B1 0 h 24 h 0 24",
+    "3 Key K1 0 h 0 h 0 0",
+    "3 Mask M1 0 h 0 h 0 0",
+  ]
 }
 
 test "a click brushes its week, and a drag stops at the edge of the records" {

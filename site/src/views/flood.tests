@@ -60,7 +60,7 @@ pub fn points(tab: BrowserTab) -> Text { tab.texts(css(".points dt + dd"))[0] }
 
 test "a three-day flood outranks ten days just past the limit" {
   tab = open_flood()
-  expect ranking(tab) == ["1 Mask 72 h 0 h 2 1,584", "2 Drum 240 h 0 h 0 480"]
+  expect ranking(tab) == ["1 Mask 1895.10 72 h 0 h 2 1,584", "2 Drum 3-4 240 h 0 h 0 480"]
   expect tab.texts(css(".figures dt + dd")) == ["168 h", "72 h", "0 h", "2", "1,584"]
   expect tab.texts(css(".points dd + dd")) == ["504×2 + 0×1 + 12×48"]
 }
@@ -77,7 +77,7 @@ test "a swing scores by how far it's past the swing limit" {
 
 // Each row has a name, the last inspection, the points cleared, the hours within, outside and
 // unknown, the swings and the points.
-fn saved_list(tab: BrowserTab) -> List<Text> {
+pub fn saved_list(tab: BrowserTab) -> List<Text> {
   tab.click("Save")
   saved = tab.downloads().last() else panic("it was just saved")
   csv.rows(saved.text(), ',')[1..].map(row => ([row[1]] + row[9..]).join("|"))
@@ -122,7 +122,8 @@ pub fn listed_inspections(tab: BrowserTab) -> List<Text> { tab.texts(css(".inspe
 
 test "an inspected object's row and record say when, and its diary still has everything" {
   tab = open_flood(inspected: ["2026-03-06"])
-  expect ranking(tab) == ["1 Mask Inspected 6 Mar 2026 72 h 0 h 2 624", "2 Drum 240 h 0 h 0 480"]
+  expect ranking(tab)
+    == ["1 Mask 1895.10 Inspected 6 Mar 2026 72 h 0 h 2 624", "2 Drum 3-4 240 h 0 h 0 480"]
   expect tab.texts(css(".figures dt + dd")) == ["168 h", "72 h", "0 h", "2", "624", "960"]
   expect tab.texts(css(".points dd + dd")) == ["168×2 + 0×1 + 6×48"]
   expect tab.texts(css(".working"))[0].starts_with(
@@ -143,7 +144,7 @@ test "a record lists each inspection once and in order, and marks those in the d
   tab.click("Mask")
   listed: List<Text> = ["6 Mar 2026 00:00", "7 Mar 2026 00:00", "7 Mar 2026 01:00"]
   expect listed_inspections(tab) == listed and tab.count(css(".inspection-mark")) == 3
-  expect ranking(tab)[1] == "2 Mask Inspected 7 Mar 2026 72 h 0 h 2 0"
+  expect ranking(tab)[1] == "2 Mask 1895.10 Inspected 7 Mar 2026 72 h 0 h 2 0"
   drag(tab, "#room-1 .plot", 55, 90)
   expect listed_inspections(tab) == listed and tab.count(css(".inspection-mark")) == 1
   expect tab.texts(css(".cleared")) == ["Points cleared 960 inspected 7 Mar 2026"]
@@ -154,5 +155,5 @@ test "inspections with a header alone open, and so do shelf histories that note 
   shelves = "{rows[0]},inspected\n{rows[1]},2031-01-01\n{rows[2]},soon"
   tab = open_tab("/")
   open_sheets(tab, flood_readings(), shelves, limits, inspections: Sheet.inspections.header)
-  expect ranking(tab) == ["1 Mask 72 h 0 h 2 1,584", "2 Drum 240 h 0 h 0 480"]
+  expect ranking(tab) == ["1 Mask 1895.10 72 h 0 h 2 1,584", "2 Drum 3-4 240 h 0 h 0 480"]
 }

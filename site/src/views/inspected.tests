@@ -16,13 +16,14 @@ test "a marked object falls in the ranking and stays open, until the mark is rem
   tab = open_flood()
   expect tab.value(time_field) == "2026-03-12 00:00" and not has_unsaved(tab)
   tab.click("Mark inspected")
-  expect ranking(tab) == ["1 Drum 240 h 0 h 0 480", "2 Mask Inspected 12 Mar 2026 72 h 0 h 2 0"]
+  expect ranking(tab)
+    == ["1 Drum 3-4 240 h 0 h 0 480", "2 Mask 1895.10 Inspected 12 Mar 2026 72 h 0 h 2 0"]
   expect tab.texts(css(".record h2")) == ["Mask"] and has_unsaved(tab)
   expect tab.count(css(".inspection-mark")) == 1
   tab.click("Mark inspected")
   expect listed_inspections(tab) == ["12 Mar 2026 00:00"]
   tab.click("Remove the inspection of 12 Mar 2026 00:00")
-  expect ranking(tab)[0] == "1 Mask 72 h 0 h 2 1,584" and not has_unsaved(tab)
+  expect ranking(tab)[0] == "1 Mask 1895.10 72 h 0 h 2 1,584" and not has_unsaved(tab)
 }
 
 test "the time that's offered follows the last reading, and not the last blank or the brush" {
@@ -107,9 +108,9 @@ test "files that are refused ask nothing and lose nothing, and saved changes are
   expect tab.is_visible("Made-up records")
 }
 
-test "all the inspections are saved whatever is brushed, and open again after a reload" {
-  (drum, mask) = each(("3-4", "1895.10"), ("=1+1", `"'7, a"`))
-  shelves = flood_shelves.replace("3-4", drum).replace("1895.10", mask)
+test "all the inspections are saved whatever is brushed or searched for, and open again" {
+  (drum, mask) = each(("3-4", "1895.10"), ("=1+1", "'7, a"))
+  shelves = flood_shelves.replace("3-4", drum).replace("1895.10", "\"{mask}\"")
   tab = open_tab("/")
   open_sheets(tab, flood_readings(), shelves, limits)
   for name in ["Mask", "Drum"] {
@@ -118,12 +119,15 @@ test "all the inspections are saved whatever is brushed, and open again after a 
   }
 
   drag(tab, "#room-0 .plot", 55, 90)
+  tab.type("Search by name or number", "drum")
   tab.click("Save inspections")
   saved = tab.downloads()[0].text()
   tab.reload()
   expect tab.is_visible("Made-up records")
   open_sheets(tab, flood_readings(), shelves, limits, inspections: saved)
-  expect ranking(tab)
-    == ["1 Drum Inspected 12 Mar 2026 240 h 0 h 0 0", "1 Mask Inspected 12 Mar 2026 72 h 0 h 2 0"]
+  expect ranking(tab) == [
+    "1 Drum {drum} Inspected 12 Mar 2026 240 h 0 h 0 0",
+    "1 Mask {mask} Inspected 12 Mar 2026 72 h 0 h 2 0",
+  ]
   expect not has_unsaved(tab)
 }

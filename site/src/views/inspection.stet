@@ -8,6 +8,7 @@ import ../exposure { step_size }
 import ../focus
 import ../ranking { Score, Weights }
 import ../records
+import ../search { match_objects }
 import ../wording { hours, percent }
 import ../writing { write_inspection_list }
 import ./ribbon { Legend, Ribbon }
@@ -16,6 +17,7 @@ pub data Entry {
   object: Size,
   place: Int,
   name: Text,
+  number: Text,
   inspected: Int?,
   outside: Int,
   unknown: Int,
@@ -26,6 +28,14 @@ pub data Entry {
 pub Entry is fields.Fields
 
 live entries = focus.ranked.map(score => entry_for(score))
+live is_match = match_objects(records.museum.objects, focus.search)
+live found = @entries.filter(entry => @is_match[entry.object])
+
+live hidden_matches: Int = if focus.search.is_blank() {
+  0
+} else {
+  @is_match.count(it => it) - @found.size
+}
 
 live material_name: Text =
   focus.material.map(it => records.museum.materials[it].name) else "All materials"
@@ -35,6 +45,7 @@ fn entry_for(score: Score) -> Entry {
     object: score.object,
     place: 1 + focus.ranked.count(other => other.points > score.points),
     name: records.museum.objects[score.object].name,
+    number: records.museum.objects[score.object].number,
     inspected: score.inspected,
     outside: score.hours.outside(),
     unknown: score.hours.unknown,
@@ -59,7 +70,7 @@ pub view Inspection() {
     data_table.column("points", "Points", width: 60),
   ]
   live table = data_table.table(
-    @entries,
+    @found,
     entry => "{entry.object}",
     @columns,
     default_sort: "-points",
@@ -79,6 +90,7 @@ pub view Inspection() {
     <p class="muted scope">
       "{@material_name} · {focus.brushed_place} · {records.calendar.days(focus.period)}"
     </p>
+    <SearchBox/>
     <data_table.Table
       table={@table}
       label="Objects"
@@ -100,6 +112,23 @@ pub view Inspection() {
   </section>
 }
 
+view SearchBox() {
+  <div class="search">
+    <input
+      type="search"
+      aria-label="Search by name or number"
+      placeholder="Search by name or number"
+      value={focus.search}
+      on.input={focus.search_for(value)}
+    />
+    <p class="muted" role="status">
+      if @hidden_matches > 0 {
+        "{@hidden_matches.with_noun("match is", "matches are")} hidden by the brush or the material."
+      }
+    </p>
+  </div>
+}
+
 view NameCell(entry: Entry) {
   <button
     class="plain row-link object-name"
@@ -109,9 +138,10 @@ view NameCell(entry: Entry) {
   >
     <span class="place">"{entry.place} "</span>{entry.name}
   </button>
-  if entry.inspected is some(hour) {
-    <small class="object-notes">"Inspected {records.calendar.full_day(hour)}"</small>
-  }
+  <small class="object-notes">
+    <span>{entry.number}</span>
+    if entry.inspected is some(hour) { <span>"Inspected {records.calendar.full_day(hour)}"</span> }
+  </small>
   <Ribbon life={records.lives[entry.object]} period={focus.period}/>
 }
 

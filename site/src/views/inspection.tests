@@ -6,10 +6,10 @@ with test_tabs
 
 test "the ranking has each object's own hours and swings" {
   expect ranking(open_small_museum()) == [
-    "1 Mask 64 h 20 h 3 632",
-    "2 Sword 48 h 1 h 1 241",
-    "3 Boat 42 h 30 h 0 198",
-    "4 Key 0 h 0 h 0 0",
+    "1 Mask M1 64 h 20 h 3 632",
+    "2 Sword S1 48 h 1 h 1 241",
+    "3 Boat B1 42 h 30 h 0 198",
+    "4 Key K1 0 h 0 h 0 0",
   ]
 }
 
@@ -38,7 +38,7 @@ test "new weights reorder the ranking" {
   tab.type("Points for a sudden swing", "5")
   tab.press("enter")
   expect ranking(tab)[..3]
-    == ["1 Boat 42 h 30 h 0 384", "2 Mask 64 h 20 h 3 354", "3 Sword 48 h 1 h 1 111"]
+    == ["1 Boat B1 42 h 30 h 0 384", "2 Mask M1 64 h 20 h 3 354", "3 Sword S1 48 h 1 h 1 111"]
 }
 
 test "unknown hours can't be made free" {
@@ -46,7 +46,7 @@ test "unknown hours can't be made free" {
   tab.click("Weights")
   tab.type("Points for an unknown hour", "0")
   tab.press("enter")
-  expect ranking(tab)[2] == "3 Boat 42 h 30 h 0 198"
+  expect ranking(tab)[2] == "3 Boat B1 42 h 30 h 0 198"
 }
 
 test "a museum with no objects has an empty ranking" {
@@ -125,8 +125,8 @@ test "a weight that's typed past 999 leaves the old one, and not its first three
   tab = open_small_museum()
   tab.click("Weights")
   tab.type("Points for a sudden swing", "100")
-  expect ranking(tab)[0] == "1 Mask 64 h 20 h 3 1,048"
+  expect ranking(tab)[0] == "1 Mask M1 64 h 20 h 3 1,048"
   tab.press("0")
   tab.click(css("h1"))
-  expect ranking(tab)[0] == "1 Mask 64 h 20 h 3 632"
+  expect ranking(tab)[0] == "1 Mask M1 64 h 20 h 3 632"
 }

@@ -19,7 +19,7 @@ fn memory_with(objects: Size) -> Int {
     "object,name,material,building,room,shelf,from,until\n{stays.join("\n")}",
     "material,low,high,swing\nWood,45,60,10",
   )
-  expect ranking(tab)[0] == "1 Pot 0 h 0 h 0 0"
+  expect ranking(tab)[0] == "1 Pot N0 0 h 0 h 0 0"
   bytes = tab.memory()
   tab.close()
   bytes

@@ -6,10 +6,10 @@ with test_tabs
 test "a material judges the rooms by its limits, and ranks only its own objects" {
   tab = open_small_museum()
   tab.click("Iron 20–40%")
-  expect ranking(tab) == ["1 Sword 48 h 1 h 1 241", "2 Key 0 h 0 h 0 0"]
+  expect ranking(tab) == ["1 Sword S1 48 h 1 h 1 241", "2 Key K1 0 h 0 h 0 0"]
   expect drawn_at(tab, "#room-0 .damp", [0, 200]) == [500, 420]
   tab.click("Wood 45–60%")
-  expect ranking(tab) == ["1 Mask 64 h 20 h 3 632", "2 Boat 42 h 30 h 0 198"]
+  expect ranking(tab) == ["1 Mask M1 64 h 20 h 3 632", "2 Boat B1 42 h 30 h 0 198"]
   expect drawn_at(tab, "#room-0 .damp", [0, 200]) == [none, none]
   expect drawn_at(tab, "#room-0 .dry", [0, 200]) == [none, 420]
   expect tab.count(css(".rooms .band")) == 3

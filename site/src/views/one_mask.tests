@@ -26,7 +26,7 @@ fn diary_swings(tab: BrowserTab) -> List<Text> {
 test "a rise that pauses is one swing, in the figures, the diary, the chart and the saved list" {
   pause = each("52", "51.5")
   tab = open_mask([("40", 1), ("52", 1), (pause, 1), ("64", 21)])
-  expect ranking(tab) == ["1 Mask 22 h 0 h 1 188"]
+  expect ranking(tab) == ["1 Mask M1 22 h 0 h 1 188"]
   expect diary_swings(tab) == ["+24% where it stood Hall 2 Mar 2026 00:00 3"]
   expect tab.attribute(css(".felt .swing"), "d")
     == "M0.5 -400L1.5 -520L2.5 -{if pause == "52" { 520 } else { 515 }}L3.5 -640"
@@ -36,7 +36,7 @@ test "a rise that pauses is one swing, in the figures, the diary, the chart and 
 
 test "a rise, a fall and a rise are three swings" {
   tab = open_mask([("40", 1), ("52", 1), ("40", 1), ("52", 21)])
-  expect ranking(tab) == ["1 Mask 2 h 0 h 3 148"]
+  expect ranking(tab) == ["1 Mask M1 2 h 0 h 3 148"]
 }
 
 test "a pause of 24 hours joins two rises" {
@@ -59,7 +59,7 @@ const after_trip = "Main,Hall,B2,2026-03-02 14:00,"
 test "a trip out and back is a move, though nothing was measured on the way" {
   tab = open_mask([("50", 10), ("65", 14)], stays: [before_trip, trip, after_trip])
   expect diary_swings(tab) == ["+15% across a move Hall → Loft → Hall 2 Mar 2026 09:00 6"]
-  expect ranking(tab) == ["1 Mask 9 h 5 h 1 71"]
+  expect ranking(tab) == ["1 Mask M1 9 h 5 h 1 71"]
   expect tab.texts(css(".figures .within dt + dd")) == ["10 h"]
   expect tab.texts(css(".figures .swing")) == ["Sudden swings 1 1 across a move"]
   expect tab.texts(css(".notice li")) == ["Loft (Depot) held 1 object"]
@@ -83,7 +83,7 @@ test "another shelf in the same room isn't a move" {
 test "a hole between two stays in one room is only a gap" {
   tab = open_mask([("50", 10), ("65", 14)], stays: [before_trip, after_trip])
   expect diary_swings(tab) == ["+15% across a gap Hall 2 Mar 2026 09:00 5"]
-  expect ranking(tab) == ["1 Mask 10 h 4 h 1 72"]
+  expect ranking(tab) == ["1 Mask M1 10 h 4 h 1 72"]
   expect tab.count(css(".notice")) == 0
 }
 
@@ -93,5 +93,5 @@ test "rooms that the mask only reaches after the records aren't said to lack rea
     "Main,Cellar,4,2026-03-05 00:00,2031-01-01 00:00",
     "Depot,Loft,C9,2031-01-01 00:00,",
   ])
-  expect ranking(tab) == ["1 Mask 0 h 0 h 0 0"] and tab.count(css(".notice")) == 0
+  expect ranking(tab) == ["1 Mask M1 0 h 0 h 0 0"] and tab.count(css(".notice")) == 0
 }

@@ -1,0 +1,43 @@
+import test_tabs { BrowserTab, css }
+import ./flood { open_flood, saved_list }
+import ./small_museum { drag, open_files, open_small_museum, ranking }
+
+with test_tabs
+
+const search_box = "Search by name or number"
+
+fn hidden(tab: BrowserTab) -> Text { tab.texts(css(".search p")).join("") }
+
+test "a row that's found keeps its place, and nothing else is narrowed" {
+  tab = open_flood()
+  for typed in ["DRUM", "3-4"] {
+    tab.type(search_box, typed)
+    expect ranking(tab) == ["2 Drum 3-4 240 h 0 h 0 480"] and hidden(tab) == ""
+  }
+
+  expect saved_list(tab).size == 2 and tab.texts(css(".record h2")) == ["Mask"]
+  expect tab.count(css(".lit")) == 0 and tab.count(css(".dim")) == 0
+  tab.resize(390, 800)
+  expect ranking(tab) == ["2 Drum 3-4 240 h 0 h 0 480"]
+}
+
+test "a match that the brush hides is counted, and what's lit can still be saved" {
+  tab = open_flood()
+  drag(tab, "#room-1 .plot", 55, 90)
+  expect hidden(tab) == ""
+  tab.type(search_box, "DRUM")
+  expect ranking(tab).is_empty()
+  expect hidden(tab) == "1 match is hidden by the brush or the material."
+  expect tab.name_of(css(".lit")) == "Show Mask, which was there" and saved_list(tab).size == 1
+}
+
+test "matches that the material hides are counted, and other records start with no search" {
+  tab = open_small_museum()
+  tab.click("Iron 20–40%")
+  tab.type(search_box, "a")
+  expect hidden(tab) == "2 matches are hidden by the brush or the material."
+  tab.type(search_box, "k")
+  expect ranking(tab) == ["2 Key K1 0 h 0 h 0 0"] and hidden(tab).starts_with("1 match is")
+  open_files(tab)
+  expect tab.value(search_box) == "" and ranking(tab).size == 4
+}
