@@ -193,7 +193,7 @@ path:is(.within, .damp, .dry) { fill: var(--verdict) }
 
 /* The shelf. It has no transitions, since thousands of them at once freeze a drag. */
 
-.shelf { display: grid; grid-template-columns: repeat(auto-fit, minmax(32px, 1fr)); gap: 4px 0; margin: 6px 0 }
+.shelf { display: grid; grid-template-columns: repeat(auto-fit, minmax(32px, 1fr)); gap: 4px 0; max-height: 122px; margin: 6px 0; overflow: hidden auto; overflow-anchor: none }
 .shelf button { display: grid; place-items: center; height: 38px; padding: 0; border-bottom: 3px solid light-dark(#cdb999, #5c4f3b); border-radius: 0; background: none }
 .shelf svg { box-sizing: content-box; width: 20px; height: 20px; padding: 5px; border-radius: 50%; stroke-width: 1.6 }
 .shelf button:hover svg { opacity: 1; translate: 0 -2px }

@@ -3,10 +3,27 @@ import icons { Drawing, Icon }
 import ../focus
 import ../records
 
+// This many fit in the shelf's three rows even on a narrow phone.
+const always_in_view = 24
+
+live lit = Set.of(focus.present)
+live everything = List.filled_by(records.museum.objects.size, position => position)
+
+// On a shelf that may scroll, what's lit comes first. A small collection stays in its places.
+live may_scroll = @everything.size > always_in_view
+live in_order = @everything.sorted_by(position => @may_scroll and not @lit.has(position))
+
 pub view Shelf() {
-  <div class="shelf" role="group" aria-label="The collection">
-    for position, object in records.museum.objects key position {
-      is_lit = focus.present.has(Size(position))
+  task show_lit {
+    restart on focus.brush
+
+    if not focus.present.is_empty() { Window.scroll("shelf", 0, 0) }
+  }
+
+  <div class="shelf" id="shelf" role="group" aria-label="The collection">
+    for position in @in_order key position {
+      object = records.museum.objects[position]
+      is_lit = @lit.has(position)
       <button
         class="plain"
         class.lit={is_lit}
