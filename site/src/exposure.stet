@@ -56,16 +56,17 @@ pub fn tally(record: [Felt], limits: Limits) -> Tally {
 
   var hours = Tally { within: 0, damp: 0, dry: 0, unknown: 0, steps: 0 }
   for felt in record {
-    match judge(felt.humidity(), limits) {
-      :within => hours.within += 1
-      :damp => hours.damp += 1
-      :dry => hours.dry += 1
-      :unknown => hours.unknown += 1
-    }
-
-    if felt is :measured(_, humidity) {
-      if humidity > limits.high { hours.steps += steps_in(humidity - limits.high) }
-      if humidity < limits.low { hours.steps += steps_in(limits.low - humidity) }
+    match felt {
+      :measured(_, humidity) if humidity > limits.high => {
+        hours.damp += 1
+        hours.steps += steps_in(humidity - limits.high)
+      }
+      :measured(_, humidity) if humidity < limits.low => {
+        hours.dry += 1
+        hours.steps += steps_in(limits.low - humidity)
+      }
+      :measured(_, _) => hours.within += 1
+      :silent(_) | :traveling | :unplaced => hours.unknown += 1
     }
   }
 

@@ -43,7 +43,7 @@ live material_name: Text =
 fn entry_for(score: Score) -> Entry {
   Entry {
     object: score.object,
-    place: 1 + focus.ranked.count(other => other.points > score.points),
+    place: 1 + focus.ranked.partition_point(other => other.points > score.points),
     name: records.museum.objects[score.object].name,
     number: records.museum.objects[score.object].number,
     inspected: score.inspected,
