@@ -63,6 +63,8 @@ html, body { background: var(--paper) }
 
 .date-axis { position: relative; height: 20px; overflow: hidden; color: var(--muted-foreground); font-size: 0.72rem }
 .date-axis span { position: absolute; bottom: 2px; padding-left: 4px; border-left: 1px solid var(--input); line-height: 1.2; white-space: nowrap }
+.date-axis.with-years { height: 33px }
+.date-axis small { display: block; font-size: inherit }
 
 /* The rooms */
 

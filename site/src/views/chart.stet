@@ -53,10 +53,18 @@ pub view Stretch(span: Span, period: Span, children: view(), ...div) {
   </div>
 }
 
+// This goes by the records, since a brushed week could be in either of their years.
+live needs_years =
+  records.calendar.date(0).year != records.calendar.date(records.whole_period.until - 1).year
+
+// A year goes under its day, so that the labels are no wider for it.
 pub view DateAxis(period: Span) {
-  <div class="date-axis">
+  <div class="date-axis" class.with-years={@needs_years}>
     for hour in ticks(period) {
-      <span style.left="{across(period, hour)}%">{records.calendar.day(hour)}</span>
+      <span style.left="{across(period, hour)}%">
+        {records.calendar.day(hour)}
+        if @needs_years { <small>"{records.calendar.date(hour).year}"</small> }
+      </span>
     }
   </div>
 }

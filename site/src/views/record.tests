@@ -1,5 +1,6 @@
 import test_tabs { BrowserTab, css, open_tab }
-import ./small_museum { drawn_at, open_files, open_small_museum, point_at_hour }
+import ../sheets { Sheet }
+import ./small_museum { drawn_at, open_files, open_sheets, open_small_museum, point_at_hour }
 
 with test_tabs
 
@@ -63,6 +64,26 @@ test "the axes are labeled where their dates and humidities are drawn" {
   level = tab.bounding_box(css(".humidity-axis span", text: "60%"))
   expect (date.x - chart.x - chart.width / 5.0).abs() < 1.0
   expect (level.y + level.height / 2.0 - chart.y - chart.height / 5.0).abs() < 1.0
+}
+
+fn open_days(tab: BrowserTab, first: Str, last: Str) {
+  open_sheets(
+    tab,
+    "{Sheet.readings.header}\n{first},Main,Hall,50\n{last},Main,Hall,70",
+    "{Sheet.shelves.header}\nM1,Mask,Wood,Main,Hall,,2026-01-01,",
+    "{Sheet.limits.header}\nWood,45,60,10",
+  )
+}
+
+test "both date axes give the year just if the records cover two, whatever is brushed" {
+  tab = open_tab("/")
+  open_days(tab, "2026-12-30", "2026-12-31")
+  expect tab.texts(css(".date-axis span")) == ["30 Dec", "31 Dec", "30 Dec", "31 Dec"]
+  open_days(tab, "2026-12-31", "2027-01-01")
+  expect tab.texts(css(".record .date-axis span")) == ["31 Dec 2026", "1 Jan 2027"]
+  tab.click("Too damp, up to 70%")
+  expect tab.texts(css(".rooms .date-axis span")) == ["31 Dec 2026", "1 Jan 2027"]
+  expect tab.texts(css(".record .date-axis span")) == ["1 Jan 2027"]
 }
 
 test "an object that never moved has no swing blamed on a move" {
