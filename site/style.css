@@ -86,7 +86,7 @@ html, body { background: var(--paper) }
 /* Opening records */
 
 dialog.opening { width: min(38rem, 100vw - 2rem); max-width: none }
-.opening .drop-zone { display: grid; gap: 8px; margin: 14px 0; padding: 4px 14px 14px; border: 1px dashed var(--input); border-radius: 8px }
+.opening .drop-zone { display: grid; grid-template-columns: minmax(0, 1fr); gap: 8px; margin: 14px 0; padding: 4px 14px 14px; border: 1px dashed var(--input); border-radius: 8px }
 .opening .alert { margin-bottom: 12px }
 
 /* Rooms with no readings */
@@ -171,9 +171,10 @@ path:is(.within, .damp, .dry) { fill: var(--verdict) }
 .inspected li { display: flex; align-items: center; min-height: 26px; margin: 0; padding: 0 0 0 10px; border: 1px solid var(--inspected); border-radius: 13px; font-size: 0.78rem }
 .inspected li button { display: grid; place-items: center; width: 26px; height: 24px; min-height: 0; padding: 0; border-radius: 12px }
 .inspected li svg { width: 13px; height: 13px }
-.inspected form { display: flex; flex-flow: row wrap; align-items: center; gap: 6px; margin: 0 0 0 auto }
+.inspected form { display: flex; flex-flow: row wrap; align-items: center; gap: 6px; margin: 0 8px 0 0 }
+.inspected form button { align-self: center }
 .inspected input { width: 10.5rem; min-height: 30px; padding-block: 0 }
-.inspected .alert { flex-basis: 100% }
+.inspected .alert { order: 1; flex-basis: 100% }
 .unsaved:empty { position: absolute }
 
 /* Materials */

@@ -40,7 +40,7 @@ pub fn sample_museum() -> Museum {
   }
 }
 
-// Each has an accession number and a day. Most follow the flood, and one the dry spell.
+// Each has an accession number and a day.
 const inspection_days: List<(Str, Int)> = [
   ("1908.3", 46), ("1887.2", 39), ("1895.10", 25), ("1962.12", 43), ("1962.12", 78),
 ]

@@ -35,10 +35,10 @@ pub view Inspected(object: Size) {
   live hours = records.inspections.of(object)
 
   <div class="inspected" role="group" aria-label="Inspections" tabindex="-1">
+    <MarkForm object={object} key="{object} {@offered_time}"/>
     if @hours.is_empty() {
       <p class="muted">"It hasn't been inspected."</p>
     } else {
-      <p class="muted">"Inspected"</p>
       <ul>
         for hour in @hours {
           moment = records.calendar.moment(hour)
@@ -55,7 +55,7 @@ pub view Inspected(object: Size) {
         }
       </ul>
     }
-    <MarkForm object={object} key="{object} {@offered_time}"/>
+    <UnsavedBadge/>
   </div>
 }
 
@@ -73,7 +73,6 @@ view MarkForm(object: Size) {
   }
 
   <form on.submit={submit()}>
-    <UnsavedBadge/>
     <input
       aria-label="Time of the inspection"
       aria-invalid={@problem is not none}

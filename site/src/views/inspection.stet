@@ -67,7 +67,7 @@ pub view Inspection() {
     data_table.column("outside", "Outside", width: 60),
     data_table.column("unknown", "Unknown", width: 68),
     data_table.column("swings", "Swings", width: 56),
-    data_table.column("points", "Points", width: 60),
+    data_table.column("points", "Points", width: 72),
   ]
   live table = data_table.table(
     @found,
