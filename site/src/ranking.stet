@@ -52,16 +52,28 @@ pub type Weight = Int where 1 <= it <= 999, "Enter a whole number from 1 to 999.
 // of a swing.
 pub data Weights { outside: Weight = 2, unknown: Weight = 1, swing: Weight = 48 }
 
-// The hours and the swings that some points are for.
-pub data Charge { hours: Tally, swings: Size, swing_steps: Int }
+// Some hours and swings, and the points for them.
+pub data Charge { hours: Tally, swings: Size, swing_steps: Int, points: Int }
 
-fn Charge.new(hours: Tally, swings: [Swing], limits: Limits) -> Charge {
+fn Charge.new(record: [Felt], swings: [Swing], limits: Limits, weights: Weights) -> Charge {
+  proved require every swing in swings { swing.change().abs() > limits.swing }
+
+  claim result.hours == tally(record, limits)
+  claim result.points == points_for(record, swings, limits, weights)
+
+  // No swing is free, and nor is any hour but one that was measured within the limits.
+  claim result.points >= if swings.is_empty() { 0 } else { Int(weights.swing) }
+  claim if result.points <= 0 {
+    every felt in record { felt is :measured(_, h) and limits.low <= h <= limits.high }
+  }
+
+  hours = tally(record, limits)
   swing_steps = swings.sum(swing => Int(steps_in(swing.change().abs() - limits.swing)))
-  Charge { hours, swings: swings.size, swing_steps }
-}
-
-fn Charge.points(self, weights: Weights) -> Int {
-  @hours.steps * weights.outside + @hours.unknown * weights.unknown + @swing_steps * weights.swing
+  prove swing_steps == swings.sum(swing => steps_past(swing, limits))
+  prove swing_steps >= swings.size
+  points =
+    hours.steps * weights.outside + hours.unknown * weights.unknown + swing_steps * weights.swing
+  Charge { hours, swings: swings.size, swing_steps, points }
 }
 
 // `hours` and `swings` cover the whole period. `charge` has those that the latest inspection
@@ -150,15 +162,21 @@ pub fn score(life: Life, period: Span, weights: Weights, inspected: Int? = none)
   since = inspected else 0
   split = since.clamp(period.from, period.until)
   swings = life.swings_in(period)
-  earlier = Charge(
-    tally(life.record[period.from..split], life.limits),
-    swings.filter(swing => swing.end.hour < since),
+  ended = swings.filter(swing => swing.end.hour < since)
+  unended = swings.filter(swing => swing.end.hour >= since)
+  earlier = Charge(life.record[period.from..split], ended, life.limits, weights)
+  later = Charge(life.record[split..period.until], unended, life.limits, weights)
+  prove ended == touching.filter(swing => is_before(swing.end.hour, inspected))
+  prove unended == touching.filter(swing => not is_before(swing.end.hour, inspected))
+  prove life.record[period.from..split] == felt_hours[..hours_before(inspected, period)]
+  prove life.record[split..period.until] == felt_hours[hours_before(inspected, period)..]
+  proof points_divide(
+    felt_hours,
+    hours_before(inspected, period),
+    touching,
+    inspected,
     life.limits,
-  )
-  later = Charge(
-    tally(life.record[split..period.until], life.limits),
-    swings.filter(swing => swing.end.hour >= since),
-    life.limits,
+    weights,
   )
   Score {
     object: life.object,
@@ -166,9 +184,39 @@ pub fn score(life: Life, period: Span, weights: Weights, inspected: Int? = none)
     swings: swings.size,
     inspected,
     charge: later,
-    points: later.points(weights),
-    cleared: earlier.points(weights),
+    points: later.points,
+    cleared: earlier.points,
   }
+}
+
+// The points before an inspection and those after it add up to the whole.
+proof fn points_divide(
+  hours: [Felt],
+  split: Int,
+  swings: [Swing],
+  inspected: Int?,
+  limits: Limits,
+  weights: Weights,
+) {
+  require 0 <= split <= hours.size
+
+  spec ended = swings.filter(swing => is_before(swing.end.hour, inspected))
+  spec unended = swings.filter(swing => not is_before(swing.end.hour, inspected))
+  claim points_for(hours[..split], ended, limits, weights)
+      + points_for(hours[split..], unended, limits, weights)
+    == points_for(hours, swings, limits, weights)
+
+  proof filter_sum(
+    swings,
+    swing => is_before(swing.end.hour, inspected),
+    swing => steps_past(swing, limits),
+  )
+  prove hours[..split].sum(felt => steps_outside(felt, limits))
+      + hours[split..].sum(felt => steps_outside(felt, limits))
+    == hours.sum(felt => steps_outside(felt, limits))
+  prove hours[..split].count(felt => felt is :silent(_) | :traveling | :unplaced)
+      + hours[split..].count(felt => felt is :silent(_) | :traveling | :unplaced)
+    == hours.count(felt => felt is :silent(_) | :traveling | :unplaced)
 }
 
 // Puts the most urgent first. Objects that tie stay in the museum's order.
