@@ -5,6 +5,8 @@ import ./span { Span }
 import ./splice { Felt }
 import ./swings { Swing, are_swings_of, covers_sudden_changes, find_swings, is_sudden_in }
 
+part proofs/ranking
+
 // All that one object lived through. `object` is its position in the museum's objects.
 pub type Life {
   pub readonly object: Size,
@@ -70,7 +72,6 @@ fn Charge.new(record: [Felt], swings: [Swing], limits: Limits, weights: Weights)
   hours = tally(record, limits)
   swing_steps = swings.sum(swing => Int(steps_in(swing.change().abs() - limits.swing)))
   prove swing_steps == swings.sum(swing => steps_past(swing, limits))
-  prove swing_steps >= swings.size
   points =
     hours.steps * weights.outside + hours.unknown * weights.unknown + swing_steps * weights.swing
   Charge { hours, swings: swings.size, swing_steps, points }
@@ -187,36 +188,6 @@ pub fn score(life: Life, period: Span, weights: Weights, inspected: Int? = none)
     points: later.points,
     cleared: earlier.points,
   }
-}
-
-// The points before an inspection and those after it add up to the whole.
-proof fn points_divide(
-  hours: [Felt],
-  split: Int,
-  swings: [Swing],
-  inspected: Int?,
-  limits: Limits,
-  weights: Weights,
-) {
-  require 0 <= split <= hours.size
-
-  spec ended = swings.filter(swing => is_before(swing.end.hour, inspected))
-  spec unended = swings.filter(swing => not is_before(swing.end.hour, inspected))
-  claim points_for(hours[..split], ended, limits, weights)
-      + points_for(hours[split..], unended, limits, weights)
-    == points_for(hours, swings, limits, weights)
-
-  proof filter_sum(
-    swings,
-    swing => is_before(swing.end.hour, inspected),
-    swing => steps_past(swing, limits),
-  )
-  prove hours[..split].sum(felt => steps_outside(felt, limits))
-      + hours[split..].sum(felt => steps_outside(felt, limits))
-    == hours.sum(felt => steps_outside(felt, limits))
-  prove hours[..split].count(felt => felt is :silent(_) | :traveling | :unplaced)
-      + hours[split..].count(felt => felt is :silent(_) | :traveling | :unplaced)
-    == hours.count(felt => felt is :silent(_) | :traveling | :unplaced)
 }
 
 // Puts the most urgent first. Objects that tie stay in the museum's order.
