@@ -26,7 +26,8 @@ The spec leaves these open, and the owner has settled them. "The rules" has the 
    Accession numbers that differ only in capitals, such as `m1` and `M1`, are refused.
 7. **The saved list says which room and material were chosen,** in every row.
 8. **10,000 objects is enough.** With two years of readings, that many take 15 to 25 s to open and a
-   little over 1 GB of memory.
+   little over 1 GB of memory. Marking one of them inspected takes about 1.3 s, as a new weight
+   does, or 0.3 s among 2,000.
 
 ## Using it
 
@@ -42,16 +43,17 @@ The spec leaves these open, and the owner has settled them. "The rules" has the 
   and shelves are saved with a `'` in front, so that a spreadsheet can't make a date of shelf 3-4.
 - **Search** keeps the rows whose name or accession number contains the text, whatever the capitals.
   Each keeps its place, and the page says how many matches the brush or the material hides. It
-  changes neither what's lit nor the saved list.
+  changes neither what's lit nor the saved list. Accents count, and other records start with no
+  search.
 - **Mark inspected,** in the record, takes a time, and offers the hour after the museum's last
-  reading. Any inspection can be removed again. **Save inspections** downloads all of them as the
-  fourth file, whatever is brushed, chosen or searched for.
+  reading, if it has any. Any inspection can be removed again. **Save inspections** downloads all
+  of them as the fourth file, whatever is brushed, chosen or searched for.
 - **Open records** reads three CSV files of your own, or four with the inspections, and has a sample
   of each. Two files of one kind are refused if they're given together, and a later one replaces an
   earlier. The inspections can be taken away again before opening.
 - **Nothing is kept after a reload,** so the page shows when the inspections have unsaved changes.
   Opening records or the sample starts afresh, and asks first if there are any. Files that are
-  refused lose nothing.
+  refused lose nothing. A mark that's removed again is no change.
 
 | File | Columns | Notes |
 |-|-|-|
@@ -66,6 +68,13 @@ Humidity is rounded to a tenth of a percent. Other columns are ignored, and so a
 the way that an accent was typed. A room, a building or an accession number that's spelled with two
 sets of capitals is refused. A row that's repeated exactly counts once, but two different rows for
 one material are refused. A row whose cells are all blank is skipped.
+
+A file is known by its columns. One that has `inspected` and all of a shelf history's columns, or all
+but one, is a shelf history.
+
+Saved inspections have a `'` before each time and most numbers, so that a spreadsheet can't change
+them, and it's taken off when they're opened. In a row whose time has no `'`, the number is first
+looked for just as it's written, so a number can begin with a `'` of its own.
 
 ## The rules
 
@@ -114,7 +123,10 @@ one material are refused. A row whose cells are all blank is skipped.
 - An object has 0 points only if every hour of the period that isn't cleared was measured and within
   limits.
 - Saved inspections reopen as the same inspections of the same objects.
-- The shelf is at most about three rows high, and has lit objects in view if a brush catches any.
+- The record lists all of an object's inspections, and its chart marks those in the days shown or at
+  their very end.
+- The shelf is at most three rows high, and scrolls. With more than 24 objects, those that are lit
+  come first, and a brush that catches any scrolls it back to the top.
 - The date axes give the year if the records' first and last days are in different years.
 
 ## What's proved
@@ -157,15 +169,23 @@ safe are checked as the page runs.
 - A swing is across a move just if the object's shelf history has it in two rooms during that swing
   (shortlist.stet).
 - A score counts that object's hours in the period, and just those of its swings that touch the
-  period. A sudden change within the period always costs at least one swing. The points are the
-  weighted sum of those counts, and are 0 only if every hour was measured and within limits. Sorting
-  the scores loses none, puts the highest first, and keeps ties in the museum's order (ranking.stet).
+  period, whether or not it was inspected. An hour outside limits or a swing earns its weight once
+  for each 5%, or part, past the limit, and an unknown hour earns its weight once (ranking.stet).
+- An inspection clears just the points of the hours before it, and of the swings whose last hour is
+  before it. The points and the points cleared add up to the points with no inspection. The points
+  are 0 only if every hour that isn't cleared was measured and within limits. A sudden change within
+  the period costs at least one swing, unless the object was inspected after it began (ranking.stet).
+- Each object is scored by the latest of its own inspections, and by no other object's
+  (shortlist.stet). Adding or removing an inspection changes no other (inspections.stet). Reading
+  them from a file, and that saved ones reopen the same, are only tested.
+- Sorting the scores loses none, puts the highest first, and keeps ties in the museum's order
+  (ranking.stet).
 - A brush catches just the objects that spent at least an hour under it (brush.stet). An object is
   left out of the ranking just if it's of another material than the chosen one, or was never in the
   brushed room in those days (shortlist.stet).
 
 The proofs stop at the page's state. That records.stet and focus.stet hand these functions the open
-museum and the chosen brush, material and weights is only tested.
+museum, its inspections and the chosen brush, material and weights is only tested.
 
 No weight can be 0, by its type. The build refuses code that makes a request, or uses the browser's
 storage (package.stet).
@@ -173,23 +193,27 @@ storage (package.stet).
 ## What's only tested
 
 Everything else: what's named above, writing files, dates, the default weights, the numbering of
-places, the dampest week, the lists of episodes, the gestures, the memory that an object takes, and
-all that's drawn. No test checks the page's speed.
+places, the search, the time that's offered, noticing unsaved changes and asking about them, the
+dampest week, the lists of episodes, the gestures, the memory that an object takes, and all that's
+drawn, such as the record's sum of its points. No test checks the page's speed.
 
 - site/src/model.tests makes up museums, writes them as shuffled files, and compares the objects that
-  are lit, the ranking, the swings and their causes, the diary's totals and the saved list's shelves
-  and moves with a plain model of the rules.
+  are lit, the ranking, the points cleared, the swings and their causes, the diary's totals and the
+  saved list's shelves, moves and inspections with a plain model of the rules.
+- site/src/writing.tests saves and reopens inspections of objects with made-up, awkward numbers.
 - Most page tests open one of two museums that were worked out by hand (small_museum.tests and
   awkward_museum.tests, in site/src/views), and read back their figures, tables and charts.
-  one_mask.tests has the owner's cases of swings. No test checks the colors.
+  one_mask.tests has the owner's cases of swings, and flood.tests, inspected.tests and
+  searching.tests have those of scores, inspections and the search. No test checks the colors.
 
 ## The code
 
 In site/src, records.stet and focus.stet hold the shared state, and app.stet and views/ draw it. The
-other files are plain functions and types, and proofs/ has the lemmas for swings.stet and
-shortlist.stet.
+other files are plain functions and types, and proofs/ has the lemmas for swings.stet, ranking.stet
+and shortlist.stet.
 
-The tables, tabs, dialog, popovers, tooltips, range slider, file drop and icons are Stet's own parts.
+The tables, tabs, dialogs, popovers, tooltips, range slider, file drop and icons are Stet's own parts.
 Stet has none for charts, so those are plain SVG. extra/zoomable was left out because it magnifies a
 whole picture, where a brush has to choose days, and extra/panes because the page scrolls as one
-sheet and becomes one column on a phone.
+sheet and becomes one column on a phone. The search box isn't extra/data_table's own, which looks for
+each word apart, and only among the table's rows, so it couldn't count the matches that are hidden.
