@@ -11,6 +11,17 @@ It's written in Stet, whose pages are experimental, and it has only been tried i
     stet test           # the page tests need Chromium
     stet release        # writes the site to site/dist
 
+## Open questions
+
+1. **Should a stay with no hours, in another building, cost an hour?** It does. The spec never
+   assumes a trip between buildings to be safe, so after a visit to the Depot from 10:10 to 10:40,
+   11:00 is unknown, though the object was back by then.
+2. **Should a stay with no hours be accepted in the middle of another stay?** It's refused, as two
+   places at once. If the Hall's row runs on through a visit to the Cellar, nothing says that the
+   object came back, so it could be charged with a room that it had left.
+3. **Should stays that overlap only as they're written be refused?** They're accepted, as when one
+   ends at 14:40 and the next begins at 14:20, since both count as 15:00 and no reading is in doubt.
+
 ## The owner's answers
 
 The spec leaves these open, and the owner has settled them. "The rules" has the details.
@@ -62,8 +73,11 @@ The spec leaves these open, and the owner has settled them. "The rules" has the 
 | Limits | material, low, high, swing | Percent relative humidity. |
 | Inspections | object, inspected | Optional. An object may have many rows, and needs a shelf history. |
 
-Times are on the hour and have no zone, as in `2026-10-12 14:00`, so use a clock that doesn't change
-in summer. The records run in whole days, from that of the first reading to that of the last.
+Readings and inspections are on the hour, as in `2026-10-12 14:00`. A shelf history's times may have
+minutes and seconds, as in `2026-10-12 14:35` or `2026-10-12 14:35:20`. Times have no zone, so use a
+clock that doesn't change in summer.
+
+The records run in whole days, from that of the first reading to that of the last.
 Humidity is rounded to a tenth of a percent. Other columns are ignored, and so are extra spaces and
 the way that an accent was typed. A room, a building or an accession number that's spelled with two
 sets of capitals is refused. A row that's repeated exactly counts once, but two different rows for
@@ -79,10 +93,21 @@ looked for just as it's written, so a number can begin with a `'` of its own.
 ## The rules
 
 - An object is charged only with readings from where it was at the time.
-- Its hours divide exactly into within limits, outside limits and unknown. A reading that's on a
-  limit is within it.
+- A shelf time that's past the hour counts as the next whole hour, so after a move at 14:35, the
+  14:00 reading is still the old room's. "Shelves" and the saved list give the times as they're
+  counted. An `until` that would then pass the end of the year 9999 counts as blank, and such a
+  `from` is refused.
+- A stay is refused if its `until`, as written, isn't after its `from`. Whether two stays overlap, or
+  repeat each other, goes by their times as they're counted.
+- A stay may be left with no hours, as from 10:10 to 10:40. It gives no reading, no brush catches it,
+  and "Shelves" and the diary's rooms leave it out. But the object was there, so the stay counts for
+  trips, for a swing's cause, for the saved list and for the notice. It's refused if another stay
+  runs on through it, with both the hour before it and the hour after.
+- The order of a file's rows never changes an object's hours or points.
+- An object's hours divide exactly into within limits, outside limits and unknown. A reading that's
+  on a limit is within it.
 - A silent sensor, a trip between buildings and a hole in a shelf history are all unknown. If a
-  history allows a trip no time, the hour of the arrival is unknown.
+  history allows a trip no time, as its times are counted, the hour of the arrival is unknown.
 - A swing is a change of more than the material's limit within 24 measured hours, in one room or
   across a move. Unmeasured hours don't count toward the 24, so a change across a gap is never
   assumed to have been gentle. A swing counts in any period that it touches.
@@ -102,7 +127,8 @@ looked for just as it's written, so a number can begin with a `'` of its own.
 - The saved list's "last room" and "last shelf" are those of the latest stay that has begun by the
   last hour of the records, whatever is brushed. They're blank if none has. "Until" is that stay's
   end, if it has one. "Later moves" has every stay that begins after that hour, earliest first, as
-  in `2026-03-05 00:00 Cellar (Main), shelf 4`. Today's date plays no part.
+  in `2026-03-05 00:00 Cellar (Main), shelf 4`. Stays that begin within one hour keep the order of
+  their written times. Today's date plays no part.
 - Every saved row gives the period, the brushed room with its building, and the chosen material, or
   "All rooms" and "All materials". Then come "last inspected", which is blank if it never was, and
   "points cleared".
