@@ -1,18 +1,28 @@
 // Converts between the records' hours and the dates that people read and write. Times are taken
 // as they're written, with no time zone.
 import time
-import ./span { Span, hours_a_day }
+import ./span { Span, hours_a_day, ms_an_hour }
 
 pub data Calendar { first_day: time.Date }
 
-// Reads a time such as "2026-10-12 14:00" as hours since 1970. A date alone means its midnight.
-pub fn parse_hour(text: Str) -> Int? {
+// Reads a time such as "2026-10-12 14:35" as milliseconds since 1970. A date alone is its midnight.
+pub fn parse_time(text: Str) -> Int? {
   spaced = text.replace("T", " ")
   (day, clock) = spaced.cut(' ')
   date = try time.Date.parse(day)
   time_of_day = try time.TimeOfDay.parse(clock else "00:00")
-  if time_of_day.minute != 0 or time_of_day.second != 0 or time_of_day.ms != 0 { return none }
-  Int(date.day_number()) * hours_a_day + time_of_day.hour
+  Int(date.day_number()) * hours_a_day * ms_an_hour + time_of_day.ms_since_midnight()
+}
+
+// Reads a time that's on the hour, as hours since 1970.
+pub fn parse_hour(text: Str) -> Int? {
+  ms = try parse_time(text)
+  if ms % ms_an_hour == 0 { ms / ms_an_hour } else { none }
+}
+
+// Which of the records' hours a time counts as. One that's past the hour counts as the next.
+pub fn Calendar.count(self, ms: Int) -> Int {
+  ms.ceil_div(ms_an_hour) - Int(@first_day.day_number()) * hours_a_day
 }
 
 // Reads a time as one of the records' hours.

@@ -4,6 +4,7 @@
 import csv
 import time
 import unicode
+import ./calendar { Calendar }
 import ./history { History, Stay, forever }
 import ./inspections { Inspections }
 import ./museum {
@@ -172,20 +173,38 @@ fn add_stay(edit museum: Museum, row: Row) {
 }
 
 fn span_in(museum: Museum, row: Row) -> Span {
-  claim if succeeds { result.from == hour_in(museum, row, "from") }
-  claim if succeeds and not row.is_blank("until") { result.until == hour_in(museum, row, "until") }
+  claim if succeeds { counts_as(museum, row.time("from"), result.from) }
+  claim if succeeds and not is_endless(row) { counts_as(museum, row.time("until"), result.until) }
 
-  // With a blank `until`, the object is still there at the end of any day that has a date.
-  claim if succeeds and row.is_blank("until") {
+  // With no end, the object is still there at the end of any day that has a date.
+  claim if succeeds and is_endless(row) {
     every day: time.Date {
       result.until >= (day.day_number() - museum.first_day.day_number() + 1) * 24
     }
   }
 
-  from = hour_in(museum, row, "from")
-  until = if row.is_blank("until") { forever } else { hour_in(museum, row, "until") }
+  calendar = Calendar { first_day: museum.first_day }
+  begins = row.time("from")
+  from = calendar.count(begins)
+  if not calendar.has_date(from) {
+    fail row.problem("the stay would begin after the year 9999.")
+  }
+
+  if row.is_blank("until") { return Span { from, until: forever } }
+  ends = row.time("until")
+  until = calendar.count(ends)
   if until <= from { fail row.problem("the stay has to end after it begins.") }
-  Span { from, until }
+  Span { from, until: if calendar.has_date(until) { until } else { forever } }
+}
+
+// The hour is the first whole one that isn't before the time.
+spec fn counts_as(museum: Museum, ms: Int, hour: Int) -> Bool {
+  0 <= (museum.first_day.day_number() * 24 + hour) * 3_600_000 - ms < 3_600_000
+}
+
+// The `until` is blank, or after 9999-12-31 23:00.
+spec fn is_endless(row: Row) -> Bool {
+  row.is_blank("until") or (row.time("until") returns ms and ms > 253_402_297_200_000)
 }
 
 spec fn is_named_by(row: Row, room: Room) -> Bool {

@@ -78,6 +78,54 @@ test "bad shelf histories are refused" {
   expect refusal(limits: "") == "Shelf histories, line 2: there are no limits for Wood."
 }
 
+fn hall_stay(from: Str, until: Str = "") -> Text { "A1,Mask,Wood,Main,Hall,,{from},{until}" }
+
+fn counted(from: Str, until: Str = "") -> (Int, Int) {
+  stay = read(shelves: hall_stay(from, until: until)).objects[0].history.stays[0]
+  (stay.span.from, stay.span.until)
+}
+
+test "a shelf time that's past the hour counts as the next, on any date" {
+  expect counted("2026-03-02 14:00:00", until: "2026-03-02T16:00:00.5") == (14, 17)
+  expect counted("2026-03-01 22:59:59", until: "2026-03-01 23:01") == (-1, 0)
+  expect counted("1969-12-31 22:30", until: "1969-12-31 23:30")
+    == counted("1969-12-31 23:00", until: "1970-01-01")
+}
+
+test "an until that would pass the year 9999 is blank, and such a from is refused" {
+  late = each("9999-12-31 23:00:01", "9999-12-31 23:30", "9999-12-31 23:59:59")
+  expect counted("2026-03-02", until: late) == (0, forever)
+  expect counted("9999-12-31 22:30", until: late) == counted("9999-12-31 23:00")
+  expect counted("2026-03-02", until: "9999-12-31 22:59").1 == counted("9999-12-31 23:00").0
+  expect refusal(shelves: hall_stay(late))
+    == "Shelf histories, line 2: the stay would begin after the year 9999."
+}
+
+test "a stay has to end after it begins, as its times are written" {
+  from = each("2026-03-02 14:40", "2026-03-02 14:20", "2026-03-02 14:20:01", "2026-03-02 15:00")
+  expect refusal(shelves: hall_stay(from, until: "2026-03-02 14:20"))
+    == "Shelf histories, line 2: the stay has to end after it begins."
+}
+
+test "a bad shelf time isn't told to be on the hour, but a reading or an inspection is" {
+  bad = "2026-03-02 {each("14:60", "24:00", "14:35Z")}"
+  expect refusal(shelves: each(hall_stay(bad), hall_stay("2026-03-01", until: bad)))
+    == "Shelf histories, line 2: “{bad}” isn't a time, such as 2026-10-12 14:35."
+  expect refusal(readings: "2026-03-02 10:15,Main,Hall,50")
+    == "Readings, line 2: “2026-03-02 10:15” isn't a time on the hour, such as 2026-10-12 14:00."
+  expect inspections_refusal("A1,2026-03-02 10:30")
+    == "Inspections, line 2: “2026-03-02 10:30” isn't a time on the hour, such as 2026-10-12 14:00."
+}
+
+test "stays overlap, or repeat each other, as their times are counted" {
+  (hall, attic) = (hall_stay("2026-03-01", until: "2026-03-02 14:40"), "A1,Mask,Wood,Main,Attic,")
+  expect refusal(shelves: "{hall}\n{attic},2026-03-02 14:20,") == "accepted"
+  expect refusal(shelves: "{hall}\n{attic},2026-03-02 14:00,")
+    == "Shelf histories, line 3: A1 would be in two places at once."
+  expect read(shelves: "{hall_stay("2026-03-02 14:35")}\n{hall_stay("2026-03-02 14:35:20")}")
+    == read(shelves: hall_stay("2026-03-02 15:00"))
+}
+
 test "a row that's cut short isn't read as if its until were blank" {
   expect refusal(shelves: "A1,Mask,Wood,Main,Hall,B2,2026-03-01")
     == "Shelf histories, line 2: a row has a different number of cells than the header."

@@ -1,7 +1,7 @@
 // The CSV files that hold a museum's records, and how their cells are read.
 import csv
 import unicode
-import ./calendar { parse_hour }
+import ./calendar { parse_hour, parse_time }
 import ./museum { Humidity }
 
 pub table Sheet | title: Str        | header: Str                   | telltale: Str {
@@ -108,6 +108,12 @@ pub fn Row.is_blank(self, column: Str) -> Bool { @text(column).is_empty() }
 pub fn Row.name(self, column: Str) -> Text {
   if @is_blank(column) { fail @problem("the {column} is missing.") }
   @text(column)
+}
+
+// Reads a time that needn't be on the hour, as milliseconds since 1970.
+pub fn Row.time(self, column: Str) -> Int {
+  parse_time(@text(column))
+    else fail @problem("“{@text(column)}” isn't a time, such as 2026-10-12 14:35.")
 }
 
 pub fn Row.hour(self, column: Str) -> Int {

@@ -1,6 +1,7 @@
 // Time is counted in whole hours, from midnight on the first day of the readings.
 
 pub const hours_a_day = 24
+pub const ms_an_hour = 3_600_000
 
 // The hours from `from` up to `until`, which is left out.
 pub data Span { from: Int, until: Int } where from < until

@@ -49,6 +49,10 @@ test "a typed time is marked, a bad one isn't, and neither is kept for the next 
   expect tab.texts(css(".alert"))
     == ["“2026-02-30” isn't a time on the hour, such as 2026-10-12 14:00."]
   expect points(tab) == "1,584" and not has_unsaved(tab)
+  tab.type(time_field, "2026-03-06 10:30")
+  tab.press("enter")
+  expect tab.texts(css(".alert"))
+    == ["“2026-03-06 10:30” isn't a time on the hour, such as 2026-10-12 14:00."]
   tab.type(time_field, " 2026-03-06 ")
   tab.press("enter")
   expect points(tab) == "624" and tab.count(css(".alert")) == 0

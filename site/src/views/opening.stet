@@ -96,9 +96,10 @@ pub view OpenRecords() {
     <dialog.Dialog class="opening" aria-label="Your own records" on.close={close()}>
       <h2>"Your own records"</h2>
       <p class="muted">
-        "Choose three CSV files, and a fourth if you have inspections, with times on the hour, "
-        "as in 2026-10-12 14:00. "
-        "They're read on this device, and are never sent anywhere."
+        "Choose three CSV files, and a fourth if you have inspections. "
+        "Readings and inspections are on the hour, as in 2026-10-12 14:00. "
+        "A shelf history's times may have minutes and seconds, and a move at 14:35 counts as 15:00. "
+        "The files are read on this device, and are never sent anywhere."
       </p>
       <uploads.DropZone on.files={choose(value)}>
         <ul class="list">

@@ -1,0 +1,92 @@
+// The owner's cases of moves that aren't on the hour. They follow one wooden mask through 2 March
+// 2026, when the Hall always reads 50% and the Cellar 65%.
+import csv
+import test_tabs { BrowserTab, css, open_tab }
+import ../sheets { Sheet }
+import ./flood { limits }
+import ./small_museum { open_sheets, ranking }
+
+with test_tabs
+
+const hall = "Main,Hall,B2"
+const cellar = "Main,Cellar,4"
+
+fn stay(place: Str, from: Str, until: Str = "") -> Text {
+  "{place},2026-03-02 {from},{if until.is_empty() { "" } else { "2026-03-02 {until}" }}"
+}
+
+fn open_mask(stays: [Text]) -> BrowserTab {
+  var readings = Text(Sheet.readings.header)
+  for hour in 0..24 {
+    time = "2026-03-02 {hour.zero_pad(2)}:00"
+    readings.add("\n{time},Main,Hall,50\n{time},Main,Cellar,65")
+  }
+
+  shelves = "{Sheet.shelves.header}\n{stays.map(it => "M1,Mask,Wood,{it}").join("\n")}"
+  tab = open_tab("/")
+  open_sheets(tab, readings, shelves, limits)
+  tab
+}
+
+// The hours within, outside and unknown, the swings and the points.
+fn figures(tab: BrowserTab) -> Text {
+  row = ranking(tab)[0].strip_prefix("1 Mask M1 ") else panic("the mask is ranked")
+  "{tab.texts(css(".figures .within dt + dd"))[0]} {row}"
+}
+
+fn shelves(tab: BrowserTab) -> List<Text> {
+  tab.click(css(".diary [role=tab]:nth-child(4)"))
+  tab.texts(css(".diary tr:has(.row-link)"))
+}
+
+// The saved list's last room, last shelf, until and later moves.
+fn whereabouts(tab: BrowserTab) -> List<Text> {
+  tab.click("Save")
+  csv.rows(tab.downloads()[0].text(), ',')[1][2..6]
+}
+
+test "a move that's past the hour counts as the next" {
+  time = each("14:35", "14:01", "14:59", "14:00:30")
+  tab = open_mask([stay(hall, "00:00", until: time), stay(cellar, time)])
+  expect figures(tab) == "15 h 9 h 0 h 1 66"
+  expect tab.texts(css(".figures .swing")) == ["Sudden swings 1 1 across a move"]
+  expect shelves(tab) == ["Shelf B2 Hall 2 Mar 2026 00:00 15", "Shelf 4 Cellar 2 Mar 2026 15:00 9"]
+}
+
+test "a move on the hour counts as that hour" {
+  tab = open_mask([stay(hall, "00:00", until: "14:00"), stay(cellar, "14:00")])
+  expect figures(tab) == "14 h 10 h 0 h 1 68"
+}
+
+test "the whole hours between two stays are unknown" {
+  tab = open_mask([stay(hall, "00:00", until: "09:10"), stay(cellar, "11:45")])
+  expect figures(tab) == "10 h 12 h 2 h 1 74"
+}
+
+fn visit(place: Str, from: Str, until: Str) -> List<Text> {
+  [stay(hall, "00:00", until: from), stay(place, from, until: until), stay(hall, until)]
+}
+
+test "twenty minutes that include a reading get that hour" {
+  expect figures(open_mask(visit(cellar, "10:50", "11:10"))) == "23 h 1 h 0 h 2 98"
+}
+
+test "a move after the last reading is saved as a later move, at the time that it counts as" {
+  tab = open_mask([stay(hall, "00:00", until: "23:35"), stay(cellar, "23:35")])
+  expect figures(tab) == "24 h 0 h 0 h 0 0"
+  expect whereabouts(tab)
+    == ["Hall (Main)", "'B2", "2026-03-03 00:00", "2026-03-03 00:00 Cellar (Main), shelf 4"]
+}
+
+test "a stay until the last second of the year 9999 is saved with no end" {
+  tab = open_mask(["{hall},2026-03-02 00:00,9999-12-31 23:59:59"])
+  expect figures(tab) == "24 h 0 h 0 h 0 0" and whereabouts(tab) == ["Hall (Main)", "'B2", "", ""]
+}
+
+test "a bad shelf time is refused with its line, under help that says which times have minutes" {
+  tab = open_mask([stay(hall, "14:60")])
+  expect tab.texts(css(".alert"))
+    == ["Shelf histories, line 2: “2026-03-02 14:60” isn't a time, such as 2026-10-12 14:35."]
+  expect tab.has_text(css(".opening p.muted"), "Readings and inspections are on the hour")
+  expect tab.has_text(css(".opening p.muted"), "a move at 14:35 counts as 15:00")
+}
