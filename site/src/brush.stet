@@ -16,8 +16,9 @@ pub fn Brush.catches(self, history: History) -> Bool {
   }
 
   for stay in history.stays {
-    if stay.span.overlaps(@span) and (@room is none or @room == stay.room) {
-      prove history.room_at(max(@span.from, stay.span.from)) == stay.room
+    span = stay.span() else continue
+    if span.overlaps(@span) and (@room is none or @room == stay.room) {
+      prove history.room_at(max(@span.from, span.from)) == stay.room
       return true
     }
   }

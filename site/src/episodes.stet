@@ -70,9 +70,9 @@ fn gaps(life: Life, period: Span) -> List<Episode> {
 }
 
 fn stays(museum: Museum, life: Life, period: Span) -> List<Episode> {
-  in_order = museum.objects[life.object].history.stays.sorted_by(stay => stay.span.from)
+  in_order = museum.objects[life.object].history.stays.sorted_by(stay => stay.from)
   in_order.filter_map(stay => {
-    span = try stay.span.shared_with(period)
+    span = try (try stay.span()).shared_with(period)
     summary = if stay.shelf.is_empty() { "Shelf not named" } else { "Shelf {stay.shelf}" }
     Episode { span, hours: span.hours(), summary, rooms: [stay.room] }
   })

@@ -4,23 +4,41 @@ import ./span { Span }
 // A stay with no end lasts until this hour, which is later than any date.
 pub const forever = 1_000_000_000
 
-// `room` is a position in the museum's list of rooms.
-pub data Stay { room: Size, shelf: Text, span: Span }
+// `room` is a position in the museum's list of rooms, and `from` and `until` are the hours that the
+// stay's times count as. A short stay, such as one from 10:10 to 10:40, has both at 11:00, and so
+// has no hours. To keep those in order, `early` is how many milliseconds sooner it really began.
+pub data Stay { room: Size, shelf: Text, from: Int, until: Int, early: Int = 0 }
+  where if early > 0 { from == until } else { early == 0 and from < until }
+
+pub fn Stay.span(self) -> Span? {
+  if @from < @until { Span { from: @from, until: @until } } else { none }
+}
+
+// A short stay overlaps only what has both the hour before it and the hour after.
+pub fn Stay.overlaps(self, from: Int, until: Int) -> Bool { @from < until and from < @until }
+
+fn Stay.order(self) -> (Int, Int) { (@from, -@early) }
+
+spec fn begins_before(one: Stay, other: Stay) -> Bool {
+  one.from < other.from or (one.from == other.from and one.early > other.early)
+}
 
 pub type History { pub readonly stays: List<Stay> }
   // An object is never in two places at once.
   claim every i, a in @stays {
-    every j, b in @stays {
-      i == j or a.span.until <= b.span.from or b.span.until <= a.span.from
-    }
+    every j, b in @stays { i == j or a.until <= b.from or b.until <= a.from }
   }
 
 pub fn History.new() -> History { History { stays: [] } }
 
 // Stays can be added in any order, and one that's repeated counts once.
 pub fn History.add(edit self, stay: Stay) -> Bool {
-  // A stay is refused just if a different one shares an hour with it.
-  claim result == every other in old @stays { other == stay or not other.span.overlaps(stay.span) }
+  // A stay is refused just if a different one shares an hour with it, or one runs on through the
+  // other.
+  claim result == every other in old @stays {
+    other == stay or other.until <= stay.from or stay.until <= other.from
+  }
+
   claim if result and not old @stays.has(stay) {
     @stays == old @stays + [stay]
   } else {
@@ -28,69 +46,68 @@ pub fn History.add(edit self, stay: Stay) -> Bool {
   }
 
   if @stays.has(stay) { return true }
-  if @stays.any(other => other.span.overlaps(stay.span)) { return false }
+  if @stays.any(other => other.overlaps(stay.from, stay.until)) { return false }
   @stays.push(stay)
   true
 }
 
 pub fn History.stay_at(self, hour: Int) -> read Stay? {
-  @stays.first_where(stay => stay.span.has(hour))
+  @stays.first_where(stay => stay.from <= hour < stay.until)
 }
 
 pub fn History.room_at(self, hour: Int) -> Size? {
   claim every stay in @stays {
-    if stay.span.from <= hour < stay.span.until { result == stay.room }
+    if stay.from <= hour < stay.until { result == stay.room }
   }
 
-  claim (result is none)
-    == every stay in @stays { hour < stay.span.from or stay.span.until <= hour }
+  claim (result is none) == every stay in @stays { hour < stay.from or stay.until <= hour }
 
   @stay_at(hour)?.room
 }
 
 // The latest stay that has begun by this hour, even if it has ended.
 pub fn History.last_stay_by(self, hour: Int) -> Stay? {
-  claim (result is none) == every stay in @stays { hour < stay.span.from }
+  claim (result is none) == every stay in @stays { hour < stay.from }
   claim if result is some(last) {
     @stays.has(last)
-      and last.span.from <= hour
-      and every stay in @stays { not (last.span.from < stay.span.from <= hour) }
+      and last.from <= hour
+      and every stay in @stays { not (begins_before(last, stay) and stay.from <= hour) }
   }
 
   // Nobody is sent to one shelf while the object is on another.
   claim every stay in @stays {
-    if stay.span.from <= hour < stay.span.until { result == stay }
+    if stay.from <= hour < stay.until { result == stay }
   }
 
-  @stays.filter(stay => stay.span.from <= hour).max_by(stay => stay.span.from)
+  @stays.filter(stay => stay.from <= hour).max_by(stay => stay.order())
 }
 
 // The stays that begin after this hour, earliest first.
 pub fn History.stays_after(self, hour: Int) -> List<Stay> {
-  claim is_permutation(result, @stays.filter(stay => hour < stay.span.from))
-  claim every i in 1..result.size { result[i - 1].span.from <= result[i].span.from }
+  claim is_permutation(result, @stays.filter(stay => hour < stay.from))
+  claim every i in 1..result.size { not begins_before(result[i], result[i - 1]) }
 
-  @stays.filter(stay => stay.span.from > hour).sorted_by(stay => stay.span.from)
+  @stays.filter(stay => stay.from > hour).sorted_by(stay => stay.order())
 }
 
 // The room that the object had most recently left by this hour.
 pub fn History.room_before(self, hour: Int) -> Size? {
-  claim (result is none) == every stay in @stays { hour < stay.span.until }
-  claim every stay in @stays {
-    is_latest = every other in @stays { not (stay.span.until < other.span.until <= hour) }
-    if stay.span.until <= hour and is_latest { result == stay.room }
+  claim (result is none) == every stay in @stays { hour < stay.until }
+  claim result is none or any stay in @stays {
+    is_latest = every other in @stays { not (begins_before(stay, other) and other.until <= hour) }
+    stay.until <= hour and is_latest and result == stay.room
   }
 
-  @stays.filter(stay => stay.span.until <= hour).max_by(stay => stay.span.until)?.room
+  @stays.filter(stay => stay.until <= hour).max_by(stay => stay.order())?.room
 }
 
 // The next room that the object reached after this hour.
 pub fn History.room_after(self, hour: Int) -> Size? {
-  claim (result is none) == every stay in @stays { stay.span.from <= hour }
-  claim every stay in @stays {
-    is_next = every other in @stays { not (hour < other.span.from < stay.span.from) }
-    if hour < stay.span.from and is_next { result == stay.room }
+  claim (result is none) == every stay in @stays { stay.from <= hour }
+  claim result is none or any stay in @stays {
+    is_next = every other in @stays { not (hour < other.from and begins_before(other, stay)) }
+    hour < stay.from and is_next and result == stay.room
   }
 
-  @stays.filter(stay => stay.span.from > hour).min_by(stay => stay.span.from)?.room
+  @stays.filter(stay => stay.from > hour).min_by(stay => stay.order())?.room
 }

@@ -11,7 +11,7 @@ import ./museum {
   DayCount, Humidity, Limits, Material, Museum, Object, Room, max_days, max_objects,
 }
 import ./sheets { Problem, Row, Sheet }
-import ./span { Span, hours_a_day }
+import ./span { hours_a_day, ms_an_hour }
 
 pub fn read_museum(readings: Str, shelves: Str, limits: Str) -> Museum fails Problem {
   // No object is split in two by the capitals in its number.
@@ -132,7 +132,7 @@ fn add_stay(edit museum: Museum, row: Row) {
           stay.room < museum.rooms.size
             and is_named_by(row, museum.rooms[stay.room])
             and stay.shelf == row.text("shelf")
-            and stay.span == span_in(old museum, row)
+            and stay == stay_in(old museum, row, stay.room)
         }
     }
   }
@@ -166,13 +166,14 @@ fn add_stay(edit museum: Museum, row: Row) {
 
   object = find_or_add_object(edit museum, row)
   room = find_or_add_room(edit museum, row)
-  stay = Stay { room, shelf: row.text("shelf"), span: span_in(museum, row) }
+  stay = stay_in(museum, row, room)
   if not museum.objects[object].history.add(stay) {
     fail row.problem("{row.text("object")} would be in two places at once.")
   }
 }
 
-fn span_in(museum: Museum, row: Row) -> Span {
+fn stay_in(museum: Museum, row: Row, room: Size) -> Stay {
+  claim if succeeds { result.room == room and result.shelf == row.text("shelf") }
   claim if succeeds { counts_as(museum, row.time("from"), result.from) }
   claim if succeeds and not is_endless(row) { counts_as(museum, row.time("until"), result.until) }
 
@@ -185,16 +186,18 @@ fn span_in(museum: Museum, row: Row) -> Span {
 
   calendar = Calendar { first_day: museum.first_day }
   begins = row.time("from")
-  from = calendar.count(begins)
+  (shelf, from) = (row.text("shelf"), calendar.count(begins))
   if not calendar.has_date(from) {
     fail row.problem("the stay would begin after the year 9999.")
   }
 
-  if row.is_blank("until") { return Span { from, until: forever } }
+  if row.is_blank("until") { return Stay { room, shelf, from, until: forever } }
   ends = row.time("until")
+  if ends <= begins { fail row.problem("the stay has to end after it begins.") }
   until = calendar.count(ends)
-  if until <= from { fail row.problem("the stay has to end after it begins.") }
-  Span { from, until: if calendar.has_date(until) { until } else { forever } }
+  if not calendar.has_date(until) { return Stay { room, shelf, from, until: forever } }
+  early = if from == until { (-begins).floor_mod(ms_an_hour) } else { 0 }
+  Stay { room, shelf, from, until, early }
 }
 
 // The hour is the first whole one that isn't before the time.

@@ -1,3 +1,5 @@
+import ./span { Span }
+
 const one_reading = "2026-03-02 05:00,Main,Hall,50"
 const one_stay = "A1,Mask,Wood,Main,Hall,B2,2026-03-01,"
 const wood = "Wood,45,60,10"
@@ -21,7 +23,7 @@ test "readings may come in any order, and an hour that's blank or left out is si
   expect "{museum.first_day}" == "2026-03-02" and museum.days == 2
   readings = museum.rooms[0].readings
   expect readings[5] == 500 and readings[25] == 613 and readings.count(it => it is none) == 46
-  expect museum.objects[0].history.stays[0].span == Span { from: -24, until: forever }
+  expect museum.objects[0].history.stays[0].span() == Span { from: -24, until: forever }
   expect museum.materials[0].limits == Limits { low: 450, high: 600, swing: 100 }
 }
 
@@ -82,7 +84,7 @@ fn hall_stay(from: Str, until: Str = "") -> Text { "A1,Mask,Wood,Main,Hall,,{fro
 
 fn counted(from: Str, until: Str = "") -> (Int, Int) {
   stay = read(shelves: hall_stay(from, until: until)).objects[0].history.stays[0]
-  (stay.span.from, stay.span.until)
+  (stay.from, stay.until)
 }
 
 test "a shelf time that's past the hour counts as the next, on any date" {
@@ -124,6 +126,23 @@ test "stays overlap, or repeat each other, as their times are counted" {
     == "Shelf histories, line 3: A1 would be in two places at once."
   expect read(shelves: "{hall_stay("2026-03-02 14:35")}\n{hall_stay("2026-03-02 14:35:20")}")
     == read(shelves: hall_stay("2026-03-02 15:00"))
+}
+
+test "a stay with no hours can meet another, but not lie inside it, in either order" {
+  short = "A1,Mask,Wood,Main,Attic,,2026-03-02 10:10,2026-03-02 {each("10:40", "11:00")}"
+  two_places = "Shelf histories, line 3: A1 would be in two places at once."
+  for (other, answer) in [
+    (hall_stay("2026-03-01", until: "2026-03-02 11:00"), "accepted"),
+    (hall_stay("2026-03-02 11:00"), "accepted"),
+    (hall_stay("2026-03-02 10:05", until: "2026-03-02 10:10"), "accepted"),
+    (hall_stay("2026-03-02 10:00", until: "2026-03-02 11:01"), two_places),
+    (hall_stay("2026-03-01"), two_places),
+  ] {
+    expect refusal(shelves: "{short}\n{other}") == answer
+    expect refusal(shelves: "{other}\n{short}") == answer
+  }
+
+  expect read(shelves: "{short}\n{short}") == read(shelves: short)
 }
 
 test "a row that's cut short isn't read as if its until were blank" {

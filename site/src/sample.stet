@@ -123,7 +123,7 @@ fn object(number: Str, name: Str, substance: Substance, moves: [(Int, Place)]) -
 
     until = moves.get(i + 1).map(next => departure(next.0)) else (days * hours_a_day)
     shelf = "{Char('A' + u8((name.size + i) % 6))}{1 + (day + number.size) % 9}"
-    if not history.add(Stay { room: Int(place), shelf, span: Span { from, until } }) {
+    if not history.add(Stay { room: Int(place), shelf, from, until }) {
       panic("the sample's moves are in order")
     }
   }

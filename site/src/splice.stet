@@ -51,12 +51,10 @@ pub fn splice(rooms: [Room], history: History, hours: Size) -> List<Felt> {
     }
   }
 
-  // It's charged with every such reading, unless it was in another building the hour before.
+  // It's charged with every such reading, unless it has just come from another building.
   claim every hour, felt in result {
     if history.room_at(hour) is some(room) and hour < rooms[room].readings.size {
-      previous = history.room_at(hour - 1) else room
-      rooms[previous].building != rooms[room].building
-        or felt.humidity() == rooms[room].readings[hour]
+      was_just_away(rooms, history, hour, room) or felt.humidity() == rooms[room].readings[hour]
     }
   }
 
@@ -70,8 +68,14 @@ pub fn splice(rooms: [Room], history: History, hours: Size) -> List<Felt> {
   // A trip that was given no time costs the hour of the arrival, whatever either sensor did.
   claim every hour, felt in result {
     if history.room_at(hour) is some(reached) {
-      (felt is :traveling)
-        == (history.room_at(hour - 1) is some(left) and are_apart(rooms, left, reached))
+      (felt is :traveling) == was_just_away(rooms, history, hour, reached)
+    }
+  }
+
+  // No stay is so short that a trip to it passes for safe.
+  claim every stay in history.stays {
+    if 0 <= stay.until < hours and result[stay.until] is :measured(room, _) {
+      not are_apart(rooms, stay.room, room)
     }
   }
 
@@ -91,6 +95,14 @@ pub fn splice(rooms: [Room], history: History, hours: Size) -> List<Felt> {
   }
 
   List.filled_by(hours, hour => felt_at(rooms, history, hour))
+}
+
+// It was in another building than this room's the hour before, or for a short stay since.
+spec fn was_just_away(rooms: [Room], history: History, hour: Int, room: Size) -> Bool {
+  (history.room_at(hour - 1) is some(left) and are_apart(rooms, left, room))
+    or any stay in history.stays {
+      stay.from == hour and stay.until == hour and are_apart(rooms, stay.room, room)
+    }
 }
 
 spec fn are_apart(rooms: [Room], one: Size, other: Size) -> Bool {
@@ -129,8 +141,12 @@ fn felt_at(rooms: [Room], history: History, hour: Size) -> Felt {
     return if is_traveling { :traveling } else { :unplaced }
   }
 
-  // A trip takes time even if the history allows it none, so it gets the hour of the arrival.
-  if is_trip(rooms, history.room_at(hour - 1), room) { return :traveling }
+  // A trip takes time even if the history allows it none, so it gets the hour of the arrival. That
+  // goes for the way back from a stay with no hours too.
+  if history.stays.any(left => left.until == hour and is_trip(rooms, left.room, room)) {
+    return :traveling
+  }
+
   humidity = rooms[room].reading_at(hour) else return :silent(room)
   :measured(room, humidity)
 }

@@ -1,5 +1,4 @@
 import ./history { Stay }
-import ./span { Span }
 
 const rooms: List<Room> = [
   Room { name: "Cellar", building: "Main", readings: [700, 710, none, 730, 740] },
@@ -7,11 +6,12 @@ const rooms: List<Room> = [
   Room { name: "Shed", building: "Depot", readings: [300, 310, 320, 330, 340] },
 ]
 
-// Each stay is a room, a first hour and an end.
+// Each stay is a room, a first hour and an end. Those with no hours are in the order they happened.
 fn felt_in(stays: [(Size, Int, Int)]) -> List<Felt> {
   var history = History()
-  for (room, from, until) in stays {
-    expect history.add(Stay { room, shelf: "A", span: Span { from, until } })
+  for i, (room, from, until) in stays {
+    early = if from == until { stays.size - i } else { 0 }
+    expect history.add(Stay { room, shelf: "A", from, until, early })
   }
 
   splice(rooms, history, 5)
@@ -43,6 +43,19 @@ test "a trip that ends as the records begin costs their first hour" {
   expect felt_in([(2, -9, 0), (1, 0, 5)])[..2] == [:traveling, :measured(1, 510)]
 }
 
+test "a trip costs an hour even if the stay had none, and wherever the object went next" {
+  expect felt_in([(1, 0, 2), (2, 2, 2), (each(0, 1), 2, 2), (1, 2, 5)])[1..4]
+    == [:measured(1, 510), :traveling, :measured(1, 530)]
+  expect felt_in([(2, 0, 0), (1, 0, 5)])[..2] == [:traveling, :measured(1, 510)]
+}
+
+test "a gap is a trip by the stays that are nearest to it, even if they have no hours" {
+  expect felt_in([(1, 0, 1), (2, 2, 2), (0, 2, 2), (1, 3, 5)])[1..4]
+    == [:traveling, :unplaced, :measured(1, 530)]
+  expect felt_in([(1, 0, 1), (0, 2, 2), (2, 2, 2), (1, 3, 5)])[1..4]
+    == [:unplaced, :traveling, :measured(1, 530)]
+}
+
 test "any other gap leaves the object unplaced" {
   expect felt_in([(0, 1, 2), (1, 3, 4)])
     == [:unplaced, :measured(0, 710), :unplaced, :measured(1, 530), :unplaced]
@@ -51,6 +64,6 @@ test "any other gap leaves the object unplaced" {
 
 test "a stay that overlaps another is refused" {
   var history = History()
-  expect history.add(Stay { room: 0, shelf: "A", span: Span { from: 0, until: 3 } })
-  expect not history.add(Stay { room: 1, shelf: "B", span: Span { from: 2, until: 4 } })
+  expect history.add(Stay { room: 0, shelf: "A", from: 0, until: 3 })
+  expect not history.add(Stay { room: 1, shelf: "B", from: 2, until: 4 })
 }

@@ -43,7 +43,7 @@ fn write_stays(edit writer: csv.Writer, museum: Museum) {
     material = museum.materials[object.material].name
     for stay in object.history.stays {
       room = museum.rooms[stay.room]
-      (from, until) = (calendar.timestamp(stay.span.from), calendar.timestamp(stay.span.until))
+      (from, until) = (calendar.timestamp(stay.from), calendar.timestamp(stay.until))
       writer.write_row([
         object.number,
         object.name,
@@ -131,13 +131,13 @@ fn whereabouts(museum: Museum, history: History) -> List<Text> {
   moves = history.stays_after(last_hour).map(stay => describe_move(museum, stay)).join("; ")
   last = history.last_stay_by(last_hour) else return ["", "", "", moves]
   calendar = Calendar { first_day: museum.first_day }
-  until = if last.span.until == forever { "" } else { calendar.timestamp(last.span.until) }
+  until = if last.until == forever { "" } else { calendar.timestamp(last.until) }
   [full_room_name(museum.rooms[last.room]), last.shelf, until, moves]
 }
 
 // As in "2026-03-05 00:00 Cellar (Main), shelf 4".
 fn describe_move(museum: Museum, stay: Stay) -> Text {
-  start = Calendar { first_day: museum.first_day }.timestamp(stay.span.from)
+  start = Calendar { first_day: museum.first_day }.timestamp(stay.from)
   shelf = if stay.shelf.is_empty() { "" } else { ", shelf {stay.shelf}" }
   "{start} {full_room_name(museum.rooms[stay.room])}{shelf}"
 }

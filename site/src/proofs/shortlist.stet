@@ -8,12 +8,12 @@ proof fn hole_has_sides(history: History, first: Int, hole: Int, last: Int) {
   claim any hour in first..hole { history.room_at(hour) == history.room_before(hole) }
   claim any hour in hole..=last { history.room_at(hour) == history.room_after(hole) }
 
-  if history.stays.filter(it => it.span.until <= hole).max_by(it => it.span.until) is some(left) {
-    prove history.room_at(left.span.until - 1) == history.room_before(hole)
+  if history.stays.filter(it => it.until <= hole).max_by(it => it.until) is some(left) {
+    prove history.room_at(left.until - 1) == history.room_before(hole)
   }
 
-  if history.stays.filter(it => it.span.from > hole).min_by(it => it.span.from) is some(reached) {
-    prove history.room_at(reached.span.from) == history.room_after(hole)
+  if history.stays.filter(it => it.from > hole).min_by(it => it.from) is some(reached) {
+    prove history.room_at(reached.from) == history.room_after(hole)
   }
 }
 

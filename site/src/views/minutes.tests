@@ -10,6 +10,7 @@ with test_tabs
 
 const hall = "Main,Hall,B2"
 const cellar = "Main,Cellar,4"
+const loft = "Depot,Loft,C9"
 
 fn stay(place: Str, from: Str, until: Str = "") -> Text {
   "{place},2026-03-02 {from},{if until.is_empty() { "" } else { "2026-03-02 {until}" }}"
@@ -69,6 +70,41 @@ fn visit(place: Str, from: Str, until: Str) -> List<Text> {
 
 test "twenty minutes that include a reading get that hour" {
   expect figures(open_mask(visit(cellar, "10:50", "11:10"))) == "23 h 1 h 0 h 2 98"
+}
+
+test "a stay with no hours gives no reading, in any order of the rows, and if it's repeated" {
+  set_time_limit(120s)
+  rows = visit(cellar, "10:10", "10:40")
+  order = each("012", "021", "102", "120", "201", "210", "1021")
+  tab = open_mask(order.bytes.map(digit => rows[digit - '0']))
+  expect figures(tab) == "24 h 0 h 0 h 0 0"
+  expect shelves(tab) == ["Shelf B2 Hall 2 Mar 2026 00:00 11", "Shelf B2 Hall 2 Mar 2026 11:00 13"]
+}
+
+test "half an hour in another building isn't assumed to be safe" {
+  tab = open_mask(visit(loft, "10:10", "10:40"))
+  expect figures(tab) == "23 h 0 h 1 h 0 1"
+  tab.click(css(".diary [role=tab]:nth-child(3)"))
+  expect tab.texts(css(".diary tr:has(.row-link)"))
+    == ["A trip between buildings — 2 Mar 2026 11:00 1"]
+}
+
+test "a stay with no hours can be the last, or a later move, in the order of the written times" {
+  rows = [
+    stay(hall, "00:00", until: "22:10"),
+    stay(loft, "22:10", until: "22:20"),
+    stay(cellar, "22:20", until: "22:30"),
+    stay(loft, "23:10", until: "23:20"),
+    stay(cellar, "23:20", until: "23:30"),
+    stay(hall, "23:30"),
+  ]
+  moves = ["Loft (Depot), shelf C9", "Cellar (Main), shelf 4", "Hall (Main), shelf B2"]
+  expect whereabouts(open_mask(if each(false, true) { rows.reversed() } else { rows[..] })) == [
+    "Cellar (Main)",
+    "4",
+    "2026-03-02 23:00",
+    moves.map(place => "2026-03-03 00:00 {place}").join("; "),
+  ]
 }
 
 test "a move after the last reading is saved as a later move, at the time that it counts as" {
