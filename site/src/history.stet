@@ -51,6 +51,8 @@ pub fn History.add(edit self, stay: Stay) -> Bool {
   true
 }
 
+pub fn History.short_stays(self) -> List<Stay> { @stays.filter(stay => stay.from == stay.until) }
+
 pub fn History.stay_at(self, hour: Int) -> read Stay? {
   @stays.first_where(stay => stay.from <= hour < stay.until)
 }
@@ -63,6 +65,13 @@ pub fn History.room_at(self, hour: Int) -> Size? {
   claim (result is none) == every stay in @stays { hour < stay.from or stay.until <= hour }
 
   @stay_at(hour)?.room
+}
+
+// Whether the object was in this room during the period, even for a stay with no hours.
+pub fn History.was_in(self, room: Size, period: Span) -> Bool {
+  @stays.any(stay => {
+    stay.room == room and (stay.overlaps(period.from, period.until) or period.has(stay.from))
+  })
 }
 
 // The latest stay that has begun by this hour, even if it has ended.

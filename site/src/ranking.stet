@@ -1,5 +1,6 @@
 // Ranks the objects for inspection, by what they went through in a period.
 import ./exposure { Tally, Verdict, judge, steps_in, steps_outside, tally }
+import ./history { Stay }
 import ./museum { Limits }
 import ./span { Span }
 import ./splice { Felt }
@@ -12,20 +13,33 @@ pub type Life {
   pub readonly object: Size,
   pub readonly limits: Limits,
   pub readonly record: List<Felt>,
+  pub readonly short_stays: List<Stay>,
   pub readonly swings: List<Swing>,
 }
   // Its swings are just those of its own record, by its own limit.
-  claim are_swings_of(@swings, @record, @limits.swing)
+  claim are_swings_of(@swings, @record, @limits.swing, @short_stays)
   // Every sudden change overlaps one of them, and each runs forward in time.
   claim covers_sudden_changes(@swings, @record, @limits.swing)
   claim every swing in @swings { swing.start.hour < swing.end.hour }
   // Each passes the limit, so none is free.
   claim every swing in @swings { swing.change().abs() > @limits.swing }
 
-pub fn Life.new(object: Size, take record: List<Felt>, limits: Limits) -> Life {
+pub fn Life.new(
+  object: Size,
+  take record: List<Felt>,
+  limits: Limits,
+  short_stays: [Stay] = [],
+) -> Life {
   claim result.object == object and result.record == old record and result.limits == limits
+  claim result.short_stays == short_stays
 
-  Life { object, limits, swings: find_swings(record, limits.swing), record }
+  Life {
+    object,
+    limits,
+    swings: find_swings(record, limits.swing, short_stays: short_stays),
+    record,
+    short_stays,
+  }
 }
 
 pub fn Life.verdicts(self) -> List<Verdict> {

@@ -33,15 +33,19 @@ pub fn lives_of(museum: Museum) -> List<Life> {
 fn life_of(museum: Museum, position: Size, measurements: Measurements) -> Life {
   object = museum.objects[position]
   record = splice(museum.rooms, object.history, museum.span().until)
-  life = Life(position, measurements.share(record), museum.materials[object.material].limits)
+  (limits, short_stays) = (museum.materials[object.material].limits, object.history.short_stays())
+  life = Life(position, measurements.share(record), limits, short_stays: short_stays)
   proof moves_follow_history(museum.rooms, object.history, museum.span().until, life)
   life
 }
 
+// A stay counts if it has one of these hours, or falls between two of them.
 spec fn is_in_two_rooms(history: History, first: Int, last: Int) -> Bool {
-  any one in first..=last {
-    any other in first..=last {
-      history.room_at(one) is some(here) and history.room_at(other) is some(there) and here != there
+  any one in history.stays {
+    any other in history.stays {
+      one.room != other.room
+        and first < min(one.until, other.until)
+        and max(one.from, other.from) <= last
     }
   }
 }

@@ -6,6 +6,7 @@
 //
 // A swing is a leap, or a chain of leaps that go the same way with at most 24 hours between them.
 // There the clock never stops, so that a long silence can't make one swing of two.
+import ./history { Stay }
 import ./museum { Humidity }
 import ./span { Span }
 import ./splice { Felt }
@@ -33,8 +34,9 @@ pub fn Swing.span(self) -> Span { Span { from: @start.hour, until: @end.hour + 1
 
 pub fn Swing.change(self) -> Int { @end.humidity - @start.humidity }
 
-pub fn find_swings(record: [Felt], limit: Humidity) -> List<Swing> {
-  claim are_swings_of(result, record, limit)
+// `short_stays` are those with no hours, which the record can't show.
+pub fn find_swings(record: [Felt], limit: Humidity, short_stays: [Stay] = []) -> List<Swing> {
+  claim are_swings_of(result, record, limit, short_stays)
 
   // No object is charged with a change that its material allows, or twice with the same one.
   claim every swing in result {
@@ -52,7 +54,8 @@ pub fn find_swings(record: [Felt], limit: Humidity) -> List<Swing> {
   // No silence or trip can hide a sudden change, however long it lasts.
   claim covers_sudden_changes(result, record, limit)
 
-  find_chains(record, limit).map(chain => swing_between(record, chain.start, chain.end))
+  find_chains(record, limit)
+    .map(chain => swing_between(record, short_stays, chain.start, chain.end))
 }
 
 fn find_chains(record: [Felt], limit: Humidity) -> List<Surge> {
@@ -116,9 +119,10 @@ fn samples_of(record: [Felt]) -> List<Sample> {
 }
 
 // An hour of a trip may hide a room that the object was in, but a trip always has two rooms.
-fn swing_between(record: [Felt], start: Sample, end: Sample) -> Swing {
+fn swing_between(record: [Felt], short_stays: [Stay], start: Sample, end: Sample) -> Swing {
   hours = record[start.hour..=end.hour]
   has_moved = hours.any(felt => felt is not :unplaced and felt.room() != start.room)
+    or short_stays.any(stay => start.hour < stay.from <= end.hour and stay.room != start.room)
   has_gap = hours.any(felt => felt.humidity() is none)
   Swing { start, end, cause: if has_moved { :move } else if has_gap { :gap } else { :room } }
 }
@@ -186,18 +190,32 @@ fn leap_start(levels: [Humidity], earliest: Size, now: Size, limit: Humidity) ->
 // The rest of this file states the rule for the claims. It shares no code with the search.
 
 // The swings are the record's leaps, joined, and name their causes truly.
-pub spec fn are_swings_of(swings: [Swing], record: [Felt], limit: Int) -> Bool {
+pub spec fn are_swings_of(
+  swings: [Swing],
+  record: [Felt],
+  limit: Int,
+  short_stays: [Stay],
+) -> Bool {
   (every swing in swings { is_from(swing.start, record) and is_from(swing.end, record) })
     and (any surges: List<Surge> {
       are_surges_of(surges, record, limit)
         and are_chains_of(swings.map(surge_of), surges, surges.size)
     })
-    and every swing in swings { swing.cause == cause_between(record, swing.start, swing.end) }
+    and every swing in swings {
+      swing.cause == cause_between(record, short_stays, swing.start, swing.end)
+    }
 }
 
 // A record has just one list of swings, so the rule leaves no choice of how many to count.
-pub proof fn swings_are_settled(one: [Swing], other: [Swing], record: [Felt], limit: Int) {
-  require are_swings_of(one, record, limit) and are_swings_of(other, record, limit)
+pub proof fn swings_are_settled(
+  one: [Swing],
+  other: [Swing],
+  record: [Felt],
+  limit: Int,
+  short_stays: [Stay],
+) {
+  require are_swings_of(one, record, limit, short_stays)
+    and are_swings_of(other, record, limit, short_stays)
 
   claim one == other
 
@@ -259,14 +277,18 @@ spec fn leap_of(surge: Surge, record: [Felt]) -> Leap {
   Leap { from: position_of(record, surge.start.hour), to: position_of(record, surge.end.hour) }
 }
 
-spec fn cause_between(record: [Felt], start: Sample, end: Sample) -> Cause {
+spec fn cause_between(record: [Felt], short_stays: [Stay], start: Sample, end: Sample) -> Cause {
   has_moved = any hour in start.hour..=end.hour {
     record.get(hour) is some(:traveling)
       or (record.get(hour) is some(:measured(room, _) | :silent(room)) and room != start.room)
   }
 
+  has_popped_out = any stay in short_stays {
+    start.hour < stay.from <= end.hour and stay.room != start.room
+  }
+
   has_gap = any hour in start.hour..=end.hour { record.get(hour) is not some(:measured(_, _)) }
-  if has_moved { :move } else if has_gap { :gap } else { :room }
+  if has_moved or has_popped_out { :move } else if has_gap { :gap } else { :room }
 }
 
 pub spec fn covers_sudden_changes(swings: [Swing], record: [Felt], limit: Int) -> Bool {

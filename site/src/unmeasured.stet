@@ -1,6 +1,5 @@
 // Finds the rooms that held objects but have no readings. Such a room may be real, but it may be a
 // slip in a name, which would make its objects' hours unknown.
-import ./brush { Brush }
 import ./museum { Museum, Object }
 
 // `room` is a position in the museum's rooms, and `objects` is how many it held.
@@ -25,8 +24,7 @@ pub fn unmeasured_rooms(museum: Museum) -> List<Unmeasured> {
   var found = List<Unmeasured>()
   for position, room in museum.rooms {
     if room.readings.any(reading => reading is not none) { continue }
-    all_days = Brush { span: museum.span(), room: position }
-    objects = museum.objects.count(object => all_days.catches(object.history))
+    objects = museum.objects.count(object => object.history.was_in(position, museum.span()))
     if objects > 0 { found.push(Unmeasured { room: position, objects }) }
   }
 
@@ -34,5 +32,6 @@ pub fn unmeasured_rooms(museum: Museum) -> List<Unmeasured> {
 }
 
 spec fn was_in(object: Object, room: Size, days: Int) -> Bool {
-  any hour in 0..days * 24 { object.history.room_at(hour) == room }
+  (any hour in 0..days * 24 { object.history.room_at(hour) == room })
+    or any stay in object.history.stays { stay.room == room and 0 <= stay.from < days * 24 }
 }

@@ -20,6 +20,7 @@ proof fn hole_has_sides(history: History, first: Int, hole: Int, last: Int) {
 // A swing's cause is read from the record, and comes out as the history has it.
 proof fn moves_follow_history(rooms: [Room], history: History, hours: Size, life: Life) {
   require life.record == splice(rooms, history, hours)
+  require life.short_stays == history.short_stays()
 
   claim every swing in life.swings {
     (swing.cause == :move) == is_in_two_rooms(history, swing.start.hour, swing.end.hour)

@@ -44,6 +44,17 @@ test "a room whose readings are all blank is named, but not an empty one or one 
   expect named_rooms(tab) == ["Hall (Main) held 1 object"]
 }
 
+test "a room is named for a stay with no hours, if that counts as within the records' days" {
+  tab = open_tab("/")
+  open_files(tab, shelves_of([
+    "K1,Key,Iron,Depot,Loft,,2026-03-01 22:10,2026-03-01 22:40",
+    "M1,Mask,Wood,Depot,Loft,,2026-03-01 23:10,2026-03-01 23:40",
+    "B1,Boat,Wood,Depot,Loft,,2026-03-11 22:10,2026-03-11 22:40",
+    "S1,Sword,Iron,Depot,Loft,,2026-03-11 23:10,2026-03-11 23:40",
+  ]))
+  expect named_rooms(tab) == ["Loft (Depot) held 2 objects"]
+}
+
 test "dozens of rooms make a short notice on the first screen, which opens to name them all" {
   tab = open_tab("/")
   tab.resize(390, 800)

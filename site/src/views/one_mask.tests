@@ -75,6 +75,20 @@ test "a trip is a move even if its only hour is that of the arrival" {
   expect diary_swings(tab) == ["+15% across a move Hall 2 Mar 2026 09:00 3"]
 }
 
+// Returns the swing from 09:00 to 10:00, if the mask was elsewhere for part of this hour.
+fn swing_with_visit(place: Str, hour: Str) -> List<Text> {
+  (from, until) = ("2026-03-02 {hour}:10", "2026-03-02 {hour}:40")
+  stays = ["Main,Hall,B2,2026-03-01,{from}", "{place},{from},{until}", "Main,Hall,B2,{until},"]
+  diary_swings(open_mask([("50", 10), ("65", 14)], stays: stays.map(it => it[..])))
+}
+
+test "a stay with no hours is a move, if it's in another room and during the swing" {
+  expect swing_with_visit("Main,Cellar,4", "09") == ["+15% across a move Hall 2 Mar 2026 09:00 1"]
+  for (place, hour) in [("Main,Cellar,4", "08"), ("Main,Cellar,4", "10"), ("Main,Hall,B3", "09")] {
+    expect swing_with_visit(place, hour) == ["+15% where it stood Hall 2 Mar 2026 09:00 1"]
+  }
+}
+
 test "another shelf in the same room isn't a move" {
   tab = open_mask([("50", 10), ("65", 14)], stays: [before_trip, "Main,Hall,B3,2026-03-02 10:00,"])
   expect diary_swings(tab) == ["+15% where it stood Hall 2 Mar 2026 09:00 1"]
