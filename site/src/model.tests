@@ -36,8 +36,15 @@ table Stuff | low: Int | high: Int | swing: Int {
 type Shelf = top | bottom
 data Spot { place: Place, shelf: Shelf }
 
-// `spots` has an entry for each hour, from a day before the readings.
-data Thing { number: Text, stuff: Stuff, spots: List<Spot?>, inspections: List<Int> }
+// `spots` has an entry for each hour, from a day before the readings. So has `stops`, with where
+// the thing went for a few minutes since the hour before, in order.
+data Thing {
+  number: Text,
+  stuff: Stuff,
+  spots: List<Spot?>,
+  stops: List<List<Spot>>,
+  inspections: List<Int>,
+}
 
 data World { levels: Map<(Place, Int), Int>, things: List<Thing> }
 
@@ -73,7 +80,27 @@ fn make_thing(edit rng: random.Rng, number: Str) -> Thing {
 
   spots.truncate(measured_hours + 2 * margin)
   inspections = List.filled_by(rng.below(3), _ => rng.below(measured_hours + 2 * margin) - margin)
-  Thing { number, stuff: Stuff.all[rng.below(2)], spots, inspections }
+  Thing {
+    number,
+    stuff: Stuff.all[rng.below(2)],
+    stops: make_stops(edit rng, spots),
+    spots,
+    inspections,
+  }
+}
+
+// Half the things make no stops. The others make them most often on the way to somewhere else.
+fn make_stops(edit rng: random.Rng, spots: [Spot?]) -> List<List<Spot>> {
+  var stops = List.filled(spots.size, List<Spot>())
+  if rng.chance(0.5) { return stops }
+  for at in 1..spots.size {
+    if not rng.chance(if spots[at] == spots[at - 1] { 0.05 } else { 0.4 }) { continue }
+    stops[at] = List.filled_by(1 + rng.below(3), _ => {
+      Spot { place: Place.all[rng.below(Place.all.size)], shelf: Shelf.all[rng.below(2)] }
+    })
+  }
+
+  stops
 }
 
 fn make_world(edit rng: random.Rng) -> World {
@@ -83,12 +110,28 @@ fn make_world(edit rng: random.Rng) -> World {
 
 fn Thing.spot_at(self, hour: Int) -> Spot? { @spots[hour + margin] }
 
+fn Thing.stops_before(self, hour: Int) -> List<Spot> { @stops[hour + margin] }
+
 fn Thing.place_at(self, hour: Int) -> Place? { @spot_at(hour)?.place }
 
 fn Place.full_name(self) -> Text { "{@room} ({@building})" }
 
 fn time_of(hour: Int) -> Text {
   "{dates[(hour + margin) / 24]} {((hour + margin) % 24).zero_pad(2)}:00"
+}
+
+fn minutes_before(hour: Int, minutes: Int) -> Text {
+  time_of(hour - 1).replace(":00", ":{(60 - minutes).zero_pad(2)}")
+}
+
+// Returns one of the times that count as this hour.
+fn shelf_time(edit rng: random.Rng, hour: Int) -> Text {
+  if hour == -margin or rng.chance(0.3) { return time_of(hour) }
+  if rng.chance(0.2) {
+    return "{time_of(hour - 1)}:{(1 + rng.below(59)).zero_pad(2)}"
+  }
+
+  minutes_before(hour, 1 + rng.below(59))
 }
 
 fn percent_of(tenths: Int) -> Text { "{tenths / 10}.{tenths % 10}" }
@@ -129,24 +172,40 @@ fn readings_file(edit rng: random.Rng, world: World) -> Text {
   shuffled(edit rng, "time,building,room,humidity", rows)
 }
 
-// A stay that lasts to the end has a blank `until`. Some stays are given twice.
+// Whether the thing is on its shelf at this hour without having left it since the hour before.
+fn Thing.stays_put(self, hour: Int) -> Bool {
+  @spot_at(hour) == @spot_at(hour - 1) and @stops_before(hour).is_empty()
+}
+
+// Some stays are given twice.
+fn stay_rows(edit rng: random.Rng, thing: Thing, spot: Spot, from: Str, until: Str) -> List<Text> {
+  names = retyped_cells(edit rng, [
+    thing.number,
+    "Pot",
+    thing.stuff.name,
+    spot.place.building,
+    spot.place.room,
+  ])
+  List.filled(if rng.chance(0.1) { 2 } else { 1 }, "{names},{spot.shelf.name},{from},{until}")
+}
+
+// A stay that lasts to the end has a blank `until`.
 fn shelves_file(edit rng: random.Rng, world: World) -> Text {
   var rows = List<Text>()
   for thing in world.things {
-    var from = 0
-    for until in 1..=thing.spots.size {
-      is_last = until == thing.spots.size
-      if not is_last and thing.spots[until] == thing.spots[from] { continue }
-      if thing.spots[from] is some(spot) {
-        times = "{time_of(from - margin)},{if is_last { "" } else { time_of(until - margin) }}"
-        names = retyped_cells(edit rng, [
-          thing.number,
-          "Pot",
-          thing.stuff.name,
-          spot.place.building,
-          spot.place.room,
-        ])
-        rows.grow_by(if rng.chance(0.1) { 2 } else { 1 }, "{names},{spot.shelf.name},{times}")
+    var from = -margin
+    for until in 1 - margin..=measured_hours + margin {
+      is_last = until == measured_hours + margin
+      if not is_last and thing.stays_put(until) { continue }
+      if thing.spot_at(from) is some(spot) {
+        begins = shelf_time(edit rng, from)
+        ends = if is_last { "" } else { shelf_time(edit rng, until) }
+        rows += stay_rows(edit rng, thing, spot, begins, ends)
+      }
+
+      for i, spot in thing.stops_before(from) {
+        (begins, ends) = (minutes_before(from, 50 - 15 * i), minutes_before(from, 35 - 15 * i))
+        rows += stay_rows(edit rng, thing, spot, begins, ends)
       }
 
       from = until
@@ -183,6 +242,7 @@ fn open_files(edit rng: random.Rng, world: World) -> Museum {
 fn World.felt(self, thing: Thing, hour: Int) -> Int? {
   place = try thing.place_at(hour)
   if thing.place_at(hour - 1) is some(left) and left.building != place.building { return none }
+  if thing.stops_before(hour).any(stop => stop.place.building != place.building) { return none }
   @levels.get((place, hour))
 }
 
@@ -228,7 +288,8 @@ fn World.swings(self, thing: Thing) -> List<(Int, Int)> {
 
 fn World.cause(self, thing: Thing, first: Int, last: Int) -> Text {
   hours = List.filled_by(last - first + 1, i => first + i)
-  if Set.of(hours.filter_map(hour => thing.place_at(hour))).size > 1 { return "move" }
+  stops = hours[1..].flat_map(hour => thing.stops_before(hour)).map(stop => stop.place)
+  if Set.of(hours.filter_map(hour => thing.place_at(hour)) + stops).size > 1 { return "move" }
   if hours.any(hour => @felt(thing, hour) is none) { "gap" } else { "room" }
 }
 
@@ -339,9 +400,15 @@ test "files are lit, ranked and told as the plain model says" (seed: u64, weight
 // Returns the last room and shelf that the thing had by the end of the readings, and when it left.
 fn Thing.last_stay(self) -> List<Text> {
   for hour in reverse -margin..measured_hours {
-    spot = @spot_at(hour) else continue
-    left = @spots[hour + margin..].find_where(later => later != spot)
-    return [spot.place.full_name(), spot.shelf.name, left.map(it => time_of(hour + it)) else ""]
+    if @spot_at(hour) is some(spot) {
+      later = List.filled_by(measured_hours + margin - hour - 1, i => hour + 1 + i)
+      left = later.first_where(it => not @stays_put(it))
+      return [spot.place.full_name(), spot.shelf.name, left.map(it => time_of(it)) else ""]
+    }
+
+    if @stops_before(hour).last() is some(stop) {
+      return [stop.place.full_name(), stop.shelf.name, time_of(hour)]
+    }
   }
 
   ["", "", ""]
@@ -350,7 +417,9 @@ fn Thing.last_stay(self) -> List<Text> {
 fn Thing.later_moves(self) -> Text {
   var moves = List<Text>()
   for hour in measured_hours..measured_hours + margin {
-    if @spot_at(hour) is some(spot) and @spot_at(hour - 1) != spot {
+    var reached = @stops_before(hour)
+    if @spot_at(hour) is some(spot) and not @stays_put(hour) { reached.push(spot) }
+    for spot in reached {
       moves.push("{time_of(hour)} {spot.place.full_name()}, shelf {spot.shelf.name}")
     }
   }
