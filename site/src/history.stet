@@ -69,6 +69,15 @@ pub fn History.room_at(self, hour: Int) -> Size? {
 
 // Whether the object was in this room during the period, even for a stay with no hours.
 pub fn History.was_in(self, room: Size, period: Span) -> Bool {
+  claim result
+    == ((any hour in period.from..period.until { @room_at(hour) == room }) or any stay in @stays {
+      stay.room == room and period.from <= stay.from < period.until
+    })
+
+  prove every stay in @stays {
+    if stay.from < period.from < stay.until { @room_at(period.from) == stay.room }
+  }
+
   @stays.any(stay => {
     stay.room == room and (stay.overlaps(period.from, period.until) or period.has(stay.from))
   })

@@ -132,7 +132,7 @@ fn add_stay(edit museum: Museum, row: Row) {
           stay.room < museum.rooms.size
             and is_named_by(row, museum.rooms[stay.room])
             and stay.shelf == row.text("shelf")
-            and stay == stay_in(old museum, row, stay.room)
+            and stay == stay_in(Calendar { first_day: old museum.first_day }, row, stay.room)
         }
     }
   }
@@ -166,25 +166,36 @@ fn add_stay(edit museum: Museum, row: Row) {
 
   object = find_or_add_object(edit museum, row)
   room = find_or_add_room(edit museum, row)
-  stay = stay_in(museum, row, room)
+  stay = stay_in(Calendar { first_day: museum.first_day }, row, room)
   if not museum.objects[object].history.add(stay) {
     fail row.problem("{row.text("object")} would be in two places at once.")
   }
 }
 
-fn stay_in(museum: Museum, row: Row, room: Size) -> Stay {
+fn stay_in(calendar: Calendar, row: Row, room: Size) -> Stay {
   claim if succeeds { result.room == room and result.shelf == row.text("shelf") }
-  claim if succeeds { counts_as(museum, row.time("from"), result.from) }
-  claim if succeeds and not is_endless(row) { counts_as(museum, row.time("until"), result.until) }
+  claim if succeeds { counts_as(calendar, row.time("from"), result.from) }
+  claim if succeeds and not is_endless(row) { counts_as(calendar, row.time("until"), result.until) }
+
+  // A stay with no hours keeps the time at which it really began.
+  claim if succeeds and result.from == result.until {
+    time_of(calendar, result.from) - result.early == row.time("from")
+  }
 
   // With no end, the object is still there at the end of any day that has a date.
   claim if succeeds and is_endless(row) {
     every day: time.Date {
-      result.until >= (day.day_number() - museum.first_day.day_number() + 1) * 24
+      result.until >= (day.day_number() - calendar.first_day.day_number() + 1) * 24
     }
   }
 
-  calendar = Calendar { first_day: museum.first_day }
+  // However short it is, a stay is refused only for its written times, or for beginning too late.
+  claim if row.time("from") returns start
+      and row.time("until") returns end
+      and not row.is_blank("until") {
+    succeeds == (start < end and start <= last_whole_hour)
+  }
+
   begins = row.time("from")
   (shelf, from) = (row.text("shelf"), calendar.count(begins))
   if not calendar.has_date(from) {
@@ -200,14 +211,20 @@ fn stay_in(museum: Museum, row: Row, room: Size) -> Stay {
   Stay { room, shelf, from, until, early }
 }
 
-// The hour is the first whole one that isn't before the time.
-spec fn counts_as(museum: Museum, ms: Int, hour: Int) -> Bool {
-  0 <= (museum.first_day.day_number() * 24 + hour) * 3_600_000 - ms < 3_600_000
+spec fn time_of(calendar: Calendar, hour: Int) -> Int {
+  (calendar.first_day.day_number() * 24 + hour) * 3_600_000
 }
 
-// The `until` is blank, or after 9999-12-31 23:00.
+// The hour is the first whole one that isn't before the time.
+spec fn counts_as(calendar: Calendar, ms: Int, hour: Int) -> Bool {
+  0 <= time_of(calendar, hour) - ms < 3_600_000
+}
+
+// 9999-12-31 23:00, in milliseconds since 1970.
+const last_whole_hour = 253_402_297_200_000
+
 spec fn is_endless(row: Row) -> Bool {
-  row.is_blank("until") or (row.time("until") returns ms and ms > 253_402_297_200_000)
+  row.is_blank("until") or (row.time("until") returns ms and ms > last_whole_hour)
 }
 
 spec fn is_named_by(row: Row, room: Room) -> Bool {
@@ -236,6 +253,8 @@ spec fn are_numbered_apart(objects: [Object]) -> Bool {
 
 // A room that only the shelf histories mention has no sensor, so all its hours are silent.
 fn find_or_add_room(edit museum: Museum, row: Row) -> Size {
+  claim if are_distinct(old museum.rooms) { are_distinct(museum.rooms) }
+
   (name, building) = (row.name("room"), row.name("building"))
   museum.rooms.find_where(it => it.name == name and it.building == building) else {
     for other in museum.rooms {

@@ -135,6 +135,16 @@ pub proof fn every_trip_costs_an_hour(
   }
 }
 
+// The order of a history's stays never changes which hours are measured, or what they read.
+pub proof fn order_changes_no_reading(rooms: [Room], one: History, other: History, hours: Size) {
+  require every stay in one.stays { other.stays.has(stay) }
+  require every stay in other.stays { one.stays.has(stay) }
+
+  claim if splice(rooms, one, hours) returns these and splice(rooms, other, hours) returns those {
+    every hour in 0..hours { these[hour].humidity() == those[hour].humidity() }
+  }
+}
+
 fn felt_at(rooms: [Room], history: History, hour: Size) -> Felt {
   room = history.room_at(hour) else {
     is_traveling = is_trip(rooms, history.room_before(hour), history.room_after(hour))
