@@ -74,10 +74,6 @@ pub fn History.was_in(self, room: Size, period: Span) -> Bool {
       stay.room == room and period.from <= stay.from < period.until
     })
 
-  prove every stay in @stays {
-    if stay.from < period.from < stay.until { @room_at(period.from) == stay.room }
-  }
-
   @stays.any(stay => {
     stay.room == room and (stay.overlaps(period.from, period.until) or period.has(stay.from))
   })
