@@ -77,11 +77,11 @@ Readings and inspections are on the hour, as in `2026-10-12 14:00`. A shelf hist
 minutes and seconds, as in `2026-10-12 14:35` or `2026-10-12 14:35:20`. Times have no zone, so use a
 clock that doesn't change in summer.
 
-The records run in whole days, from that of the first reading to that of the last.
-Humidity is rounded to a tenth of a percent. Other columns are ignored, and so are extra spaces and
-the way that an accent was typed. A room, a building or an accession number that's spelled with two
-sets of capitals is refused. A row that's repeated exactly counts once, but two different rows for
-one material are refused. A row whose cells are all blank is skipped.
+The records run in whole days, from that of the first reading to that of the last. Humidity is
+rounded to a tenth of a percent. Other columns are ignored, and so are extra spaces and the way that
+an accent was typed. A room, a building or an accession number that's spelled with two sets of
+capitals is refused. A row that's repeated exactly counts once, but two different rows for one
+material are refused. A row whose cells are all blank is skipped.
 
 A file is known by its columns. One that has `inspected` and all of a shelf history's columns, or all
 but one, is a shelf history.
@@ -127,8 +127,8 @@ looked for just as it's written, so a number can begin with a `'` of its own.
 - The saved list's "last room" and "last shelf" are those of the latest stay that has begun by the
   last hour of the records, whatever is brushed. They're blank if none has. "Until" is that stay's
   end, if it has one. "Later moves" has every stay that begins after that hour, earliest first, as
-  in `2026-03-05 00:00 Cellar (Main), shelf 4`. Stays that begin within one hour keep the order of
-  their written times. Today's date plays no part.
+  in `2026-03-05 00:00 Cellar (Main), shelf 4`. Stays with no hours keep the order of their written
+  times, and come before any other that counts from the same hour. Today's date plays no part.
 - Every saved row gives the period, the brushed room with its building, and the chosen material, or
   "All rooms" and "All materials". Then come "last inspected", which is blank if it never was, and
   "points cleared".
@@ -161,7 +161,8 @@ A proof says what a call returns, and not that it does return. Indexes and sums 
 safe are checked as the page runs.
 
 - A shelf history never has an object in two places at once, and refuses a stay only if it shares
-  an hour with a different one. A stay that's repeated changes nothing (history.stet).
+  an hour with a different one, or one of them runs on through the other. A stay that's repeated
+  changes nothing. All of that goes by the times as they're counted (history.stet).
 - The last stay by a given hour is the latest that has begun, so it's the one that the object is in
   if it's in any. The later stays are all those that begin afterward, earliest first (history.stet).
   That the saved list asks about the last hour of the records, and how it writes the answers, is
@@ -170,21 +171,26 @@ safe are checked as the page runs.
   kind stays chosen (choice.stet). Recognizing a file by its columns is only tested.
 - When a row of readings is accepted, its humidity goes to the room and hour that it names, and fills
   no other hour. When a row of a shelf history is accepted, its stay goes to the object, room, shelf
-  and hours that it names, and no earlier stay is lost. A blank `until` outlasts every date. No row
-  adds a second object with the same number, or a second room or building whose name differs only in
-  its capitals, or takes the museum past 10,000 objects (reading.stet).
+  and hours that it names, and no earlier stay is lost. No row adds a second object with the same
+  number, or a second room or building whose name differs only in its capitals, or takes the museum
+  past 10,000 objects (reading.stet).
+- A shelf time counts as the first whole hour that isn't before it. An `until` that's blank, or after
+  9999-12-31 23:00, outlasts every date. A stay's two times are refused just if the second isn't
+  after the first, or the first is after 9999-12-31 23:00 (reading.stet).
 - Those proofs are about one row, once its cells have been read. Reading a cell as a name, a time or
-  a percentage, taking every row that isn't blank, which rows are refused, which days the records
-  cover, and the file of limits are only tested.
+  a percentage, taking every row that isn't blank, which other rows are refused, which days the
+  records cover, and the file of limits are only tested.
 - Files that open never have two objects whose numbers differ only in their capitals (reading.stet).
 - The rooms for the notice are just those that have no reading and held an object during the
   records' days. Each comes once, with the number of objects that it held (unmeasured.stet).
 - Each object's record is spliced from its own history, for all of the days, and it's judged by its
   own material's limits (shortlist.stet).
 - Every reading in an object's record is that of the room it was in, for that hour. It gets all of
-  those, except in an hour that follows one in another building, which is always a trip, whatever
-  the sensors did. A hole in its history is a trip just if it lies between two buildings. It never
-  gets from one building to another without an unknown hour (splice.stet).
+  those, except in the hour after it was in another building, even for a stay with no hours. That's
+  always a trip, whatever the sensors did. A hole in its history is a trip just if it lies between
+  two buildings. It never gets from one building to another without an unknown hour (splice.stet).
+- The order of an object's stays changes neither which of its hours are measured nor what they read
+  (splice.stet). That shuffled files open, and give the same points, is only tested.
 - The hours within, outside and unknown add up to the period. Those within are just the ones that
   were measured inside the limits, and those unknown are just the unmeasured ones (exposure.stet).
 - A record's swings start, end, join and get their causes just as the rules above say, and those
@@ -192,8 +198,8 @@ safe are checked as the page runs.
   joined one, no two share more than the reading where they meet, and none stops partway through an
   unbroken rise or fall. Two in a row that go the same way are more than 24 hours apart. Every sudden
   change overlaps a swing, however long a gap it crosses (swings.stet).
-- A swing is across a move just if the object's shelf history has it in two rooms during that swing
-  (shortlist.stet).
+- A swing is across a move just if the object's shelf history has it in two rooms during that swing,
+  even for a stay with no hours (shortlist.stet).
 - A score counts that object's hours in the period, and just those of its swings that touch the
   period, whether or not it was inspected. An hour outside limits or a swing earns its weight once
   for each 5%, or part, past the limit, and an unknown hour earns its weight once (ranking.stet).
@@ -225,12 +231,14 @@ drawn, such as the record's sum of its points. No test checks the page's speed.
 
 - site/src/model.tests makes up museums, writes them as shuffled files, and compares the objects that
   are lit, the ranking, the points cleared, the swings and their causes, the diary's totals and the
-  saved list's shelves, moves and inspections with a plain model of the rules.
+  saved list's shelves, moves and inspections with a plain model of the rules. Its shelf times have
+  minutes and seconds, and some of its stays have no hours.
 - site/src/writing.tests saves and reopens inspections of objects with made-up, awkward numbers.
 - Most page tests open one of two museums that were worked out by hand (small_museum.tests and
   awkward_museum.tests, in site/src/views), and read back their figures, tables and charts.
   one_mask.tests has the owner's cases of swings, and flood.tests, inspected.tests and
-  searching.tests have those of scores, inspections and the search. No test checks the colors.
+  searching.tests have those of scores, inspections and the search. minutes.tests has those of moves
+  that aren't on the hour. No test checks the colors.
 
 ## The code
 
