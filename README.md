@@ -157,70 +157,94 @@ looked for just as it's written, so a number can begin with a `'` of its own.
 
 ## What's proved
 
-A proof says what a call returns, and not that it does return. Indexes and sums that aren't proved
-safe are checked as the page runs.
+Three gaps apply to all of these.
 
-- A shelf history never has an object in two places at once, and refuses a stay only if it shares
-  an hour with a different one, or one of them runs on through the other. A stay that's repeated
-  changes nothing. All of that goes by the times as they're counted (history.stet).
-- The last stay by a given hour is the latest that has begun, so it's the one that the object is in
-  if it's in any. The later stays are all those that begin afterward, earliest first (history.stet).
-  That the saved list asks about the last hour of the records, and how it writes the answers, is
-  only tested.
+- **Shelf times are taken as they're counted,** in whole hours. So an object that was in the Cellar
+  from 10:01 to 10:59 spent no hour there, and one that was there from 10:59 to 11:01 spent one.
+- **An answer is proved right, but not sure to come.** Nothing is proved about time or memory.
+  Indexes and sums that aren't proved safe are checked as the page runs.
+- **The screen and the saved list are only tested.** So is the code that hands the proved rules the
+  open museum, its inspections, and the chosen brush, material and weights.
+
+**Opening files** (choice.stet, reading.stet)
+
 - Each file that's given is either chosen or refused. If it's refused, no older file of its name or
-  kind stays chosen (choice.stet). Recognizing a file by its columns is only tested.
-- When a row of readings is accepted, its humidity goes to the room and hour that it names, and fills
-  no other hour. When a row of a shelf history is accepted, its stay goes to the object, room, shelf
-  and hours that it names, and no earlier stay is lost. No row adds a second object with the same
-  number, or a second room or building whose name differs only in its capitals, or takes the museum
-  past 10,000 objects (reading.stet).
-- A shelf time counts as the first whole hour that isn't before it. An `until` that's blank, or after
-  9999-12-31 23:00, outlasts every date. A stay's two times are refused just if the second isn't
-  after the first, or the first is after 9999-12-31 23:00 (reading.stet).
-- Those proofs are about one row, once its cells have been read. Reading a cell as a name, a time or
-  a percentage, taking every row that isn't blank, which other rows are refused, which days the
-  records cover, and the file of limits are only tested.
-- Files that open never have two objects whose numbers differ only in their capitals (reading.stet).
-- The rooms for the notice are just those that have no reading and held an object during the
-  records' days. Each comes once, with the number of objects that it held (unmeasured.stet).
-- Each object's record is spliced from its own history, for all of the days, and it's judged by its
-  own material's limits (shortlist.stet).
-- Every reading in an object's record is that of the room it was in, for that hour. It gets all of
-  those, except in the hour after it was in another building, even for a stay with no hours. That's
-  always a trip, whatever the sensors did. A hole in its history is a trip just if it lies between
-  two buildings. It never gets from one building to another without an unknown hour (splice.stet).
-- The order of an object's stays changes neither which of its hours are measured nor what they read
-  (splice.stet). That shuffled files open, and give the same points, is only tested.
+  kind stays chosen.
+- An accepted reading goes to the room and hour that its row names, and fills no other hour.
+- An accepted stay goes to the object, room, shelf and hours that its row names, and no earlier stay
+  is lost.
+- No row adds a second object with the same number, or takes the museum past 10,000 objects. No row
+  adds a room or a building that differs from another only in its capitals, and files that open never
+  have two accession numbers that do.
+- A shelf time that's past the hour counts as the next whole hour. A stay never ends if its `until`
+  is blank, or after 9999-12-31 23:00.
+- If a stay has an `until`, its times are refused just if it doesn't end after it begins, or begins
+  after 9999-12-31 23:00. When a stay with a blank `until` is refused is only tested.
+
+The rest of opening is only tested: knowing a file by its columns, reading a cell as a name, a time
+or a percentage, taking every row that isn't blank, which other rows are refused, which days the
+records cover, and the files of limits and inspections.
+
+**Where an object was** (history.stet, unmeasured.stet)
+
+- An object is never in two places in one hour. A stay is refused for overlapping just if it shares
+  an hour with a different one, or one of them runs on through the other. A stay that's repeated
+  changes nothing. Stays with no hours can still overlap each other as they're written.
+- At any hour, an object's last stay is the latest that has begun, which is the one that it's in if
+  it's in any. Its later moves are all the stays that begin afterward, earliest first.
+- The notice names just the rooms that have no reading and held an object during the records' days.
+  Each comes once, with the number of objects that it held.
+
+**What it felt** (splice.stet, exposure.stet, shortlist.stet)
+
+- Each object's record follows its own shelf history through all of the days, and is judged by its
+  own material's limits.
+- An object is charged only with the readings of the room that it was in at the time. It gets all of
+  those, except in the hour after it was in another building, however briefly. That hour is a trip,
+  whatever the sensors did.
+- It never gets from one building to another without an unknown hour. A hole in its history is a trip
+  just if it lies between two buildings.
+- The order of an object's stays changes neither which of its hours are measured nor what they read.
+  That shuffled files open, and give the same points, is only tested.
 - The hours within, outside and unknown add up to the period. Those within are just the ones that
-  were measured inside the limits, and those unknown are just the unmeasured ones (exposure.stet).
-- A record's swings start, end, join and get their causes just as the rules above say, and those
-  rules allow only one list of swings for a record. Each swing is larger than the limit, even a
-  joined one, no two share more than the reading where they meet, and none stops partway through an
-  unbroken rise or fall. Two in a row that go the same way are more than 24 hours apart. Every sudden
-  change overlaps a swing, however long a gap it crosses (swings.stet).
-- A swing is across a move just if the object's shelf history has it in two rooms during that swing,
-  even for a stay with no hours (shortlist.stet).
-- A score counts that object's hours in the period, and just those of its swings that touch the
-  period, whether or not it was inspected. An hour outside limits or a swing earns its weight once
-  for each 5%, or part, past the limit, and an unknown hour earns its weight once (ranking.stet).
+  were measured inside the limits, and those unknown are just the unmeasured ones.
+
+**Swings** (swings.stet, shortlist.stet)
+
+- Swings start, end, join and get their causes just as "The rules" say, and those rules allow only
+  one list of swings for a record.
+- Each swing is larger than the limit, and none stops partway through an unbroken rise or fall. No two
+  share more than the reading where they meet, and two in a row that go the same way are more than 24
+  hours apart.
+- Every change of more than the limit within 24 measured hours overlaps a swing, however long a gap
+  it crosses. The swing may cover only part of it: with a limit of 10, readings of 50, 61, 61 and 71
+  make a swing of 11%.
+- A swing is across a move just if the shelf history has the object in two rooms during it, even for
+  a stay with no hours.
+
+**Points and inspections** (ranking.stet, shortlist.stet, inspections.stet)
+
+- A score counts the object's hours in the period, and just those of its swings that touch the
+  period. An hour outside limits or a swing earns its weight once for each 5%, or part, past the
+  limit, and an unknown hour earns its weight once. No weight can be 0.
+- Each object is scored by the latest of its own inspections, and by no other object's. Adding or
+  removing an inspection changes no other. That saved ones reopen the same is only tested.
 - An inspection clears just the points of the hours before it, and of the swings whose last hour is
-  before it. The points and the points cleared add up to the points with no inspection. The points
-  are 0 only if every hour that isn't cleared was measured and within limits. A sudden change within
-  the period costs at least one swing, unless the object was inspected after it began (ranking.stet).
-- Each object is scored by the latest of its own inspections, and by no other object's
-  (shortlist.stet). Adding or removing an inspection changes no other (inspections.stet). Reading
-  them from a file, and that saved ones reopen the same, are only tested.
-- Sorting the scores loses none, puts the highest first, and keeps ties in the museum's order
-  (ranking.stet).
-- A brush catches just the objects that spent at least an hour under it (brush.stet). An object is
-  left out of the ranking just if it's of another material than the chosen one, or was never in the
-  brushed room in those days (shortlist.stet).
+  before it. It changes no count of hours or swings. The points and the points cleared add up to the
+  points with no inspection.
+- The points are 0 only if every hour that isn't cleared was measured and within limits. A sudden
+  change within the period costs at least a swing's weight, unless the object was inspected after the
+  change began.
 
-The proofs stop at the page's state. That records.stet and focus.stet hand these functions the open
-museum, its inspections and the chosen brush, material and weights is only tested.
+**The brush and the ranking** (brush.stet, shortlist.stet, ranking.stet)
 
-No weight can be 0, by its type. The build refuses code that makes a request, or uses the browser's
-storage (package.stet).
+- A brush lights just the objects that spent at least one of its hours in its room, or in any room if
+  it covers them all.
+- An object is left out of the ranking just if it's of another material than the chosen one, or spent
+  none of the brushed hours in the brushed room. So a visit with no hours doesn't keep it in.
+- Sorting the scores loses none, puts the highest first, and keeps ties in the museum's order.
+
+The build also refuses code that makes a request, or uses the browser's storage (package.stet).
 
 ## What's only tested
 
