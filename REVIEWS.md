@@ -63,3 +63,74 @@ otherwise, the records are 2 March 2026, with the Hall at 50% and the Cellar at 
    takes a mask that spent all day in the Cellar to 0 points. Only the date in its row shows why.
 7. **Should materials that differ only in capitals be refused,** as rooms and numbers are? Limits for
    both `Wood` and `wood` are accepted, and two masks on one shelf got 48 points and 0.
+
+## 9 January 2027, a second review, of 928979d
+
+I looked where the review above didn't: at what's drawn, the gestures, the files' formats and a
+release. I drove the page in Chromium, in a window 1440 pixels wide unless it says otherwise. I didn't
+try that review's bug again, and the code hasn't changed since.
+
+- 1,200 steps in 60 random museums: drags, clicks on a week, "Choose days" by keyboard, Escape,
+  materials, picks, weights, marks and the diary's links. After each, what's lit, the ranking, the
+  diary's lines and the chart's readout agreed with a model of my own.
+- Some 35 odd files: other separators, encodings and line ends, quotes, formulas, markup, a file cut
+  short and one given twice over. A last reading that's cut from 65.5 to 6 is taken as 6%, as no page
+  could tell. The four samples reopen with the same saved list.
+- Touch on a phone's screen, dark mode, long and Arabic names, sorting by each column, scrolling and
+  tabbing through 300 rows, and a double click on an inspection's ×.
+- Two years with 200 measured rooms (110 MB), with 990 rooms that have no sensor, with 1,460 stays an
+  object, and with 10,000 objects of 30 stays each. Each opened in under 30 s.
+- `stet release`, which passes, and writes the same script as `stet build`.
+
+I found no wrong hours or points. Both bugs are in what's shown. The limits are `Wood,45,60,10`.
+
+### Bug: with one reading a day, the rooms' charts show no humidity, not even a flood
+
+**Input.**
+
+- Readings: one a day at 00:00, for 365 days from `2026-03-02`, in Main's Hall and Cellar. All are 50,
+  except that the Cellar reads 90 on the 14 days from `2026-08-31`.
+- Shelf histories: `M1,Mask,Wood,Main,Cellar,A,2026-03-02,` and `M2,Drum,Wood,Main,Hall,A,2026-03-02,`.
+
+**The right answer.** The Cellar's chart shows a damp fortnight that the Hall's doesn't. The spec has
+the page show damp spells, and the conservator brush a damp week. README.md has one reading a day
+among the owner's answers.
+
+**What it did.** Both charts are gray hatching from end to end, and look alike. No reading can be made
+out, with or without Wood chosen, nor on a screen of twice the density. In the ranking, the mask's
+ribbon looks like the drum's. The mask's own chart has its two pink swings, but no line. Its figures
+are right (14 hours outside, 9,139 points), and "Dampest week" finds the flood. With 112 days of
+readings, the sample's length, the flood is only a faint tint.
+
+### Small bug: the ranking cuts off the hours outside limits, from 10,000 up
+
+**Input.** The Cellar reads 65 every hour for 730 days from `2026-03-02`, and holds the mask above.
+
+**The right answer.** Its row has "17,520 h" under "Outside", as its record does. Two years are allowed.
+
+**What it did.** The row has "17,52…". A window of 1920 pixels cuts it too. "9,984 h" fits and
+"10,008 h" doesn't, so it's the worst objects whose figure is cut. This may depend on the fonts.
+
+### For the owner to decide
+
+I saw each of these, on the sample unless it says otherwise.
+
+1. **Should the record follow a search?** Search for `fan`, and press Enter. The ranking's only row is
+   the Painted fan, but the record is still the Antelope mask's. "Mark inspected" then clears the
+   mask's 2,734 points, and its row isn't in view to show it.
+2. **Should a new brush, or other records, scroll the ranking back to its top?** Scroll it to its end,
+   and click the flood's week, 12 October, on the dates. Every row in view under "Inspect these first"
+   has 0 points, and the eight objects that have any are above them. With 300 objects, opening other
+   records left it at place 103.
+3. **Should a reload ask before it loses unsaved inspections?** It doesn't, though "Open records" does.
+4. **Should the saved list give its weights?** It gives the period, the room and the material, but
+   nothing in it says that its points came from weights that were changed.
+5. **Should "no server" mean that the page opens from a file?** The release's index.html then says
+   "This page doesn't run from a file. Put it on a web server." In a folder below a site's top, it's
+   blank. README.md says that it needs no server, and mentions neither.
+6. **Is the page fast enough with a reading every second hour?** With two years of them and only 100
+   objects, each click takes 1 to 2 s in 20 rooms, and 3 to 7 s in 60. With 200 objects in 200 rooms,
+   it takes 5 to 14 s, where hourly readings take at most 0.3 s.
+7. **Should an invisible mark inside an accession number be ignored,** as it is at either end? With a
+   zero-width space in one of `M1`'s two rows, there are two masks that look alike, with no notice.
+   Each has 12 unknown hours, and the swing across the move is lost: 60 and 12 points, in place of 144.
