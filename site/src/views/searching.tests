@@ -1,5 +1,5 @@
-import test_tabs { BrowserTab, css }
-import ./flood { open_flood, saved_list }
+import test_tabs { BrowserTab, css, open_tab }
+import ./flood { open_flood, points, saved_list }
 import ./small_museum { drag, open_files, open_small_museum, ranking }
 
 with test_tabs
@@ -40,4 +40,31 @@ test "matches that the material hides are counted, and other records start with 
   expect ranking(tab) == ["2 Key K1 0 h 0 h 0 0"] and hidden(tab).starts_with("1 match is")
   open_files(tab)
   expect tab.value(search_box) == "" and ranking(tab).size == 4
+}
+
+fn record(tab: BrowserTab) -> List<Text> { tab.texts(css(".record h2")) }
+
+test "after a search, it's the object that was found that's marked" {
+  tab = open_tab("/")
+  if each(false, true) { tab.click("Antelope mask") }
+  tab.type(search_box, "fan")
+  expect record(tab) == ["Painted fan"] and points(tab) == "1,008"
+  tab.click("Mark inspected")
+  expect record(tab) == ["Painted fan"] and points(tab) == "0" and tab.value(search_box) == "fan"
+  tab.click("Show Antelope mask")
+  expect record(tab) == ["Antelope mask"] and points(tab) == "2,734"
+}
+
+test "a search keeps the pick, even while it hides it, and picking what it didn't find ends it" {
+  tab = open_tab("/")
+  tab.click("Show Dance mask")
+  tab.type(search_box, "mask")
+  expect record(tab) == ["Dance mask"] and tab.is_visible("Mark inspected")
+  tab.type(search_box, "zzz")
+  expect record(tab).is_empty() and not tab.is_visible("Mark inspected")
+  tab.type(search_box, "")
+  expect record(tab) == ["Dance mask"]
+  tab.type(search_box, "fan")
+  tab.click("Show Boat anchor")
+  expect tab.value(search_box) == "" and record(tab) == ["Boat anchor"]
 }
