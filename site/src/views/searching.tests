@@ -1,3 +1,4 @@
+import random
 import test_tabs { BrowserTab, css, open_tab }
 import ./flood { open_flood, points, saved_list }
 import ./small_museum { drag, open_files, open_small_museum, ranking }
@@ -67,4 +68,68 @@ test "a search keeps the pick, even while it hides it, and picking what it didn'
   tab.type(search_box, "fan")
   tab.click("Show Boat anchor")
   expect tab.value(search_box) == "" and record(tab) == ["Boat anchor"]
+}
+
+const names: List<Text> = ["Key", "Mask", "Boat", "Sword"]
+const searches: List<Text> = ["", " ", "a", "K", "s", "b1", "zzz"]
+
+// The names in the ranking's rows, highest first.
+fn rows(tab: BrowserTab) -> List<Text> {
+  tab.texts(css(".object-name")).map(row => row.cut(' ').1 else panic("it follows a place"))
+}
+
+// The small museum's accession numbers begin with their objects' initials.
+fn saved_marks(tab: BrowserTab) -> List<Text> {
+  tab.click("Save inspections")
+  saved = tab.downloads().last() else panic("it was just saved")
+  names.filter(name => saved.text().contains("'{name.first_bytes(1)}1"))
+}
+
+test "whatever is done, the record follows the rows and the pick, and only its object is marked" {
+  set_time_limit(120s)
+  tab = open_small_museum()
+  var rng = random.new(each(1, 2, 3)), picked: Text? = none, marked = Set<Text>(), search = ""
+  for _ in 0..60 {
+    var touched: Text? = none
+    listed = rows(tab)
+    match rng.below(8) {
+      0..=2 => {
+        search = searches[rng.below(searches.size)]
+        tab.type(search_box, search)
+      }
+      3 | 4 => {
+        touched = names[rng.below(names.size)]
+        tab.click(css(".shelf [data-tip={touched else ""}]"))
+      }
+      5 => {
+        (material, others) = if rng.chance(0.5) {
+          ("Wood 45–60%", ["Key", "Sword"])
+        } else {
+          ("Iron 20–40%", ["Mask", "Boat"])
+        }
+
+        tab.click(material)
+        is_applied = tab.is_visible("All materials")
+        if is_applied and others.any(name => picked == name) { picked = none }
+      }
+      6 => tab.click(if tab.is_disabled("Clear") { "Dampest week" } else { "Clear" })
+      else => {
+        shown = record(tab).first() else continue
+        tab.click("Mark inspected")
+        marked.add(shown)
+        touched = shown
+        expect saved_marks(tab) == names.filter(name => marked.has(name))
+      }
+    }
+
+    if touched is some(name) {
+      picked = name
+      if not search.is_blank() and not listed.has(name) { search = "" }
+    }
+
+    is_pick_shown = picked is some(name) and (search.is_blank() or rows(tab).has(name))
+    expect tab.value(search_box) == search
+    expect record(tab).first() == if is_pick_shown { picked } else { rows(tab).first() }
+    expect tab.is_visible("Mark inspected") == not record(tab).is_empty()
+  }
 }
