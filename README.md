@@ -148,6 +148,9 @@ looked for just as it's written, so a number can begin with a `'` of its own.
   to its points with no inspection.
 - An object has 0 points only if every hour of the period that isn't cleared was measured and within
   limits.
+- While there's a search, the record shows one of the rows found: the picked object if it's among
+  them, and otherwise the highest ranked. With no rows, there's no record and nothing to mark.
+  Picking an object that has no row clears the search, and searching alone picks nothing.
 - Saved inspections reopen as the same inspections of the same objects.
 - The record lists all of an object's inspections, and its chart marks those in the days shown or at
   their very end.
@@ -236,20 +239,22 @@ records cover, and the files of limits and inspections.
   change within the period costs at least a swing's weight, unless the object was inspected after the
   change began.
 
-**The brush and the ranking** (brush.stet, shortlist.stet, ranking.stet)
+**The brush, the ranking and the search** (brush.stet, shortlist.stet, ranking.stet, search.stet)
 
 - A brush lights just the objects that spent at least one of its hours in its room, or in any room if
   it covers them all.
 - An object is left out of the ranking just if it's of another material than the chosen one, or spent
   none of the brushed hours in the brushed room. So a visit with no hours doesn't keep it in.
 - Sorting the scores loses none, puts the highest first, and keeps ties in the museum's order.
+- During a search, the record is the picked object's if it has a row, and otherwise the first row's,
+  if there is one. Which rows are found, and when a pick clears the search, are only tested.
 
 The build also refuses code that makes a request, or uses the browser's storage (package.stet).
 
 ## What's only tested
 
 Everything else: what's named above, writing files, dates, the default weights, the numbering of
-places, the search, the time that's offered, noticing unsaved changes and asking about them, the
+places, the time that's offered, noticing unsaved changes and asking about them, the
 dampest week, the lists of episodes, the gestures, the memory that an object takes, and all that's
 drawn, such as the record's sum of its points. No test checks the page's speed.
 

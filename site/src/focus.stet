@@ -4,6 +4,7 @@ import ./inspections { Inspections }
 import ./museum { Museum }
 import ./ranking { Weights }
 import ./records
+import ./search { hides, is_search, match_objects, on_show }
 import ./shortlist
 import ./wording { room_name }
 
@@ -11,10 +12,10 @@ pub var weights = Weights {}
 pub var brush: Brush? = none
 pub var material: Size? = none
 
-// This narrows only the rows that are shown, so `ranked` doesn't depend on it.
+// This narrows the rows that are shown, but not the saved list, so `ranked` doesn't depend on it.
 pub var search = ""
 
-// Until an object is picked, the page shows whichever tops the ranking.
+// Until an object is picked, the page shows whichever has the first row.
 var picked: Size? = none
 
 pub live limits = @material.map(position => records.museum.materials[position].limits)
@@ -29,15 +30,20 @@ pub live present = shortlist.present_under(records.museum, @brush)
 
 pub live scores = shortlist.scores_of(records.lives, records.inspections, @period, @weights)
 pub live ranked = shortlist.ranked_under(records.museum, @scores, @brush, @material)
-pub live selected: Size? = if @picked is none { @ranked.first()?.object } else { @picked }
+
+pub live is_searching = is_search(@search)
+pub live is_match = match_objects(records.museum.objects, @search)
+pub live found = @ranked.filter(score => @is_match[score.object])
+pub live selected = on_show(@found, @picked, @is_searching)
 
 pub fn is_of_material(object: Size) -> Bool {
   shortlist.is_of_material(records.museum, object, @material)
 }
 
 // The rooms and the record never show different limits, so of a pick and a material that disagree,
-// the newer one stays.
+// the newer one stays. A pick also ends a search that would hide it.
 pub fn pick(object: Size) {
+  if hides(@found, object, @is_searching) { @search = "" }
   @picked = object
   if not is_of_material(object) { @material = none }
 }

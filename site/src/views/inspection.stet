@@ -8,7 +8,6 @@ import ../exposure { step_size }
 import ../focus
 import ../ranking { Score, Weights }
 import ../records
-import ../search { match_objects }
 import ../wording { hours, percent }
 import ../writing { write_inspection_list }
 import ./ribbon { Legend, Ribbon }
@@ -27,14 +26,12 @@ pub data Entry {
 
 pub Entry is fields.Fields
 
-live entries = focus.ranked.map(score => entry_for(score))
-live is_match = match_objects(records.museum.objects, focus.search)
-live found = @entries.filter(entry => @is_match[entry.object])
+live entries = focus.found.map(score => entry_for(score))
 
-live hidden_matches: Int = if focus.search.is_blank() {
-  0
+live hidden_matches: Int = if focus.is_searching {
+  focus.is_match.count(it => it) - focus.found.size
 } else {
-  @is_match.count(it => it) - @found.size
+  0
 }
 
 live material_name: Text =
@@ -70,7 +67,7 @@ pub view Inspection() {
     data_table.column("points", "Points", width: 72),
   ]
   live table = data_table.table(
-    @found,
+    @entries,
     entry => "{entry.object}",
     @columns,
     default_sort: "-points",
@@ -82,7 +79,7 @@ pub view Inspection() {
       <h2>"Inspect these first"</h2>
       <div class="row">
         <WeightsButton/>
-        <button class="ghost small" disabled={@entries.is_empty()} on.click={save_list()}>
+        <button class="ghost small" disabled={focus.ranked.is_empty()} on.click={save_list()}>
           <Icon name={icons.download}/>"Save"
         </button>
       </div>

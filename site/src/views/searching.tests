@@ -9,14 +9,16 @@ const search_box = "Search by name or number"
 
 fn hidden(tab: BrowserTab) -> Text { tab.texts(css(".search p")).join("") }
 
-test "a row that's found keeps its place, and nothing else is narrowed" {
+fn record(tab: BrowserTab) -> List<Text> { tab.texts(css(".record h2")) }
+
+test "a row that's found keeps its place, and neither the saved list nor the shelf is narrowed" {
   tab = open_flood()
   for typed in ["DRUM", "3-4"] {
     tab.type(search_box, typed)
     expect ranking(tab) == ["2 Drum 3-4 240 h 0 h 0 480"] and hidden(tab) == ""
   }
 
-  expect saved_list(tab).size == 2 and tab.texts(css(".record h2")) == ["Mask"]
+  expect saved_list(tab).size == 2 and record(tab) == ["Drum"]
   expect tab.count(css(".lit")) == 0 and tab.count(css(".dim")) == 0
   tab.resize(390, 800)
   expect ranking(tab) == ["2 Drum 3-4 240 h 0 h 0 480"]
@@ -42,8 +44,6 @@ test "matches that the material hides are counted, and other records start with 
   open_files(tab)
   expect tab.value(search_box) == "" and ranking(tab).size == 4
 }
-
-fn record(tab: BrowserTab) -> List<Text> { tab.texts(css(".record h2")) }
 
 test "after a search, it's the object that was found that's marked" {
   tab = open_tab("/")
@@ -109,7 +109,7 @@ test "whatever is done, the record follows the rows and the pick, and only its o
         }
 
         tab.click(material)
-        is_applied = tab.is_visible("All materials")
+        is_applied = tab.attribute(material, "aria-pressed") == "true"
         if is_applied and others.any(name => picked == name) { picked = none }
       }
       6 => tab.click(if tab.is_disabled("Clear") { "Dampest week" } else { "Clear" })
