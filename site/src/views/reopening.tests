@@ -1,7 +1,10 @@
 // The owner's cases of inspections that are saved, and then opened again with other files. A mask
 // is always in the Cellar, which reads 65% every hour from 2 March 2026.
+import random
 import test_tabs { BrowserTab, css, open_tab }
+import ../sample { sample_inspections, sample_museum }
 import ../sheets { Sheet }
+import ../writing { write_sheet }
 import ./flood { limits, listed_inspections, points }
 import ./inspected { has_unsaved }
 import ./small_museum { open_sheets }
@@ -67,4 +70,82 @@ test "the sample's saved inspections aren't a fourth file" {
   expect listed_inspections(tab).is_empty() and points(tab) == "48"
   tab.click("Open records")
   expect fourth_file(tab) == "Optional"
+}
+
+test "files of one's own keep their saved inspections, even if they say what the sample does" {
+  tab = open_tab("/")
+  sheets = Sheet.all.map(sheet => write_sheet(sample_museum(), sample_inspections(), sheet))
+  open_sheets(tab, sheets[0], sheets[1], sheets[2])
+  tab.click("Mark inspected")
+  tab.click("Save inspections")
+  tab.click("Open records")
+  tab.click("Open these")
+  tab.click("Show Antelope mask")
+  expect listed_inspections(tab) == ["28 Dec 2026 00:00"]
+}
+
+// Returns whether the page asked about unsaved changes, which are then given up.
+fn open_by(tab: BrowserTab, button: Str) -> Bool {
+  tab.click(button)
+  was_asked = tab.is_visible("Lose them")
+  if was_asked { tab.click("Lose them") }
+  was_asked
+}
+
+// An inspection is known here by its hour on 2 March. `filed` has those of the fourth file.
+test "whatever is done, a saved inspection stays until it's removed, or its file is" {
+  set_time_limit(120s)
+  tab = open_tab("/")
+  open_sheets(tab, readings(1), shelves, limits)
+  var rng = random.new(each(1, 2))
+  var marked = Set<Int>(), saved = Set<Int>(), filed = Set<Int>()
+  for _ in 0..40 {
+    hour = 10 + rng.below(4)
+    match rng.below(10) {
+      0..=2 if marked.has(hour) => {
+        tab.click("Remove the inspection of 2 Mar 2026 {hour}:00")
+        _ = marked.swap_remove(hour)
+      }
+      0..=2 => {
+        tab.type("Time of the inspection", "2026-03-02 {hour}:00")
+        tab.click("Mark inspected")
+        marked.add(hour)
+      }
+      3 | 4 => {
+        tab.click("Save inspections")
+        saved = marked
+        filed = marked
+      }
+      5 => {
+        tab.click("Open records")
+        if fourth_file(tab) != "Optional" and rng.chance(0.5) {
+          tab.click("Take away {fourth_file(tab)}")
+          filed = Set<Int>()
+        } else {
+          give(tab, "later.csv", "{Sheet.inspections.header}\nM1,2026-03-02 {hour}:00")
+          filed = Set.of([hour])
+        }
+
+        tab.click("Cancel")
+      }
+      else => {
+        tab.click("Open records")
+        if rng.chance(0.3) {
+          expect open_by(tab, "Use the sample") == (marked != saved)
+          tab.click("Mark inspected")
+          tab.click("Save inspections")
+          tab.click("Open records")
+          saved = marked
+        }
+
+        if rng.chance(0.5) { give(tab, "newer.csv", readings(1 + rng.below(3))) }
+        expect open_by(tab, "Open these") == (marked != saved)
+        marked = filed
+        saved = filed
+      }
+    }
+
+    expect listed_inspections(tab) == marked.keys().sorted().map(it => "2 Mar 2026 {it}:00")
+    expect has_unsaved(tab) == (marked != saved)
+  }
 }
