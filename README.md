@@ -61,7 +61,8 @@ The spec leaves these open, and the owner has settled them. "The rules" has the 
   of them as the fourth file, whatever is brushed, chosen or searched for.
 - **Open records** reads three CSV files of your own, or four with the inspections, and has a sample
   of each. Two files of one kind are refused if they're given together, and a later one replaces an
-  earlier. The inspections can be taken away again before opening.
+  earlier. The inspections can be taken away again before opening. Saving the inspections of records
+  that came from files makes them the chosen fourth file, and saving the sample's changes nothing.
 - **Nothing is kept after a reload,** so the page shows when the inspections have unsaved changes.
   Opening records or the sample starts afresh, and asks first if there are any. Files that are
   refused lose nothing. A mark that's removed again is no change.
@@ -151,7 +152,9 @@ looked for just as it's written, so a number can begin with a `'` of its own.
 - While there's a search, the record shows one of the rows found: the picked object if it's among
   them, and otherwise the highest ranked. With no rows, there's no record and nothing to mark.
   Picking an object that has no row clears the search, and searching alone picks nothing.
-- Saved inspections reopen as the same inspections of the same objects.
+- Saved inspections reopen as the same inspections of the same objects. They stay through opening
+  records again, unless they're removed, their file is replaced or taken away, or the sample is
+  opened. Giving a file of inspections that's refused takes the older one away, as for any file.
 - The record lists all of an object's inspections, and its chart marks those in the days shown or at
   their very end.
 - The shelf is at most three rows high, and scrolls. With more than 24 objects, those that are lit

@@ -5,6 +5,9 @@ import ../focus
 import ../records
 import ../sheets { not_a_time }
 import ../writing { write_sheet }
+import ./opening { choose_saved }
+
+const saved_name = "inspections.csv"
 
 // The hour after the museum's last reading, or nothing if there's no such hour.
 live offered_time: Text = if records.museum.last_reading() is some(last)
@@ -27,7 +30,8 @@ fn remove(object: Size, hour: Int) {
 
 fn save() {
   text = write_sheet(records.museum, records.inspections, :inspections)
-  Files.download(File([text], "inspections.csv"))
+  Files.download(File([text], saved_name))
+  choose_saved(saved_name, text)
   records.note_saved()
 }
 

@@ -10,7 +10,9 @@ with test_tabs
 const time_field = "Time of the inspection"
 const question = "Lose your unsaved changes?"
 
-pub fn has_unsaved(tab: BrowserTab) -> Bool { tab.texts(css(".unsaved .badge")) == ["Unsaved changes"] }
+pub fn has_unsaved(tab: BrowserTab) -> Bool {
+  tab.texts(css(".unsaved .badge")) == ["Unsaved changes"]
+}
 
 test "a marked object falls in the ranking and stays open, until the mark is removed" {
   tab = open_flood()

@@ -19,6 +19,9 @@ var problems: List<Text> = []
 // These outlast the dialog, so that one file can be corrected without choosing the others again.
 var chosen = Map<Sheet, GivenFile>()
 
+// Whether the open records came from files, even ones that say just what the sample does.
+var are_own_open = false
+
 action choose(files: List<File>) {
   queue if running
 
@@ -40,6 +43,13 @@ fn why_refused(file: GivenFile) -> Text {
   }
 }
 
+// Saved inspections become the fourth file, or opening the chosen files again would lose them.
+pub fn choose_saved(name: Str, text: Str) {
+  if @are_own_open {
+    @chosen[:inspections] = GivenFile { name, text, sheet: :inspections }
+  }
+}
+
 fn take_away(sheet: Sheet) {
   _ = @chosen.swap_remove(sheet)
   @problems = []
@@ -57,12 +67,12 @@ fn open_chosen() {
     return
   }
 
-  start_afresh(museum, inspections)
+  start_afresh(museum, inspections, are_own: true)
 }
 
 fn open_sample() { start_afresh(records.sample, sample_inspections()) }
 
-action start_afresh(museum: Museum, inspections: Inspections) {
+action start_afresh(museum: Museum, inspections: Inspections, are_own: Bool = false) {
   skip if running
 
   if records.has_unsaved_changes {
@@ -77,6 +87,7 @@ action start_afresh(museum: Museum, inspections: Inspections) {
   }
 
   focus.open(museum, inspections)
+  @are_own_open = are_own
   close()
 }
 
