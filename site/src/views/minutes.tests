@@ -54,6 +54,25 @@ test "a move that's past the hour counts as the next" {
   expect shelves(tab) == ["Shelf B2 Hall 2 Mar 2026 00:00 15", "Shelf 4 Cellar 2 Mar 2026 15:00 9"]
 }
 
+test "a move may be written with and without seconds, or leave a hole within its hour" {
+  (left, arrived) = each(("14:35", "14:35:00"), ("14:01", "14:59"))
+  tab = open_mask([stay(hall, "00:00", until: left), stay(cellar, arrived)])
+  expect figures(tab) == "15 h 9 h 0 h 1 66"
+}
+
+test "stays that share any time as they're written are refused, in either order" {
+  set_time_limit(120s)
+  rows = each(
+    [stay(hall, "00:00", until: "14:59"), stay(cellar, "14:01")],
+    [stay(hall, "00:00", until: "14:35:01"), stay(cellar, "14:35")],
+    [stay(cellar, "10:10", until: "10:20"), stay(hall, "10:10", until: "10:40")],
+    [stay(hall, "10:05"), stay(cellar, "10:10", until: "10:40")],
+    [stay(hall, "14:10"), stay(hall, "14:20")],
+  )
+  tab = open_mask(if each(false, true) { rows.reversed() } else { rows[..] })
+  expect tab.texts(css(".alert")) == ["Shelf histories, line 3: M1 would be in two places at once."]
+}
+
 test "a move on the hour counts as that hour" {
   tab = open_mask([stay(hall, "00:00", until: "14:00"), stay(cellar, "14:00")])
   expect figures(tab) == "14 h 10 h 0 h 1 68"
@@ -79,6 +98,11 @@ test "a stay with no hours gives no reading, in any order of the rows, and if it
   tab = open_mask(order.bytes.map(digit => rows[digit - '0']))
   expect figures(tab) == "24 h 0 h 0 h 0 0"
   expect shelves(tab) == ["Shelf B2 Hall 2 Mar 2026 00:00 11", "Shelf B2 Hall 2 Mar 2026 11:00 13"]
+}
+
+test "a stay is a repeat if its times are the same, with or without their seconds" {
+  rows = visit(cellar, "10:10", "10:40") + [stay(cellar, "10:10:00", until: "10:40")]
+  expect figures(open_mask(rows)) == "24 h 0 h 0 h 0 0"
 }
 
 test "half an hour in another building isn't assumed to be safe" {
