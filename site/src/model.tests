@@ -5,6 +5,7 @@ import csv
 import random
 import ./brush { Brush }
 import ./episodes { Chapter, episodes }
+import ./inspections { Inspections }
 import ./museum { Museum }
 import ./ranking { Weights }
 import ./reading { read_inspections, read_museum }
@@ -442,5 +443,59 @@ test "the saved list says where each thing is, goes next and was inspected, what
     row = rows.first_where(it => it[0] == "'{thing.number}") else panic("every thing is listed")
     expect row[2..5] == thing.last_stay() and row[5] == thing.later_moves()
     expect row[9] == (thing.inspections.max().map(hour => time_of(hour)) else "")
+  }
+}
+
+// Times on both sides of the end of the readings, earliest first. Several count as the same hour.
+const moments: List<Text> = [
+  "2026-03-02 22:00", "2026-03-02 22:00:01", "2026-03-02 22:35", "2026-03-02 22:35:01",
+  "2026-03-02 22:59:59", "2026-03-02 23:00", "2026-03-02 23:00:01", "2026-03-02 23:35",
+  "2026-03-03 00:00", "2026-03-03 00:00:01",
+]
+
+const last_reading = 5
+
+// `from` and `until` are positions in `moments`, and an `until` that's past them all is blank.
+data Visit { room: Text, from: Size, until: Size }
+
+fn make_visit(edit rng: random.Rng) -> Visit {
+  from = rng.below(moments.size)
+  until = min(from + 1 + rng.below(if rng.chance(0.7) { 2 } else { 9 }), moments.size)
+  Visit { room: if rng.chance(0.5) { "Hall" } else { "Cellar" }, from, until }
+}
+
+// Returns the saved list's last room and the rooms of its later moves, or none if it's refused.
+fn route_of(edit rng: random.Rng, visits: [Visit]) -> List<Text>? {
+  rows = visits.map(it => {
+    "M1,Mask,Wood,Main,{it.room},,{moments[it.from]},{moments.get(it.until) else ""}"
+  })
+
+  museum = read_museum(
+    "time,building,room,humidity\n{moments[last_reading]},Main,Hall,50",
+    shuffled(edit rng, "object,name,material,building,room,shelf,from,until", rows),
+    "material,low,high,swing\nWood,45,60,10",
+  ) catch problem {
+    expect problem.message == "M1 would be in two places at once."
+    return none
+  }
+
+  scores = scores_of(lives_of(museum), Inspections(1), museum.span(), Weights {})
+  row = csv.rows(write_inspection_list(museum, scores, museum.span(), none, none), ',')[1]
+  "{row[2]} {row[5]}".words().list().filter(word => word is "Hall" | "Cellar").map(it => Text(it))
+}
+
+test "stays in any order open just if no moment has two, and send an inspector the same way" (
+  seed: u64,
+) {
+  var rng = random.new(seed)
+  visits = List.filled_by(2 + rng.below(3), _ => make_visit(edit rng))
+  in_order = Set.of(visits).keys().sorted_by(it => it.from)
+  is_possible = List
+    .filled_by(moments.size, at => in_order.count(it => it.from <= at < it.until))
+    .all(places => places <= 1)
+  begun = in_order.count(it => it.from <= last_reading)
+  route = in_order[max(begun - 1, 0)..].map(it => it.room)
+  for _ in 0..4 {
+    expect route_of(edit rng, visits) == if is_possible { some(route) } else { none }
   }
 }
