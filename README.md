@@ -11,17 +11,6 @@ It's written in Stet, whose pages are experimental, and it has only been tried i
     stet test           # the page tests need Chromium
     stet release        # writes the site to site/dist
 
-## Open questions
-
-1. **Should a stay with no hours, in another building, cost an hour?** It does. The spec never
-   assumes a trip between buildings to be safe, so after a visit to the Depot from 10:10 to 10:40,
-   11:00 is unknown, though the object was back by then.
-2. **Should a stay with no hours be accepted in the middle of another stay?** It's refused, as two
-   places at once. If the Hall's row runs on through a visit to the Cellar, nothing says that the
-   object came back, so it could be charged with a room that it had left.
-3. **Should stays that overlap only as they're written be refused?** They're accepted, as when one
-   ends at 14:40 and the next begins at 14:20, since both count as 15:00 and no reading is in doubt.
-
 ## The owner's answers
 
 The spec leaves these open, and the owner has settled them. "The rules" has the details.
@@ -39,6 +28,10 @@ The spec leaves these open, and the owner has settled them. "The rules" has the 
 8. **10,000 objects is enough.** With two years of readings, that many take 15 to 25 s to open and a
    little over 1 GB of memory. Marking one of them inspected takes about 1.3 s, as a new weight
    does, or 0.3 s among 2,000.
+9. **A stay with no hours, in another building, costs an hour.** After a visit to the Depot from
+   10:10 to 10:40, 11:00 is unknown, though the object was back by then.
+10. **Stays that overlap as they're written are refused,** as when one ends at 14:40 and the next
+    begins at 14:20. So is a stay with no hours in the middle of another.
 
 ## Using it
 
@@ -96,15 +89,17 @@ looked for just as it's written, so a number can begin with a `'` of its own.
 - An object is charged only with readings from where it was at the time.
 - A shelf time that's past the hour counts as the next whole hour, so after a move at 14:35, the
   14:00 reading is still the old room's. "Shelves" and the saved list give the times as they're
-  counted. An `until` that would then pass the end of the year 9999 counts as blank, and such a
+  counted. An `until` that would then pass the end of the year 9999 is saved as blank, and such a
   `from` is refused.
 - A stay is refused if its `until`, as written, isn't after its `from`. Whether two stays overlap, or
-  repeat each other, goes by their times as they're counted.
+  repeat each other, also goes by their times as they're written, to the second, or to the
+  millisecond if they have a fraction. Two different stays of one object that share any time are
+  refused, but one may begin at the very moment that another ends.
 - A stay may be left with no hours, as from 10:10 to 10:40. It gives no reading, no brush catches it,
   and "Shelves" and the diary's rooms leave it out. But the object was there, so the stay counts for
-  trips, for a swing's cause, for the saved list and for the notice. It's refused if another stay
-  runs on through it, with both the hour before it and the hour after.
-- The order of a file's rows never changes an object's hours or points.
+  trips, for a swing's cause, for the saved list and for the notice.
+- The order of a file's rows changes neither whether it opens, nor an object's hours or points, nor
+  where the saved list sends an inspector.
 - An object's hours divide exactly into within limits, outside limits and unknown. A reading that's
   on a limit is within it.
 - A silent sensor, a trip between buildings and a hole in a shelf history are all unknown. If a
@@ -165,8 +160,8 @@ looked for just as it's written, so a number can begin with a `'` of its own.
 
 Three gaps apply to all of these.
 
-- **Shelf times are taken as they're counted,** in whole hours. So an object that was in the Cellar
-  from 10:01 to 10:59 spent no hour there, and one that was there from 10:59 to 11:01 spent one.
+- **Hours go by shelf times as they're counted,** and not as they're written. So an object that was in
+  the Cellar from 10:01 to 10:59 spent no hour there, and one from 10:59 to 11:01 spent one.
 - **An answer is proved right, but not sure to come.** Nothing is proved about time or memory.
   Indexes and sums that aren't proved safe are checked as the page runs.
 - **The screen and the saved list are only tested.** So is the code that hands the proved rules the
@@ -177,7 +172,7 @@ Three gaps apply to all of these.
 - Each file that's given is either chosen or refused. If it's refused, no older file of its name or
   kind stays chosen.
 - An accepted reading goes to the room and hour that its row names, and fills no other hour.
-- An accepted stay goes to the object, room, shelf and hours that its row names, and no earlier stay
+- An accepted stay goes to the object, room, shelf and times that its row names, and no earlier stay
   is lost.
 - No row adds a second object with the same number, or takes the museum past 10,000 objects. No row
   adds a room or a building that differs from another only in its capitals, and files that open never
@@ -193,11 +188,12 @@ records cover, and the files of limits and inspections.
 
 **Where an object was** (history.stet, unmeasured.stet)
 
-- An object is never in two places in one hour. A stay is refused for overlapping just if it shares
-  an hour with a different one, or one of them runs on through the other. A stay that's repeated
-  changes nothing. Stays with no hours can still overlap each other as they're written.
+- An object is never in two places at one moment, or in one hour. A stay is refused for overlapping
+  just if it shares some of its written time with a different one. A stay that's repeated changes
+  nothing.
 - At any hour, an object's last stay is the latest that has begun, which is the one that it's in if
-  it's in any. Its later moves are all the stays that begin afterward, earliest first.
+  it's in any. Its later moves are all the stays that begin afterward, earliest first. The order in
+  which its stays were added changes neither.
 - The notice names just the rooms that have no reading and held an object during the records' days.
   Each comes once, with the number of objects that it held.
 
@@ -264,7 +260,8 @@ drawn, such as the record's sum of its points. No test checks the page's speed.
 - site/src/model.tests makes up museums, writes them as shuffled files, and compares the objects that
   are lit, the ranking, the points cleared, the swings and their causes, the diary's totals and the
   saved list's shelves, moves and inspections with a plain model of the rules. Its shelf times have
-  minutes and seconds, and some of its stays have no hours.
+  minutes and seconds, and some of its stays have no hours. It also makes up stays that meet, repeat
+  or overlap by a second, and checks which of them open, in several orders.
 - site/src/writing.tests saves and reopens inspections of objects with made-up, awkward numbers.
 - Most page tests open one of two museums that were worked out by hand (small_museum.tests and
   awkward_museum.tests, in site/src/views), and read back their figures, tables and charts.

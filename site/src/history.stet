@@ -1,14 +1,30 @@
 // An object's shelf history says where it was kept, and when.
-import ./span { Span }
+import ./span { Span, ms_an_hour }
 
 // A stay with no end lasts until this hour, which is later than any date.
 pub const forever = 1_000_000_000
 
+pub type Hour = Int where -forever <= it <= forever
+
+// How many milliseconds a time is written before the hour that it counts as.
+pub type Early = Int where 0 <= it < ms_an_hour
+
 // `room` is a position in the museum's list of rooms, and `from` and `until` are the hours that the
 // stay's times count as. A short stay, such as one from 10:10 to 10:40, has both at 11:00, and so
-// has no hours. To keep those in order, `early` is how many milliseconds sooner it really began.
-pub data Stay { room: Size, shelf: Text, from: Int, until: Int, early: Int = 0 }
-  where if early > 0 { from == until } else { early == 0 and from < until }
+// has no hours.
+pub data Stay {
+  room: Size,
+  shelf: Text,
+  from: Hour,
+  until: Hour,
+  came_early: Early = 0,
+  left_early: Early = 0,
+} where from < until or (from == until and came_early > left_early)
+
+// The times as they're written, in milliseconds since the records began.
+pub fn Stay.begins(self) -> Int { @from * ms_an_hour - @came_early }
+
+pub fn Stay.ends(self) -> Int { @until * ms_an_hour - @left_early }
 
 pub fn Stay.span(self) -> Span? {
   if @from < @until { Span { from: @from, until: @until } } else { none }
@@ -17,14 +33,13 @@ pub fn Stay.span(self) -> Span? {
 // A short stay overlaps only what has both the hour before it and the hour after.
 pub fn Stay.overlaps(self, from: Int, until: Int) -> Bool { @from < until and from < @until }
 
-fn Stay.order(self) -> (Int, Int) { (@from, -@early) }
-
-spec fn begins_before(one: Stay, other: Stay) -> Bool {
-  one.from < other.from or (one.from == other.from and one.early > other.early)
-}
+spec fn begins_before(one: Stay, other: Stay) -> Bool { one.begins() < other.begins() }
 
 pub type History { pub readonly stays: List<Stay> }
-  // An object is never in two places at once.
+  // An object is never in two places at one moment, and so never in one hour.
+  claim every i, a in @stays {
+    every j, b in @stays { i == j or a.ends() <= b.begins() or b.ends() <= a.begins() }
+  }
   claim every i, a in @stays {
     every j, b in @stays { i == j or a.until <= b.from or b.until <= a.from }
   }
@@ -33,10 +48,9 @@ pub fn History.new() -> History { History { stays: [] } }
 
 // Stays can be added in any order, and one that's repeated counts once.
 pub fn History.add(edit self, stay: Stay) -> Bool {
-  // A stay is refused just if a different one shares an hour with it, or one runs on through the
-  // other.
+  // A stay is refused just if a different one shares some of its time.
   claim result == every other in old @stays {
-    other == stay or other.until <= stay.from or stay.until <= other.from
+    other == stay or min(other.ends(), stay.ends()) <= max(other.begins(), stay.begins())
   }
 
   claim if result and not old @stays.has(stay) {
@@ -46,7 +60,10 @@ pub fn History.add(edit self, stay: Stay) -> Bool {
   }
 
   if @stays.has(stay) { return true }
-  if @stays.any(other => other.overlaps(stay.from, stay.until)) { return false }
+  if @stays.any(other => other.begins() < stay.ends() and stay.begins() < other.ends()) {
+    return false
+  }
+
   @stays.push(stay)
   true
 }
@@ -93,15 +110,33 @@ pub fn History.last_stay_by(self, hour: Int) -> Stay? {
     if stay.from <= hour < stay.until { result == stay }
   }
 
-  @stays.filter(stay => stay.from <= hour).max_by(stay => stay.order())
+  @stays.filter(stay => stay.from <= hour).max_by(stay => stay.begins())
 }
 
 // The stays that begin after this hour, earliest first.
 pub fn History.stays_after(self, hour: Int) -> List<Stay> {
   claim is_permutation(result, @stays.filter(stay => hour < stay.from))
-  claim every i in 1..result.size { not begins_before(result[i], result[i - 1]) }
+  claim every i in 1..result.size { begins_before(result[i - 1], result[i]) }
 
-  @stays.filter(stay => stay.from > hour).sorted_by(stay => stay.order())
+  @stays.filter(stay => stay.from > hour).sorted_by(stay => stay.begins())
+}
+
+// The order in which stays were added never changes where an inspector is sent.
+pub proof fn order_changes_no_shelf(one: History, other: History, hour: Int) {
+  require every stay in one.stays { other.stays.has(stay) }
+  require every stay in other.stays { one.stays.has(stay) }
+
+  claim if one.last_stay_by(hour) returns this and other.last_stay_by(hour) returns that {
+    this == that
+  }
+
+  claim if one.stays_after(hour) returns these and other.stays_after(hour) returns those {
+    these == those
+  }
+
+  if one.stays_after(hour) returns these and other.stays_after(hour) returns those {
+    same_members_sorted(these, those, (a, b) => begins_before(a, b))
+  }
 }
 
 // The room that the object had most recently left by this hour.
@@ -112,7 +147,7 @@ pub fn History.room_before(self, hour: Int) -> Size? {
     stay.until <= hour and is_latest and result == stay.room
   }
 
-  @stays.filter(stay => stay.until <= hour).max_by(stay => stay.order())?.room
+  @stays.filter(stay => stay.until <= hour).max_by(stay => stay.begins())?.room
 }
 
 // The next room that the object reached after this hour.
@@ -123,5 +158,5 @@ pub fn History.room_after(self, hour: Int) -> Size? {
     hour < stay.from and is_next and result == stay.room
   }
 
-  @stays.filter(stay => stay.from > hour).min_by(stay => stay.order())?.room
+  @stays.filter(stay => stay.from > hour).min_by(stay => stay.begins())?.room
 }

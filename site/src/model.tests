@@ -121,18 +121,32 @@ fn time_of(hour: Int) -> Text {
   "{dates[(hour + margin) / 24]} {((hour + margin) % 24).zero_pad(2)}:00"
 }
 
-fn minutes_before(hour: Int, minutes: Int) -> Text {
-  time_of(hour - 1).replace(":00", ":{(60 - minutes).zero_pad(2)}")
+// A time that counts as this hour, and is from 1 to 3,600 seconds after the one before.
+fn time_into(hour: Int, seconds: Int) -> Text {
+  if seconds == 3600 { return time_of(hour) }
+  on_minute = time_of(hour - 1).replace(":00", ":{(seconds / 60).zero_pad(2)}")
+  if seconds % 60 == 0 { on_minute } else { "{on_minute}:{(seconds % 60).zero_pad(2)}" }
 }
 
-// Returns one of the times that count as this hour.
-fn shelf_time(edit rng: random.Rng, hour: Int) -> Text {
-  if hour == -margin or rng.chance(0.3) { return time_of(hour) }
-  if rng.chance(0.2) {
-    return "{time_of(hour - 1)}:{(1 + rng.below(59)).zero_pad(2)}"
+// The stops between two hours take a quarter of an hour each, from ten past.
+fn stop_begins(stop: Int) -> Int { 600 + 900 * stop }
+
+// Most often this is one of the ends, or a whole minute.
+fn seconds_between(edit rng: random.Rng, low: Int, high: Int) -> Int {
+  if rng.chance(0.5) {
+    return if rng.chance(0.5) { low } else { high }
   }
 
-  minutes_before(hour, 1 + rng.below(59))
+  seconds = low + rng.below(high - low + 1)
+  if rng.chance(0.3) { seconds } else { max(low, seconds / 60 * 60) }
+}
+
+// Returns when a thing leaves one shelf and when it reaches the next, which both count as this
+// hour.
+fn move_times(edit rng: random.Rng, hour: Int, stops: Size) -> (Text, Text) {
+  left = seconds_between(edit rng, 1, if stops == 0 { 3600 } else { stop_begins(0) })
+  reached = seconds_between(edit rng, if stops == 0 { left } else { stop_begins(stops) }, 3600)
+  (time_into(hour, left), time_into(hour, reached))
 }
 
 fn percent_of(tenths: Int) -> Text { "{tenths / 10}.{tenths % 10}" }
@@ -194,22 +208,27 @@ fn stay_rows(edit rng: random.Rng, thing: Thing, spot: Spot, from: Str, until: S
 fn shelves_file(edit rng: random.Rng, world: World) -> Text {
   var rows = List<Text>()
   for thing in world.things {
-    var from = -margin
+    var from = -margin, begins = time_of(-margin)
     for until in 1 - margin..=measured_hours + margin {
       is_last = until == measured_hours + margin
       if not is_last and thing.stays_put(until) { continue }
+      (ends, next_begins): (Text, Text) = if is_last {
+        ("", "")
+      } else {
+        move_times(edit rng, until, thing.stops_before(until).size)
+      }
+
       if thing.spot_at(from) is some(spot) {
-        begins = shelf_time(edit rng, from)
-        ends = if is_last { "" } else { shelf_time(edit rng, until) }
         rows += stay_rows(edit rng, thing, spot, begins, ends)
       }
 
       for i, spot in thing.stops_before(from) {
-        (begins, ends) = (minutes_before(from, 50 - 15 * i), minutes_before(from, 35 - 15 * i))
-        rows += stay_rows(edit rng, thing, spot, begins, ends)
+        (came, left) = (time_into(from, stop_begins(i)), time_into(from, stop_begins(i + 1)))
+        rows += stay_rows(edit rng, thing, spot, came, left)
       }
 
       from = until
+      begins = next_begins
     }
   }
 

@@ -175,11 +175,14 @@ fn add_stay(edit museum: Museum, row: Row) {
 fn stay_in(calendar: Calendar, row: Row, room: Size) -> Stay {
   claim if succeeds { result.room == room and result.shelf == row.text("shelf") }
   claim if succeeds { counts_as(calendar, row.time("from"), result.from) }
-  claim if succeeds and not is_endless(row) { counts_as(calendar, row.time("until"), result.until) }
+  claim if succeeds and not row.is_blank("until") {
+    counts_as(calendar, row.time("until"), result.until)
+  }
 
-  // A stay with no hours keeps the time at which it really began.
-  claim if succeeds and result.from == result.until {
-    time_of(calendar, result.from) - result.early == row.time("from")
+  // It keeps its times as they're written.
+  claim if succeeds { time_of(calendar, 0) + result.begins() == row.time("from") }
+  claim if succeeds and not row.is_blank("until") {
+    time_of(calendar, 0) + result.ends() == row.time("until")
   }
 
   // With no end, the object is still there at the end of any day that has a date.
@@ -202,13 +205,15 @@ fn stay_in(calendar: Calendar, row: Row, room: Size) -> Stay {
     fail row.problem("the stay would begin after the year 9999.")
   }
 
-  if row.is_blank("until") { return Stay { room, shelf, from, until: forever } }
+  came_early = (-begins).floor_mod(ms_an_hour)
+  if row.is_blank("until") {
+    return Stay { room, shelf, from, until: forever, came_early }
+  }
+
   ends = row.time("until")
   if ends <= begins { fail row.problem("the stay has to end after it begins.") }
-  until = calendar.count(ends)
-  if not calendar.has_date(until) { return Stay { room, shelf, from, until: forever } }
-  early = if from == until { (-begins).floor_mod(ms_an_hour) } else { 0 }
-  Stay { room, shelf, from, until, early }
+  (until, left_early) = (calendar.count(ends), (-ends).floor_mod(ms_an_hour))
+  Stay { room, shelf, from, until, came_early, left_early }
 }
 
 spec fn time_of(calendar: Calendar, hour: Int) -> Int {

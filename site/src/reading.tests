@@ -94,11 +94,12 @@ test "a shelf time that's past the hour counts as the next, on any date" {
     == counted("1969-12-31 23:00", until: "1970-01-01")
 }
 
-test "an until that would pass the year 9999 is blank, and such a from is refused" {
+test "an until that would pass the year 9999 outlasts its last hour, and such a from is refused" {
   late = each("9999-12-31 23:00:01", "9999-12-31 23:30", "9999-12-31 23:59:59")
-  expect counted("2026-03-02", until: late) == (0, forever)
-  expect counted("9999-12-31 22:30", until: late) == counted("9999-12-31 23:00")
-  expect counted("2026-03-02", until: "9999-12-31 22:59").1 == counted("9999-12-31 23:00").0
+  last_hour = counted("9999-12-31 23:00").0
+  expect counted("2026-03-02", until: late) == (0, last_hour + 1)
+  expect counted("9999-12-31 22:30", until: late) == (last_hour, last_hour + 1)
+  expect counted("2026-03-02", until: "9999-12-31 22:59").1 == last_hour
   expect refusal(shelves: hall_stay(late))
     == "Shelf histories, line 2: the stay would begin after the year 9999."
 }
@@ -119,20 +120,30 @@ test "a bad shelf time isn't told to be on the hour, but a reading or an inspect
     == "Inspections, line 2: “2026-03-02 10:30” isn't a time on the hour, such as 2026-10-12 14:00."
 }
 
-test "stays overlap, or repeat each other, as their times are counted" {
+const two_places = "Shelf histories, line 3: A1 would be in two places at once."
+
+test "stays overlap, or repeat each other, as their times are written" {
   (hall, attic) = (hall_stay("2026-03-01", until: "2026-03-02 14:40"), "A1,Mask,Wood,Main,Attic,")
-  expect refusal(shelves: "{hall}\n{attic},2026-03-02 14:20,") == "accepted"
-  expect refusal(shelves: "{hall}\n{attic},2026-03-02 14:00,")
-    == "Shelf histories, line 3: A1 would be in two places at once."
-  expect read(shelves: "{hall_stay("2026-03-02 14:35")}\n{hall_stay("2026-03-02 14:35:20")}")
-    == read(shelves: hall_stay("2026-03-02 15:00"))
+  expect refusal(shelves: "{hall}\n{attic},2026-03-02 14:40,") == "accepted"
+  for from in ["14:00", "14:20", "14:39:59", "14:39:59.5"] {
+    expect refusal(shelves: "{hall}\n{attic},2026-03-02 {from},") == two_places
+  }
+
+  endless = hall_stay("2026-03-02 14:35")
+  expect read(shelves: "{endless}\n{hall_stay("2026-03-02T14:35:00")}") == read(shelves: endless)
+  for other in [
+    hall_stay("2026-03-02 14:35:20"),
+    hall_stay("2026-03-02 14:35", until: "9999-12-31 23:59:59"),
+  ] {
+    expect refusal(shelves: "{endless}\n{other}") == two_places
+  }
 }
 
 test "a stay with no hours can meet another, but not lie inside it, in either order" {
   short = "A1,Mask,Wood,Main,Attic,,2026-03-02 10:10,2026-03-02 {each("10:40", "11:00")}"
-  two_places = "Shelf histories, line 3: A1 would be in two places at once."
   for (other, answer) in [
-    (hall_stay("2026-03-01", until: "2026-03-02 11:00"), "accepted"),
+    (hall_stay("2026-03-01", until: "2026-03-02 10:10"), "accepted"),
+    (hall_stay("2026-03-01", until: "2026-03-02 11:00"), two_places),
     (hall_stay("2026-03-02 11:00"), "accepted"),
     (hall_stay("2026-03-02 10:05", until: "2026-03-02 10:10"), "accepted"),
     (hall_stay("2026-03-02 10:00", until: "2026-03-02 11:01"), two_places),

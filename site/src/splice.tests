@@ -6,12 +6,12 @@ const rooms: List<Room> = [
   Room { name: "Shed", building: "Depot", readings: [300, 310, 320, 330, 340] },
 ]
 
-// Each stay is a room, a first hour and an end. Those with no hours are in the order they happened.
+// Each stay is a room, a first hour and an end. Within an hour, they're in the order they happened.
 fn felt_in(stays: [(Size, Int, Int)]) -> List<Felt> {
   var history = History()
   for i, (room, from, until) in stays {
-    early = if from == until { stays.size - i } else { 0 }
-    expect history.add(Stay { room, shelf: "A", from, until, early })
+    (came_early, left_early) = (stays.size - i, stays.size - i - 1)
+    expect history.add(Stay { room, shelf: "A", from, until, came_early, left_early })
   }
 
   splice(rooms, history, 5)

@@ -1,7 +1,7 @@
 // Writes CSV files: a museum's sheets, to open again or as a pattern, and a list to inspect from.
 import csv
 import ./calendar { Calendar }
-import ./history { History, Stay, forever }
+import ./history { History, Stay }
 import ./inspections { Inspections }
 import ./museum { Museum }
 import ./ranking { Score }
@@ -131,7 +131,7 @@ fn whereabouts(museum: Museum, history: History) -> List<Text> {
   moves = history.stays_after(last_hour).map(stay => describe_move(museum, stay)).join("; ")
   last = history.last_stay_by(last_hour) else return ["", "", "", moves]
   calendar = Calendar { first_day: museum.first_day }
-  until = if last.until == forever { "" } else { calendar.timestamp(last.until) }
+  until = if calendar.has_date(last.until) { calendar.timestamp(last.until) } else { "" }
   [full_room_name(museum.rooms[last.room]), last.shelf, until, moves]
 }
 
