@@ -5,30 +5,54 @@ import ./small_museum { open_sheets, ranking }
 
 with test_tabs
 
-const hours = 731 * 24
+const dates = Calendar { first_day: time.Date { year: 2026, month: 1, day: 1 } }
+const two_years = 731 * 24
 
-// Returns the bytes that the page holds for two years of one room, with this many objects in it.
-fn memory_with(objects: Size) -> Int {
-  calendar = Calendar { first_day: time.Date { year: 2026, month: 1, day: 1 } }
-  readings = List.filled_by(hours, hour => "{calendar.timestamp(hour)},Main,Hall,{50 + hour % 7}")
+// Returns the bytes that the page holds for this many objects, and the ranking's first row. They're
+// all in the Hall, and `levels` has its reading for each hour.
+fn open_objects(objects: Size, levels: [Int?]) -> (Int, Text) {
+  var readings = "time,building,room,humidity"
+  for hour, level in levels {
+    if level is some(percent) {
+      readings.add("\n{dates.timestamp(hour)},Main,Hall,{percent}")
+    }
+  }
+
   stays = List.filled_by(objects, i => "N{i},Pot,Wood,Main,Hall,A,2026-01-01,")
   tab = open_tab("/")
   open_sheets(
     tab,
-    "time,building,room,humidity\n{readings.join("\n")}",
+    readings,
     "object,name,material,building,room,shelf,from,until\n{stays.join("\n")}",
     "material,low,high,swing\nWood,45,60,10",
   )
-  expect ranking(tab)[0] == "1 Pot N0 0 h 0 h 0 0"
-  bytes = tab.memory()
+  opened = (tab.memory(), ranking(tab)[0])
   tab.close()
-  bytes
+  opened
 }
 
 // A tab in Chromium is closed when it reaches 4 GB, and it holds two museums while one replaces the
-// other. Both counts are more than the ranking draws at once.
+// other. Both counts are more than the ranking draws at once. This returns the first row.
+fn expect_to_fit(levels: [Int?]) -> Text {
+  ((many, row), (few, _)) = (open_objects(150, levels), open_objects(50, levels))
+  expect (many - few) / 100 * 10_000 < 1_500_000_000
+  row
+}
+
 test "at the rate that objects take memory, 10,000 of them over two years fit in 1.5 GB" {
   set_time_limit(120s)
-  each_object = (memory_with(150) - memory_with(50)) / 100
-  expect each_object * 10_000 < 1_500_000_000
+  expect expect_to_fit(List.filled_by(two_years, hour => some(50 + hour % 7)))
+    == "1 Pot N0 0 h 0 h 0 0"
+}
+
+test "they fit with one reading a day" {
+  set_time_limit(120s)
+  levels = List.filled_by<Int?>(730 * 24, hour => if hour % 24 == 0 { 50 } else { none })
+  expect expect_to_fit(levels) == "1 Pot N0 0 h 16,790 h 0 16,790"
+}
+
+test "they fit with two swings a day" {
+  set_time_limit(120s)
+  levels = List.filled_by<Int?>(730 * 24, hour => if hour % 24 < 12 { 46 } else { 58 })
+  expect expect_to_fit(levels) == "1 Pot N0 0 h 0 h 1459 70,032"
 }

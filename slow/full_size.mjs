@@ -1,0 +1,52 @@
+#!/usr/bin/env node
+// Opens the largest collections twice in a row in one tab, and prints README.md's figures for time
+// and memory. Run it after `stet build`. Give it words to run only the collections that have them.
+import assert from "node:assert/strict"
+import { withTab } from "../test/lib/browser.mjs"
+import { limits, range, readings, shelves } from "../test/lib/sheets.mjs"
+
+const site = process.env.SITE ?? "site/tmp/site"
+
+function collection(level, room = () => "Hall") {
+  const stays = range(10_000).map(i => ({ number: `N${i}`, room: room(i) }))
+  return [readings(730, { Hall: level }), shelves(stays), limits]
+}
+
+// Each has its files, and the first object's hours within, outside and unknown, swings and points.
+const collections = {
+  "hourly readings": [() => collection(() => 50), ["17,520 h", "0 h", "0 h", "0", "0"]],
+  "daily readings": [
+    () => collection(hour => hour % 24 === 0 ? 50 : null),
+    ["730 h", "0 h", "16,790 h", "0", "16,790"],
+  ],
+  "half with no sensor": [
+    () => collection(() => 50, i => i % 2 === 0 ? "Hall" : "Loft"),
+    ["0 h", "0 h", "17,520 h", "0", "17,520"],
+  ],
+  "two swings a day": [
+    () => collection(hour => hour % 24 < 12 ? 46 : 58),
+    ["17,520 h", "0 h", "0 h", "1459", "70,032"],
+  ],
+}
+
+async function timed(step) {
+  const start = performance.now()
+  await step()
+  return `${((performance.now() - start) / 1000).toFixed(1)} s`
+}
+
+const wanted = process.argv.slice(2).join(" ")
+for (const [title, [write, figures]] of Object.entries(collections)) {
+  if (!title.includes(wanted)) continue
+  const sheets = write()
+  await withTab(site, async tab => {
+    // The second files have one more material, so that they can't pass for the first.
+    for (const files of [sheets, sheets.with(2, `${sheets[2]}\nIron,20,40,15`)]) {
+      const opening = await timed(async () => assert.deepEqual(await tab.open(files), []))
+      assert.deepEqual(await tab.texts(".figures dt + dd"), figures)
+      assert.equal((await tab.texts(".materials [aria-pressed]")).length, files[2].split("\n").length - 1)
+      console.log(`${title}: opened in ${opening}, and takes ${(await tab.memory() / 1e9).toFixed(2)} GB`)
+    }
+    console.log(`${title}: marked in ${await timed(() => tab.click("Mark inspected"))}`)
+  })
+}
