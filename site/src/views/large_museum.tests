@@ -1,3 +1,4 @@
+import random
 import test_tabs { open_tab }
 import time
 import ../calendar { Calendar }
@@ -7,10 +8,11 @@ with test_tabs
 
 const dates = Calendar { first_day: time.Date { year: 2026, month: 1, day: 1 } }
 const two_years = 731 * 24
+const in_the_hall = "Main,Hall,A,2026-01-01,"
 
-// Returns the bytes that the page holds for this many objects, and the ranking's first row. They're
-// all in the Hall, and `levels` has its reading for each hour.
-fn open_objects(objects: Size, levels: [Int?]) -> (Int, Text) {
+// Returns the bytes that the page holds for this many objects, and the ranking's first row. They
+// all have the same stays, and `levels` has the Hall's reading for each hour.
+fn open_objects(objects: Size, levels: [Int?], stays: [Str]) -> (Int, Text) {
   var readings = "time,building,room,humidity"
   for hour, level in levels {
     if level is some(percent) {
@@ -18,12 +20,12 @@ fn open_objects(objects: Size, levels: [Int?]) -> (Int, Text) {
     }
   }
 
-  stays = List.filled_by(objects, i => "N{i},Pot,Wood,Main,Hall,A,2026-01-01,")
+  rows = List.filled_by(objects, i => stays.map(stay => "N{i},Pot,Wood,{stay}").join("\n"))
   tab = open_tab("/")
   open_sheets(
     tab,
     readings,
-    "object,name,material,building,room,shelf,from,until\n{stays.join("\n")}",
+    "object,name,material,building,room,shelf,from,until\n{rows.join("\n")}",
     "material,low,high,swing\nWood,45,60,10",
   )
   opened = (tab.memory(), ranking(tab)[0])
@@ -33,8 +35,8 @@ fn open_objects(objects: Size, levels: [Int?]) -> (Int, Text) {
 
 // A tab in Chromium is closed when it reaches 4 GB, and it holds two museums while one replaces the
 // other. Both counts are more than the ranking draws at once. This returns the first row.
-fn expect_to_fit(levels: [Int?]) -> Text {
-  ((many, row), (few, _)) = (open_objects(150, levels), open_objects(50, levels))
+fn expect_to_fit(levels: [Int?], stays: [Str] = [in_the_hall]) -> Text {
+  ((many, row), (few, _)) = (open_objects(150, levels, stays), open_objects(50, levels, stays))
   expect (many - few) / 100 * 10_000 < 1_500_000_000
   row
 }
@@ -55,4 +57,25 @@ test "they fit with two swings a day" {
   set_time_limit(120s)
   levels = List.filled_by<Int?>(730 * 24, hour => if hour % 24 < 12 { 46 } else { 58 })
   expect expect_to_fit(levels) == "1 Pot N0 0 h 0 h 1459 70,032"
+}
+
+// Only the first and last hours are measured, and the objects are elsewhere between them.
+test "they fit however their hours come to be unknown" {
+  set_time_limit(120s)
+  left = "Main,Hall,A,2025-01-01,2026-01-01"
+  stays: List<Str> = each(["Main,Loft,A,2026-01-01,"], [left, "Depot,Shed,A,2030-01-01,"], [left])
+  levels = [some(50)] + List.filled<Int?>(two_years - 2, none) + [some(50)]
+  expect expect_to_fit(levels, stays: stays) == "1 Pot N0 0 h 17,544 h 0 17,544"
+}
+
+test "they fit with any readings at all, even a swing in every hour" {
+  set_time_limit(120s)
+  var rng = random.new(1)
+  levels: List<Int?> = if each(false, true) {
+    List.filled_by(two_years, hour => some(if hour % 2 == 0 { 46 } else { 58 }))
+  } else {
+    List.filled_by(two_years, _ => if rng.chance(0.3) { none } else { some(rng.below(101)) })
+  }
+
+  _ = expect_to_fit(levels)
 }
