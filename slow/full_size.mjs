@@ -27,6 +27,10 @@ const collections = {
     () => collection(hour => hour % 24 < 12 ? 46 : 58),
     ["17,520 h", "0 h", "0 h", "1459", "70,032"],
   ],
+  "a swing every hour": [
+    () => collection(hour => hour % 2 === 0 ? 46 : 58),
+    ["17,520 h", "0 h", "0 h", "17519", "840,912"],
+  ],
 }
 
 async function timed(step) {

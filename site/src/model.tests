@@ -404,8 +404,9 @@ test "files are lit, ranked and told as the plain model says" (seed: u64, weight
   // The diary's lists account for the same hours and swings.
   for position, thing in in_order {
     (life, figures) = (lives[position], world.figures(thing, hours, weights))
-    expect life.swings.map(it => (Int(it.start.hour), Int(it.end.hour))) == world.swings(thing)
-    for swing in life.swings {
+    swings = life.swings_in(museum.span())
+    expect swings.map(it => (Int(it.start.hour), Int(it.end.hour))) == world.swings(thing)
+    for swing in swings {
       expect swing.cause.name == world.cause(thing, swing.start.hour, swing.end.hour)
     }
 

@@ -2,20 +2,24 @@
 import ./exposure { Tally, Verdict, judge, steps_in, steps_outside, tally }
 import ./history { Stay }
 import ./museum { Limits }
+import ./packing { first_hour, is_packed, last_hour, pack, unpack }
 import ./span { Span }
 import ./splice { Felt }
 import ./swings { Swing, are_swings_of, covers_sudden_changes, find_swings, is_sudden_in }
 
 part proofs/ranking
 
-// All that one object lived through. `object` is its position in the museum's objects.
+// All that one object lived through. `object` is its position in the museum's objects. Its
+// swings are kept only in `packed`, and `swings_in` reads them.
 pub type Life {
   pub readonly object: Size,
   pub readonly limits: Limits,
   pub readonly record: List<Felt>,
   pub readonly short_stays: List<Stay>,
-  pub readonly swings: List<Swing>,
+  pub readonly swings: ProofOnly<List<Swing>>,
+  packed: List<u32>,
 }
+  claim @packed.size == @swings.size and every i, swing in @swings { is_packed(swing, @packed[i]) }
   // Its swings are just those of its own record, by its own limit.
   claim are_swings_of(@swings, @record, @limits.swing, @short_stays)
   // Every sudden change overlaps one of them, and each runs forward in time.
@@ -33,13 +37,8 @@ pub fn Life.new(
   claim result.object == object and result.record == old record and result.limits == limits
   claim result.short_stays == short_stays
 
-  Life {
-    object,
-    limits,
-    swings: find_swings(record, limits.swing, short_stays: short_stays),
-    record,
-    short_stays,
-  }
+  found = find_swings(record, limits.swing, short_stays: short_stays)
+  Life { object, limits, record, short_stays, swings: proof_only(found), packed: found.map(pack) }
 }
 
 pub fn Life.verdicts(self) -> List<Verdict> {
@@ -53,7 +52,16 @@ pub fn Life.verdicts(self) -> List<Verdict> {
 pub fn Life.swings_in(self, period: Span) -> List<Swing> {
   claim result == @swings.filter(swing => touches(swing, period))
 
-  @swings.filter(swing => swing.span().overlaps(period))
+  var touching = List<Swing>()
+  for i, packed in @packed {
+    invariant touching == @swings[..i].filter(swing => touches(swing, period))
+
+    if first_hour(packed) < period.until and period.from <= last_hour(packed) {
+      touching.push(unpack(packed, @record))
+    }
+  }
+
+  touching
 }
 
 // Whether any hour from the swing's first reading to its last is in the period.

@@ -21,23 +21,30 @@ pub fn Felt.room(self) -> Size? {
   }
 }
 
-// Every measured hour that there could be, by room and by humidity. In a browser, a record that's
-// made of these takes 4 bytes for an hour, where one with values of its own takes 27.
-pub type Measurements { rooms: List<List<Felt>> }
+// Every hour that there could be in a room: measured, by room and by humidity, or silent, by room.
+// In a browser, a record that's made of these takes 4 bytes for an hour, where one with values of
+// its own takes 27.
+pub type Measurements { rooms: List<List<Felt>>, silences: List<Felt> }
   claim every room, levels in @rooms {
     every humidity, felt in levels { felt is :measured(r, h) and r == room and h == humidity }
   }
+  claim every room, felt in @silences { felt is :silent(r) and r == room }
 
 pub fn Measurements.new(room_count: Size) -> Measurements {
   Measurements {
     rooms: List.filled_by(room_count, room => List.filled_by(1001, it => Felt.measured(room, it))),
+    silences: List.filled_by(room_count, room => Felt.silent(room)),
   }
 }
 
 pub fn Measurements.share(self, record: [Felt]) -> List<Felt> {
   claim result == record
 
-  record.map(felt => if felt is :measured(room, humidity) { @rooms[room][humidity] } else { felt })
+  record.map(felt => match felt {
+    :measured(room, humidity) => @rooms[room][humidity]
+    :silent(room) => @silences[room]
+    :traveling | :unplaced => felt
+  })
 }
 
 // Returns what the object felt in each hour.

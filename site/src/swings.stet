@@ -269,7 +269,7 @@ spec fn position_of(record: [Felt], hour: Size) -> Size {
   record[..min(hour, record.size)].count(felt => felt is :measured(_, _))
 }
 
-spec fn is_from(sample: Sample, record: [Felt]) -> Bool {
+pub spec fn is_from(sample: Sample, record: [Felt]) -> Bool {
   sample.hour < record.size and record[sample.hour] == :measured(sample.room, sample.humidity)
 }
 
