@@ -92,7 +92,25 @@ function tabOf(send, folder) {
     return usedSize + backingStorageSize
   }
 
-  return { send, run, texts, click, open, memory }
+  // Returns an element's width and height, its viewBox, and its pixels as rows of [red, green, blue].
+  async function picture(selector) {
+    const { data } = await send("Page.captureScreenshot")
+    return run(async (png, it) => {
+      const bytes = Uint8Array.from(atob(png), letter => letter.charCodeAt(0))
+      const element = document.querySelector(it)
+      const box = element.getBoundingClientRect()
+      const [left, top, width, height] = [box.x, box.y, box.width, box.height].map(Math.round)
+      const pen = new OffscreenCanvas(width, height).getContext("2d")
+      pen.drawImage(await createImageBitmap(new Blob([bytes])), -left, -top)
+      const colors = pen.getImageData(0, 0, width, height).data
+      const pixel = at => [...colors.subarray(at * 4, at * 4 + 3)]
+      const row = y => Array.from({ length: width }, (_, x) => pixel(y * width + x))
+      const view = element.getAttribute("viewBox").split(" ").map(Number)
+      return { width, height, view, rows: Array.from({ length: height }, (_, y) => row(y)) }
+    }, data, selector)
+  }
+
+  return { send, texts, click, open, memory, picture }
 }
 
 // Runs `use` on a tab that's 1440 pixels wide, and then stops all that was started.
