@@ -7,6 +7,9 @@ import { limits, range, readings, shelves } from "./lib/sheets.mjs"
 const isDamp = ([red, , blue]) => blue - red > 100
 const isDry = ([red, green, blue]) => red - blue > 120 && green > blue
 const isInk = color => Math.max(...color) < 100 || isDamp(color) || isDry(color)
+const isSafe = ([red, green, blue]) => green - red > 20 && green - blue > 15
+const isPaper = color => Math.min(...color) > 225
+const isGray = color => Math.max(...color) < 225 && Math.max(...color) - Math.min(...color) < 30
 
 // The pixels in the columns at an hour, to within one, from the top down.
 function columnsAt({ width, view: [from, , hours], rows }, hour) {
@@ -50,4 +53,60 @@ async function floodIsPlain(tab) {
   assert(!drum.rows.flat().some(isDamp), "the drum's ribbon isn't damp")
 }
 
-await withTab(process.env.SITE, floodIsPlain)
+// Returns the hours and humidities of readings that are about `apart` hours apart, in a damp, a safe
+// and a dry spell. Those of the first and last days set the records' length.
+function drawReadings(days, apart) {
+  let seed = days * apart
+  const below = limit => (seed = seed * 48271 % 2147483647) % limit
+  const [last, spells] = [days * 24 - 12, [90, 52, 30, 52]]
+  const levels = new Map([[last, 52]])
+  for (let hour = 12; hour < last - 1; hour += 2 + below(2 * apart - 3)) {
+    levels.set(hour, spells[Math.floor(hour / last * 11) % spells.length])
+  }
+  return levels.set(Math.floor(last * 0.4), 90).set(Math.floor(last * 0.6), 30)
+}
+
+// Each reading has to show at its height, and the time between them has to look unknown.
+async function readingsShow(tab, days, apart) {
+  const levels = drawReadings(days, apart)
+  const rooms = { Cellar: hour => levels.get(hour) ?? null }
+  const mask = shelves([{ number: "M1", room: "Cellar" }])
+  assert.deepEqual(await tab.open([readings(days, rooms), mask, limits]), [])
+  const check = (holds, what) => assert(holds, `${days} days, ${apart} hours apart: ${what}`)
+
+  const charts = [await tab.picture("#room-0 .trace"), await tab.picture(".felt .trace")]
+  await tab.click("Wood")
+  charts.push(await tab.picture("#room-0 .trace"))
+  for (const [i, chart] of charts.entries()) {
+    for (const [hour, percent] of levels) {
+      check(pixelsAt(chart, hour, percent).some(isInk), `chart ${i} lacks ${percent}% at hour ${hour}`)
+    }
+
+    // Nothing is drawn above 90% but the hatching.
+    for (const tenth of range(10)) {
+      const row = chart.rows[3].slice(chart.width * tenth / 10, chart.width * (tenth + 1) / 10)
+      check(row.some(isGray) && row.some(isPaper), `chart ${i} isn't hatched in tenth ${tenth}`)
+    }
+  }
+
+  for (const ribbon of [await tab.picture(ribbonInRow(1)), await tab.picture(".record .ribbon")]) {
+    for (const [hour, percent] of levels) {
+      const isShown = columnsAt(ribbon, hour).flat().some(percent > 60 ? isDamp : isDry)
+      check(percent === 52 || isShown, `a ribbon lacks ${percent}% at hour ${hour}`)
+    }
+
+    // A stretch of mostly silent hours is never filled in from top to bottom.
+    for (const tenth of range(10)) {
+      const pixels = ribbon.rows.flatMap(row => row.slice(ribbon.width * tenth / 10, ribbon.width * (tenth + 1) / 10))
+      check(pixels.some(isGray) && pixels.some(isPaper), `a ribbon isn't hatched in tenth ${tenth}`)
+      check(pixels.filter(isSafe).length < pixels.length / 2, `a ribbon looks safe in tenth ${tenth}`)
+    }
+  }
+}
+
+await withTab(process.env.SITE, async tab => {
+  for (const days of [730, 112, 14]) {
+    for (const apart of [24, 6, 24 * 7, 24 * 300]) await readingsShow(tab, days, apart)
+  }
+  await floodIsPlain(tab)
+})
