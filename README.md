@@ -8,7 +8,7 @@ It's written in Stet, whose pages are experimental, and it has only been tried i
 
     stet run --watch    # serves it, with Node 22.15 or later
     stet prove
-    stet test           # the page tests need Chromium
+    stet test --scripts # the page tests and the scripts need Chromium
     stet release        # writes the site to site/dist
 
 ## The owner's answers
@@ -152,6 +152,9 @@ looked for just as it's written, so a number can begin with a `'` of its own.
   opened. Giving a file of inspections that's refused takes the older one away, as for any file.
 - The record lists all of an object's inspections, and its chart marks those in the days shown or at
   their very end.
+- Readings whose hours are too narrow to see are drawn as dots, at their heights, and the hatching
+  of the silent hours runs on behind them. On a ribbon, so brief a spell is a mark of half its
+  height: the upper half if it's too damp, and the lower if it's too dry.
 - The shelf is at most three rows high, and scrolls. With more than 24 objects, those that are lit
   come first, and a brush that catches any scrolls it back to the top.
 - The date axes give the year if the records' first and last days are in different years.
@@ -267,7 +270,11 @@ drawn, such as the record's sum of its points. No test checks the page's speed.
   awkward_museum.tests, in site/src/views), and read back their figures, tables and charts.
   one_mask.tests has the owner's cases of swings, and flood.tests, inspected.tests and
   searching.tests have those of scores, inspections and the search. minutes.tests has those of moves
-  that aren't on the hour. No test checks the colors.
+  that aren't on the hour.
+  reopening.tests has those of saved inspections. It and searching.tests also take random steps,
+  and compare the page with a model after each.
+- test/sparse_readings.mjs looks at the pixels of the charts and the ribbons, for readings from hours
+  to months apart. Nothing else checks the colors.
 
 ## The code
 

@@ -102,6 +102,9 @@ dialog.opening { width: min(38rem, 100vw - 2rem); max-width: none }
 .damp { --verdict: var(--damp) }
 .dry { --verdict: var(--dry) }
 path:is(.within, .damp, .dry) { fill: var(--verdict) }
+.dots { fill: none; stroke: var(--foreground); stroke-width: 3; stroke-linecap: round; stroke-linejoin: round; vector-effect: non-scaling-stroke }
+.dots.too-damp { stroke: var(--damp); stroke-width: 4 }
+.dots.too-dry { stroke: var(--dry); stroke-width: 4 }
 .swatch { display: inline-block; width: 10px; height: 10px; margin-right: 5px; border-radius: 2px; background-color: var(--verdict) }
 .legend { display: flex; flex-wrap: wrap; gap: 2px 14px }
 .ribbon { display: block; width: 100%; height: 7px; border-radius: 2px }
@@ -136,6 +139,7 @@ path:is(.within, .damp, .dry) { fill: var(--verdict) }
 /* An object's record */
 
 .record > header { margin-bottom: 6px }
+.record .ribbon { margin-top: 4px }
 .record hgroup { display: block; flex: 1 1 14rem }
 .gutter { padding-right: 8px; text-align: right }
 .whereabouts { height: 20px; margin-bottom: 6px }

@@ -2,10 +2,17 @@
 // a percent, so a humidity is drawn at its negative.
 import ./exposure { Verdict, judge }
 import ./museum { Humidity, Limits, Museum }
+import ./runs { runs_of }
 import ./span { Span, hours_a_day }
 
 const ten_percent = 100
 const most_ticks = 8
+
+// What's narrower than one of this many parts of a chart is too small to be seen by itself.
+const speck_parts = 200
+
+// What's narrower than one of this many parts is hardly a pixel, and isn't worth leaving clear.
+const pixel_parts = 500
 
 // The humidities at the bottom and the top of a chart.
 pub data Scale { low: Int, high: Int } where low < high
@@ -83,8 +90,51 @@ pub fn dry_path(readings: [Humidity?], limits: Limits) -> Text {
   area_path(only(readings, limits, :dry), limits.low)
 }
 
-fn only(readings: [Humidity?], limits: Limits, verdict: Verdict) -> List<Humidity?> {
+pub fn only(readings: [Humidity?], limits: Limits, verdict: Verdict) -> List<Humidity?> {
   readings.map(reading => if judge(reading, limits) == verdict { reading } else { none })
+}
+
+// Returns whether each hour is in a run that's a speck on a chart of `period`. A single hour always
+// is, as the chart may be on a phone.
+pub fn specks_in(is_drawn: [Bool], period: Span) -> List<Bool> {
+  longest = period.hours().ceil_div(speck_parts)
+  var is_speck = List.filled(is_drawn.size, false)
+  for run in runs_of(is_drawn) {
+    shown = run.span.shared_with(period) else continue
+    if run.value and shown.hours() <= longest { is_speck[shown.from..shown.until].fill(true) }
+  }
+
+  is_speck
+}
+
+// Returns stretches that cover the wanted hours on a chart of `period`. They run on through any
+// break that's too narrow to see, so that a chart has at most a few hundred.
+pub fn cover(is_wanted: [Bool], period: Span) -> List<Span> {
+  // No wanted hour is left out, and each stretch begins and ends with one.
+  claim every hour, wanted in is_wanted {
+    if wanted {
+      any span in result { span.from <= hour < span.until }
+    }
+  }
+
+  claim every span in result {
+    0 <= span.from
+      and span.until <= is_wanted.size
+      and is_wanted[span.from]
+      and is_wanted[span.until - 1]
+  }
+
+  var spans = List<Span>()
+  for hour, wanted in is_wanted {
+    if not wanted { continue }
+    if spans.last() is some(last) and (hour - last.until) * pixel_parts < period.hours() {
+      spans[spans.size - 1].until = hour + 1
+    } else {
+      spans.push(Span { from: hour, until: hour + 1 })
+    }
+  }
+
+  spans
 }
 
 // Returns the midnights to label, evenly spaced.

@@ -1,8 +1,9 @@
 // The parts that the rooms' charts and an object's chart share.
 import ../museum { Humidity, Limits }
-import ../plot { Scale, across, area_path, damp_path, dry_path, line_path, ticks }
+import ../plot {
+  Scale, across, area_path, cover, damp_path, dry_path, line_path, only, specks_in, ticks,
+}
 import ../records
-import ../runs { spans_where }
 import ../span { Span }
 
 // Draws humidity over time, stretched to fill its parent. Hours with no reading are hatched.
@@ -15,7 +16,7 @@ pub view Trace(
 ) {
   live line = line_path(readings)
   live water = area_path(readings, scale.low)
-  live gaps = spans_where(readings, reading => reading is none)
+  live gaps = cover(readings.map(reading => reading is none), period)
 
   for gap in @gaps key gap.from { <Stretch class="hatched" span={gap} period={period}/> }
   <svg
@@ -31,7 +32,22 @@ pub view Trace(
     }
     <path class="line" d={@line}/>
     children()
+    <Dots readings={readings} period={period} limits={limits}/>
   </svg>
+}
+
+// Readings that would be lost among the silent hours are drawn again, with a broad pen.
+view Dots(readings: List<Humidity?>, period: Span, limits: Limits?) {
+  is_speck = specks_in(readings.map(reading => reading is not none), period)
+  specks = List.filled_by(readings.size, hour => if is_speck[hour] { readings[hour] } else { none })
+
+  if limits is some(applied) {
+    <path class="dots" d={line_path(only(specks, applied, :within))}/>
+    <path class="dots too-damp" d={line_path(only(specks, applied, :damp))}/>
+    <path class="dots too-dry" d={line_path(only(specks, applied, :dry))}/>
+  } else {
+    <path class="dots" d={line_path(specks)}/>
+  }
 }
 
 // The band that the limits allow, and whatever falls outside it.

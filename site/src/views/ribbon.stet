@@ -1,5 +1,6 @@
 // An object's hours in one strip, colored by how each was judged.
 import ../exposure { Verdict }
+import ../plot { cover, specks_in }
 import ../ranking { Life }
 import ../runs { spans_where }
 import ../span { Span }
@@ -20,12 +21,21 @@ pub view Ribbon(life: Life, period: Span) {
     <path class="within" d={@within}/>
     <path class="damp" d={@damp}/>
     <path class="dry" d={@dry}/>
+    <path class="dots too-damp" d={dots(@verdicts, :damp, period, 0.25)}/>
+    <path class="dots too-dry" d={dots(@verdicts, :dry, period, 0.75)}/>
   </svg>
 }
 
 fn bars(verdicts: [Verdict], wanted: Verdict) -> Text {
   spans = spans_where(verdicts, verdict => verdict == wanted)
   spans.map(span => "M{span.from} 0V1H{span.until}V0Z").join("")
+}
+
+// Marks the spells whose bars are too thin to see. A mark is wider than its hours, so it takes only
+// half of the ribbon's height, and the unknown hours beside it still show.
+fn dots(verdicts: [Verdict], wanted: Verdict, period: Span, down: F64) -> Text {
+  specks = specks_in(verdicts.map(verdict => verdict == wanted), period)
+  cover(specks, period).map(span => "M{span.from} {down}H{span.until}").join("")
 }
 
 pub view Legend() {
