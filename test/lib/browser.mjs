@@ -81,7 +81,7 @@ function tabOf(send, folder) {
     const { result } = await send("Runtime.evaluate", { expression: "document.querySelector('[type=file]')" })
     await send("DOM.setFileInputFiles", { files, objectId: result.objectId })
     await drawn()
-    await click("Open these")
+    if ((await texts("[role=alert]")).length === 0) await click("Open these")
     return texts("[role=alert]")
   }
 
