@@ -6,10 +6,15 @@ import ./span { Span, hours_a_day }
 // Every object gets an entry for every hour, so a mistyped year must not stretch the records.
 pub const max_days = 731
 
-// Two years of this many take about a quarter of the memory that Chromium gives a tab.
+// Two years of this many take about a quarter of the heap that Chromium gives a tab.
 pub const max_objects = 10_000
 
 pub type DayCount = Int where 1 <= it <= max_days
+
+// Every room gets an entry for every hour too, even if it has no sensor.
+pub fn max_rooms(days: DayCount) -> Size {
+  if days <= 366 { 10_000 } else { 5_000 }
+}
 
 // Relative humidity, in tenths of a percent.
 pub type Humidity = Int where 0 <= it <= 1000

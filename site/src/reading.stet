@@ -8,7 +8,7 @@ import ./calendar { Calendar }
 import ./history { History, Stay, forever }
 import ./inspections { Inspections }
 import ./museum {
-  DayCount, Humidity, Limits, Material, Museum, Object, Room, max_days, max_objects,
+  DayCount, Humidity, Limits, Material, Museum, Object, Room, max_days, max_objects, max_rooms,
 }
 import ./sheets { Problem, Row, Sheet }
 import ./span { hours_a_day, ms_an_hour }
@@ -16,6 +16,9 @@ import ./span { hours_a_day, ms_an_hour }
 pub fn read_museum(readings: Str, shelves: Str, limits: Str) -> Museum fails Problem {
   // No object is split in two by the capitals in its number.
   claim if succeeds { are_numbered_apart(result.objects) }
+
+  // No files make a museum with more rooms than a tab can hold, whichever of them names the rooms.
+  claim if succeeds { fits_its_rooms(result) }
 
   var museum = empty_museum(read_extent(readings))
   add_readings(edit museum, readings)
@@ -247,6 +250,8 @@ spec fn are_distinct(rooms: [Room]) -> Bool {
     }
   }
 }
+
+spec fn fits_its_rooms(museum: Museum) -> Bool { museum.rooms.size <= max_rooms(museum.days) }
 
 spec fn are_numbered_apart(objects: [Object]) -> Bool {
   every i, one in objects {
