@@ -25,9 +25,7 @@ The spec leaves these open, and the owner has settled them. "The rules" has the 
 6. **A room with no readings is accepted, and named in a notice,** since it may be real or a slip.
    Accession numbers that differ only in capitals, such as `m1` and `M1`, are refused.
 7. **The saved list says which room and material were chosen,** in every row.
-8. **10,000 objects is enough.** With two years of readings, that many take 15 to 25 s to open and a
-   little over 1 GB of memory. Marking one of them inspected takes about 1.3 s, as a new weight
-   does, or 0.3 s among 2,000.
+8. **10,000 objects is enough.** "Time and memory" says what that many take.
 9. **A stay with no hours, in another building, costs an hour.** After a visit to the Depot from
    10:10 to 10:40, 11:00 is unknown, though the object was back by then.
 10. **Stays that overlap as they're written are refused,** as when one ends at 14:40 and the next
@@ -70,6 +68,9 @@ The spec leaves these open, and the owner has settled them. "The rules" has the 
 Readings and inspections are on the hour, as in `2026-10-12 14:00`. A shelf history's times may have
 minutes and seconds, as in `2026-10-12 14:35` or `2026-10-12 14:35:20`. Times have no zone, so use a
 clock that doesn't change in summer.
+
+The files may come to 250 MB in all, and may name 5,000 rooms, or 10,000 if the records cover at
+most 366 days. More than that is refused with a message, since it could crash the tab.
 
 The records run in whole days, from that of the first reading to that of the last. Humidity is
 rounded to a tenth of a percent. Other columns are ignored, and so are extra spaces and the way that
@@ -159,6 +160,24 @@ looked for just as it's written, so a number can begin with a `'` of its own.
   come first, and a brush that catches any scrolls it back to the top.
 - The date axes give the year if the records' first and last days are in different years.
 
+## Time and memory
+
+These are for 10,000 objects, each on one shelf for 730 days. slow/full_size.mjs measured them in
+Chromium, on four cores, opening each collection twice in one tab. The memory is the page's own
+values, once it's open. While other records replace them, it holds both.
+
+| Readings | Opening | Memory | A mark |
+|-|-|-|-|
+| Hourly and steady | 11 to 12 s | 0.9 GB | 0.5 s |
+| Daily and steady | 7 to 8 s | 0.9 GB | 0.4 s |
+| Hourly, with half of the objects in a room with no sensor | 9 to 10 s | 0.9 GB | 0.5 s |
+| Hourly, with two swings a day | 12 to 14 s | 1.0 GB | 1.0 s |
+| Hourly, with a swing every hour | 26 to 32 s | 1.7 GB | 6 s |
+| Every 11 hours, in 5,000 rooms (245 MB) | about 2 min | 2.1 to 2.5 GB | 1.2 s |
+
+Moves cost time. With hourly readings, 30 stays for each object took about 40 s to open, and 540 took
+8 minutes and up to 3 GB. The page doesn't respond while it's opening records.
+
 ## What's proved
 
 Three gaps apply to all of these.
@@ -177,9 +196,9 @@ Three gaps apply to all of these.
 - An accepted reading goes to the room and hour that its row names, and fills no other hour.
 - An accepted stay goes to the object, room, shelf and times that its row names, and no earlier stay
   is lost.
-- No row adds a second object with the same number, or takes the museum past 10,000 objects. No row
-  adds a room or a building that differs from another only in its capitals, and files that open never
-  have two accession numbers that do.
+- No row adds a second object with the same number, or takes the museum past 10,000 objects or past
+  its limit of rooms. No row adds a room or a building that differs from another only in its
+  capitals, and files that open never have two accession numbers that do.
 - A shelf time that's past the hour counts as the next whole hour. A stay never ends if its `until`
   is blank, or after 9999-12-31 23:00.
 - If a stay has an `until`, its times are refused just if it doesn't end after it begins, or begins
@@ -187,7 +206,7 @@ Three gaps apply to all of these.
 
 The rest of opening is only tested: knowing a file by its columns, reading a cell as a name, a time
 or a percentage, taking every row that isn't blank, which other rows are refused, which days the
-records cover, and the files of limits and inspections.
+records cover, the limit of 250 MB, and the files of limits and inspections.
 
 **Where an object was** (history.stet, unmeasured.stet)
 
@@ -214,10 +233,10 @@ records cover, and the files of limits and inspections.
 - The hours within, outside and unknown add up to the period. Those within are just the ones that
   were measured inside the limits, and those unknown are just the unmeasured ones.
 
-**Swings** (swings.stet, shortlist.stet)
+**Swings** (swings.stet, packing.stet, shortlist.stet)
 
 - Swings start, end, join and get their causes just as "The rules" say, and those rules allow only
-  one list of swings for a record.
+  one list of swings for a record. They're kept packed, and read back just as they were found.
 - Each swing is larger than the limit, and none stops partway through an unbroken rise or fall. No two
   share more than the reading where they meet, and two in a row that go the same way are more than 24
   hours apart.
@@ -275,6 +294,9 @@ drawn, such as the record's sum of its points. No test checks the page's speed.
   and compare the page with a model after each.
 - test/sparse_readings.mjs looks at the pixels of the charts and the ribbons, for readings from hours
   to months apart. Nothing else checks the colors.
+- site/src/views/large_museum.tests measures the memory that an object takes, with each kind of hour
+  and with the most swings. test/too_large.mjs tries the limits on rooms and megabytes.
+  slow/full_size.mjs opens the largest collections, and takes too long for `stet test`.
 
 ## The code
 

@@ -12,6 +12,14 @@ function collection(level, room = () => "Hall") {
   return [readings(730, { Hall: level }), shelves(stays), limits]
 }
 
+// 5,000 rooms, with a reading and a swing every 11 hours, come to 245 MB.
+function mostRooms() {
+  const level = hour => hour % 11 !== 0 ? null : hour % 2 === 0 ? 46 : 58
+  const rooms = Object.fromEntries(range(5_000).map(i => [`R${i}`, level]))
+  const stays = range(10_000).map(i => ({ number: `N${i}`, room: `R${i % 5_000}` }))
+  return [readings(730, rooms), shelves(stays), limits]
+}
+
 // Each has its files, and the first object's hours within, outside and unknown, swings and points.
 const collections = {
   "hourly readings": [() => collection(() => 50), ["17,520 h", "0 h", "0 h", "0", "0"]],
@@ -31,6 +39,7 @@ const collections = {
     () => collection(hour => hour % 2 === 0 ? 46 : 58),
     ["17,520 h", "0 h", "0 h", "17519", "840,912"],
   ],
+  "the most rooms and readings": [mostRooms, ["1,593 h", "0 h", "15,927 h", "1592", "92,343"]],
 }
 
 async function timed(step) {

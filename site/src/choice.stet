@@ -1,8 +1,13 @@
 // Decides which of the files that a conservator gives are the ones to open.
 import ./sheets { Sheet }
 
-// `sheet` is none for a file that isn't any of the sheets.
-pub data GivenFile { name: Text, text: Text, sheet: Sheet? }
+// Every row takes memory, and files that come to twice this can crash a tab.
+pub const max_megabytes = 250
+
+pub fn is_too_large(bytes: Int) -> Bool { bytes > max_megabytes * 1_000_000 }
+
+// `sheet` is none for a file that isn't any of the sheets, or is too large to read.
+pub data GivenFile { name: Text, bytes: Int, text: Text, sheet: Sheet? }
 
 // Takes files that were given together, and returns those that can't be used.
 pub fn take_files(edit chosen: Map<Sheet, GivenFile>, files: [GivenFile]) -> List<GivenFile> {

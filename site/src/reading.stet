@@ -55,6 +55,8 @@ fn hour_in(museum: Museum, row: Row, column: Str) -> Int {
 }
 
 fn add_readings(edit museum: Museum, readings: Str) {
+  claim if fits_its_rooms(old museum) { fits_its_rooms(museum) }
+
   var row = Sheet.readings.rows(readings)
   while row.next() { add_reading(edit museum, row) }
 }
@@ -83,6 +85,8 @@ fn add_reading(edit museum: Museum, row: Row) {
   // No room is split in two.
   claim if are_distinct(old museum.rooms) { are_distinct(museum.rooms) }
 
+  claim if fits_its_rooms(old museum) { fits_its_rooms(museum) }
+
   room = find_or_add_room(edit museum, row)
   if row.is_blank("humidity") { return }
   (hour, humidity) = (hour_in(museum, row, "time"), row.humidity("humidity"))
@@ -108,6 +112,7 @@ fn add_materials(edit museum: Museum, limits: Str) {
 
 fn add_stays(edit museum: Museum, shelves: Str) {
   claim if succeeds and old museum.objects.is_empty() { are_numbered_apart(museum.objects) }
+  claim if fits_its_rooms(old museum) { fits_its_rooms(museum) }
 
   // Each number's first spelling is kept by its key, as there are too many to compare in pairs.
   var row = Sheet.shelves.rows(shelves), spellings = Map<Text, Text>()
@@ -166,6 +171,7 @@ fn add_stay(edit museum: Museum, row: Row) {
 
   // No file makes the museum too large for a tab.
   claim if old museum.objects.size <= max_objects { museum.objects.size <= max_objects }
+  claim if fits_its_rooms(old museum) { fits_its_rooms(museum) }
 
   object = find_or_add_object(edit museum, row)
   room = find_or_add_room(edit museum, row)
@@ -264,12 +270,18 @@ spec fn are_numbered_apart(objects: [Object]) -> Bool {
 // A room that only the shelf histories mention has no sensor, so all its hours are silent.
 fn find_or_add_room(edit museum: Museum, row: Row) -> Size {
   claim if are_distinct(old museum.rooms) { are_distinct(museum.rooms) }
+  claim if fits_its_rooms(old museum) { fits_its_rooms(museum) }
 
   (name, building) = (row.name("room"), row.name("building"))
   museum.rooms.find_where(it => it.name == name and it.building == building) else {
     for other in museum.rooms {
       check_spelling(row, building, other.building)
       if other.building == building { check_spelling(row, name, other.name) }
+    }
+
+    most = max_rooms(museum.days)
+    if museum.rooms.size >= most {
+      fail row.problem("there are more than {most.with_commas()} rooms. Open them in parts.")
     }
 
     readings = List.filled<Humidity?>(museum.span().until, none)

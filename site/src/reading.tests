@@ -287,6 +287,28 @@ test "a collection that's too large for a tab is refused" {
     == "Shelf histories, line 10003: there are more than 10,000 objects. Open them in parts."
 }
 
+test "a room past the limit is refused, whichever file names it, and the limit goes by the days" {
+  (days, most, shown) = each((366, 10_000, "10,000"), (367, 5_000, "5,000"))
+  rooms = List.filled_by(most - 1, i => Room { name: "R{i}", building: "Main", readings: [] })
+  var museum = Museum { ..read(), days, rooms }
+  add_readings(edit museum, "{Sheet.readings.header}\n{one_reading}\n{one_reading}")
+  expect museum.rooms.size == most
+
+  message = "there are more than {shown} rooms. Open them in parts."
+  (readings, shelves) = (Sheet.readings.header, Sheet.shelves.header)
+  expect add_readings(edit museum, "{readings}\n2026-03-02,Main,Attic,50") fails Problem {
+    sheet: :readings,
+    line: 2,
+    message,
+  }
+
+  expect add_stays(edit museum, "{shelves}\nB1,Bowl,Wood,Main,Attic,,2026-03-01,") fails Problem {
+    sheet: :shelves,
+    line: 2,
+    message,
+  }
+}
+
 // Reads inspections for objects with these numbers, and returns each one's hours.
 fn inspected(rows: Str, numbers: [Str] = ["A1", "B2"]) -> List<List<Int>> {
   stays = numbers.map(number => "{number},Mask,Wood,Main,Hall,,2026-03-01,")

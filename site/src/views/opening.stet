@@ -3,7 +3,7 @@ import browser
 import icons { Icon }
 import uploads
 import widgets/dialog
-import ../choice { GivenFile, take_files }
+import ../choice { GivenFile, is_too_large, max_megabytes, take_files }
 import ../focus
 import ../inspections { Inspections }
 import ../museum { Museum }
@@ -28,8 +28,9 @@ action choose(files: List<File>) {
   @problems = []
   var given = List<GivenFile>()
   for file in files {
-    text = await Files.read_text(file) else ""
-    given.push(GivenFile { name: Files.name(file), sheet: identify(text), text })
+    bytes = Files.size(file)
+    text = if is_too_large(bytes) { "" } else { await Files.read_text(file) else "" }
+    given.push(GivenFile { name: Files.name(file), bytes, sheet: identify(text), text })
   }
 
   @problems = take_files(edit @chosen, given).map(file => why_refused(file))
@@ -38,6 +39,8 @@ action choose(files: List<File>) {
 fn why_refused(file: GivenFile) -> Text {
   if file.sheet is some(sheet) {
     "{sheet.title}: {file.name} is one of several files. Put their rows in one."
+  } else if is_too_large(file.bytes) {
+    "{file.name} is more than {max_megabytes} MB. Open it in parts."
   } else {
     "{file.name} isn't a UTF-8 CSV file with one of these four sets of columns."
   }
@@ -46,7 +49,7 @@ fn why_refused(file: GivenFile) -> Text {
 // Saved inspections become the fourth file, or opening the chosen files again would lose them.
 pub fn choose_saved(name: Str, text: Str) {
   if @are_own_open {
-    @chosen[:inspections] = GivenFile { name, text, sheet: :inspections }
+    @chosen[:inspections] = GivenFile { name, bytes: text.size, text, sheet: :inspections }
   }
 }
 
@@ -62,6 +65,11 @@ fn read_chosen() -> (Museum, Inspections) {
 }
 
 fn open_chosen() {
+  if is_too_large(@chosen.values().sum(file => file.bytes)) {
+    @problems = ["The files come to more than {max_megabytes} MB. Open them in parts."]
+    return
+  }
+
   (museum, inspections) = read_chosen() catch problem {
     @problems = [problem.sentence()]
     return
