@@ -2,6 +2,7 @@
 // Opens the largest collections twice in a row in one tab, and prints README.md's figures for time
 // and memory. Run it after `stet build`. Give it words to run only the collections that have them.
 import assert from "node:assert/strict"
+import { setTimeout as sleep } from "node:timers/promises"
 import { withTab } from "../test/lib/browser.mjs"
 import { limits, range, readings, shelves } from "../test/lib/sheets.mjs"
 
@@ -39,8 +40,26 @@ const collections = {
     () => collection(hour => hour % 2 === 0 ? 46 : 58),
     ["17,520 h", "0 h", "0 h", "17519", "840,912"],
   ],
+  "every second hour": [
+    () => collection(hour => hour % 2 === 0 ? 50 : null),
+    ["8,760 h", "0 h", "8,760 h", "0", "8,760"],
+  ],
+  "damp, safe and dry in turn": [
+    () => collection(hour => hour % 2 === 0 ? [65, 50, 40][hour / 2 % 3] : null),
+    ["2,920 h", "5,840 h", "8,760 h", "5839", "861,256"],
+  ],
   "the most rooms and readings": [mostRooms, ["1,593 h", "0 h", "15,927 h", "1592", "92,343"]],
 }
+
+// The browser's Find can have the ranking draw every row, with its ribbon. Returns how many it drew.
+async function find(tab) {
+  const key = { key: "f", code: "KeyF", windowsVirtualKeyCode: 70 }
+  await tab.send("Input.dispatchKeyEvent", { type: "keyDown", modifiers: 2, ...key })
+  await sleep(3000)
+  return tab.count(".inspection .ribbon")
+}
+
+const gigabytes = async tab => `${(await tab.memory() / 1e9).toFixed(2)} GB`
 
 async function timed(step) {
   const start = performance.now()
@@ -58,8 +77,9 @@ for (const [title, [write, figures]] of Object.entries(collections)) {
       const opening = await timed(async () => assert.deepEqual(await tab.open(files), []))
       assert.deepEqual(await tab.texts(".figures dt + dd"), figures)
       assert.equal((await tab.texts(".materials [aria-pressed]")).length, files[2].split("\n").length - 1)
-      console.log(`${title}: opened in ${opening}, and takes ${(await tab.memory() / 1e9).toFixed(2)} GB`)
+      console.log(`${title}: opened in ${opening}, and takes ${await gigabytes(tab)}`)
     }
     console.log(`${title}: marked in ${await timed(() => tab.click("Mark inspected"))}`)
+    console.log(`${title}: drew ${await find(tab)} rows for Find, and takes ${await gigabytes(tab)}`)
   })
 }

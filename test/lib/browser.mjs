@@ -57,6 +57,7 @@ function tabOf(send, folder) {
     it => [...document.querySelectorAll(it)].map(element => element.innerText.replace(/\s+/g, " ")),
     selector,
   )
+  const count = selector => run(it => document.querySelectorAll(it).length, selector)
 
   // Waits for a button whose text begins so, and clicks it.
   async function click(label) {
@@ -110,7 +111,7 @@ function tabOf(send, folder) {
     }, data, selector)
   }
 
-  return { send, texts, click, open, memory, picture }
+  return { send, texts, count, click, open, memory, picture }
 }
 
 // Runs `use` on a tab that's 1440 pixels wide, and then stops all that was started.

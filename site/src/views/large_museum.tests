@@ -1,5 +1,5 @@
 import random
-import test_tabs { open_tab }
+import test_tabs { BrowserTab, css, open_tab }
 import time
 import ../calendar { Calendar }
 import ./small_museum { open_sheets, ranking }
@@ -10,9 +10,8 @@ const dates = Calendar { first_day: time.Date { year: 2026, month: 1, day: 1 } }
 const two_years = 731 * 24
 const in_the_hall = "Main,Hall,A,2026-01-01,"
 
-// Returns the bytes that the page holds for this many objects, and the ranking's first row. They
-// all have the same stays, and `levels` has the Hall's reading for each hour.
-fn open_objects(objects: Size, levels: [Int?], stays: [Str]) -> (Int, Text) {
+// The objects all have the same stays, and `levels` has the Hall's reading for each hour.
+fn open_objects(objects: Size, levels: [Int?], stays: [Str]) -> BrowserTab {
   var readings = "time,building,room,humidity"
   for hour, level in levels {
     if level is some(percent) {
@@ -28,15 +27,21 @@ fn open_objects(objects: Size, levels: [Int?], stays: [Str]) -> (Int, Text) {
     "object,name,material,building,room,shelf,from,until\n{rows.join("\n")}",
     "material,low,high,swing\nWood,45,60,10",
   )
-  opened = (tab.memory(), ranking(tab)[0])
+  tab
+}
+
+// Returns the bytes that the page holds for this many objects, and the ranking's first row.
+fn measure(objects: Size, levels: [Int?], stays: [Str]) -> (Int, Text) {
+  tab = open_objects(objects, levels, stays)
+  measured = (tab.memory(), ranking(tab)[0])
   tab.close()
-  opened
+  measured
 }
 
 // A tab in Chromium is closed when it reaches 4 GB, and it holds two museums while one replaces the
 // other. Both counts are more than the ranking draws at once. This returns the first row.
 fn expect_to_fit(levels: [Int?], stays: [Str] = [in_the_hall]) -> Text {
-  ((many, row), (few, _)) = (open_objects(150, levels, stays), open_objects(50, levels, stays))
+  ((many, row), (few, _)) = (measure(150, levels, stays), measure(50, levels, stays))
   expect (many - few) / 100 * 10_000 < 1_500_000_000
   row
 }
@@ -78,4 +83,22 @@ test "they fit with any readings at all, even a swing in every hour" {
   }
 
   _ = expect_to_fit(levels)
+}
+
+// The browser's Find draws all 10,000 rows at once, so a ribbon has to stay small.
+test "a ribbon has at most a bar of each color in each thousandth, and they add up to its hours" {
+  set_time_limit(120s)
+  var rng = random.new(2)
+  kinds: List<Int?> = [65, 50, 40, none]
+  levels = [kinds[0]] + List.filled_by(two_years - 2, _ => kinds[rng.below(4)]) + [kinds[0]]
+  tab = open_objects(1, levels, [in_the_hall])
+  for i, verdict in ["damp", "within", "dry"] {
+    path = tab.attribute(css(".inspection .ribbon .{verdict}"), "d") else panic("it's a path")
+    bars = path.split('M').list()[1..].map(bar => {
+      ends = bar.replace(" 0V1H", "V").split('V').list()[..2].filter_map(hour => hour.to_int())
+      ends[1] - ends[0]
+    })
+
+    expect bars.size <= 1000 and bars.sum() == levels.count(level => level == kinds[i])
+  }
 }
