@@ -40,11 +40,17 @@ pub fn Measurements.new(room_count: Size) -> Measurements {
 pub fn Measurements.share(self, record: [Felt]) -> List<Felt> {
   claim result == record
 
-  record.map(felt => match felt {
-    :measured(room, humidity) => @rooms[room][humidity]
-    :silent(room) => @silences[room]
-    :traveling | :unplaced => felt
-  })
+  // This is made at its full size, since a list that grows keeps a quarter more to spare.
+  var shared = List.filled(record.size, Felt.unplaced)
+  for hour, felt in record {
+    shared[hour] = match felt {
+      :measured(room, humidity) => @rooms[room][humidity]
+      :silent(room) => @silences[room]
+      :traveling | :unplaced => felt
+    }
+  }
+
+  shared
 }
 
 // Returns what the object felt in each hour.

@@ -121,6 +121,7 @@ test "the ribbons, the hatching and the count of moves all follow the brush" {
   tab = open_small_museum()
   drag(tab, "#room-1 .plot", 55, 90)
   expect tab.count(css(".ribbon")) == 3 and tab.count(css(".ribbon[viewBox='48 0 48 1']")) == 3
+  expect tab.attribute(css(".record .ribbon .damp"), "d") == "M60 0V1H72V0ZM78 0V1H96V0Z"
   expect tab.texts(css(".figures .swing")) == ["Sudden swings 1 1 across a move"]
   expect tab.texts(css(".whereabouts div")) == ["Gallery", "Cellar"]
 
