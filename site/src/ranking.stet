@@ -53,9 +53,7 @@ pub fn Life.swings_in(self, period: Span) -> List<Swing> {
   claim result == @swings.filter(swing => touches(swing, period))
 
   var touching = List<Swing>()
-  for i, packed in @packed {
-    invariant touching == @swings[..i].filter(swing => touches(swing, period))
-
+  for packed in @packed {
     if first_hour(packed) < period.until and period.from <= last_hour(packed) {
       touching.push(unpack(packed, @record))
     }
