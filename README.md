@@ -8,8 +8,16 @@ It's written in Stet, whose pages are experimental, and it has only been tried i
 
     stet run --watch    # serves it, with Node 22.15 or later
     stet prove
-    stet test --scripts # the page tests and the scripts need Chromium
+    stet test           # the page tests need Chromium, and so do test/'s, with --scripts
     stet release        # writes the site to site/dist
+
+## Open questions
+
+1. **Are 250 MB of files, and 5,000 rooms over two years, enough?** More is refused. With 10,000
+   objects, twice either of them crashed the tab, though a small collection might have fitted.
+2. **Should a fraction of a second count when stays are compared?** It does, so a stay until
+   14:35:00.5 overlaps one from 14:35:00. Otherwise a stay until 14:00:00.5 and one from 14:00 would
+   both be accepted, and both have the 14:00 reading.
 
 ## The owner's answers
 
@@ -155,7 +163,8 @@ looked for just as it's written, so a number can begin with a `'` of its own.
   their very end.
 - Readings whose hours are too narrow to see are drawn as dots, at their heights, and the hatching
   of the silent hours runs on behind them. On a ribbon, so brief a spell is a mark of half its
-  height: the upper half if it's too damp, and the lower if it's too dry.
+  height: the upper half if it's too damp, and the lower if it's too dry. A lone silent hour is
+  always hatched on a chart, but may be too thin to see on a ribbon.
 - The shelf is at most three rows high, and scrolls. With more than 24 objects, those that are lit
   come first, and a brush that catches any scrolls it back to the top.
 - The date axes give the year if the records' first and last days are in different years.
@@ -168,15 +177,15 @@ values, once it's open. While other records replace them, it holds both.
 
 | Readings | Opening | Memory | A mark |
 |-|-|-|-|
-| Hourly and steady | 11 to 12 s | 0.9 GB | 0.5 s |
-| Daily and steady | 7 to 8 s | 0.9 GB | 0.4 s |
-| Hourly, with half of the objects in a room with no sensor | 9 to 10 s | 0.9 GB | 0.5 s |
-| Hourly, with two swings a day | 12 to 14 s | 1.0 GB | 1.0 s |
-| Hourly, with a swing every hour | 26 to 32 s | 1.7 GB | 6 s |
-| Every 11 hours, in 5,000 rooms (245 MB) | about 2 min | 2.1 to 2.5 GB | 1.2 s |
+| Hourly and steady | about 12 s | 0.7 GB | 0.5 s |
+| Daily and steady | about 6 s | 0.7 GB | 0.4 s |
+| Hourly, with half of the objects in a room with no sensor | 9 to 10 s | 0.7 GB | 0.5 s |
+| Hourly, with two swings a day | about 12 s | 0.8 GB | 1.0 s |
+| Hourly, with a swing every hour | 26 to 32 s | 1.5 GB | 7 s |
+| Every 11 hours, in 5,000 rooms (245 MB) | about 2 min | 1.9 to 2.3 GB | 1.0 s |
 
 Moves cost time. With hourly readings, 30 stays for each object took about 40 s to open, and 540 took
-8 minutes and up to 3 GB. The page doesn't respond while it's opening records.
+8 minutes. The page doesn't respond while it's opening records.
 
 ## What's proved
 
@@ -289,9 +298,8 @@ drawn, such as the record's sum of its points. No test checks the page's speed.
   awkward_museum.tests, in site/src/views), and read back their figures, tables and charts.
   one_mask.tests has the owner's cases of swings, and flood.tests, inspected.tests and
   searching.tests have those of scores, inspections and the search. minutes.tests has those of moves
-  that aren't on the hour.
-  reopening.tests has those of saved inspections. It and searching.tests also take random steps,
-  and compare the page with a model after each.
+  that aren't on the hour, and reopening.tests has those of saved inspections. It and searching.tests
+  also take random steps, and compare the page with a model after each.
 - test/sparse_readings.mjs looks at the pixels of the charts and the ribbons, for readings from hours
   to months apart. Nothing else checks the colors.
 - site/src/views/large_museum.tests measures the memory that an object takes, with each kind of hour

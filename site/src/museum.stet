@@ -6,7 +6,7 @@ import ./span { Span, hours_a_day }
 // Every object gets an entry for every hour, so a mistyped year must not stretch the records.
 pub const max_days = 731
 
-// Two years of this many take about a quarter of the heap that Chromium gives a tab.
+// Two years of this many take about a sixth of the heap that Chromium gives a tab.
 pub const max_objects = 10_000
 
 pub type DayCount = Int where 1 <= it <= max_days
