@@ -179,6 +179,10 @@ fn add_stay(edit museum: Museum, row: Row) {
   if not museum.objects[object].history.add(stay) {
     fail row.problem("{row.text("object")} would be in two places at once.")
   }
+
+  // This is the object and the stay that the first claim asks for, which saves a long search.
+  prove museum.objects[object].history.stays.has(stay)
+  prove stay == stay_in(Calendar { first_day: old museum.first_day }, row, stay.room)
 }
 
 fn stay_in(calendar: Calendar, row: Row, room: Size) -> Stay {
