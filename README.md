@@ -11,14 +11,6 @@ It's written in Stet, whose pages are experimental, and it has only been tried i
     stet test           # the page tests need Chromium, and so do test/'s, with --scripts
     stet release        # writes the site to site/dist
 
-## Open questions
-
-1. **Are 250 MB of files, and 5,000 rooms over two years, enough?** More is refused. With 10,000
-   objects, twice either of them crashed the tab, though a small collection might have fitted.
-2. **Should a fraction of a second count when stays are compared?** It does, so a stay until
-   14:35:00.5 overlaps one from 14:35:00. Otherwise a stay until 14:00:00.5 and one from 14:00 would
-   both be accepted, and both have the 14:00 reading.
-
 ## The owner's answers
 
 The spec leaves these open, and the owner has settled them. "The rules" has the details.
@@ -80,7 +72,9 @@ clock that doesn't change in summer.
 The files may come to 250 MB in all, and may name 5,000 rooms, or 10,000 if the records cover at
 most 366 days. More than that is refused with a message, since it could crash the tab.
 
-The records run in whole days, from that of the first reading to that of the last. Humidity is
+The records run in whole days, from that of the earliest row of readings to that of the latest, even
+if that row's humidity is blank. `Wood` and `wood` are two materials. An inspection may have any
+date, however far off. Humidity is
 rounded to a tenth of a percent. Other columns are ignored, and so are extra spaces and the way that
 an accent was typed. A room, a building or an accession number that's spelled with two sets of
 capitals is refused. A row that's repeated exactly counts once, but two different rows for one
@@ -123,7 +117,7 @@ looked for just as it's written, so a number can begin with a `'` of its own.
 - Then, where a swing goes the same way as the one just before it, and starts at most 24 hours after
   that one ends, the two are a single swing, from the first's start to the second's end. Longer
   chains join too. These 24 hours go by the clock, measured or not, so a long silence never joins
-  two swings.
+  two swings. A pause can leave the rest of a rise out of its swing.
 - A swing is "across a move" if the shelf history puts the object in more than one room between the
   swing's first hour and its last, measured there or not. Another shelf in the same room isn't a
   move. Otherwise it's "across a gap" if any of its hours is unknown. The diary names no room for
@@ -168,6 +162,16 @@ looked for just as it's written, so a number can begin with a `'` of its own.
 - The shelf is at most three rows high, and scrolls. With more than 24 objects, those that are lit
   come first, and a brush that catches any scrolls it back to the top.
 - The date axes give the year if the records' first and last days are in different years.
+
+## Known limits
+
+- The ranking cuts off the figure under "Outside" from 10,000 hours up.
+- The ranking stays scrolled under a new brush.
+- A reload doesn't ask about unsaved marks.
+- The saved list doesn't give the weights that its points came from.
+- The release needs a plain web server, at the top of a site.
+- Clicks can take seconds when many rooms are read every second hour.
+- An invisible mark inside an accession number makes a second object.
 
 ## Time and memory
 
