@@ -8,7 +8,7 @@
 // Sword  Attic to 48, nowhere, and Vault from 50. It has a swing of each cause, and it's neither
 //        the first object nor of the first material.
 import test_tabs { BrowserTab, css, open_tab }
-import ./small_museum { brushed, drawn_at, open_sheets, point_at_hour, ranking }
+import ./helpers/page { brushed, drawn_at, open_sheets, point_at_hour, ranking }
 
 with test_tabs
 

@@ -1,5 +1,6 @@
 import test_tabs { BrowserTab, css, open_tab }
-import ./small_museum { brushed, drag, open_files, open_small_museum, point_at_hour, ranking }
+import ./helpers/page { brushed, drag, point_at_hour, ranking }
+import ./helpers/small_museum { open_files, open_small_museum }
 
 with test_tabs
 

@@ -1,5 +1,6 @@
 import test_tabs { BrowserTab, css, open_tab }
-import ./small_museum { brushed, drag, open_sheets, open_small_museum, point_at_hour }
+import ./helpers/page { brushed, drag, open_sheets, point_at_hour }
+import ./helpers/small_museum { open_small_museum }
 
 with test_tabs
 

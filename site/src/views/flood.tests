@@ -1,62 +1,10 @@
-// The owner's cases of scores. The flood covers 2 to 11 March 2026, and everything is Wood.
-//
-// Drum  Always in the Hall, which reads 60.1%.
-// Mask  Always in the Cellar, which reads 95% on 4, 5 and 6 March, and 58% on the other days.
-import csv
-import test_tabs { BrowserTab, css, open_tab }
+// The owner's cases of scores.
+import test_tabs { css, open_tab }
 import ../sheets { Sheet }
-import ./small_museum { drag, open_sheets, ranking }
+import ./helpers/flood { flood_readings, flood_shelves, limits, open_day, open_flood }
+import ./helpers/page { drag, listed_inspections, open_sheets, points, ranking, saved_list }
 
 with test_tabs
-
-pub const limits = "material,low,high,swing\nWood,45,60,10"
-
-// `levels` has each reading, and for how many hours it holds.
-fn readings_of(room: Str, levels: [(Str, Size)]) -> Text {
-  var rows = ""
-  for hour, level in levels.flat_map(((level, hours)) => List.filled(hours, level)) {
-    time = "2026-03-{(2 + hour / 24).zero_pad(2)} {(hour % 24).zero_pad(2)}:00"
-    rows.add("\n{time},Main,{room},{level}")
-  }
-
-  rows
-}
-
-pub fn flood_readings() -> Text {
-  hall = readings_of("Hall", [("60.1", 240)])
-  cellar = readings_of("Cellar", [("58", 48), ("95", 72), ("58", 120)])
-  "{Sheet.readings.header}{hall}{cellar}"
-}
-
-pub const flood_shelves = """
-  object,name,material,building,room,shelf,from,until
-  3-4,Drum,Wood,Main,Hall,A,2026-03-01,
-  1895.10,Mask,Wood,Main,Cellar,B,2026-03-01,
-  """
-
-fn inspections_of(number: Str, times: [Str]) -> Text? {
-  if times.is_empty() { return none }
-  "{Sheet.inspections.header}\n{times.map(time => "{number},{time}").join("\n")}"
-}
-
-// `inspected` has the times of the mask's inspections.
-pub fn open_flood(inspected: [Str] = []) -> BrowserTab {
-  tab = open_tab("/")
-  inspections = inspections_of("1895.10", inspected)
-  open_sheets(tab, flood_readings(), flood_shelves, limits, inspections: inspections)
-  tab
-}
-
-// Opens one day of the Hall, with the drum alone.
-pub fn open_day(levels: [(Str, Size)], inspected: [Str] = []) -> BrowserTab {
-  tab = open_tab("/")
-  readings = "{Sheet.readings.header}{readings_of("Hall", levels)}"
-  shelves = flood_shelves.lines()[..2].join("\n")
-  open_sheets(tab, readings, shelves, limits, inspections: inspections_of("3-4", inspected))
-  tab
-}
-
-pub fn points(tab: BrowserTab) -> Text { tab.texts(css(".points dt + dd"))[0] }
 
 test "a three-day flood outranks ten days just past the limit" {
   tab = open_flood()
@@ -73,14 +21,6 @@ test "a steady day scores by how far it's past a limit" {
 test "a swing scores by how far it's past the swing limit" {
   expect points(open_day([("45", 12), ("60", 12)])) == "48"
   expect points(open_day([("45", 12), ("60.1", 12)])) == "120"
-}
-
-// Each row has a name, the last inspection, the points cleared, the hours within, outside and
-// unknown, the swings and the points.
-pub fn saved_list(tab: BrowserTab) -> List<Text> {
-  tab.click("Save")
-  saved = tab.downloads().last() else panic("it was just saved")
-  csv.rows(saved.text(), ',')[1..].map(row => ([row[1]] + row[9..]).join("|"))
 }
 
 const saved_drum = "Drum||0|0|240|0|0|480"
@@ -117,8 +57,6 @@ test "an inspection clears the points of unknown hours, which stay unknown" {
   expect saved_list(open_day(levels, inspected: ["2026-03-02 12:00"]))
     == ["Drum|2026-03-02 12:00|2|10|10|4|1|70"]
 }
-
-pub fn listed_inspections(tab: BrowserTab) -> List<Text> { tab.texts(css(".inspected li")) }
 
 test "an inspected object's row and record say when, and its diary still has everything" {
   tab = open_flood(inspected: ["2026-03-06"])

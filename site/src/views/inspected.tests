@@ -1,18 +1,12 @@
-import test_tabs { BrowserTab, css, open_tab }
+import test_tabs { css, open_tab }
 import ../sheets { Sheet }
-import ./flood {
-  flood_readings, flood_shelves, limits, listed_inspections, open_day, open_flood, points,
-}
-import ./small_museum { drag, open_sheets, ranking }
+import ./helpers/flood { flood_readings, flood_shelves, limits, open_day, open_flood }
+import ./helpers/page { drag, has_unsaved, listed_inspections, open_sheets, points, ranking }
 
 with test_tabs
 
 const time_field = "Time of the inspection"
 const question = "Lose your unsaved changes?"
-
-pub fn has_unsaved(tab: BrowserTab) -> Bool {
-  tab.texts(css(".unsaved .badge")) == ["Unsaved changes"]
-}
 
 test "a marked object falls in the ranking and stays open, until the mark is removed" {
   tab = open_flood()

@@ -1,6 +1,7 @@
 import csv
 import test_tabs { BrowserTab, css, open_tab }
-import ./small_museum { drag, open_files, open_small_museum, ranking, shelves }
+import ./helpers/page { drag, ranking }
+import ./helpers/small_museum { open_files, open_small_museum, shelves }
 
 with test_tabs
 

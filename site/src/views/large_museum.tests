@@ -2,7 +2,7 @@ import random
 import test_tabs { BrowserTab, css, open_tab }
 import time
 import ../calendar { Calendar }
-import ./small_museum { open_sheets, ranking }
+import ./helpers/page { open_sheets, ranking }
 
 with test_tabs
 

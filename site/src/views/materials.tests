@@ -1,5 +1,6 @@
 import test_tabs { css, open_tab }
-import ./small_museum { drawn_at, open_files, open_small_museum, ranking }
+import ./helpers/page { drawn_at, ranking }
+import ./helpers/small_museum { open_files, open_small_museum }
 
 with test_tabs
 

@@ -3,8 +3,8 @@
 import csv
 import test_tabs { BrowserTab, css, open_tab }
 import ../sheets { Sheet }
-import ./flood { limits }
-import ./small_museum { open_sheets, ranking }
+import ./helpers/flood { limits }
+import ./helpers/page { open_sheets, ranking }
 
 with test_tabs
 

@@ -1,6 +1,7 @@
 import test_tabs { BrowserTab, css, open_tab }
 import ../sheets { Sheet }
-import ./small_museum { open_files, open_sheets, open_small_museum }
+import ./helpers/page { open_sheets }
+import ./helpers/small_museum { open_files, open_small_museum }
 
 with test_tabs
 

@@ -1,7 +1,7 @@
 // Cases that follow one wooden mask and the Hall's readings, from 2 March 2026.
 import test_tabs { BrowserTab, css, open_tab }
 import ../sheets { Sheet }
-import ./small_museum { open_sheets, ranking }
+import ./helpers/page { open_sheets, ranking }
 
 with test_tabs
 

@@ -1,6 +1,7 @@
 import test_tabs { css, open_tab, role }
 import ../sample { sample_museum }
-import ./small_museum { drawn_at, open_files, open_sheets, open_small_museum, shelves }
+import ./helpers/page { drawn_at, open_sheets }
+import ./helpers/small_museum { open_files, open_small_museum, shelves }
 
 with test_tabs
 

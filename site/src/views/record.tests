@@ -1,6 +1,7 @@
 import test_tabs { BrowserTab, css, open_tab }
 import ../sheets { Sheet }
-import ./small_museum { drawn_at, open_files, open_sheets, open_small_museum, point_at_hour }
+import ./helpers/page { drawn_at, open_sheets, point_at_hour }
+import ./helpers/small_museum { open_files, open_small_museum }
 
 with test_tabs
 

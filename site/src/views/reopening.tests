@@ -5,9 +5,8 @@ import test_tabs { BrowserTab, css, open_tab }
 import ../sample { sample_inspections, sample_museum }
 import ../sheets { Sheet }
 import ../writing { write_sheet }
-import ./flood { limits, listed_inspections, points }
-import ./inspected { has_unsaved }
-import ./small_museum { open_sheets }
+import ./helpers/flood { limits }
+import ./helpers/page { has_unsaved, listed_inspections, open_sheets, points }
 
 with test_tabs
 

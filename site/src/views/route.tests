@@ -1,5 +1,5 @@
 import test_tabs { css }
-import ./small_museum { open_small_museum }
+import ./helpers/small_museum { open_small_museum }
 
 test "the rooms' charts outline where the picked object was" with test_tabs {
   tab = open_small_museum()

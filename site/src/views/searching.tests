@@ -1,7 +1,8 @@
 import random
 import test_tabs { BrowserTab, css, open_tab }
-import ./flood { open_flood, points, saved_list }
-import ./small_museum { drag, open_files, open_small_museum, ranking }
+import ./helpers/flood { open_flood }
+import ./helpers/page { drag, points, ranking, saved_list }
+import ./helpers/small_museum { open_files, open_small_museum }
 
 with test_tabs
 

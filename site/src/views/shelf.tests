@@ -1,6 +1,7 @@
 import test_tabs { BrowserTab, css, open_tab }
-import ./flood { flood_readings, flood_shelves, limits }
-import ./small_museum { drag, open_sheets, open_small_museum, ranking }
+import ./helpers/flood { flood_readings, flood_shelves, limits }
+import ./helpers/page { drag, open_sheets, ranking }
+import ./helpers/small_museum { open_small_museum }
 
 with test_tabs
 

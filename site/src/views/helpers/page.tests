@@ -1,0 +1,68 @@
+// Works the page's controls, and reads back what it shows.
+import csv
+import test_tabs { BrowserTab, css }
+
+pub fn open_sheets(
+  tab: BrowserTab,
+  room_readings: Str,
+  shelf_histories: Str,
+  limits: Str,
+  inspections: Str? = none,
+) {
+  tab.add_file("a.csv", "text/csv", limits.bytes)
+  tab.add_file("b.csv", "text/csv", room_readings.bytes)
+  tab.add_file("c.csv", "text/csv", shelf_histories.bytes)
+  tab.click("Open records")
+  tab.drop_files(css(".drop-zone"), ["a.csv", "b.csv", "c.csv"])
+  if inspections is some(text) {
+    tab.add_file("d.csv", "text/csv", text.bytes)
+    tab.drop_files(css(".drop-zone"), ["d.csv"])
+  }
+
+  tab.click("Open these")
+}
+
+// Points at the middle of an hour, on a chart that has `hours` of them.
+pub fn point_at_hour(tab: BrowserTab, selector: Str, hour: Int, hours: Int = 240) {
+  width = tab.bounding_box(css(selector)).width
+  tab.point_at(css(selector), (F64(hour) + 0.5) / F64(hours) * width, 10.0)
+}
+
+pub fn drag(tab: BrowserTab, selector: Str, from: Int, to: Int) {
+  point_at_hour(tab, selector, from)
+  tab.pointer_down()
+  point_at_hour(tab, selector, to)
+  tab.pointer_up()
+}
+
+pub fn brushed(tab: BrowserTab) -> Text { tab.texts(css(".brush-bar p"))[0] }
+
+// Each row has a place, a name, the hours outside and unknown, the swings and the points.
+pub fn ranking(tab: BrowserTab) -> List<Text> { tab.texts(css(".inspection tr:has(.ribbon)")) }
+
+pub fn points(tab: BrowserTab) -> Text { tab.texts(css(".points dt + dd"))[0] }
+
+pub fn listed_inspections(tab: BrowserTab) -> List<Text> { tab.texts(css(".inspected li")) }
+
+pub fn has_unsaved(tab: BrowserTab) -> Bool {
+  tab.texts(css(".unsaved .badge")) == ["Unsaved changes"]
+}
+
+// Each row has a name, the last inspection, the points cleared, the hours within, outside and
+// unknown, the swings and the points.
+pub fn saved_list(tab: BrowserTab) -> List<Text> {
+  tab.click("Save")
+  saved = tab.downloads().last() else panic("it was just saved")
+  csv.rows(saved.text(), ',')[1..].map(row => ([row[1]] + row[9..]).join("|"))
+}
+
+// Reads back the humidity at which a chart's path is drawn in each of these hours.
+pub fn drawn_at(tab: BrowserTab, selector: Str, hours: [Int]) -> List<Int?> {
+  path = tab.attribute(css(selector), "d") else panic("it's a path")
+  hours.map(hour => {
+    step = try path.split('-').list().first_where(part => ends_hour(part, hour))
+    step.cut('H').0.to_int()
+  })
+}
+
+fn ends_hour(step: Str, hour: Int) -> Bool { "{step.replace("M", "V")}V".contains("H{hour + 1}V") }

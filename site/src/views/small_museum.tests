@@ -1,98 +1,0 @@
-// A museum that's small enough to work out by hand. Its 240 hours begin on Monday 2 March 2026.
-//
-// Gallery  50%, but 42% in hours 192 to 216.
-// Cellar   58%, but 66% in hours 48 to 96, and silent in hours 72 to 78.
-// Shed     30%, and in another building.
-//
-// Key      Shed throughout.
-// Mask     Gallery to 60, Cellar to 120, a trip, Shed from 130 to 140, a trip, Gallery from 144.
-// Boat     Nowhere until 24, and then Cellar.
-// Sword    Gallery to 48, and then Shed, with no time allowed for the trip.
-import test_tabs { BrowserTab, css, open_tab }
-
-pub const shelves = """
-  object,name,material,building,room,shelf,from,until
-  K1,Key,Iron,Depot,Shed,S1,2026-01-01,
-  M1,Mask,Wood,Main,Cellar,C1,2026-03-04 12:00,2026-03-07
-  M1,Mask,Wood,Main,Gallery,G1,2026-03-01,2026-03-04 12:00
-  M1,Mask,Wood,Depot,Shed,S2,2026-03-07 10:00,2026-03-07 20:00
-  M1,Mask,Wood,Main,Gallery,G2,2026-03-08,
-  B1,Boat,Wood,Main,Cellar,C2,2026-03-03,
-  S1,Sword,Iron,Main,Gallery,G3,2026-03-02,2026-03-04
-  S1,Sword,Iron,Depot,Shed,,2026-03-04,
-  """
-
-fn readings() -> Text {
-  var text = "time,building,room,humidity\n"
-  for hour in 0..240 {
-    time = "2026-03-{(2 + hour / 24).zero_pad(2)} {(hour % 24).zero_pad(2)}:00"
-    text.add("{time},Main,Gallery,{if 192 <= hour < 216 { 42 } else { 50 }}\n")
-    if hour < 72 or hour >= 78 {
-      text.add("{time},Main,Cellar,{if 48 <= hour < 96 { 66 } else { 58 }}\n")
-    }
-
-    text.add("{time},Depot,Shed,30\n")
-  }
-
-  text
-}
-
-pub fn open_files(tab: BrowserTab, shelf_histories: Str = shelves, inspections: Str? = none) {
-  limits = "material,low,high,swing\nWood,45,60,10\nIron,20,40,15"
-  open_sheets(tab, readings(), shelf_histories, limits, inspections: inspections)
-}
-
-pub fn open_sheets(
-  tab: BrowserTab,
-  room_readings: Str,
-  shelf_histories: Str,
-  limits: Str,
-  inspections: Str? = none,
-) {
-  tab.add_file("a.csv", "text/csv", limits.bytes)
-  tab.add_file("b.csv", "text/csv", room_readings.bytes)
-  tab.add_file("c.csv", "text/csv", shelf_histories.bytes)
-  tab.click("Open records")
-  tab.drop_files(css(".drop-zone"), ["a.csv", "b.csv", "c.csv"])
-  if inspections is some(text) {
-    tab.add_file("d.csv", "text/csv", text.bytes)
-    tab.drop_files(css(".drop-zone"), ["d.csv"])
-  }
-
-  tab.click("Open these")
-}
-
-pub fn open_small_museum() -> BrowserTab {
-  tab = open_tab("/")
-  open_files(tab)
-  tab
-}
-
-// Reads back the humidity at which a chart's path is drawn in each of these hours.
-pub fn drawn_at(tab: BrowserTab, selector: Str, hours: [Int]) -> List<Int?> {
-  path = tab.attribute(css(selector), "d") else panic("it's a path")
-  hours.map(hour => {
-    step = try path.split('-').list().first_where(part => ends_hour(part, hour))
-    step.cut('H').0.to_int()
-  })
-}
-
-fn ends_hour(step: Str, hour: Int) -> Bool { "{step.replace("M", "V")}V".contains("H{hour + 1}V") }
-
-// Each row has a place, a name, the hours outside and unknown, the swings and the points.
-pub fn ranking(tab: BrowserTab) -> List<Text> { tab.texts(css(".inspection tr:has(.ribbon)")) }
-
-// Points at the middle of an hour, on a chart that has `hours` of them.
-pub fn point_at_hour(tab: BrowserTab, selector: Str, hour: Int, hours: Int = 240) {
-  width = tab.bounding_box(css(selector)).width
-  tab.point_at(css(selector), (F64(hour) + 0.5) / F64(hours) * width, 10.0)
-}
-
-pub fn drag(tab: BrowserTab, selector: Str, from: Int, to: Int) {
-  point_at_hour(tab, selector, from)
-  tab.pointer_down()
-  point_at_hour(tab, selector, to)
-  tab.pointer_up()
-}
-
-pub fn brushed(tab: BrowserTab) -> Text { tab.texts(css(".brush-bar p"))[0] }
