@@ -8,6 +8,7 @@
 // Sword  Attic to 48, nowhere, and Vault from 50. It has a swing of each cause, and it's neither
 //        the first object nor of the first material.
 import test_tabs { BrowserTab, css, open_tab }
+import ./helpers/files { held, hourly_readings }
 import ./helpers/page { brushed, drawn_at, open_sheets, point_at_hour, ranking }
 
 with test_tabs
@@ -21,21 +22,11 @@ const shelves = """
 
 const limits = "material,low,high,swing\nWood,10,60,10\nPaper,35,58,10\nIron,20,40,15"
 
-table attic(hour: Int) -> Str {
-  0..=9   => "30"
-  10      => "42"
-  11      => "50"
-  12..=18 => "46"
-  19      => ""
-  else    => "25"
-}
-
 fn open_awkward_museum() -> BrowserTab {
-  var readings = "time,building,room,humidity\n"
-  for hour in 0..72 {
-    time = "2026-03-0{2 + hour / 24} {(hour % 24).zero_pad(2)}:00"
-    readings.add("{time},Main,Attic,{attic(hour)}\n{time},Main,Vault,5\n")
-  }
+  readings = hourly_readings([
+    ("Main,Attic", held([("30", 10), ("42", 1), ("50", 1), ("46", 7), ("", 1), ("25", 52)])),
+    ("Main,Vault", held([("5", 72)])),
+  ])
 
   tab = open_tab("/")
   open_sheets(tab, readings, shelves, limits)

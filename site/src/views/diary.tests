@@ -1,4 +1,5 @@
 import test_tabs { BrowserTab, css, open_tab }
+import ./helpers/files { wood_limits }
 import ./helpers/page { brushed, drag, open_sheets, point_at_hour }
 import ./helpers/small_museum { open_small_museum }
 
@@ -69,7 +70,7 @@ test "spells a year apart, or in rooms that share a name, don't read the same" {
     M1,Mask,Wood,Depot,Store,A,2026-10-13,
     """
   tab = open_tab("/")
-  open_sheets(tab, readings, shelves, "material,low,high,swing\nWood,45,60,10")
+  open_sheets(tab, readings, shelves, wood_limits)
   expect read_chapter(tab, "Spells (3)") == [
     "Too damp, up to 80% Store (Main) 12 Oct 2025 00:00 1",
     "Too damp, up to 80% Store (Main) 12 Oct 2026 00:00 1",

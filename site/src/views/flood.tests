@@ -1,7 +1,8 @@
 // The owner's cases of scores.
 import test_tabs { css, open_tab }
 import ../sheets { Sheet }
-import ./helpers/flood { flood_readings, flood_shelves, limits, open_day, open_flood }
+import ./helpers/files { wood_limits }
+import ./helpers/flood { flood_readings, flood_shelves, open_day, open_flood }
 import ./helpers/page { drag, listed_inspections, open_sheets, points, ranking, saved_list }
 
 with test_tabs
@@ -52,7 +53,7 @@ test "a brush has the points that are left and cleared in its own days, and stil
 }
 
 test "an inspection clears the points of unknown hours, which stay unknown" {
-  levels: List<(Str, Size)> = [("50", 10), ("", 4), ("65", 10)]
+  levels: List<(Str?, Size)> = [("50", 10), ("", 4), ("65", 10)]
   expect saved_list(open_day(levels)) == ["Drum||0|10|10|4|1|72"]
   expect saved_list(open_day(levels, inspected: ["2026-03-02 12:00"]))
     == ["Drum|2026-03-02 12:00|2|10|10|4|1|70"]
@@ -92,6 +93,6 @@ test "inspections with a header alone open, and so do shelf histories that note 
   rows = flood_shelves.lines()
   shelves = "{rows[0]},inspected\n{rows[1]},2031-01-01\n{rows[2]},soon"
   tab = open_tab("/")
-  open_sheets(tab, flood_readings(), shelves, limits, inspections: Sheet.inspections.header)
+  open_sheets(tab, flood_readings(), shelves, wood_limits, inspections: Sheet.inspections.header)
   expect ranking(tab) == ["1 Mask 1895.10 72 h 0 h 2 1,584", "2 Drum 3-4 240 h 0 h 0 480"]
 }

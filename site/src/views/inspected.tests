@@ -1,6 +1,7 @@
 import test_tabs { css, open_tab }
 import ../sheets { Sheet }
-import ./helpers/flood { flood_readings, flood_shelves, limits, open_day, open_flood }
+import ./helpers/files { wood_limits }
+import ./helpers/flood { flood_readings, flood_shelves, open_day, open_flood }
 import ./helpers/page { drag, has_unsaved, listed_inspections, open_sheets, points, ranking }
 
 with test_tabs
@@ -25,7 +26,7 @@ test "a marked object falls in the ranking and stays open, until the mark is rem
 test "the time that's offered follows the last reading, and not the last blank or the brush" {
   tab = open_day([("50", 10), ("", 14)])
   expect tab.value(time_field) == "2026-03-02 10:00"
-  open_sheets(tab, flood_readings(), flood_shelves, limits)
+  open_sheets(tab, flood_readings(), flood_shelves, wood_limits)
   drag(tab, "#room-0 .plot", 55, 90)
   expect tab.value(time_field) == "2026-03-12 00:00"
 }
@@ -33,7 +34,7 @@ test "the time that's offered follows the last reading, and not the last blank o
 test "no time is offered if nothing was measured, or no date comes after the last reading" {
   tab = open_tab("/")
   for row in ["2026-03-02,Main,Hall,", "9999-12-31 23:00,Main,Hall,50"] {
-    open_sheets(tab, "{Sheet.readings.header}\n{row}", flood_shelves, limits)
+    open_sheets(tab, "{Sheet.readings.header}\n{row}", flood_shelves, wood_limits)
     expect tab.is_visible("Your records") and tab.value(time_field) == ""
   }
 }
@@ -98,7 +99,13 @@ test "the sample starts afresh with its own inspections" {
 test "files that are refused ask nothing and lose nothing, and saved changes aren't asked about" {
   tab = open_flood()
   tab.click("Mark inspected")
-  open_sheets(tab, flood_readings(), flood_shelves, limits, inspections: "object,inspected\n3-4,")
+  open_sheets(
+    tab,
+    flood_readings(),
+    flood_shelves,
+    wood_limits,
+    inspections: "object,inspected\n3-4,",
+  )
   expect tab.has_text(css(".alert"), "Inspections, line 2") and not tab.is_visible(question)
   tab.click("Cancel")
   expect points(tab) == "0" and has_unsaved(tab)
@@ -112,7 +119,7 @@ test "all the inspections are saved whatever is brushed or searched for, and ope
   (drum, mask) = each(("3-4", "1895.10"), ("=1+1", "'7, a"))
   shelves = flood_shelves.replace("3-4", drum).replace("1895.10", "\"{mask}\"")
   tab = open_tab("/")
-  open_sheets(tab, flood_readings(), shelves, limits)
+  open_sheets(tab, flood_readings(), shelves, wood_limits)
   for name in ["Mask", "Drum"] {
     tab.click(name)
     tab.click("Mark inspected")
@@ -124,7 +131,7 @@ test "all the inspections are saved whatever is brushed or searched for, and ope
   saved = tab.downloads()[0].text()
   tab.reload()
   expect tab.is_visible("Made-up records")
-  open_sheets(tab, flood_readings(), shelves, limits, inspections: saved)
+  open_sheets(tab, flood_readings(), shelves, wood_limits, inspections: saved)
   expect ranking(tab) == [
     "1 Drum {drum} Inspected 12 Mar 2026 240 h 0 h 0 0",
     "1 Mask {mask} Inspected 12 Mar 2026 72 h 0 h 2 0",

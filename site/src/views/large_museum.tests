@@ -1,32 +1,22 @@
 import random
 import test_tabs { BrowserTab, css, open_tab }
 import time
-import ../calendar { Calendar }
+import ./helpers/files { file_of, hourly_readings, wood_limits }
 import ./helpers/page { open_sheets, ranking }
 
 with test_tabs
 
-const dates = Calendar { first_day: time.Date { year: 2026, month: 1, day: 1 } }
+const new_year = time.Date { year: 2026, month: 1, day: 1 }
 const two_years = 731 * 24
 const in_the_hall = "Main,Hall,A,2026-01-01,"
 
 // The objects all have the same stays, and `levels` has the Hall's reading for each hour.
 fn open_objects(objects: Size, levels: [Int?], stays: [Str]) -> BrowserTab {
-  var readings = "time,building,room,humidity"
-  for hour, level in levels {
-    if level is some(percent) {
-      readings.add("\n{dates.timestamp(hour)},Main,Hall,{percent}")
-    }
-  }
-
+  hall = levels.map(level => level.map(percent => "{percent}"))
+  readings = hourly_readings([("Main,Hall", hall)], first_day: new_year)
   rows = List.filled_by(objects, i => stays.map(stay => "N{i},Pot,Wood,{stay}").join("\n"))
   tab = open_tab("/")
-  open_sheets(
-    tab,
-    readings,
-    "object,name,material,building,room,shelf,from,until\n{rows.join("\n")}",
-    "material,low,high,swing\nWood,45,60,10",
-  )
+  open_sheets(tab, readings, file_of(:shelves, rows), wood_limits)
   tab
 }
 

@@ -1,33 +1,11 @@
 // The owner's cases of moves that aren't on the hour. They follow one wooden mask through 2 March
 // 2026, when the Hall always reads 50% and the Cellar 65%.
 import csv
-import test_tabs { BrowserTab, css, open_tab }
-import ../sheets { Sheet }
-import ./helpers/flood { limits }
-import ./helpers/page { open_sheets, ranking }
+import test_tabs { BrowserTab, css }
+import ./helpers/one_mask { cellar, hall, loft, open_mask, stay, visit }
+import ./helpers/page { ranking }
 
 with test_tabs
-
-const hall = "Main,Hall,B2"
-const cellar = "Main,Cellar,4"
-const loft = "Depot,Loft,C9"
-
-fn stay(place: Str, from: Str, until: Str = "") -> Text {
-  "{place},2026-03-02 {from},{if until.is_empty() { "" } else { "2026-03-02 {until}" }}"
-}
-
-fn open_mask(stays: [Text]) -> BrowserTab {
-  var readings = Text(Sheet.readings.header)
-  for hour in 0..24 {
-    time = "2026-03-02 {hour.zero_pad(2)}:00"
-    readings.add("\n{time},Main,Hall,50\n{time},Main,Cellar,65")
-  }
-
-  shelves = "{Sheet.shelves.header}\n{stays.map(it => "M1,Mask,Wood,{it}").join("\n")}"
-  tab = open_tab("/")
-  open_sheets(tab, readings, shelves, limits)
-  tab
-}
 
 // The hours within, outside and unknown, the swings and the points.
 fn figures(tab: BrowserTab) -> Text {
@@ -81,10 +59,6 @@ test "a move on the hour counts as that hour" {
 test "the whole hours between two stays are unknown" {
   tab = open_mask([stay(hall, "00:00", until: "09:10"), stay(cellar, "11:45")])
   expect figures(tab) == "10 h 12 h 2 h 1 74"
-}
-
-fn visit(place: Str, from: Str, until: Str) -> List<Text> {
-  [stay(hall, "00:00", until: from), stay(place, from, until: until), stay(hall, until)]
 }
 
 test "twenty minutes that include a reading get that hour" {

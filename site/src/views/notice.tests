@@ -1,5 +1,5 @@
 import test_tabs { BrowserTab, css, open_tab }
-import ../sheets { Sheet }
+import ./helpers/files { file_of, wood_limits }
 import ./helpers/page { open_sheets }
 import ./helpers/small_museum { open_files, open_small_museum }
 
@@ -7,12 +7,10 @@ with test_tabs
 
 fn named_rooms(tab: BrowserTab) -> List<Text> { tab.texts(css(".notice > ul li")) }
 
-fn shelves_of(stays: [Text]) -> Text { "{Sheet.shelves.header}\n{stays.join("\n")}" }
-
 test "a misspelled room is named with its objects, whatever is chosen, until other records open" {
   tab = open_small_museum()
   expect tab.count(css(".notice")) == 0
-  open_files(tab, shelves_of([
+  open_files(tab, file_of(:shelves, [
     "M1,Mask,Wood,Main,Galery,G1,2026-03-01,2026-03-10",
     "M1,Mask,Wood,Main,Galery,G2,2026-03-10,",
     "B1,Boat,Wood,Main,Galery,G3,2026-03-11 23:00,",
@@ -35,19 +33,19 @@ test "a room whose readings are all blank is named, but not an empty one or one 
   tab = open_tab("/")
   open_sheets(
     tab,
-    "{Sheet.readings.header}\n{readings.join("\n")}",
-    shelves_of([
+    file_of(:readings, readings),
+    file_of(:shelves, [
       "M1,Mask,Wood,Main,Hall,,2026-03-01,",
       "B1,Boat,Wood,Main,Vault,,2026-03-02 12:00,",
     ]),
-    "{Sheet.limits.header}\nWood,45,60,10",
+    wood_limits,
   )
   expect named_rooms(tab) == ["Hall (Main) held 1 object"]
 }
 
 test "a room is named for a stay with no hours, if that counts as within the records' days" {
   tab = open_tab("/")
-  open_files(tab, shelves_of([
+  open_files(tab, file_of(:shelves, [
     "K1,Key,Iron,Depot,Loft,,2026-03-01 22:10,2026-03-01 22:40",
     "M1,Mask,Wood,Depot,Loft,,2026-03-01 23:10,2026-03-01 23:40",
     "B1,Boat,Wood,Depot,Loft,,2026-03-11 22:10,2026-03-11 22:40",
@@ -59,7 +57,10 @@ test "a room is named for a stay with no hours, if that counts as within the rec
 test "dozens of rooms make a short notice on the first screen, which opens to name them all" {
   tab = open_tab("/")
   tab.resize(390, 800)
-  open_files(tab, shelves_of(List.filled_by(40, i => "N{i},Pot,Wood,Depot,Bay {i},,2026-03-01,")))
+  open_files(
+    tab,
+    file_of(:shelves, List.filled_by(40, i => "N{i},Pot,Wood,Depot,Bay {i},,2026-03-01,")),
+  )
   expect tab.texts(css(".notice b")) == ["40 rooms have no readings,"]
   expect named_rooms(tab) == List.filled_by(4, i => "Bay {i} (Depot) held 1 object")
   box = tab.bounding_box(css(".notice"))

@@ -1,22 +1,9 @@
 // Cases that follow one wooden mask and the Hall's readings, from 2 March 2026.
-import test_tabs { BrowserTab, css, open_tab }
-import ../sheets { Sheet }
-import ./helpers/page { open_sheets, ranking }
+import test_tabs { BrowserTab, css }
+import ./helpers/one_mask { hall, hall_reads, open_mask, stay }
+import ./helpers/page { ranking }
 
 with test_tabs
-
-// `hall` has each reading, and for how many hours it holds.
-fn open_mask(hall: [(Str, Size)], stays: [Str] = ["Main,Hall,B2,2026-03-01,"]) -> BrowserTab {
-  var readings = Text(Sheet.readings.header)
-  for hour, level in hall.flat_map(((level, hours)) => List.filled(hours, level)) {
-    readings.add("\n2026-03-0{2 + hour / 24} {(hour % 24).zero_pad(2)}:00,Main,Hall,{level}")
-  }
-
-  shelves = "{Sheet.shelves.header}\n{stays.map(stay => "M1,Mask,Wood,{stay}").join("\n")}"
-  tab = open_tab("/")
-  open_sheets(tab, readings, shelves, "{Sheet.limits.header}\nWood,45,60,10")
-  tab
-}
 
 fn diary_swings(tab: BrowserTab) -> List<Text> {
   tab.click(css(".diary [role=tab]:nth-child(2)"))
@@ -25,7 +12,7 @@ fn diary_swings(tab: BrowserTab) -> List<Text> {
 
 test "a rise that pauses is one swing, in the figures, the diary, the chart and the saved list" {
   pause = each("52", "51.5")
-  tab = open_mask([("40", 1), ("52", 1), (pause, 1), ("64", 21)])
+  tab = open_mask(readings: hall_reads([("40", 1), ("52", 1), (pause, 1), ("64", 21)]))
   expect ranking(tab) == ["1 Mask M1 22 h 0 h 1 188"]
   expect diary_swings(tab) == ["+24% where it stood Hall 2 Mar 2026 00:00 3"]
   expect tab.attribute(css(".felt .swing"), "d")
@@ -35,17 +22,19 @@ test "a rise that pauses is one swing, in the figures, the diary, the chart and 
 }
 
 test "a rise, a fall and a rise are three swings" {
-  tab = open_mask([("40", 1), ("52", 1), ("40", 1), ("52", 21)])
+  tab = open_mask(readings: hall_reads([("40", 1), ("52", 1), ("40", 1), ("52", 21)]))
   expect ranking(tab) == ["1 Mask M1 2 h 0 h 3 148"]
 }
 
 test "a pause of 24 hours joins two rises" {
-  tab = open_mask([("40", 1), ("52", 25), ("64", 22)])
+  tab = open_mask(readings: hall_reads([("40", 1), ("52", 25), ("64", 22)]))
   expect diary_swings(tab) == ["+24% where it stood Hall 2 Mar 2026 00:00 26"]
 }
 
 test "a pause of 25 hours doesn't join them, even if some of it wasn't measured" {
-  tab = open_mask([("40", 1), ("52", 9), (each("52", ""), 10), ("52", 7), ("64", 21)])
+  tab = open_mask(readings: hall_reads([
+    ("40", 1), ("52", 9), (each("52", ""), 10), ("52", 7), ("64", 21),
+  ]))
   expect diary_swings(tab) == [
     "+12% where it stood Hall 2 Mar 2026 00:00 1",
     "+12% where it stood Hall 3 Mar 2026 02:00 1",
@@ -56,8 +45,10 @@ const before_trip = "Main,Hall,B2,2026-03-01,2026-03-02 10:00"
 const trip = "Depot,Loft,C9,2026-03-02 10:00,2026-03-02 14:00"
 const after_trip = "Main,Hall,B2,2026-03-02 14:00,"
 
+fn rise_at_ten() -> Text { hall_reads([("50", 10), ("65", 14)]) }
+
 test "a trip out and back is a move, though nothing was measured on the way" {
-  tab = open_mask([("50", 10), ("65", 14)], stays: [before_trip, trip, after_trip])
+  tab = open_mask([before_trip, trip, after_trip], readings: rise_at_ten())
   expect diary_swings(tab) == ["+15% across a move Hall → Loft → Hall 2 Mar 2026 09:00 6"]
   expect ranking(tab) == ["1 Mask M1 9 h 5 h 1 71"]
   expect tab.texts(css(".figures .within dt + dd")) == ["10 h"]
@@ -67,11 +58,7 @@ test "a trip out and back is a move, though nothing was measured on the way" {
 
 test "a trip is a move even if its only hour is that of the arrival" {
   short_trip = "Depot,Loft,C9,2026-03-02 10:00,2026-03-02 11:00"
-  tab = open_mask([("50", 10), ("65", 14)], stays: [
-    before_trip,
-    short_trip,
-    "Main,Hall,B2,2026-03-02 11:00,",
-  ])
+  tab = open_mask([before_trip, short_trip, stay(hall, "11:00")], readings: rise_at_ten())
   expect diary_swings(tab) == ["+15% across a move Hall 2 Mar 2026 09:00 3"]
 }
 
@@ -79,7 +66,7 @@ test "a trip is a move even if its only hour is that of the arrival" {
 fn swing_with_visit(place: Str, hour: Str) -> List<Text> {
   (from, until) = ("2026-03-02 {hour}:10", "2026-03-02 {hour}:40")
   stays = ["Main,Hall,B2,2026-03-01,{from}", "{place},{from},{until}", "Main,Hall,B2,{until},"]
-  diary_swings(open_mask([("50", 10), ("65", 14)], stays: stays.map(it => it[..])))
+  diary_swings(open_mask(stays, readings: rise_at_ten()))
 }
 
 test "a stay with no hours is a move, if it's in another room and during the swing" {
@@ -90,22 +77,23 @@ test "a stay with no hours is a move, if it's in another room and during the swi
 }
 
 test "another shelf in the same room isn't a move" {
-  tab = open_mask([("50", 10), ("65", 14)], stays: [before_trip, "Main,Hall,B3,2026-03-02 10:00,"])
+  tab = open_mask([before_trip, "Main,Hall,B3,2026-03-02 10:00,"], readings: rise_at_ten())
   expect diary_swings(tab) == ["+15% where it stood Hall 2 Mar 2026 09:00 1"]
 }
 
 test "a hole between two stays in one room is only a gap" {
-  tab = open_mask([("50", 10), ("65", 14)], stays: [before_trip, after_trip])
+  tab = open_mask([before_trip, after_trip], readings: rise_at_ten())
   expect diary_swings(tab) == ["+15% across a gap Hall 2 Mar 2026 09:00 5"]
   expect ranking(tab) == ["1 Mask M1 10 h 4 h 1 72"]
   expect tab.count(css(".notice")) == 0
 }
 
 test "rooms that the mask only reaches after the records aren't said to lack readings" {
-  tab = open_mask([("50", 24)], stays: [
+  stays: List<Text> = [
     "Main,Hall,B2,2026-03-01,2026-03-05 00:00",
     "Main,Cellar,4,2026-03-05 00:00,2031-01-01 00:00",
     "Depot,Loft,C9,2031-01-01 00:00,",
-  ])
+  ]
+  tab = open_mask(stays, readings: hall_reads([("50", 24)]))
   expect ranking(tab) == ["1 Mask M1 0 h 0 h 0 0"] and tab.count(css(".notice")) == 0
 }

@@ -1,5 +1,6 @@
 import test_tabs { BrowserTab, css, open_tab }
 import ../sheets { Sheet }
+import ./helpers/files { wood_limits }
 import ./helpers/page { drawn_at, open_sheets, point_at_hour }
 import ./helpers/small_museum { open_files, open_small_museum }
 
@@ -72,7 +73,7 @@ fn open_days(tab: BrowserTab, first: Str, last: Str) {
     tab,
     "{Sheet.readings.header}\n{first},Main,Hall,50\n{last},Main,Hall,70",
     "{Sheet.shelves.header}\nM1,Mask,Wood,Main,Hall,,2026-01-01,",
-    "{Sheet.limits.header}\nWood,45,60,10",
+    wood_limits,
   )
 }
 

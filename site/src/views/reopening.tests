@@ -5,7 +5,7 @@ import test_tabs { BrowserTab, css, open_tab }
 import ../sample { sample_inspections, sample_museum }
 import ../sheets { Sheet }
 import ../writing { write_sheet }
-import ./helpers/flood { limits }
+import ./helpers/files { held, hourly_readings, wood_limits }
 import ./helpers/page { has_unsaved, listed_inspections, open_sheets, points }
 
 with test_tabs
@@ -14,11 +14,7 @@ const shelves = "{Sheet.shelves.header}\nM1,Mask,Wood,Main,Cellar,A,2026-03-02,"
 const at_six = "{Sheet.inspections.header}\nM1,2026-03-02 06:00"
 
 fn readings(days: Size) -> Text {
-  rows = List.filled_by(days * 24, hour => {
-    "2026-03-0{2 + hour / 24} {(hour % 24).zero_pad(2)}:00,Main,Cellar,65"
-  })
-
-  "{Sheet.readings.header}\n{rows.join("\n")}"
+  hourly_readings([("Main,Cellar", held([("65", days * 24)]))])
 }
 
 fn give(tab: BrowserTab, name: Str, text: Str) {
@@ -31,7 +27,7 @@ fn fourth_file(tab: BrowserTab) -> Text { tab.texts(css(".opening .badge"))[3] }
 // Marks the mask after its one day, saves that, and chooses readings for two days.
 fn save_and_give_readings(inspections: Str?) -> BrowserTab {
   tab = open_tab("/")
-  open_sheets(tab, readings(1), shelves, limits, inspections: inspections)
+  open_sheets(tab, readings(1), shelves, wood_limits, inspections: inspections)
   tab.click("Mark inspected")
   tab.click("Save inspections")
   tab.click("Open records")
@@ -65,7 +61,7 @@ test "the sample's saved inspections aren't a fourth file" {
   tab = open_tab("/")
   tab.click("Mark inspected")
   tab.click("Save inspections")
-  open_sheets(tab, readings(1), shelves, limits)
+  open_sheets(tab, readings(1), shelves, wood_limits)
   expect listed_inspections(tab).is_empty() and points(tab) == "48"
   tab.click("Open records")
   expect fourth_file(tab) == "Optional"
@@ -95,7 +91,7 @@ fn open_by(tab: BrowserTab, button: Str) -> Bool {
 test "whatever is done, a saved inspection stays until it's removed, or its file is" {
   set_time_limit(120s)
   tab = open_tab("/")
-  open_sheets(tab, readings(1), shelves, limits)
+  open_sheets(tab, readings(1), shelves, wood_limits)
   var rng = random.new(each(1, 2))
   var marked = Set<Int>(), saved = Set<Int>(), filed = Set<Int>()
   for _ in 0..40 {

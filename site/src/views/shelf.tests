@@ -1,5 +1,6 @@
 import test_tabs { BrowserTab, css, open_tab }
-import ./helpers/flood { flood_readings, flood_shelves, limits }
+import ./helpers/files { file_of, wood_limits }
+import ./helpers/flood { flood_readings }
 import ./helpers/page { drag, open_sheets, ranking }
 import ./helpers/small_museum { open_small_museum }
 
@@ -29,7 +30,7 @@ fn open_baskets(count: Size) -> BrowserTab {
   })
 
   tab = open_tab("/")
-  open_sheets(tab, flood_readings(), "{flood_shelves.lines()[0]}\n{stays.join("\n")}", limits)
+  open_sheets(tab, flood_readings(), file_of(:shelves, stays), wood_limits)
   tab
 }
 

@@ -9,6 +9,7 @@
 // Boat     Nowhere until 24, and then Cellar.
 // Sword    Gallery to 48, and then Shed, with no time allowed for the trip.
 import test_tabs { BrowserTab, open_tab }
+import ./files { held, hourly_readings, wood_limits }
 import ./page { open_sheets }
 
 pub const shelves = """
@@ -24,22 +25,15 @@ pub const shelves = """
   """
 
 fn readings() -> Text {
-  var text = "time,building,room,humidity\n"
-  for hour in 0..240 {
-    time = "2026-03-{(2 + hour / 24).zero_pad(2)} {(hour % 24).zero_pad(2)}:00"
-    text.add("{time},Main,Gallery,{if 192 <= hour < 216 { 42 } else { 50 }}\n")
-    if hour < 72 or hour >= 78 {
-      text.add("{time},Main,Cellar,{if 48 <= hour < 96 { 66 } else { 58 }}\n")
-    }
-
-    text.add("{time},Depot,Shed,30\n")
-  }
-
-  text
+  hourly_readings([
+    ("Main,Gallery", held([("50", 192), ("42", 24), ("50", 24)])),
+    ("Main,Cellar", held([("58", 48), ("66", 24), (none, 6), ("66", 18), ("58", 144)])),
+    ("Depot,Shed", held([("30", 240)])),
+  ])
 }
 
 pub fn open_files(tab: BrowserTab, shelf_histories: Str = shelves, inspections: Str? = none) {
-  limits = "material,low,high,swing\nWood,45,60,10\nIron,20,40,15"
+  limits = "{wood_limits}\nIron,20,40,15"
   open_sheets(tab, readings(), shelf_histories, limits, inspections: inspections)
 }
 
