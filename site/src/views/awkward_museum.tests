@@ -9,7 +9,7 @@
 //        the first object nor of the first material.
 import test_tabs { BrowserTab, css, open_tab }
 import ./helpers/files { held, hourly_readings }
-import ./helpers/page { brushed, drawn_at, open_sheets, point_at_hour, ranking }
+import ./helpers/page { brushed, diary, drawn_at, open_sheets, ranking, readout_at }
 
 with test_tabs
 
@@ -60,28 +60,21 @@ test "an object's chart has its own material's limits, and every swing" {
   expect tab.attribute(css(".felt .line + .swing"), "d") == "M9.5 -300L10.5 -420L11.5 -500"
 }
 
-fn readout_at(tab: BrowserTab, hour: Int, hours: Int = 72) -> Text {
-  point_at_hour(tab, ".felt", hour, hours: hours)
-  tab.texts(css(".readout"))[0]
-}
-
 test "an hour is read by the object's own limits, and in the brushed days" {
   tab = open_awkward_museum()
-  expect readout_at(tab, 9) == "2 Mar 2026 09:00 · Attic, 30%: within limits"
-  expect readout_at(tab, 48) == "4 Mar 2026 00:00 · No shelf recorded: unknown"
+  expect readout_at(tab, 9, hours: 72) == "2 Mar 2026 09:00 · Attic, 30%: within limits"
+  expect readout_at(tab, 48, hours: 72) == "4 Mar 2026 00:00 · No shelf recorded: unknown"
   tab.click("Too dry, down to 5%")
   expect readout_at(tab, 2, hours: 24) == "4 Mar 2026 02:00 · Vault, 5%: too dry"
 }
 
 test "the diary names each cause of a swing, and a hole that isn't a trip" {
   tab = open_awkward_museum()
-  tab.click("Unknown (2)")
-  expect tab.texts(css(".diary tr:has(.row-link)")) == [
+  expect diary(tab, "Unknown (2)") == [
     "The sensor was silent Attic 2 Mar 2026 19:00 1",
     "No shelf was recorded — 4 Mar 2026 00:00 2",
   ]
-  tab.click("Swings (3)")
-  expect tab.texts(css(".diary tr:has(.row-link)")) == [
+  expect diary(tab, "Swings (3)") == [
     "+20% where it stood Attic 2 Mar 2026 09:00 2",
     "−21% across a gap Attic 2 Mar 2026 18:00 2",
     "−20% across a move Attic → Vault 3 Mar 2026 23:00 3",

@@ -3,7 +3,7 @@ import test_tabs { css, open_tab }
 import ../sheets { Sheet }
 import ./helpers/files { wood_limits }
 import ./helpers/flood { flood_readings, flood_shelves, open_day, open_flood }
-import ./helpers/page { drag, listed_inspections, open_sheets, points, ranking, saved_list }
+import ./helpers/page { diary, drag, listed_inspections, open_sheets, points, ranking, saved_list }
 
 with test_tabs
 
@@ -24,38 +24,43 @@ test "a swing scores by how far it's past the swing limit" {
   expect points(open_day([("45", 12), ("60.1", 12)])) == "120"
 }
 
+const figures: List<Text> = [
+  "name", "last inspected", "points cleared", "hours within", "hours outside", "hours unknown",
+  "swings", "points",
+]
+
 const saved_drum = "Drum||0|0|240|0|0|480"
 
 test "an inspection clears the hours before it, but not a swing that hadn't ended" {
-  expect saved_list(open_flood(inspected: ["2026-03-06"]))
+  expect saved_list(open_flood(inspected: ["2026-03-06"]), figures)
     == ["Mask|2026-03-06 00:00|960|168|72|0|2|624", saved_drum]
-  expect saved_list(open_flood(inspected: ["2026-03-07 00:00"]))
+  expect saved_list(open_flood(inspected: ["2026-03-07 00:00"]), figures)
     == [saved_drum, "Mask|2026-03-07 00:00|1296|168|72|0|2|288"]
 }
 
 test "an inspection after the flood clears it all, and one before the records clears nothing" {
   for time in ["2026-03-07 01:00", "2031-01-01 00:00"] {
-    expect saved_list(open_flood(inspected: [time]))
+    expect saved_list(open_flood(inspected: [time]), figures)
       == [saved_drum, "Mask|{time}|1584|168|72|0|2|0"]
   }
 
-  expect saved_list(open_flood(inspected: ["1999-01-01"]))
+  expect saved_list(open_flood(inspected: ["1999-01-01"]), figures)
     == ["Mask|1999-01-01 00:00|0|168|72|0|2|1584", saved_drum]
 }
 
 test "a brush has the points that are left and cleared in its own days, and still lights the mask" {
   tab = open_flood(inspected: ["2026-03-07 00:00"])
   drag(tab, "#room-1 .plot", 55, 90)
-  expect saved_list(tab) == ["Mask|2026-03-07 00:00|960|0|48|0|1|0"]
+  expect saved_list(tab, figures) == ["Mask|2026-03-07 00:00|960|0|48|0|1|0"]
   expect tab.name_of(css(".lit")) == "Show Mask, which was there"
   drag(tab, "#room-1 .plot", 100, 110)
-  expect saved_list(tab) == ["Mask|2026-03-07 00:00|336|0|24|0|1|288"]
+  expect saved_list(tab, figures) == ["Mask|2026-03-07 00:00|336|0|24|0|1|288"]
 }
 
 test "an inspection clears the points of unknown hours, which stay unknown" {
   levels: List<(Str?, Size)> = [("50", 10), ("", 4), ("65", 10)]
-  expect saved_list(open_day(levels)) == ["Drum||0|10|10|4|1|72"]
-  expect saved_list(open_day(levels, inspected: ["2026-03-02 12:00"]))
+  expect saved_list(open_day(levels), figures) == ["Drum||0|10|10|4|1|72"]
+  expect saved_list(open_day(levels, inspected: ["2026-03-02 12:00"]), figures)
     == ["Drum|2026-03-02 12:00|2|10|10|4|1|70"]
 }
 
@@ -69,8 +74,7 @@ test "an inspected object's row and record say when, and its diary still has eve
     "Scored since the last inspection: 24 h outside limits as 168 steps, 0 h unknown, and 1 swing as 6"
   )
   expect tab.is_visible("Swings (2)")
-  expect tab.texts(css(".diary tr:has(.row-link)"))
-    == ["Too damp, up to 95% Cellar 4 Mar 2026 00:00 72"]
+  expect diary(tab, "Spells (1)") == ["Too damp, up to 95% Cellar 4 Mar 2026 00:00 72"]
 
   (chart, mark) = (tab.bounding_box(css(".felt")), tab.bounding_box(css(".inspection-mark")))
   expect (mark.x + mark.width / 2.0 - chart.x - chart.width * 0.4).abs() < 1.0

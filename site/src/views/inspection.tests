@@ -1,6 +1,5 @@
-import csv
-import test_tabs { BrowserTab, css, open_tab }
-import ./helpers/page { drag, ranking }
+import test_tabs { css, open_tab }
+import ./helpers/page { drag, ranking, saved_list }
 import ./helpers/small_museum { open_files, open_small_museum, shelves }
 
 with test_tabs
@@ -66,22 +65,16 @@ test "the saved list has the brushed ranking, and where each object is now" {
   ]
 }
 
-// Saves the list, and returns each row's room chosen and material chosen.
-fn save_choices(tab: BrowserTab) -> List<Text> {
-  tab.click("Save")
-  saved = tab.downloads().last() else panic("it was just saved")
-  csv.rows(saved.text(), ',')[1..].map(row => "{row[7]}, {row[8]}")
-}
-
 test "every saved row says which room and material were chosen" {
+  choices: List<Text> = ["room chosen", "material chosen"]
   tab = open_small_museum()
-  expect save_choices(tab) == List.filled<Text>(4, "All rooms, All materials")
+  expect saved_list(tab, choices) == List.filled<Text>(4, "All rooms|All materials")
   drag(tab, ".calendar .plot", 30, 100)
   tab.click("Iron 20–40%")
-  expect save_choices(tab) == ["All rooms, Iron", "All rooms, Iron"]
+  expect saved_list(tab, choices) == ["All rooms|Iron", "All rooms|Iron"]
   drag(tab, "#room-1 .plot", 30, 100)
   tab.click("Wood 45–60%")
-  expect save_choices(tab) == ["Cellar (Main), Wood", "Cellar (Main), Wood"]
+  expect saved_list(tab, choices) == ["Cellar (Main)|Wood", "Cellar (Main)|Wood"]
 }
 
 test "a weight that's typed just before Save is in the saved list" {

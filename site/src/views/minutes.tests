@@ -1,11 +1,12 @@
 // The owner's cases of moves that aren't on the hour. They follow one wooden mask through 2 March
 // 2026, when the Hall always reads 50% and the Cellar 65%.
-import csv
 import test_tabs { BrowserTab, css }
 import ./helpers/one_mask { cellar, hall, loft, open_mask, stay, visit }
-import ./helpers/page { ranking }
+import ./helpers/page { diary, ranking, saved_list }
 
 with test_tabs
+
+const whereabouts: List<Text> = ["last room", "last shelf", "until", "later moves"]
 
 // The hours within, outside and unknown, the swings and the points.
 fn figures(tab: BrowserTab) -> Text {
@@ -13,23 +14,13 @@ fn figures(tab: BrowserTab) -> Text {
   "{tab.texts(css(".figures .within dt + dd"))[0]} {row}"
 }
 
-fn shelves(tab: BrowserTab) -> List<Text> {
-  tab.click(css(".diary [role=tab]:nth-child(4)"))
-  tab.texts(css(".diary tr:has(.row-link)"))
-}
-
-// The saved list's last room, last shelf, until and later moves.
-fn whereabouts(tab: BrowserTab) -> List<Text> {
-  tab.click("Save")
-  csv.rows(tab.downloads()[0].text(), ',')[1][2..6]
-}
-
 test "a move that's past the hour counts as the next" {
   time = each("14:35", "14:01", "14:59", "14:00:30")
   tab = open_mask([stay(hall, "00:00", until: time), stay(cellar, time)])
   expect figures(tab) == "15 h 9 h 0 h 1 66"
   expect tab.texts(css(".figures .swing")) == ["Sudden swings 1 1 across a move"]
-  expect shelves(tab) == ["Shelf B2 Hall 2 Mar 2026 00:00 15", "Shelf 4 Cellar 2 Mar 2026 15:00 9"]
+  expect diary(tab, "Shelves (2)")
+    == ["Shelf B2 Hall 2 Mar 2026 00:00 15", "Shelf 4 Cellar 2 Mar 2026 15:00 9"]
 }
 
 test "a move may be written with and without seconds, or leave a hole within its hour" {
@@ -71,7 +62,8 @@ test "a stay with no hours gives no reading, in any order of the rows, and if it
   order = each("012", "021", "102", "120", "201", "210", "1021")
   tab = open_mask(order.bytes.map(digit => rows[digit - '0']))
   expect figures(tab) == "24 h 0 h 0 h 0 0"
-  expect shelves(tab) == ["Shelf B2 Hall 2 Mar 2026 00:00 11", "Shelf B2 Hall 2 Mar 2026 11:00 13"]
+  expect diary(tab, "Shelves (2)")
+    == ["Shelf B2 Hall 2 Mar 2026 00:00 11", "Shelf B2 Hall 2 Mar 2026 11:00 13"]
 }
 
 test "a stay is a repeat if its times are the same, with or without their seconds" {
@@ -82,9 +74,7 @@ test "a stay is a repeat if its times are the same, with or without their second
 test "half an hour in another building isn't assumed to be safe" {
   tab = open_mask(visit(loft, "10:10", "10:40"))
   expect figures(tab) == "23 h 0 h 1 h 0 1"
-  tab.click(css(".diary [role=tab]:nth-child(3)"))
-  expect tab.texts(css(".diary tr:has(.row-link)"))
-    == ["A trip between buildings — 2 Mar 2026 11:00 1"]
+  expect diary(tab, "Unknown (1)") == ["A trip between buildings — 2 Mar 2026 11:00 1"]
 }
 
 test "a stay with no hours can be the last, or a later move, in the order of the written times" {
@@ -97,24 +87,22 @@ test "a stay with no hours can be the last, or a later move, in the order of the
     stay(hall, "23:30"),
   ]
   moves = ["Loft (Depot), shelf C9", "Cellar (Main), shelf 4", "Hall (Main), shelf B2"]
-  expect whereabouts(open_mask(if each(false, true) { rows.reversed() } else { rows[..] })) == [
-    "Cellar (Main)",
-    "4",
-    "2026-03-02 23:00",
-    moves.map(place => "2026-03-03 00:00 {place}").join("; "),
-  ]
+  later = moves.map(place => "2026-03-03 00:00 {place}").join("; ")
+  tab = open_mask(if each(false, true) { rows.reversed() } else { rows[..] })
+  expect saved_list(tab, whereabouts) == ["Cellar (Main)|4|2026-03-02 23:00|{later}"]
 }
 
 test "a move after the last reading is saved as a later move, at the time that it counts as" {
   tab = open_mask([stay(hall, "00:00", until: "23:35"), stay(cellar, "23:35")])
   expect figures(tab) == "24 h 0 h 0 h 0 0"
-  expect whereabouts(tab)
-    == ["Hall (Main)", "'B2", "2026-03-03 00:00", "2026-03-03 00:00 Cellar (Main), shelf 4"]
+  expect saved_list(tab, whereabouts)
+    == ["Hall (Main)|'B2|2026-03-03 00:00|2026-03-03 00:00 Cellar (Main), shelf 4"]
 }
 
 test "a stay until the last second of the year 9999 is saved with no end" {
   tab = open_mask(["{hall},2026-03-02 00:00,9999-12-31 23:59:59"])
-  expect figures(tab) == "24 h 0 h 0 h 0 0" and whereabouts(tab) == ["Hall (Main)", "'B2", "", ""]
+  expect figures(tab) == "24 h 0 h 0 h 0 0"
+  expect saved_list(tab, whereabouts) == ["Hall (Main)|'B2||"]
 }
 
 test "a bad shelf time is refused with its line, under help that says which times have minutes" {

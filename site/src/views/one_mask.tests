@@ -1,20 +1,15 @@
 // Cases that follow one wooden mask and the Hall's readings, from 2 March 2026.
-import test_tabs { BrowserTab, css }
+import test_tabs { css }
 import ./helpers/one_mask { hall, hall_reads, open_mask, stay }
-import ./helpers/page { ranking }
+import ./helpers/page { diary, ranking }
 
 with test_tabs
-
-fn diary_swings(tab: BrowserTab) -> List<Text> {
-  tab.click(css(".diary [role=tab]:nth-child(2)"))
-  tab.texts(css(".diary tr:has(.row-link)"))
-}
 
 test "a rise that pauses is one swing, in the figures, the diary, the chart and the saved list" {
   pause = each("52", "51.5")
   tab = open_mask(readings: hall_reads([("40", 1), ("52", 1), (pause, 1), ("64", 21)]))
   expect ranking(tab) == ["1 Mask M1 22 h 0 h 1 188"]
-  expect diary_swings(tab) == ["+24% where it stood Hall 2 Mar 2026 00:00 3"]
+  expect diary(tab, "Swings (1)") == ["+24% where it stood Hall 2 Mar 2026 00:00 3"]
   expect tab.attribute(css(".felt .swing"), "d")
     == "M0.5 -400L1.5 -520L2.5 -{if pause == "52" { 520 } else { 515 }}L3.5 -640"
   tab.click("Save")
@@ -28,14 +23,14 @@ test "a rise, a fall and a rise are three swings" {
 
 test "a pause of 24 hours joins two rises" {
   tab = open_mask(readings: hall_reads([("40", 1), ("52", 25), ("64", 22)]))
-  expect diary_swings(tab) == ["+24% where it stood Hall 2 Mar 2026 00:00 26"]
+  expect diary(tab, "Swings (1)") == ["+24% where it stood Hall 2 Mar 2026 00:00 26"]
 }
 
 test "a pause of 25 hours doesn't join them, even if some of it wasn't measured" {
   tab = open_mask(readings: hall_reads([
     ("40", 1), ("52", 9), (each("52", ""), 10), ("52", 7), ("64", 21),
   ]))
-  expect diary_swings(tab) == [
+  expect diary(tab, "Swings (2)") == [
     "+12% where it stood Hall 2 Mar 2026 00:00 1",
     "+12% where it stood Hall 3 Mar 2026 02:00 1",
   ]
@@ -49,7 +44,7 @@ fn rise_at_ten() -> Text { hall_reads([("50", 10), ("65", 14)]) }
 
 test "a trip out and back is a move, though nothing was measured on the way" {
   tab = open_mask([before_trip, trip, after_trip], readings: rise_at_ten())
-  expect diary_swings(tab) == ["+15% across a move Hall → Loft → Hall 2 Mar 2026 09:00 6"]
+  expect diary(tab, "Swings (1)") == ["+15% across a move Hall → Loft → Hall 2 Mar 2026 09:00 6"]
   expect ranking(tab) == ["1 Mask M1 9 h 5 h 1 71"]
   expect tab.texts(css(".figures .within dt + dd")) == ["10 h"]
   expect tab.texts(css(".figures .swing")) == ["Sudden swings 1 1 across a move"]
@@ -59,14 +54,14 @@ test "a trip out and back is a move, though nothing was measured on the way" {
 test "a trip is a move even if its only hour is that of the arrival" {
   short_trip = "Depot,Loft,C9,2026-03-02 10:00,2026-03-02 11:00"
   tab = open_mask([before_trip, short_trip, stay(hall, "11:00")], readings: rise_at_ten())
-  expect diary_swings(tab) == ["+15% across a move Hall 2 Mar 2026 09:00 3"]
+  expect diary(tab, "Swings (1)") == ["+15% across a move Hall 2 Mar 2026 09:00 3"]
 }
 
 // Returns the swing from 09:00 to 10:00, if the mask was elsewhere for part of this hour.
 fn swing_with_visit(place: Str, hour: Str) -> List<Text> {
   (from, until) = ("2026-03-02 {hour}:10", "2026-03-02 {hour}:40")
   stays = ["Main,Hall,B2,2026-03-01,{from}", "{place},{from},{until}", "Main,Hall,B2,{until},"]
-  diary_swings(open_mask(stays, readings: rise_at_ten()))
+  diary(open_mask(stays, readings: rise_at_ten()), "Swings (1)")
 }
 
 test "a stay with no hours is a move, if it's in another room and during the swing" {
@@ -78,12 +73,12 @@ test "a stay with no hours is a move, if it's in another room and during the swi
 
 test "another shelf in the same room isn't a move" {
   tab = open_mask([before_trip, "Main,Hall,B3,2026-03-02 10:00,"], readings: rise_at_ten())
-  expect diary_swings(tab) == ["+15% where it stood Hall 2 Mar 2026 09:00 1"]
+  expect diary(tab, "Swings (1)") == ["+15% where it stood Hall 2 Mar 2026 09:00 1"]
 }
 
 test "a hole between two stays in one room is only a gap" {
   tab = open_mask([before_trip, after_trip], readings: rise_at_ten())
-  expect diary_swings(tab) == ["+15% across a gap Hall 2 Mar 2026 09:00 5"]
+  expect diary(tab, "Swings (1)") == ["+15% across a gap Hall 2 Mar 2026 09:00 5"]
   expect ranking(tab) == ["1 Mask M1 10 h 4 h 1 72"]
   expect tab.count(css(".notice")) == 0
 }

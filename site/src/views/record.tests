@@ -1,7 +1,7 @@
 import test_tabs { BrowserTab, css, open_tab }
 import ../sheets { Sheet }
 import ./helpers/files { wood_limits }
-import ./helpers/page { drawn_at, open_sheets, point_at_hour }
+import ./helpers/page { drawn_at, open_sheets, readout_at }
 import ./helpers/small_museum { open_files, open_small_museum }
 
 with test_tabs
@@ -35,11 +35,6 @@ test "the chart follows the object from room to room" {
   expect tab.attribute(css(".felt .band"), "height") == "150"
   expect tab.count(css(".felt .hatched")) == 3 and tab.count(css(".felt .swing")) == 3
   expect tab.attribute(css(".felt .line + .swing"), "d") == "M59.5 -500L60.5 -660"
-}
-
-fn readout_at(tab: BrowserTab, hour: Int) -> Text {
-  point_at_hour(tab, ".felt", hour)
-  tab.texts(css(".readout"))[0]
 }
 
 test "pointing at an hour says what was felt in it" {

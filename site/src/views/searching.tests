@@ -19,7 +19,7 @@ test "a row that's found keeps its place, and neither the saved list nor the she
     expect ranking(tab) == ["2 Drum 3-4 240 h 0 h 0 480"] and hidden(tab) == ""
   }
 
-  expect saved_list(tab).size == 2 and record(tab) == ["Drum"]
+  expect saved_list(tab, ["name"]).size == 2 and record(tab) == ["Drum"]
   expect tab.count(css(".lit")) == 0 and tab.count(css(".dim")) == 0
   tab.resize(390, 800)
   expect ranking(tab) == ["2 Drum 3-4 240 h 0 h 0 480"]
@@ -32,7 +32,8 @@ test "a match that the brush hides is counted, and what's lit can still be saved
   tab.type(search_box, "DRUM")
   expect ranking(tab).is_empty()
   expect hidden(tab) == "1 match is hidden by the brush or the material."
-  expect tab.name_of(css(".lit")) == "Show Mask, which was there" and saved_list(tab).size == 1
+  expect tab.name_of(css(".lit")) == "Show Mask, which was there"
+    and saved_list(tab, ["name"]).size == 1
 }
 
 test "matches that the material hides are counted, and other records start with no search" {

@@ -48,12 +48,25 @@ pub fn has_unsaved(tab: BrowserTab) -> Bool {
   tab.texts(css(".unsaved .badge")) == ["Unsaved changes"]
 }
 
-// Each row has a name, the last inspection, the points cleared, the hours within, outside and
-// unknown, the swings and the points.
-pub fn saved_list(tab: BrowserTab) -> List<Text> {
+// Opens the chapter whose tab has this title, such as "Swings (2)", and returns its lines.
+pub fn diary(tab: BrowserTab, title: Str) -> List<Text> {
+  tab.click(title)
+  tab.texts(css(".diary tr:has(.row-link)"))
+}
+
+// Saves the ranking, and returns these columns of each row, with a | between them.
+pub fn saved_list(tab: BrowserTab, columns: [Text]) -> List<Text> {
   tab.click("Save")
   saved = tab.downloads().last() else panic("it was just saved")
-  csv.rows(saved.text(), ',')[1..].map(row => ([row[1]] + row[9..]).join("|"))
+  rows = csv.rows(saved.text(), ',')
+  positions = columns.map(title => rows[0].find(title) else panic("the list has no such column"))
+  rows[1..].map(row => positions.map(at => row[at]).join("|"))
+}
+
+// Points at an hour of the record's chart, and returns what the page says of it.
+pub fn readout_at(tab: BrowserTab, hour: Int, hours: Int = 240) -> Text {
+  point_at_hour(tab, ".felt", hour, hours: hours)
+  tab.texts(css(".readout"))[0]
 }
 
 // Reads back the humidity at which a chart's path is drawn in each of these hours.
