@@ -111,8 +111,8 @@ path:is(.within, .damp, .dry) { fill: var(--verdict) }
 
 /* The ranking */
 
-.inspection { position: sticky; top: 10px; display: grid; grid-template-columns: minmax(0, 1fr); gap: 4px }
-.inspection header .row { --gap: 0 }
+.ranking { position: sticky; top: 10px; display: grid; grid-template-columns: minmax(0, 1fr); gap: 4px }
+.ranking header .row { --gap: 0 }
 .compact { --row-background: var(--sheet); margin-inline: -10px; padding-inline: 4px }
 .compact table { min-width: 0 !important; font-size: 0.82rem }
 .compact :is(td, th) { height: auto; padding: 4px 6px }
@@ -126,14 +126,14 @@ path:is(.within, .damp, .dry) { fill: var(--verdict) }
 
 .search input { width: 100%; min-height: 30px; padding-block: 0 }
 .search p:not(:empty) { margin-top: 4px }
-.inspection td:first-child { padding-bottom: 7px }
+.ranking td:first-child { padding-bottom: 7px }
 .object-name { display: block; width: 100%; margin-bottom: 1px; overflow: hidden; font-weight: 500; text-align: start; text-overflow: ellipsis; white-space: nowrap }
 .object-notes { display: flex; flex-wrap: wrap; justify-content: space-between; gap: 0 8px; white-space: normal; overflow-wrap: anywhere; margin-bottom: 2px; color: var(--muted-foreground); font-size: 0.7rem; line-height: 1.2 }
 .place { display: inline-block; min-width: 1.5em; color: var(--muted-foreground); font-weight: 400; white-space: pre }
 
 @media screen {
   .diary .compact { max-height: 22rem }
-  .inspection .compact { max-height: calc(100dvh - 15rem) }
+  .ranking .compact { max-height: calc(100dvh - 15rem) }
 }
 
 /* An object's record */
@@ -163,7 +163,7 @@ path:is(.within, .damp, .dry) { fill: var(--verdict) }
 .figures :is(dt, dd) { margin: 0; color: var(--muted-foreground); font-size: 0.74rem }
 .figures dt + dd { color: var(--foreground); font: 600 1.45rem/1.1 var(--font-heading) }
 .record .working { margin-top: 6px }
-.inspection tr:has([aria-pressed="true"]) { --row-background: var(--selected) }
+.ranking tr:has([aria-pressed="true"]) { --row-background: var(--selected) }
 
 /* Inspections */
 
@@ -216,11 +216,11 @@ path:is(.within, .damp, .dry) { fill: var(--verdict) }
   .dashboard { grid-template-columns: minmax(0, 1fr) }
   .charts { display: contents }
   .record, .diary { order: 1 }
-  .inspection { position: static }
+  .ranking { position: static }
 }
 
 @media screen and (max-width: 68rem) {
-  .inspection .compact { max-height: 16rem }
+  .ranking .compact { max-height: 16rem }
 }
 
 @media (max-width: 40rem) {
@@ -233,5 +233,5 @@ path:is(.within, .damp, .dry) { fill: var(--verdict) }
   .lane-name small { font-size: 0.6rem }
   .rooms .legend { flex-direction: column }
   .date-axis span:nth-child(even) { display: none }
-  .inspection:has(.search :placeholder-shown) .place { display: none }
+  .ranking:has(.search :placeholder-shown) .place { display: none }
 }

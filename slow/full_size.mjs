@@ -56,7 +56,7 @@ async function find(tab) {
   const key = { key: "f", code: "KeyF", windowsVirtualKeyCode: 70 }
   await tab.send("Input.dispatchKeyEvent", { type: "keyDown", modifiers: 2, ...key })
   await sleep(3000)
-  return tab.count(".inspection .ribbon")
+  return tab.count(".ranking .ribbon")
 }
 
 const gigabytes = async tab => `${(await tab.memory() / 1e9).toFixed(2)} GB`

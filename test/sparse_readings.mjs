@@ -24,7 +24,7 @@ function pixelsAt(chart, hour, percent) {
   return columnsAt(chart, hour).slice(Math.max(y - 1, 0), y + 2).flat()
 }
 
-const ribbonInRow = row => `.inspection tr[aria-rowindex='${row + 1}'] .ribbon`
+const ribbonInRow = row => `.ranking tr[aria-rowindex='${row + 1}'] .ribbon`
 
 const maskAndDrum = shelves([
   { number: "M1", name: "Mask", room: "Cellar" },

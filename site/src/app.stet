@@ -4,11 +4,11 @@ import ./focus
 import ./records
 import ./views/brushing
 import ./views/diary { Diary }
-import ./views/inspected { SaveInspections }
-import ./views/inspection { Inspection }
+import ./views/inspections { SaveInspections }
 import ./views/materials { Materials }
 import ./views/notice { Notice }
 import ./views/opening { OpenRecords }
+import ./views/ranking { Ranking }
 import ./views/record { Record }
 import ./views/rooms { Rooms }
 
@@ -34,7 +34,7 @@ view Page() {
         <Diary life={records.lives[object]}/>
       }
     </div>
-    <Inspection/>
+    <Ranking/>
     <dialog.ConfirmDialog/>
     <tooltips.Tooltips delay={100ms}/>
   </main>

@@ -35,7 +35,7 @@ fn open_awkward_museum() -> BrowserTab {
 
 test "the figures round the safe share down, blame only moves on moves, and follow the weights" {
   tab = open_awkward_museum()
-  expect tab.texts(css(".inspection th")) == ["Object", "Outside", "Unknown", "Swings", "Points"]
+  expect tab.texts(css(".ranking th")) == ["Object", "Outside", "Unknown", "Swings", "Points"]
   expect ranking(tab) == ["1 Sword S1 31 h 3 h 3 361", "2 =Mask M1 72 h 0 h 0 144"]
   tab.click("Weights")
   tab.type("Points for an hour outside limits", "3")
@@ -94,7 +94,7 @@ test "a single unknown hour is drawn as unknown, and each row has its own ribbon
   expect tab.count(css("#room-0 .hatched")) == 1 and tab.count(css(".felt .hatched")) == 2
   expect tab.count(css(".ribbon.hatched")) == 3
   expect tab.texts(css(".legend span:has(.hatched)")) == ["Unknown"]
-  (sword, mask) = (".inspection tr[aria-rowindex='2']", ".inspection tr[aria-rowindex='3']")
+  (sword, mask) = (".ranking tr[aria-rowindex='2']", ".ranking tr[aria-rowindex='3']")
   expect tab.attribute(css("{sword} .ribbon .within"), "d") == "M0 0V1H10V0ZM20 0V1H48V0Z"
   expect tab.attribute(css("{mask} .ribbon .dry"), "d") == "M0 0V1H72V0Z"
 }

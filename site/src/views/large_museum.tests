@@ -84,7 +84,7 @@ test "a ribbon has at most a bar of each color in each thousandth, and they add 
   levels = [kinds[0]] + List.filled_by(two_years - 2, _ => kinds[rng.below(4)]) + [kinds[0]]
   tab = open_objects(1, levels, [in_the_hall])
   for i, verdict in ["damp", "within", "dry"] {
-    path = tab.attribute(css(".inspection .ribbon .{verdict}"), "d") else panic("it's a path")
+    path = tab.attribute(css(".ranking .ribbon .{verdict}"), "d") else panic("it's a path")
     bars = path.split('M').list()[1..].map(bar => {
       ends = bar.replace(" 0V1H", "V").split('V').list()[..2].filter_map(hour => hour.to_int())
       ends[1] - ends[0]

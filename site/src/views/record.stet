@@ -5,7 +5,7 @@ import ../focus
 import ../ranking { Life }
 import ../records
 import ../wording { allowed_range, hours, percent }
-import ./inspected { Inspected }
+import ./inspections { ObjectInspections }
 import ./record_chart { RecordChart }
 import ./shelf { picture_of }
 
@@ -29,7 +29,7 @@ pub view Record(life: Life) {
     </header>
     <RecordChart life={life} period={focus.period}/>
     <Figures life={life}/>
-    <Inspected object={life.object}/>
+    <ObjectInspections object={life.object}/>
   </section>
 }
 

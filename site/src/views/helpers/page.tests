@@ -38,7 +38,7 @@ pub fn drag(tab: BrowserTab, selector: Str, from: Int, to: Int) {
 pub fn brushed(tab: BrowserTab) -> Text { tab.texts(css(".brush-bar p"))[0] }
 
 // Each row has a place, a name, the hours outside and unknown, the swings and the points.
-pub fn ranking(tab: BrowserTab) -> List<Text> { tab.texts(css(".inspection tr:has(.ribbon)")) }
+pub fn ranking(tab: BrowserTab) -> List<Text> { tab.texts(css(".ranking tr:has(.ribbon)")) }
 
 pub fn points(tab: BrowserTab) -> Text { tab.texts(css(".points dt + dd"))[0] }
 

@@ -35,7 +35,7 @@ fn save() {
   records.note_saved()
 }
 
-pub view Inspected(object: Size) {
+pub view ObjectInspections(object: Size) {
   live hours = records.inspections.of(object)
 
   <div class="inspected" role="group" aria-label="Inspections" tabindex="-1">

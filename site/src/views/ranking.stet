@@ -58,7 +58,7 @@ fn save_list() {
   Files.download(File([text], "inspection-list.csv"))
 }
 
-pub view Inspection() {
+pub view Ranking() {
   live columns = [
     data_table.column("name", "Object"),
     data_table.column("outside", "Outside", width: 60),
@@ -74,7 +74,7 @@ pub view Inspection() {
     is_paged: false,
   )
 
-  <section class="panel inspection" aria-label="Ranking">
+  <section class="panel ranking" aria-label="Ranking">
     <header>
       <h2>"Inspect these first"</h2>
       <div class="row">

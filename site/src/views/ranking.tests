@@ -15,12 +15,12 @@ test "the ranking has each object's own hours and swings" {
 
 test "a ribbon colors the hours as they were judged, and leaves the unknown ones bare" {
   tab = open_small_museum()
-  mask = ".inspection tr[aria-rowindex='2'] .ribbon"
+  mask = ".ranking tr[aria-rowindex='2'] .ribbon"
   expect tab.attribute(css("{mask} .damp"), "d") == "M60 0V1H72V0ZM78 0V1H96V0Z"
   expect tab.attribute(css("{mask} .dry"), "d") == "M130 0V1H140V0ZM192 0V1H216V0Z"
   expect tab.attribute(css("{mask} .within"), "d")
     == "M0 0V1H60V0ZM96 0V1H120V0ZM144 0V1H192V0ZM216 0V1H240V0Z"
-  boat = ".inspection tr[aria-rowindex='4'] .ribbon"
+  boat = ".ranking tr[aria-rowindex='4'] .ribbon"
   expect tab.attribute(css("{boat} .within"), "d") == "M24 0V1H48V0ZM96 0V1H240V0Z"
 }
 
