@@ -300,7 +300,7 @@ drawn, such as the record's sum of its points. No test checks the page's speed.
 - site/src/writing.tests saves and reopens inspections of objects with made-up, awkward numbers.
 - Most page tests open one of two museums that were worked out by hand (small_museum.tests and
   awkward_museum.tests, in site/src/views), and read back their figures, tables and charts.
-  one_mask.tests has the owner's cases of swings, and flood.tests, inspections.tests and
+  swings.tests has the owner's cases of swings, and scores.tests, inspections.tests and
   searching.tests have those of scores, inspections and the search. minutes.tests has those of moves
   that aren't on the hour, and reopening.tests has those of saved inspections. It and searching.tests
   also take random steps, and compare the page with a model after each.

@@ -1,4 +1,4 @@
-// Cases that follow one wooden mask and the Hall's readings, from 2 March 2026.
+// The owner's cases of swings. They follow one wooden mask and the Hall's readings.
 import test_tabs { css }
 import ./helpers/one_mask { hall, hall_reads, open_mask, stay }
 import ./helpers/page { diary, ranking }
