@@ -1,5 +1,5 @@
 import test_tabs { BrowserTab, css, open_tab }
-import ./helpers/page { brushed, drag, point_at_hour, ranking }
+import ./helpers/page { brushed, drag, point_at_hour, ranking, record_figures }
 import ./helpers/small_museum { open_files, open_small_museum }
 
 with test_tabs
@@ -10,7 +10,7 @@ test "a brush ranks what was in that room, by those days alone" {
   expect brushed(tab) == "Cellar, 4 Mar – 5 Mar 2026 2 objects were there."
   expect ranking(tab) == ["1 Mask M1 30 h 6 h 1 222", "2 Boat B1 42 h 6 h 0 174"]
   expect tab.texts(css(".scope")) == ["All materials · Cellar · 4 Mar – 5 Mar 2026"]
-  expect tab.texts(css(".figures dt + dd")) == ["12 h", "30 h", "6 h", "1", "222"]
+  expect record_figures(tab) == ["12 h", "30 h", "6 h", "1", "222"]
   expect tab.attribute(css(".felt .trace"), "viewBox") == "48 -700 48 500"
 
   (plot, brush) = (tab.bounding_box(css("#room-1 .plot")), tab.bounding_box(css(".brush")))

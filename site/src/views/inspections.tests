@@ -1,11 +1,14 @@
 // What an inspection clears, and how one is marked, removed and saved. reopening.tests has what
 // becomes of saved inspections when records are opened again.
 import test_tabs { css, open_tab }
+import time
 import ../sheets { Sheet }
-import ./helpers/files { wood_limits }
+import ./helpers/files { file_of, inspections_of, wood_limits }
 import ./helpers/flood { flood_readings, flood_shelves, open_day, open_flood }
+import ./helpers/one_mask { hall_and_cellar }
 import ./helpers/page {
-  diary, drag, has_unsaved, listed_inspections, open_sheets, points, ranking, saved_list,
+  diary, drag, has_unsaved, listed_inspections, open_sheets, points, ranking, record_figures,
+  saved_list,
 }
 
 with test_tabs
@@ -28,9 +31,9 @@ test "an inspection clears the hours before it, but not a swing that hadn't ende
 }
 
 test "an inspection after the flood clears it all, and one before the records clears nothing" {
-  for time in ["2026-03-07 01:00", "2031-01-01 00:00"] {
-    expect saved_list(open_flood(inspected: [time]), columns)
-      == [saved_drum, "Mask|{time}|1584|168|72|0|2|0"]
+  for inspected in ["2026-03-07 01:00", "2031-01-01 00:00"] {
+    expect saved_list(open_flood(inspected: [inspected]), columns)
+      == [saved_drum, "Mask|{inspected}|1584|168|72|0|2|0"]
   }
 
   expect saved_list(open_flood(inspected: ["1999-01-01"]), columns)
@@ -57,7 +60,7 @@ test "an inspected object's row and record say when, and its diary still has eve
   tab = open_flood(inspected: ["2026-03-06"])
   expect ranking(tab)
     == ["1 Mask 1895.10 Inspected 6 Mar 2026 72 h 0 h 2 624", "2 Drum 3-4 240 h 0 h 0 480"]
-  expect tab.texts(css(".figures dt + dd")) == ["168 h", "72 h", "0 h", "2", "624", "960"]
+  expect record_figures(tab) == ["168 h", "72 h", "0 h", "2", "624", "960"]
   expect tab.texts(css(".points dd + dd")) == ["168×2 + 0×1 + 6×48"]
   expect tab.texts(css(".working"))[0].starts_with(
     "Scored since the last inspection: 24 h outside limits as 168 steps, 0 h unknown, and 1 swing as 6"
@@ -88,6 +91,19 @@ test "inspections with a header alone open, and so do shelf histories that note 
   tab = open_tab("/")
   open_sheets(tab, flood_readings(), shelves, wood_limits, inspections: Sheet.inspections.header)
   expect ranking(tab) == ["1 Mask 1895.10 72 h 0 h 2 1,584", "2 Drum 3-4 240 h 0 h 0 480"]
+}
+
+test "readings, moves and inspections before 1970 all land on their own hours" {
+  readings = hall_and_cellar(first_day: time.Date { year: 1969, month: 12, day: 31 })
+  shelves = file_of(:shelves, [
+    "M1,Mask,Wood,Main,Hall,A,1969-12-31,1969-12-31 14:35",
+    "M1,Mask,Wood,Main,Cellar,A,1969-12-31 14:35,",
+  ])
+  inspections = inspections_of("M1", ["1969-12-31 20:00"])
+  tab = open_tab("/")
+  open_sheets(tab, readings, shelves, wood_limits, inspections: inspections)
+  expect record_figures(tab) == ["15 h", "9 h", "0 h", "1", "8", "58"]
+  expect tab.value(time_field) == "1970-01-01 00:00"
 }
 
 test "a marked object falls in the ranking and stays open, until the mark is removed" {

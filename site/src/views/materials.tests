@@ -1,5 +1,7 @@
 import test_tabs { css, open_tab }
-import ./helpers/page { drawn_at, ranking }
+import ./helpers/files { file_of, wood_limits }
+import ./helpers/one_mask { hall_and_cellar }
+import ./helpers/page { drawn_at, open_sheets, ranking }
 import ./helpers/small_museum { open_files, open_small_museum }
 
 with test_tabs
@@ -32,4 +34,14 @@ test "the material is forgotten when other records are opened" {
   tab.click("Iron 20–40%")
   open_files(tab)
   expect ranking(tab).size == 4
+}
+
+test "materials that differ only in their capitals have their own limits" {
+  shelves = file_of(:shelves, [
+    "M1,Mask,Wood,Main,Cellar,A,2026-03-02,",
+    "D1,Drum,wood,Main,Cellar,A,2026-03-02,",
+  ])
+  tab = open_tab("/")
+  open_sheets(tab, hall_and_cellar(), shelves, "{wood_limits}\nwood,45,70,10")
+  expect ranking(tab) == ["1 Mask M1 24 h 0 h 0 48", "2 Drum D1 0 h 0 h 0 0"]
 }

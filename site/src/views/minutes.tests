@@ -2,7 +2,7 @@
 // 2026, when the Hall always reads 50% and the Cellar 65%.
 import test_tabs { BrowserTab, css }
 import ./helpers/one_mask { cellar, hall, loft, open_mask, stay, visit }
-import ./helpers/page { diary, ranking, saved_list }
+import ./helpers/page { brushed, diary, ranking, saved_list }
 
 with test_tabs
 
@@ -54,6 +54,18 @@ test "the whole hours between two stays are unknown" {
 
 test "twenty minutes that include a reading get that hour" {
   expect figures(open_mask(visit(cellar, "10:50", "11:10"))) == "23 h 1 h 0 h 2 98"
+}
+
+test "a brush misses a visit that has no reading, and catches two minutes that have one" {
+  missed = open_mask(visit(cellar, "10:01", "10:59"))
+  missed.click("Dampest week")
+  expect brushed(missed) == "Cellar, 2 Mar 2026 0 objects were there."
+  expect ranking(missed).is_empty()
+
+  caught = open_mask(visit(cellar, "10:59", "11:01"))
+  caught.click("Dampest week")
+  expect brushed(caught) == "Cellar, 2 Mar 2026 1 object was there."
+  expect figures(caught) == "23 h 1 h 0 h 2 98"
 }
 
 test "a stay with no hours gives no reading, in any order of the rows, and if it's repeated" {

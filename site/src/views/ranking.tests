@@ -1,5 +1,7 @@
 import test_tabs { css, open_tab }
-import ./helpers/page { drag, ranking, saved_list }
+import ./helpers/files { file_of, wood_limits }
+import ./helpers/one_mask { cellar, hall_and_cellar, open_mask, stay }
+import ./helpers/page { drag, open_sheets, ranking, saved_list }
 import ./helpers/small_museum { open_files, open_small_museum, shelves }
 
 with test_tabs
@@ -39,6 +41,31 @@ test "new weights reorder the ranking" {
   tab.press("enter")
   expect ranking(tab)[..3]
     == ["1 Boat B1 42 h 30 h 0 384", "2 Mask M1 64 h 20 h 3 354", "3 Sword S1 48 h 1 h 1 111"]
+}
+
+test "a weight is kept when other records are opened" {
+  tab = open_mask([stay(cellar, "00:00")])
+  tab.click("Weights")
+  tab.type("Points for an hour outside limits", "7")
+  tab.click("Open records")
+  tab.click("Use the sample")
+  expect tab.is_visible("Made-up records")
+  tab.click("Open records")
+  tab.click("Open these")
+  expect ranking(tab) == ["1 Mask M1 24 h 0 h 0 168"]
+}
+
+test "sorting the rows by name changes neither their places, the record nor the saved list" {
+  stays = file_of(:shelves, [
+    "M1,Mask,Wood,Main,Cellar,A,2026-03-02,",
+    "D1,Drum,Wood,Main,Hall,A,2026-03-02,",
+  ])
+  tab = open_tab("/")
+  open_sheets(tab, hall_and_cellar(), stays, wood_limits)
+  tab.click(css(".ranking th button", text: "Object"))
+  expect ranking(tab) == ["2 Drum D1 0 h 0 h 0 0", "1 Mask M1 24 h 0 h 0 48"]
+  expect tab.texts(css(".record h2")) == ["Mask"]
+  expect saved_list(tab, ["name"]) == ["Mask", "Drum"]
 }
 
 test "unknown hours can't be made free" {

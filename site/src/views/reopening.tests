@@ -6,6 +6,7 @@ import ../sample { sample_inspections, sample_museum }
 import ../sheets { Sheet }
 import ../writing { write_sheet }
 import ./helpers/files { held, hourly_readings, wood_limits }
+import ./helpers/one_mask { cellar, open_mask, stay }
 import ./helpers/page { has_unsaved, listed_inspections, open_sheets, points }
 
 with test_tabs
@@ -55,6 +56,28 @@ test "saved inspections can be taken away" {
   tab.click("Take away inspections.csv")
   tab.click("Open these")
   expect listed_inspections(tab).is_empty() and points(tab) == "96"
+}
+
+test "two files of inspections that are refused take the saved one away, but not the open marks" {
+  tab = open_mask([stay(cellar, "00:00")])
+  tab.click("Mark inspected")
+  tab.click("Save inspections")
+  tab.click("Open records")
+  expect fourth_file(tab) == "inspections.csv"
+  for name in ["one.csv", "two.csv"] { tab.add_file(name, "text/csv", at_six.bytes) }
+  tab.drop_files(css(".drop-zone"), ["one.csv", "two.csv"])
+  expect tab.texts(css(".alert")) == [
+    "Inspections: one.csv is one of several files. Put their rows in one.",
+    "Inspections: two.csv is one of several files. Put their rows in one.",
+  ]
+  expect fourth_file(tab) == "Optional"
+  if each(false, true) {
+    tab.click("Cancel")
+    expect points(tab) == "0" and tab.texts(css(".cleared dt + dd")) == ["48"]
+  } else {
+    tab.click("Open these")
+    expect points(tab) == "48" and listed_inspections(tab).is_empty()
+  }
 }
 
 test "the sample's saved inspections aren't a fourth file" {

@@ -16,6 +16,13 @@ test "a rise that pauses is one swing, in the figures, the diary, the chart and 
   expect tab.downloads()[0].text().lines()[1].ends_with(`,"2","22","0","1","188"`)
 }
 
+test "a pause can leave the rest of a rise out of its swing" {
+  unbroken = open_mask(readings: hall_reads([("50", 1), ("61", 1), ("71", 22)]))
+  expect ranking(unbroken) == ["1 Mask M1 23 h 0 h 1 278"]
+  paused = open_mask(readings: hall_reads([("50", 1), ("61", 2), ("71", 21)]))
+  expect ranking(paused) == ["1 Mask M1 23 h 0 h 1 178"]
+}
+
 test "a rise, a fall and a rise are three swings" {
   tab = open_mask(readings: hall_reads([("40", 1), ("52", 1), ("40", 1), ("52", 21)]))
   expect ranking(tab) == ["1 Mask M1 2 h 0 h 3 148"]

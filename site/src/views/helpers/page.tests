@@ -40,6 +40,9 @@ pub fn brushed(tab: BrowserTab) -> Text { tab.texts(css(".brush-bar p"))[0] }
 // Each row has a place, a name, the hours outside and unknown, the swings and the points.
 pub fn ranking(tab: BrowserTab) -> List<Text> { tab.texts(css(".ranking tr:has(.ribbon)")) }
 
+// The record's hours within, outside and unknown, its swings, its points and any points cleared.
+pub fn record_figures(tab: BrowserTab) -> List<Text> { tab.texts(css(".figures dt + dd")) }
+
 pub fn points(tab: BrowserTab) -> Text { tab.texts(css(".points dt + dd"))[0] }
 
 pub fn listed_inspections(tab: BrowserTab) -> List<Text> { tab.texts(css(".inspected li")) }
