@@ -1,6 +1,6 @@
 // Tells an object's life in a period as lists of episodes.
+import ./life { Life }
 import ./museum { Museum }
-import ./ranking { Life }
 import ./runs { runs_of }
 import ./span { Span }
 import ./splice { Felt }

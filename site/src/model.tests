@@ -6,10 +6,11 @@ import random
 import ./brush { Brush }
 import ./episodes { Chapter, episodes }
 import ./inspections { Inspections }
+import ./life { lives_of }
 import ./museum { Museum }
 import ./ranking { Weights }
 import ./reading { read_inspections, read_museum }
-import ./shortlist { lives_of, present_under, ranked_under, scores_of }
+import ./shortlist { present_under, ranked_under, scores_of }
 import ./span { Span }
 import ./writing { write_inspection_list }
 

@@ -1,71 +1,12 @@
 // Ranks the objects for inspection, by what they went through in a period.
-import ./exposure { Tally, Verdict, judge, steps_in, steps_outside, tally }
-import ./history { Stay }
+import ./exposure { Tally, steps_in, steps_outside, tally }
+import ./life { Life, touches }
 import ./museum { Limits }
-import ./packing { first_hour, is_packed, last_hour, pack, unpack }
 import ./span { Span }
 import ./splice { Felt }
-import ./swings { Swing, are_swings_of, covers_sudden_changes, find_swings, is_sudden_in }
+import ./swings { Swing, is_sudden_in }
 
 part proofs/ranking
-
-// All that one object lived through. `object` is its position in the museum's objects. Its
-// swings are kept only in `packed`, and `swings_in` reads them.
-pub type Life {
-  pub readonly object: Size,
-  pub readonly limits: Limits,
-  pub readonly record: List<Felt>,
-  pub readonly short_stays: List<Stay>,
-  pub readonly swings: ProofOnly<List<Swing>>,
-  packed: List<u32>,
-}
-  claim @packed.size == @swings.size and every i, swing in @swings { is_packed(swing, @packed[i]) }
-  // Its swings are just those of its own record, by its own limit.
-  claim are_swings_of(@swings, @record, @limits.swing, @short_stays)
-  // Every sudden change overlaps one of them, and each runs forward in time.
-  claim covers_sudden_changes(@swings, @record, @limits.swing)
-  claim every swing in @swings { swing.start.hour < swing.end.hour }
-  // Each passes the limit, so none is free.
-  claim every swing in @swings { swing.change().abs() > @limits.swing }
-
-pub fn Life.new(
-  object: Size,
-  take record: List<Felt>,
-  limits: Limits,
-  short_stays: [Stay] = [],
-) -> Life {
-  claim result.object == object and result.record == old record and result.limits == limits
-  claim result.short_stays == short_stays
-
-  found = find_swings(record, limits.swing, short_stays: short_stays)
-  Life { object, limits, record, short_stays, swings: proof_only(found), packed: found.map(pack) }
-}
-
-pub fn Life.verdicts(self) -> List<Verdict> {
-  claim result.size == @record.size
-  claim every hour, felt in @record { result[hour] == judge(felt.humidity(), @limits) }
-
-  @record.map(felt => judge(felt.humidity(), @limits))
-}
-
-// A swing counts in any period that it touches, so the edge of a period can't hide one.
-pub fn Life.swings_in(self, period: Span) -> List<Swing> {
-  claim result == @swings.filter(swing => touches(swing, period))
-
-  var touching = List<Swing>()
-  for packed in @packed {
-    if first_hour(packed) < period.until and period.from <= last_hour(packed) {
-      touching.push(unpack(packed, @record))
-    }
-  }
-
-  touching
-}
-
-// Whether any hour from the swing's first reading to its last is in the period.
-spec fn touches(swing: Swing, period: Span) -> Bool {
-  swing.start.hour < period.until and period.from <= swing.end.hour
-}
 
 // No weight can be zero, or the ranking could treat an unknown hour as a safe one.
 pub type Weight = Int where 1 <= it <= 999, "Enter a whole number from 1 to 999."

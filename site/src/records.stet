@@ -1,9 +1,9 @@
 // The records that are open, and each object's life as it's worked out from them.
 import ./calendar { Calendar }
 import ./inspections { Inspections }
+import ./life { lives_of }
 import ./museum { Museum }
 import ./sample { sample_inspections, sample_museum }
-import ./shortlist { lives_of }
 
 pub live sample = sample_museum()
 pub var museum = @sample

@@ -1,4 +1,5 @@
-import ./ranking { Life, Weights, rank, score }
+import ./life { Life }
+import ./ranking { Weights, rank, score }
 import ./splice { splice }
 
 test "of two masks from one gift, one tops the ranking and the other escapes everything" {

@@ -1,54 +1,10 @@
-// Gives each of a museum's objects its own life, and chooses which of them are lit and ranked.
+// Chooses which of a museum's objects are lit and ranked.
 import ./brush { Brush }
-import ./history { History }
 import ./inspections { Inspections }
-import ./museum { Museum, Room }
-import ./ranking { Life, Score, Weights, rank, score }
+import ./life { Life }
+import ./museum { Museum }
+import ./ranking { Score, Weights, rank, score }
 import ./span { Span }
-import ./splice { Measurements, splice }
-
-part proofs/shortlist
-
-pub fn lives_of(museum: Museum) -> List<Life> {
-  claim result.size == museum.objects.size
-
-  // Each object is followed by its own history through all of the days, and has its own limits.
-  claim every position, object in museum.objects {
-    result[position].object == position
-      and result[position].record == splice(museum.rooms, object.history, museum.days * 24)
-      and result[position].limits == museum.materials[object.material].limits
-  }
-
-  // A swing is across a move just if the shelf history says so, whatever the sensors did.
-  claim every position, object in museum.objects {
-    every swing in result[position].swings {
-      (swing.cause == :move) == is_in_two_rooms(object.history, swing.start.hour, swing.end.hour)
-    }
-  }
-
-  measurements = Measurements(museum.rooms.size)
-  List.filled_by(museum.objects.size, position => life_of(museum, position, measurements))
-}
-
-fn life_of(museum: Museum, position: Size, measurements: Measurements) -> Life {
-  object = museum.objects[position]
-  record = splice(museum.rooms, object.history, museum.span().until)
-  (limits, short_stays) = (museum.materials[object.material].limits, object.history.short_stays())
-  life = Life(position, measurements.share(record), limits, short_stays: short_stays)
-  proof moves_follow_history(museum.rooms, object.history, museum.span().until, life)
-  life
-}
-
-// A stay counts if it has one of these hours, or falls between two of them.
-spec fn is_in_two_rooms(history: History, first: Int, last: Int) -> Bool {
-  any one in history.stays {
-    any other in history.stays {
-      one.room != other.room
-        and first < min(one.until, other.until)
-        and max(one.from, other.from) <= last
-    }
-  }
-}
 
 pub fn scores_of(
   lives: [Life],

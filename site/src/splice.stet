@@ -21,31 +21,34 @@ pub fn Felt.room(self) -> Size? {
   }
 }
 
-// Every hour that there could be in a room: measured, by room and by humidity, or silent, by room.
-// In a browser, a record that's made of these takes 4 bytes for an hour, where one with values of
-// its own takes 27.
-pub type Measurements { rooms: List<List<Felt>>, silences: List<Felt> }
-  claim every room, levels in @rooms {
+// One copy of every hour that there could be in a room, for all the objects' records to share. They
+// go by room, and the measured ones then by humidity. In a browser, a record that's made of these
+// takes 4 bytes for an hour, where one with values of its own takes 27.
+pub type SharedHours { measured: List<List<Felt>>, silent: List<Felt> }
+  claim every room, levels in @measured {
     every humidity, felt in levels { felt is :measured(r, h) and r == room and h == humidity }
   }
-  claim every room, felt in @silences { felt is :silent(r) and r == room }
+  claim every room, felt in @silent { felt is :silent(r) and r == room }
 
-pub fn Measurements.new(room_count: Size) -> Measurements {
-  Measurements {
-    rooms: List.filled_by(room_count, room => List.filled_by(1001, it => Felt.measured(room, it))),
-    silences: List.filled_by(room_count, room => Felt.silent(room)),
+pub fn SharedHours.new(room_count: Size) -> SharedHours {
+  SharedHours {
+    measured: List.filled_by(
+      room_count,
+      room => List.filled_by(1001, it => Felt.measured(room, it)),
+    ),
+    silent: List.filled_by(room_count, room => Felt.silent(room)),
   }
 }
 
-pub fn Measurements.share(self, record: [Felt]) -> List<Felt> {
+pub fn SharedHours.share(self, record: [Felt]) -> List<Felt> {
   claim result == record
 
   // This is made at its full size, since a list that grows keeps a quarter more to spare.
   var shared = List.filled(record.size, Felt.unplaced)
   for hour, felt in record {
     shared[hour] = match felt {
-      :measured(room, humidity) => @rooms[room][humidity]
-      :silent(room) => @silences[room]
+      :measured(room, humidity) => @measured[room][humidity]
+      :silent(room) => @silent[room]
       :traveling | :unplaced => felt
     }
   }

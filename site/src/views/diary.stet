@@ -5,7 +5,7 @@ import widgets/tabs
 import ../brush { Brush, days_between }
 import ../episodes { Chapter, Episode, episodes }
 import ../focus
-import ../ranking { Life }
+import ../life { Life }
 import ../records
 import ../wording { room_name }
 

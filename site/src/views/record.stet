@@ -2,7 +2,7 @@
 import icons { Icon }
 import ../exposure { step_size }
 import ../focus
-import ../ranking { Life }
+import ../life { Life }
 import ../records
 import ../wording { allowed_range, hours, percent }
 import ./inspections { ObjectInspections }

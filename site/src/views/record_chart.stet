@@ -1,7 +1,7 @@
 // The humidity that one object felt, under the names of the rooms that it came from.
 import icons { Icon }
+import ../life { Life }
 import ../plot { Scale, across, hour_at, stroke_path }
-import ../ranking { Life }
 import ../records
 import ../runs { runs_of }
 import ../span { Span, hours_a_day }

@@ -1,7 +1,7 @@
 // An object's hours in one strip, colored by how each was judged.
 import ../exposure { Verdict }
+import ../life { Life }
 import ../plot { cover, specks_in }
-import ../ranking { Life }
 import ../runs { spans_where }
 import ../span { Span }
 

@@ -1,6 +1,6 @@
 // An object's way through the rooms, drawn over their charts. The boxes are the pieces that are
 // spliced into its record. Each room is ten units tall.
-import ../ranking { Life }
+import ../life { Life }
 import ../records
 import ../runs { Run, runs_of }
 

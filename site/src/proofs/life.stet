@@ -1,4 +1,4 @@
-part of shortlist
+part of life
 
 spec fn has_left(history: History, room: Size, first: Int, last: Int) -> Bool {
   any stay in history.stays {
