@@ -26,6 +26,25 @@ pub fn Brush.catches(self, history: History) -> Bool {
   false
 }
 
+// Returns the objects that the brush lights up.
+pub fn present_under(museum: Museum, brush: Brush?) -> List<Size> {
+  claim every position, object in museum.objects {
+    result.has(position) == (brush is some(chosen) and chosen.catches(object.history))
+  }
+
+  // None is counted twice.
+  claim every position in result { position < museum.objects.size }
+  claim every i in 1..result.size { result[i - 1] < result[i] }
+
+  chosen = brush else return []
+  var present = List<Size>()
+  for position, object in museum.objects {
+    if chosen.catches(object.history) { present.push(position) }
+  }
+
+  present
+}
+
 // Returns the whole days from one hour to another, which may come in either order.
 pub fn days_between(one: Int, other: Int) -> Span {
   Span {

@@ -1,11 +1,11 @@
 // What the conservator is looking at, and the ranking that follows from it.
-import ./brush { Brush }
+import ./brush { Brush, present_under }
 import ./inspections { Inspections }
 import ./museum { Museum }
-import ./ranking { Weights }
+import ./ranking
 import ./records
+import ./scoring { Weights, scores_of }
 import ./search { hides, is_search, match_objects, on_show }
-import ./shortlist
 import ./wording { room_name }
 
 pub var weights = Weights {}
@@ -26,10 +26,10 @@ pub live brushed_place: Text =
   @brushed_room.map(room => room_name(records.museum.rooms, room)) else "All rooms"
 
 // The objects that the brush lights up.
-pub live present = shortlist.present_under(records.museum, @brush)
+pub live present = present_under(records.museum, @brush)
 
-pub live scores = shortlist.scores_of(records.lives, records.inspections, @period, @weights)
-pub live ranked = shortlist.ranked_under(records.museum, @scores, @brush, @material)
+pub live scores = scores_of(records.lives, records.inspections, @period, @weights)
+pub live ranked = ranking.ranked_under(records.museum, @scores, @brush, @material)
 
 pub live is_searching = is_search(@search)
 pub live is_match = match_objects(records.museum.objects, @search)
@@ -37,7 +37,7 @@ pub live found = @ranked.filter(score => @is_match[score.object])
 pub live selected = on_show(@found, @picked, @is_searching)
 
 pub fn is_of_material(object: Size) -> Bool {
-  shortlist.is_of_material(records.museum, object, @material)
+  ranking.is_of_material(records.museum, object, @material)
 }
 
 // The rooms and the record never show different limits, so of a pick and a material that disagree,

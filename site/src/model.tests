@@ -3,14 +3,14 @@
 // call none of the code that it checks.
 import csv
 import random
-import ./brush { Brush }
+import ./brush { Brush, present_under }
 import ./episodes { Chapter, episodes }
 import ./inspections { Inspections }
 import ./life { lives_of }
 import ./museum { Museum }
-import ./ranking { Weights }
+import ./ranking { ranked_under }
 import ./reading { read_inspections, read_museum }
-import ./shortlist { present_under, ranked_under, scores_of }
+import ./scoring { Weights, scores_of }
 import ./span { Span }
 import ./writing { write_inspection_list }
 

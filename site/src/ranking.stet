@@ -1,155 +1,7 @@
-// Ranks the objects for inspection, by what they went through in a period.
-import ./exposure { Tally, steps_in, steps_outside, tally }
-import ./life { Life, touches }
-import ./museum { Limits }
-import ./span { Span }
-import ./splice { Felt }
-import ./swings { Swing, is_sudden_in }
-
-part proofs/ranking
-
-// No weight can be zero, or the ranking could treat an unknown hour as a safe one.
-pub type Weight = Int where 1 <= it <= 999, "Enter a whole number from 1 to 999."
-
-// The points for each step of an hour outside the limits, for an unknown hour, and for each step
-// of a swing.
-pub data Weights { outside: Weight = 2, unknown: Weight = 1, swing: Weight = 48 }
-
-// Some hours and swings, and the points for them.
-pub data Charge { hours: Tally, swings: Size, swing_steps: Int, points: Int }
-
-fn Charge.new(record: [Felt], swings: [Swing], limits: Limits, weights: Weights) -> Charge {
-  proved require every swing in swings { swing.change().abs() > limits.swing }
-
-  claim result.hours == tally(record, limits)
-  claim result.points == points_for(record, swings, limits, weights)
-
-  // No swing is free, and nor is any hour but one that was measured within the limits.
-  claim result.points >= if swings.is_empty() { 0 } else { Int(weights.swing) }
-  claim if result.points <= 0 {
-    every felt in record { felt is :measured(_, h) and limits.low <= h <= limits.high }
-  }
-
-  hours = tally(record, limits)
-  swing_steps = swings.sum(swing => Int(steps_in(swing.change().abs() - limits.swing)))
-  prove swing_steps == swings.sum(swing => steps_past(swing, limits))
-  points =
-    hours.steps * weights.outside + hours.unknown * weights.unknown + swing_steps * weights.swing
-  Charge { hours, swings: swings.size, swing_steps, points }
-}
-
-// `hours` and `swings` cover the whole period. `charge` has those that the latest inspection
-// leaves, which `points` are for, and `cleared` is the points for the rest.
-pub data Score {
-  object: Size,
-  hours: Tally,
-  swings: Size,
-  inspected: Int?,
-  charge: Charge,
-  points: Int,
-  cleared: Int,
-}
-
-spec fn points_for(hours: [Felt], swings: [Swing], limits: Limits, weights: Weights) -> Int {
-  hours.sum(felt => steps_outside(felt, limits)) * weights.outside
-    + hours.count(felt => felt is :silent(_) | :traveling | :unplaced) * weights.unknown
-    + swings.sum(swing => steps_past(swing, limits)) * weights.swing
-}
-
-spec fn steps_past(swing: Swing, limits: Limits) -> Int {
-  ((swing.end.humidity - swing.start.humidity).abs() - limits.swing + 49) / 50
-}
-
-// How many of the period's hours are before an inspection.
-spec fn hours_before(inspected: Int?, period: Span) -> Int {
-  if inspected is some(time) { max(0, min(time, period.until) - period.from) } else { 0 }
-}
-
-spec fn is_before(hour: Int, inspected: Int?) -> Bool { inspected is some(time) and hour < time }
-
-// `inspected` is the hour of the object's latest inspection, if it has one.
-pub fn score(life: Life, period: Span, weights: Weights, inspected: Int? = none) -> Score {
-  spec felt_hours = life.record[period.from..period.until]
-  spec touching = life.swings.filter(swing => touches(swing, period))
-
-  // An inspection clears just the hours before it, and the swings whose last hour is before it.
-  claim result.cleared == points_for(
-    felt_hours[..hours_before(inspected, period)],
-    touching.filter(swing => is_before(swing.end.hour, inspected)),
-    life.limits,
-    weights,
-  )
-
-  claim result.points == points_for(
-    felt_hours[hours_before(inspected, period)..],
-    touching.filter(swing => not is_before(swing.end.hour, inspected)),
-    life.limits,
-    weights,
-  )
-
-  // No point is lost or made up by an inspection.
-  claim result.points + result.cleared == points_for(felt_hours, touching, life.limits, weights)
-  claim result.points >= 0 and result.cleared >= 0
-  claim if inspected is none { result.cleared == 0 }
-
-  claim result.hours.within + result.hours.outside() + result.hours.unknown
-    == period.until - period.from
-
-  // The hours and the swings that are counted are this life's, in this period, inspected or not.
-  claim result.object == life.object and result.inspected == inspected
-  claim result.hours == tally(life.record[period.from..period.until], life.limits)
-  claim result.swings == life.swings.count(swing => touches(swing, period))
-
-  // A sudden change within the period is always counted, and is never free unless the object was
-  // inspected after it began.
-  claim every to in period.from..period.until {
-    every from in period.from..to {
-      if is_sudden_in(life.record, from, to, life.limits.swing) {
-        result.swings > 0 and (is_before(from, inspected) or result.points >= weights.swing)
-      }
-    }
-  }
-
-  // An object gets a clean score only if every hour since its inspection was measured, and was
-  // within its limits.
-  claim if result.points <= 0 {
-    every hour in period.from..period.until {
-      is_before(hour, inspected)
-        or (life.record[hour] is :measured(_, humidity)
-          and life.limits.low <= humidity <= life.limits.high)
-    }
-  }
-
-  // No swing ends before the records begin, so hour 0 is as good as no inspection.
-  since = inspected else 0
-  split = since.clamp(period.from, period.until)
-  swings = life.swings_in(period)
-  ended = swings.filter(swing => swing.end.hour < since)
-  unended = swings.filter(swing => swing.end.hour >= since)
-  earlier = Charge(life.record[period.from..split], ended, life.limits, weights)
-  later = Charge(life.record[split..period.until], unended, life.limits, weights)
-  prove ended == touching.filter(swing => is_before(swing.end.hour, inspected))
-  prove unended == touching.filter(swing => not is_before(swing.end.hour, inspected))
-  prove life.record[period.from..split] == felt_hours[..hours_before(inspected, period)]
-  prove life.record[split..period.until] == felt_hours[hours_before(inspected, period)..]
-  proof points_divide(
-    felt_hours,
-    hours_before(inspected, period),
-    touching,
-    inspected,
-    life.limits,
-    weights,
-  )
-  Score {
-    object: life.object,
-    hours: earlier.hours.plus(later.hours),
-    swings: swings.size,
-    inspected,
-    charge: later,
-    points: later.points,
-    cleared: earlier.points,
-  }
-}
+// Chooses the objects to rank under a brush and a material, and puts their scores in order.
+import ./brush { Brush }
+import ./museum { Museum }
+import ./scoring { Score }
 
 // Puts the most urgent first. Objects that tie stay in the museum's order.
 pub fn rank(scores: [Score]) -> List<Score> {
@@ -164,4 +16,45 @@ pub fn rank(scores: [Score]) -> List<Score> {
   }
 
   scores.sorted_by(it => -it.points)
+}
+
+// With no material chosen, every object is of it.
+pub fn is_of_material(museum: Museum, object: Size, material: Size?) -> Bool {
+  material is none or material == museum.objects[object].material
+}
+
+// Ranks the objects that a brush and a material leave in.
+pub fn ranked_under(
+  museum: Museum,
+  scores: [Score],
+  brush: Brush?,
+  material: Size?,
+) -> List<Score> {
+  claim result == rank(scores.filter(it => not is_left_out(museum, it.object, brush, material)))
+
+  // Nothing escapes inspection unless the conservator chose a room or a material.
+  claim if brush?.room is none and material is none { is_permutation(result, scores) }
+
+  rank(scores.filter(it => is_ranked(museum, it.object, brush, material)))
+}
+
+// A brush over all the rooms leaves nothing out of the ranking, since an object that was in none
+// of them still has its unknown hours to answer for.
+fn is_ranked(museum: Museum, object: Size, brush: Brush?, material: Size?) -> Bool {
+  if not is_of_material(museum, object, material) { return false }
+  chosen = brush else return true
+  chosen.room is none or chosen.catches(museum.objects[object].history)
+}
+
+// The rest of this file is for the claims alone.
+
+// An object is left out only for being of another material, or for never being in the brushed room.
+spec fn is_left_out(museum: Museum, position: Size, brush: Brush?, material: Size?) -> Bool {
+  object = museum.objects.get(position) else return false
+  (material is some(wanted) and object.material != wanted)
+    or (brush is some(chosen)
+      and chosen.room is some(room)
+      and every hour in chosen.span.from..chosen.span.until {
+        object.history.room_at(hour) != room
+      })
 }

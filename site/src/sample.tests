@@ -1,5 +1,6 @@
 import ./life { Life }
-import ./ranking { Weights, rank, score }
+import ./ranking { rank }
+import ./scoring { Weights, score }
 import ./splice { splice }
 
 test "of two masks from one gift, one tops the ranking and the other escapes everything" {

@@ -1,7 +1,7 @@
 // Finds objects by part of a name or an accession number, and chooses the one for the record.
 import unicode
 import ./museum { Object }
-import ./ranking { Score }
+import ./scoring { Score }
 import ./sheets { tidy }
 
 // Text that can't be seen, such as a space, is no search.

@@ -4,7 +4,7 @@ import ./calendar { Calendar }
 import ./history { History, Stay }
 import ./inspections { Inspections }
 import ./museum { Museum }
-import ./ranking { Score }
+import ./scoring { Score }
 import ./sheets { Sheet }
 import ./span { Span }
 import ./wording { decimal, full_room_name }

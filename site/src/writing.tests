@@ -1,7 +1,7 @@
 import ./life { lives_of }
-import ./ranking { Weights, score }
 import ./reading { read_inspections, read_museum }
 import ./sample { sample_inspections, sample_museum }
+import ./scoring { Weights, score }
 import ./sheets { identify }
 
 test "the sample's sheets read back as the same museum" {

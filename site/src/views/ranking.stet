@@ -6,8 +6,8 @@ import extra/data_table
 import widgets/menus
 import ../exposure { step_size }
 import ../focus
-import ../ranking { Score, Weights }
 import ../records
+import ../scoring { Score, Weights }
 import ../wording { hours, percent }
 import ../writing { write_inspection_list }
 import ./ribbon { Legend, Ribbon }

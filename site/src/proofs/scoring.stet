@@ -1,4 +1,4 @@
-part of ranking
+part of scoring
 
 // The points before an inspection and those after it add up to the whole.
 proof fn points_divide(
