@@ -4,8 +4,14 @@
 // as long as each reading carries it further. The clock stops while nothing is measured, since
 // there's no evidence that a change during a gap was gentle.
 //
-// A swing is a leap, or a chain of leaps that go the same way with at most 24 hours between them.
-// There the clock never stops, so that a long silence can't make one swing of two.
+// A swing is a leap, or several that are joined because they go the same way with at most 24 hours
+// between them. There the clock never stops, so that a long silence can't make one swing of two.
+//
+// So the work has four stages:
+// 1. `find_leaps` finds the leaps in the series of readings, from which unknown hours are left out.
+// 2. `find_dated_leaps` gives them their hours back.
+// 3. `find_joined_leaps` joins those that belong to one swing.
+// 4. `find_swings` gives each its cause.
 import ./history { Stay }
 import ./museum { Humidity }
 import ./span { Span }
@@ -19,11 +25,11 @@ const longest_pause = 24
 // One measured hour of a record.
 pub data Sample { hour: Size, room: Size, humidity: Humidity }
 
-// The positions of the two readings that a leap runs between.
+// A leap, by the positions of its first and last readings in the series.
 data Leap { from: Size, to: Size }
 
-// A leap, or a chain of them, by its first and last readings, which know their hours.
-data Surge { start: Sample, end: Sample }
+// A leap, or several that are joined, by its first and last readings, which know their hours.
+data DatedLeap { start: Sample, end: Sample }
 
 // A swing happens in one room while it's watched, across a move, or across a gap in the record.
 pub type Cause = room | move | gap
@@ -54,57 +60,57 @@ pub fn find_swings(record: [Felt], limit: Humidity, short_stays: [Stay] = []) ->
   // No silence or trip can hide a sudden change, however long it lasts.
   claim covers_sudden_changes(result, record, limit)
 
-  find_chains(record, limit)
-    .map(chain => swing_between(record, short_stays, chain.start, chain.end))
+  find_joined_leaps(record, limit)
+    .map(whole => swing_between(record, short_stays, whole.start, whole.end))
 }
 
-fn find_chains(record: [Felt], limit: Humidity) -> List<Surge> {
-  claim any surges: List<Surge> {
-    are_surges_of(surges, record, limit) and are_chains_of(result, surges, surges.size)
+fn find_joined_leaps(record: [Felt], limit: Humidity) -> List<DatedLeap> {
+  claim any leaps: List<DatedLeap> {
+    are_dated_leaps_of(leaps, record, limit) and are_joined_from(result, leaps, leaps.size)
   }
 
-  claim every chain in result { is_from(chain.start, record) and is_from(chain.end, record) }
-  claim every chain in result { change_of(chain).abs() > limit }
+  claim every whole in result { is_from(whole.start, record) and is_from(whole.end, record) }
+  claim every whole in result { change_of(whole).abs() > limit }
   claim are_in_order(result)
-  claim every i in 0..result.size { begins_chain(result, i) }
+  claim every i in 0..result.size { begins_swing(result, i) }
   claim cover_sudden_hours(result, record, limit)
 
-  surges = find_surges(record, limit)
-  var chains = List<Surge>()
-  for i, surge in surges {
-    invariant (i == 0) == chains.is_empty() and are_chains_of(chains, surges, i)
-    invariant if chains.last() is some(chain) {
-      chain.end == surges[i - 1].end and chain.is_rise() == surges[i - 1].is_rise()
+  leaps = find_dated_leaps(record, limit)
+  var joined = List<DatedLeap>()
+  for i, leap in leaps {
+    invariant (i == 0) == joined.is_empty() and are_joined_from(joined, leaps, i)
+    invariant if joined.last() is some(whole) {
+      whole.end == leaps[i - 1].end and whole.is_rise() == leaps[i - 1].is_rise()
     }
 
-    if i > 0 and surge.resumes(surges[i - 1]) {
-      chains[chains.size - 1].end = surge.end
+    if i > 0 and leap.resumes(leaps[i - 1]) {
+      joined[joined.size - 1].end = leap.end
     } else {
-      chains.push(surge)
+      joined.push(leap)
     }
   }
 
-  proof chains_cover_as_much(surges, chains, record, limit)
-  chains
+  proof joining_covers_as_much(leaps, joined, record, limit)
+  joined
 }
 
-fn find_surges(record: [Felt], limit: Humidity) -> List<Surge> {
-  claim are_surges_of(result, record, limit)
-  claim every surge in result { change_of(surge).abs() > limit }
+fn find_dated_leaps(record: [Felt], limit: Humidity) -> List<DatedLeap> {
+  claim are_dated_leaps_of(result, record, limit)
+  claim every leap in result { change_of(leap).abs() > limit }
   claim are_in_order(result) and resumptions_go_further(result)
   claim cover_sudden_hours(result, record, limit)
 
   samples = samples_of(record)
   leaps = find_leaps(samples.map(sample => sample.humidity), limit)
   proof leaps_cover_sudden_hours(record, samples, leaps, limit)
-  leaps.map(leap => Surge { start: samples[leap.from], end: samples[leap.to] })
+  leaps.map(leap => DatedLeap { start: samples[leap.from], end: samples[leap.to] })
 }
 
-fn Surge.resumes(self, earlier: Surge) -> Bool {
+fn DatedLeap.resumes(self, earlier: DatedLeap) -> Bool {
   @is_rise() == earlier.is_rise() and @start.hour - earlier.end.hour <= longest_pause
 }
 
-fn Surge.is_rise(self) -> Bool { @start.humidity < @end.humidity }
+fn DatedLeap.is_rise(self) -> Bool { @start.humidity < @end.humidity }
 
 fn samples_of(record: [Felt]) -> List<Sample> {
   claim result.map(sample => sample.humidity) == levels_of(record)
@@ -197,9 +203,9 @@ pub spec fn are_swings_of(
   short_stays: [Stay],
 ) -> Bool {
   (every swing in swings { is_from(swing.start, record) and is_from(swing.end, record) })
-    and (any surges: List<Surge> {
-      are_surges_of(surges, record, limit)
-        and are_chains_of(swings.map(surge_of), surges, surges.size)
+    and (any leaps: List<DatedLeap> {
+      are_dated_leaps_of(leaps, record, limit)
+        and are_joined_from(swings.map(ends_of), leaps, leaps.size)
     })
     and every swing in swings {
       swing.cause == cause_between(record, short_stays, swing.start, swing.end)
@@ -219,48 +225,48 @@ pub proof fn swings_are_settled(
 
   claim one == other
 
-  prove every these: List<Surge> {
-    every those: List<Surge> {
-      if are_surges_of(these, record, limit) and are_surges_of(those, record, limit) {
+  prove every these: List<DatedLeap> {
+    every those: List<DatedLeap> {
+      if are_dated_leaps_of(these, record, limit) and are_dated_leaps_of(those, record, limit) {
         these == those
       }
     }
   } by {
     leaps_are_settled(
-      these.map(surge => leap_of(surge, record)),
-      those.map(surge => leap_of(surge, record)),
+      these.map(leap => leap_of(leap, record)),
+      those.map(leap => leap_of(leap, record)),
       levels_of(record),
       limit,
     )
   }
 }
 
-spec fn surge_of(swing: Swing) -> Surge { Surge { start: swing.start, end: swing.end } }
+spec fn ends_of(swing: Swing) -> DatedLeap { DatedLeap { start: swing.start, end: swing.end } }
 
-// The surges run between the record's own readings, and follow the rule for the series of all
+// The leaps run between the record's own readings, and follow the rule for the series of all
 // those readings.
-spec fn are_surges_of(surges: [Surge], record: [Felt], limit: Int) -> Bool {
-  (every surge in surges { is_from(surge.start, record) and is_from(surge.end, record) })
-    and are_leaps_of(surges.map(surge => leap_of(surge, record)), levels_of(record), limit)
+spec fn are_dated_leaps_of(leaps: [DatedLeap], record: [Felt], limit: Int) -> Bool {
+  (every leap in leaps { is_from(leap.start, record) and is_from(leap.end, record) })
+    and are_leaps_of(leaps.map(leap => leap_of(leap, record)), levels_of(record), limit)
 }
 
-// Among the first `count` surges, each chain runs from one that begins a chain to the one before
-// the next such, or to the last.
-spec fn are_chains_of(chains: [Surge], surges: [Surge], count: Size) -> Bool {
-  firsts = range_list(0, count).filter(at => begins_chain(surges, at))
-  chains.size == firsts.size and every i, chain in chains {
-    chain.start == surges[firsts[i]].start
-      and chain.end == surges[(firsts.get(i + 1) else count) - 1].end
+// Among the first `count` leaps, each of `joined` runs from one that begins a swing to the one
+// before the next such, or to the last.
+spec fn are_joined_from(joined: [DatedLeap], leaps: [DatedLeap], count: Size) -> Bool {
+  firsts = range_list(0, count).filter(at => begins_swing(leaps, at))
+  joined.size == firsts.size and every i, whole in joined {
+    whole.start == leaps[firsts[i]].start
+      and whole.end == leaps[(firsts.get(i + 1) else count) - 1].end
   }
 }
 
-spec fn begins_chain(surges: [Surge], at: Int) -> Bool {
-  not (0 < at < surges.size
-    and (change_of(surges[at - 1]) > 0) == (change_of(surges[at]) > 0)
-    and surges[at].start.hour - surges[at - 1].end.hour <= 24)
+spec fn begins_swing(leaps: [DatedLeap], at: Int) -> Bool {
+  not (0 < at < leaps.size
+    and (change_of(leaps[at - 1]) > 0) == (change_of(leaps[at]) > 0)
+    and leaps[at].start.hour - leaps[at - 1].end.hour <= 24)
 }
 
-spec fn change_of(surge: Surge) -> Int { surge.end.humidity - surge.start.humidity }
+spec fn change_of(leap: DatedLeap) -> Int { leap.end.humidity - leap.start.humidity }
 
 spec fn levels_of(record: [Felt]) -> [Humidity] { record.filter_map(felt => felt.humidity()) }
 
@@ -273,8 +279,8 @@ pub spec fn is_from(sample: Sample, record: [Felt]) -> Bool {
   sample.hour < record.size and record[sample.hour] == :measured(sample.room, sample.humidity)
 }
 
-spec fn leap_of(surge: Surge, record: [Felt]) -> Leap {
-  Leap { from: position_of(record, surge.start.hour), to: position_of(record, surge.end.hour) }
+spec fn leap_of(leap: DatedLeap, record: [Felt]) -> Leap {
+  Leap { from: position_of(record, leap.start.hour), to: position_of(record, leap.end.hour) }
 }
 
 spec fn cause_between(record: [Felt], short_stays: [Stay], start: Sample, end: Sample) -> Cause {

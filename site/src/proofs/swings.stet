@@ -15,42 +15,47 @@ spec fn are_samples_of(samples: [Sample], record: [Felt]) -> Bool {
     }
 }
 
-spec fn are_in_order(surges: [Surge]) -> Bool {
-  (every surge in surges { surge.start.hour < surge.end.hour })
-    and every i in 1..surges.size { surges[i - 1].end.hour <= surges[i].start.hour }
+spec fn are_in_order(leaps: [DatedLeap]) -> Bool {
+  (every leap in leaps { leap.start.hour < leap.end.hour })
+    and every i in 1..leaps.size { leaps[i - 1].end.hour <= leaps[i].start.hour }
 }
 
-// A short pause gives back no more than the limit, or that would be a surge of its own, and the
-// next surge gains more than the limit. That's why joining can't make a swing too small.
-spec fn resumptions_go_further(surges: [Surge]) -> Bool {
-  every i in 1..surges.size {
-    begins_chain(surges, i)
-      or (change_of(surges[i]) > 0) == (surges[i].end.humidity > surges[i - 1].end.humidity)
+// A short pause gives back no more than the limit, or that would be a leap of its own, and the
+// next leap gains more than the limit. That's why joining can't make a swing too small.
+spec fn resumptions_go_further(leaps: [DatedLeap]) -> Bool {
+  every i in 1..leaps.size {
+    begins_swing(leaps, i)
+      or (change_of(leaps[i]) > 0) == (leaps[i].end.humidity > leaps[i - 1].end.humidity)
   }
 }
 
-spec fn lie_within(surges: [Surge], chains: [Surge]) -> Bool {
-  every surge in surges {
-    any chain in chains {
-      chain.start.hour <= surge.start.hour and surge.end.hour <= chain.end.hour
+spec fn lie_within(leaps: [DatedLeap], joined: [DatedLeap]) -> Bool {
+  every leap in leaps {
+    any whole in joined {
+      whole.start.hour <= leap.start.hour and leap.end.hour <= whole.end.hour
     }
   }
 }
 
-spec fn cover_sudden_hours(surges: [Surge], record: [Felt], limit: Int) -> Bool {
+spec fn cover_sudden_hours(leaps: [DatedLeap], record: [Felt], limit: Int) -> Bool {
   every to in 0..record.size {
     every from in 0..to {
       if is_sudden_in(record, from, to, limit) {
-        any surge in surges { surge.start.hour < to and from < surge.end.hour }
+        any leap in leaps { leap.start.hour < to and from < leap.end.hour }
       }
     }
   }
 }
 
-proof fn chains_cover_as_much(surges: [Surge], chains: [Surge], record: [Felt], limit: Int) {
-  require cover_sudden_hours(surges, record, limit) and lie_within(surges, chains)
+proof fn joining_covers_as_much(
+  leaps: [DatedLeap],
+  joined: [DatedLeap],
+  record: [Felt],
+  limit: Int,
+) {
+  require cover_sudden_hours(leaps, record, limit) and lie_within(leaps, joined)
 
-  claim cover_sudden_hours(chains, record, limit)
+  claim cover_sudden_hours(joined, record, limit)
 }
 
 // A sudden change between two hours is also one between their positions in the series.
