@@ -392,11 +392,11 @@ test "files are lit, ranked and told as the plain model says" (seed: u64, weight
   scores = scores_of(lives, inspections, period, weights)
   ranked = ranked_under(museum, scores, brush, material).map(it => Figures {
     number: museum.objects[it.object].number,
-    damp: it.hours.damp,
-    dry: it.hours.dry,
-    unknown: it.hours.unknown,
-    swings: it.swings,
-    points: it.points,
+    damp: it.period_hours.damp,
+    dry: it.period_hours.dry,
+    unknown: it.period_hours.unknown,
+    swings: it.period_swings,
+    points: it.points(),
     cleared: it.cleared,
   })
 

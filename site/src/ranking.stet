@@ -6,16 +6,16 @@ import ./scoring { Score }
 // Puts the most urgent first. Objects that tie stay in the museum's order.
 pub fn rank(scores: [Score]) -> List<Score> {
   claim is_permutation(result, scores)
-  claim every i in 1..result.size { result[i - 1].points >= result[i].points }
+  claim every i in 1..result.size { result[i - 1].points() >= result[i].points() }
 
   // If the scores come in the museum's order, so do any that tie.
   claim if every i in 1..scores.size { scores[i - 1].object < scores[i].object } {
     every i in 1..result.size {
-      result[i - 1].points > result[i].points or result[i - 1].object < result[i].object
+      result[i - 1].points() > result[i].points() or result[i - 1].object < result[i].object
     }
   }
 
-  scores.sorted_by(it => -it.points)
+  scores.sorted_by(it => -it.points())
 }
 
 // With no material chosen, every object is of it.

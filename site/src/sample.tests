@@ -11,7 +11,7 @@ test "of two masks from one gift, one tops the ranking and the other escapes eve
     score(Life(i, record, limits), museum.span(), Weights {})
   })
 
-  ranked = rank(scores).map(it => (museum.objects[it.object].name, it.points))
+  ranked = rank(scores).map(it => (museum.objects[it.object].name, it.points()))
   expect ranked[0].0 == "Antelope mask"
   expect ranked.has(("Dance mask", 0))
 }

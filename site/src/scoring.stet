@@ -39,34 +39,19 @@ fn Charge.new(record: [Felt], swings: [Swing], limits: Limits, weights: Weights)
   Charge { hours, swings: swings.size, swing_steps, points }
 }
 
-// `hours` and `swings` cover the whole period. `charge` has those that the latest inspection
-// leaves, which `points` are for, and `cleared` is the points for the rest.
+// What one object went through in a period, and what that costs it.
 pub data Score {
   object: Size,
-  hours: Tally,
-  swings: Size,
+  // These count the whole period, whether or not the object was inspected.
+  period_hours: Tally,
+  period_swings: Size,
   inspected: Int?,
+  // The hours and swings that the inspection leaves, and the points for all the others.
   charge: Charge,
-  points: Int,
   cleared: Int,
 }
 
-spec fn points_for(hours: [Felt], swings: [Swing], limits: Limits, weights: Weights) -> Int {
-  hours.sum(felt => steps_outside(felt, limits)) * weights.outside
-    + hours.count(felt => felt is :silent(_) | :traveling | :unplaced) * weights.unknown
-    + swings.sum(swing => steps_past(swing, limits)) * weights.swing
-}
-
-spec fn steps_past(swing: Swing, limits: Limits) -> Int {
-  ((swing.end.humidity - swing.start.humidity).abs() - limits.swing + 49) / 50
-}
-
-// How many of the period's hours are before an inspection.
-spec fn hours_before(inspected: Int?, period: Span) -> Int {
-  if inspected is some(time) { max(0, min(time, period.until) - period.from) } else { 0 }
-}
-
-spec fn is_before(hour: Int, inspected: Int?) -> Bool { inspected is some(time) and hour < time }
+pub fn Score.points(self) -> Int { @charge.points }
 
 // `inspected` is the hour of the object's latest inspection, if it has one.
 pub fn score(life: Life, period: Span, weights: Weights, inspected: Int? = none) -> Score {
@@ -81,7 +66,7 @@ pub fn score(life: Life, period: Span, weights: Weights, inspected: Int? = none)
     weights,
   )
 
-  claim result.points == points_for(
+  claim result.points() == points_for(
     felt_hours[hours_before(inspected, period)..],
     touching.filter(swing => not is_before(swing.end.hour, inspected)),
     life.limits,
@@ -89,31 +74,32 @@ pub fn score(life: Life, period: Span, weights: Weights, inspected: Int? = none)
   )
 
   // No point is lost or made up by an inspection.
-  claim result.points + result.cleared == points_for(felt_hours, touching, life.limits, weights)
-  claim result.points >= 0 and result.cleared >= 0
+  claim result.points() + result.cleared == points_for(felt_hours, touching, life.limits, weights)
+  claim result.points() >= 0 and result.cleared >= 0
   claim if inspected is none { result.cleared == 0 }
 
-  claim result.hours.within + result.hours.outside() + result.hours.unknown
+  claim result.period_hours.within + result.period_hours.outside() + result.period_hours.unknown
     == period.until - period.from
 
   // The hours and the swings that are counted are this life's, in this period, inspected or not.
   claim result.object == life.object and result.inspected == inspected
-  claim result.hours == tally(life.record[period.from..period.until], life.limits)
-  claim result.swings == life.swings.count(swing => touches(swing, period))
+  claim result.period_hours == tally(life.record[period.from..period.until], life.limits)
+  claim result.period_swings == life.swings.count(swing => touches(swing, period))
 
   // A sudden change within the period is always counted, and is never free unless the object was
   // inspected after it began.
   claim every to in period.from..period.until {
     every from in period.from..to {
       if is_sudden_in(life.record, from, to, life.limits.swing) {
-        result.swings > 0 and (is_before(from, inspected) or result.points >= weights.swing)
+        result.period_swings > 0
+          and (is_before(from, inspected) or result.points() >= weights.swing)
       }
     }
   }
 
   // An object gets a clean score only if every hour since its inspection was measured, and was
   // within its limits.
-  claim if result.points <= 0 {
+  claim if result.points() <= 0 {
     every hour in period.from..period.until {
       is_before(hour, inspected)
         or (life.record[hour] is :measured(_, humidity)
@@ -129,25 +115,13 @@ pub fn score(life: Life, period: Span, weights: Weights, inspected: Int? = none)
   unended = swings.filter(swing => swing.end.hour >= since)
   earlier = Charge(life.record[period.from..split], ended, life.limits, weights)
   later = Charge(life.record[split..period.until], unended, life.limits, weights)
-  prove ended == touching.filter(swing => is_before(swing.end.hour, inspected))
-  prove unended == touching.filter(swing => not is_before(swing.end.hour, inspected))
-  prove life.record[period.from..split] == felt_hours[..hours_before(inspected, period)]
-  prove life.record[split..period.until] == felt_hours[hours_before(inspected, period)..]
-  proof points_divide(
-    felt_hours,
-    hours_before(inspected, period),
-    touching,
-    inspected,
-    life.limits,
-    weights,
-  )
+  proof inspection_divides(life, period, weights, inspected)
   Score {
     object: life.object,
-    hours: earlier.hours.plus(later.hours),
-    swings: swings.size,
+    period_hours: earlier.hours.plus(later.hours),
+    period_swings: swings.size,
     inspected,
     charge: later,
-    points: later.points,
     cleared: earlier.points,
   }
 }
@@ -166,3 +140,22 @@ pub fn scores_of(
 
   lives.map(life => score(life, period, weights, inspected: inspections.latest(life.object)))
 }
+
+// The rest of this file is for the claims alone.
+
+spec fn points_for(hours: [Felt], swings: [Swing], limits: Limits, weights: Weights) -> Int {
+  hours.sum(felt => steps_outside(felt, limits)) * weights.outside
+    + hours.count(felt => felt is :silent(_) | :traveling | :unplaced) * weights.unknown
+    + swings.sum(swing => steps_past(swing, limits)) * weights.swing
+}
+
+spec fn steps_past(swing: Swing, limits: Limits) -> Int {
+  ((swing.end.humidity - swing.start.humidity).abs() - limits.swing + 49) / 50
+}
+
+// How many of the period's hours are before an inspection.
+spec fn hours_before(inspected: Int?, period: Span) -> Int {
+  if inspected is some(time) { max(0, min(time, period.until) - period.from) } else { 0 }
+}
+
+spec fn is_before(hour: Int, inspected: Int?) -> Bool { inspected is some(time) and hour < time }

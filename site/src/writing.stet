@@ -112,11 +112,11 @@ pub fn write_inspection_list(
     words = [object.number, object.name] + whereabouts(museum, object.history) + scope + [inspected]
     figures: List<Int> = [
       score.cleared,
-      score.hours.within,
-      score.hours.outside(),
-      score.hours.unknown,
-      score.swings,
-      score.points,
+      score.period_hours.within,
+      score.period_hours.outside(),
+      score.period_hours.unknown,
+      score.period_swings,
+      score.points(),
     ]
     writer.write_row(words + figures.map(figure => "{figure}"))
   }

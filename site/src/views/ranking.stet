@@ -40,14 +40,14 @@ live material_name: Text =
 fn entry_for(score: Score) -> Entry {
   Entry {
     object: score.object,
-    place: 1 + focus.ranked.partition_point(other => other.points > score.points),
+    place: 1 + focus.ranked.partition_point(other => other.points() > score.points()),
     name: records.museum.objects[score.object].name,
     number: records.museum.objects[score.object].number,
     inspected: score.inspected,
-    outside: score.hours.outside(),
-    unknown: score.hours.unknown,
-    swings: score.swings,
-    points: score.points,
+    outside: score.period_hours.outside(),
+    unknown: score.period_hours.unknown,
+    swings: score.period_swings,
+    points: score.points(),
   }
 }
 

@@ -35,7 +35,7 @@ pub view Record(life: Life) {
 
 view Figures(life: Life) {
   live score = focus.scores[life.object]
-  live tally = @score.hours
+  live tally = @score.period_hours
   live charge = @score.charge
   live from_moves = life.swings_in(focus.period).count(swing => swing.cause == :move)
 
@@ -53,10 +53,12 @@ view Figures(life: Life) {
       <dt>"Unknown"</dt><dd>{hours(@tally.unknown)}</dd><dd>"never counted as safe"</dd>
     </div>
     <div class="swing">
-      <dt>"Sudden swings"</dt><dd>"{@score.swings}"</dd><dd>"{@from_moves} across a move"</dd>
+      <dt>"Sudden swings"</dt>
+      <dd>"{@score.period_swings}"</dd>
+      <dd>"{@from_moves} across a move"</dd>
     </div>
     <div class="points">
-      <dt>"Points"</dt><dd>{@score.points.with_commas()}</dd>
+      <dt>"Points"</dt><dd>{@score.points().with_commas()}</dd>
       <dd>
         "{@charge.hours.steps}×{focus.weights.outside} + "
         "{@charge.hours.unknown}×{focus.weights.unknown} + "
