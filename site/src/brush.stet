@@ -1,5 +1,4 @@
 // A brush marks some days in one room, or in all of them, and asks what was there.
-import ./calendar { Calendar }
 import ./history { History }
 import ./museum { Humidity, Museum }
 import ./span { Span, hours_a_day }
@@ -55,7 +54,7 @@ pub fn days_between(one: Int, other: Int) -> Span {
 
 // Returns as much of this hour's week, from Monday to Sunday, as the records cover.
 pub fn week_around(museum: Museum, hour: Int) -> Span {
-  weekday = Calendar { first_day: museum.first_day }.date(hour).weekday()
+  weekday = museum.calendar.date(hour).weekday()
   monday = (hour / hours_a_day - (weekday - 1)) * hours_a_day
   Span { from: max(monday, 0), until: min(monday + hours_a_week, museum.span().until) }
 }

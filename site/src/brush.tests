@@ -1,10 +1,11 @@
 import time
+import ./calendar { Calendar }
 import ./museum { Room }
 
 // It has the 14 days from Thursday 1 January 2026.
 fn museum_with(take rooms: List<Room>) -> Museum {
-  first_day = time.Date { year: 2026, month: 1, day: 1 }
-  Museum { first_day, days: 14, rooms, materials: [], objects: [] }
+  calendar = Calendar { first_day: time.Date { year: 2026, month: 1, day: 1 } }
+  Museum { calendar, days: 14, rooms, materials: [], objects: [] }
 }
 
 test "a week runs from Monday, and is cut short at the ends of the records" {

@@ -1,33 +1,38 @@
-// Converts between the records' hours and the dates that people read and write. Times are taken
-// as they're written, with no time zone.
+// Converts between the dates that people read and write and the records' hours. A text is read as a
+// `Time`, and `Calendar.hour_of` turns that into one of the hours. Times have no zone.
 import time
-import ./span { Span, hours_a_day, ms_an_hour }
+import ./span { Span, counted_hour, hours_a_day, ms_a_day, ms_an_hour }
 
+// A time as it's written, in milliseconds since 1970.
+pub type Time = Int
+
+// The records' hour 0 is midnight on their first day.
 pub data Calendar { first_day: time.Date }
 
-// Reads a time such as "2026-10-12 14:35" as milliseconds since 1970. A date alone is its midnight.
-pub fn parse_time(text: Str) -> Int? {
+// Reads a time such as "2026-10-12 14:35". A date alone is its midnight.
+pub fn parse_time(text: Str) -> Time? {
   spaced = text.replace("T", " ")
   (day, clock) = spaced.cut(' ')
   date = try time.Date.parse(day)
   time_of_day = try time.TimeOfDay.parse(clock else "00:00")
-  Int(date.day_number()) * hours_a_day * ms_an_hour + time_of_day.ms_since_midnight()
+  midnight_on(date) + time_of_day.ms_since_midnight()
 }
 
-// Reads a time that's on the hour, as hours since 1970.
-pub fn parse_hour(text: Str) -> Int? {
-  ms = try parse_time(text)
-  if ms % ms_an_hour == 0 { ms / ms_an_hour } else { none }
+pub fn parse_time_on_the_hour(text: Str) -> Time? {
+  written = try parse_time(text)
+  if written % ms_an_hour == 0 { written } else { none }
 }
 
-// Which of the records' hours a time counts as. One that's past the hour counts as the next.
-pub fn Calendar.count(self, ms: Int) -> Int {
-  ms.ceil_div(ms_an_hour) - Int(@first_day.day_number()) * hours_a_day
-}
+fn midnight_on(date: time.Date) -> Time { Int(date.day_number()) * ms_a_day }
 
-// Reads a time as one of the records' hours.
-pub fn Calendar.read(self, text: Str) -> Int? {
-  try parse_hour(text) - Int(@first_day.day_number()) * hours_a_day
+// How many milliseconds after the start of the records a time is.
+pub fn Calendar.elapsed(self, written: Time) -> Int { written - midnight_on(@first_day) }
+
+pub fn Calendar.hour_of(self, written: Time) -> Int {
+  // A time that's on the hour is that hour, and any other counts as the next.
+  claim 0 <= (@first_day.day_number() * 24 + result) * 3_600_000 - written < 3_600_000
+
+  counted_hour(@elapsed(written))
 }
 
 // Dates end with the year 9999.
@@ -62,5 +67,5 @@ pub fn Calendar.days(self, span: Span) -> Text {
 
 pub fn clock_time(hour: Int) -> Text { "{hour.floor_mod(hours_a_day).zero_pad(2)}:00" }
 
-// As in "2026-10-12 14:00", which `parse_hour` reads.
+// As in "2026-10-12 14:00", which `parse_time` reads.
 pub fn Calendar.timestamp(self, hour: Int) -> Text { "{@date(hour)} {clock_time(hour)}" }

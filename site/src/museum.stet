@@ -1,5 +1,5 @@
 // The records that a museum keeps: its rooms' readings, its objects, and its limits for them.
-import time
+import ./calendar { Calendar }
 import ./history { History }
 import ./span { Span, hours_a_day }
 
@@ -31,7 +31,7 @@ pub data Material { name: Text, limits: Limits }
 pub data Object { number: Text, name: Text, material: Size, history: History }
 
 pub data Museum {
-  first_day: time.Date,
+  calendar: Calendar,
   days: DayCount,
   rooms: List<Room>,
   materials: List<Material>,

@@ -11,7 +11,7 @@ import ./museum {
   DayCount, Humidity, Limits, Material, Museum, Object, Room, max_days, max_objects, max_rooms,
 }
 import ./sheets { Problem, Row, Sheet }
-import ./span { hours_a_day, ms_an_hour }
+import ./span { ms_a_day, ms_an_hour }
 
 pub fn read_museum(readings: Str, shelves: Str, limits: Str) -> Museum fails Problem {
   // No object is split in two by the capitals in its number.
@@ -31,7 +31,7 @@ pub fn read_museum(readings: Str, shelves: Str, limits: Str) -> Museum fails Pro
 fn read_extent(readings: Str) -> (Int, Int) {
   var row = Sheet.readings.rows(readings), extent: (Int, Int)? = none
   while row.next() {
-    day = row.hour("time").floor_div(hours_a_day)
+    day = row.time_on_the_hour("time").floor_div(ms_a_day)
     (first, last) = (min(day, extent?.0 else day), max(day, extent?.1 else day))
     if last - first >= max_days { fail row.problem("the readings cover more than two years.") }
     extent = (first, last)
@@ -42,16 +42,8 @@ fn read_extent(readings: Str) -> (Int, Int) {
 
 fn empty_museum(extent: (Int, Int)) -> Museum {
   (first, last) = extent
-  first_day = time.Date.from_day_number(first)
-  Museum { first_day, days: last - first + 1, rooms: [], materials: [], objects: [] }
-}
-
-fn hour_in(museum: Museum, row: Row, column: Str) -> Int {
-  claim if succeeds {
-    museum.first_day.day_number() * 24 + result == row.hour(column)
-  }
-
-  row.hour(column) - Int(museum.first_day.day_number()) * hours_a_day
+  calendar = Calendar { first_day: time.Date.from_day_number(first) }
+  Museum { calendar, days: last - first + 1, rooms: [], materials: [], objects: [] }
 }
 
 fn add_readings(edit museum: Museum, readings: Str) {
@@ -66,7 +58,7 @@ fn add_reading(edit museum: Museum, row: Row) {
   claim if succeeds and not row.is_blank("humidity") {
     any room in museum.rooms {
       is_named_by(row, room)
-        and room.reading_at(hour_in(old museum, row, "time")) == row.humidity("humidity")
+        and room.reading_at(hour_named_by(row, old museum.calendar)) == row.humidity("humidity")
     }
   }
 
@@ -78,7 +70,7 @@ fn add_reading(edit museum: Museum, row: Row) {
         or (before is none
           and not row.is_blank("humidity")
           and is_named_by(row, room)
-          and hour == hour_in(old museum, row, "time"))
+          and hour == hour_named_by(row, old museum.calendar))
     }
   }
 
@@ -89,7 +81,8 @@ fn add_reading(edit museum: Museum, row: Row) {
 
   room = find_or_add_room(edit museum, row)
   if row.is_blank("humidity") { return }
-  (hour, humidity) = (hour_in(museum, row, "time"), row.humidity("humidity"))
+  hour = museum.calendar.hour_of(row.time_on_the_hour("time"))
+  humidity = row.humidity("humidity")
   if museum.rooms[room].readings[hour] is some(earlier) and earlier != humidity {
     fail row.problem("{row.text("room")} already has a different reading for this hour.")
   }
@@ -140,7 +133,7 @@ fn add_stay(edit museum: Museum, row: Row) {
           stay.room < museum.rooms.size
             and is_named_by(row, museum.rooms[stay.room])
             and stay.shelf == row.text("shelf")
-            and stay == stay_in(Calendar { first_day: old museum.first_day }, row, stay.room)
+            and stay == stay_in(old museum.calendar, row, stay.room)
         }
     }
   }
@@ -175,14 +168,14 @@ fn add_stay(edit museum: Museum, row: Row) {
 
   object = find_or_add_object(edit museum, row)
   room = find_or_add_room(edit museum, row)
-  stay = stay_in(Calendar { first_day: museum.first_day }, row, room)
+  stay = stay_in(museum.calendar, row, room)
   if not museum.objects[object].history.add(stay) {
     fail row.problem("{row.text("object")} would be in two places at once.")
   }
 
   // This is the object and the stay that the first claim asks for, which saves a long search.
   prove museum.objects[object].history.stays.has(stay)
-  prove stay == stay_in(Calendar { first_day: old museum.first_day }, row, stay.room)
+  prove stay == stay_in(old museum.calendar, row, stay.room)
 }
 
 fn stay_in(calendar: Calendar, row: Row, room: Size) -> Stay {
@@ -213,7 +206,7 @@ fn stay_in(calendar: Calendar, row: Row, room: Size) -> Stay {
   }
 
   begins = row.time("from")
-  (shelf, from) = (row.text("shelf"), calendar.count(begins))
+  (shelf, from) = (row.text("shelf"), calendar.hour_of(begins))
   if not calendar.has_date(from) {
     fail row.problem("the stay would begin after the year 9999.")
   }
@@ -225,7 +218,7 @@ fn stay_in(calendar: Calendar, row: Row, room: Size) -> Stay {
 
   ends = row.time("until")
   if ends <= begins { fail row.problem("the stay has to end after it begins.") }
-  (until, left_early) = (calendar.count(ends), (-ends).floor_mod(ms_an_hour))
+  (until, left_early) = (calendar.hour_of(ends), (-ends).floor_mod(ms_an_hour))
   Stay { room, shelf, from, until, came_early, left_early }
 }
 
@@ -243,6 +236,10 @@ const last_whole_hour = 253_402_297_200_000
 
 spec fn is_endless(row: Row) -> Bool {
   row.is_blank("until") or (row.time("until") returns ms and ms > last_whole_hour)
+}
+
+spec fn hour_named_by(row: Row, calendar: Calendar) -> Int fails Problem {
+  row.time_on_the_hour("time") / 3_600_000 - calendar.first_day.day_number() * 24
 }
 
 spec fn is_named_by(row: Row, room: Room) -> Bool {
@@ -329,8 +326,7 @@ pub fn read_inspections(museum: Museum, text: Str) -> Inspections fails Problem 
   var row = Sheet.inspections.rows(text), inspections = Inspections(museum.objects.size)
   while row.next() {
     object = find_inspected(row, positions)
-    hour = row.marked_hour("inspected") - Int(museum.first_day.day_number()) * hours_a_day
-    inspections.add(object, hour)
+    inspections.add(object, museum.calendar.hour_of(row.marked_time("inspected")))
   }
 
   inspections

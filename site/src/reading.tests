@@ -20,7 +20,7 @@ fn refusal(readings: Str = one_reading, shelves: Str = one_stay, limits: Str = w
 test "readings may come in any order, and an hour that's blank or left out is silent" {
   museum =
     read(readings: "2026-03-03 01:00,Main,Hall,61.26\n2026-03-02 04:00,Main,Hall,\n{one_reading}")
-  expect "{museum.first_day}" == "2026-03-02" and museum.days == 2
+  expect "{museum.calendar.first_day}" == "2026-03-02" and museum.days == 2
   readings = museum.rooms[0].readings
   expect readings[5] == 500 and readings[25] == 613 and readings.count(it => it is none) == 46
   expect museum.objects[0].history.stays[0].span() == Span { from: -24, until: forever }
@@ -43,7 +43,7 @@ test "a stay with a blank until may begin on any date, and no later stay can fol
 
 test "a reading from before 1970 lands on its own day" {
   museum = read(readings: "1969-12-31 05:00,Main,Hall,50")
-  expect "{museum.first_day}" == "1969-12-31" and museum.rooms[0].readings[5] == 500
+  expect "{museum.calendar.first_day}" == "1969-12-31" and museum.rooms[0].readings[5] == 500
 }
 
 test "a room doesn't borrow the readings of its namesake in another building" {

@@ -1,5 +1,4 @@
 // The records that are open, and each object's life as it's worked out from them.
-import ./calendar { Calendar }
 import ./inspections { Inspections }
 import ./life { lives_of }
 import ./museum { Museum }
@@ -16,7 +15,7 @@ var on_file = sample_inspections()
 
 pub live is_sample = @museum == @sample
 pub live has_unsaved_changes = @inspections != @on_file
-pub live calendar = Calendar { first_day: @museum.first_day }
+pub live calendar = @museum.calendar
 pub live whole_period = @museum.span()
 pub live lives = lives_of(@museum)
 

@@ -1,6 +1,7 @@
 // A made-up museum's bad autumn. In October a storm floods the basement and silences a sensor at
 // the depot. In November the heating dries out the gallery, and the vault's dehumidifier fails.
 import time
+import ./calendar { Calendar }
 import ./history { History, Stay }
 import ./inspections { Inspections }
 import ./museum { Limits, Material, Museum, Object, Room }
@@ -32,7 +33,7 @@ table Substance | title: Str | low: Int | high: Int | swing: Int {
 
 pub fn sample_museum() -> Museum {
   Museum {
-    first_day: time.Date { year: 2026, month: 9, day: 7 },
+    calendar: Calendar { first_day: time.Date { year: 2026, month: 9, day: 7 } },
     days,
     rooms: Place.all.map(room_at),
     materials: Substance.all.map(material_of),

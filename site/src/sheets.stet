@@ -1,7 +1,7 @@
 // The CSV files that hold a museum's records, and how their cells are read.
 import csv
 import unicode
-import ./calendar { parse_hour, parse_time }
+import ./calendar { Time, parse_time, parse_time_on_the_hour }
 import ./museum { Humidity }
 
 pub table Sheet | title: Str        | header: Str                   | telltale: Str {
@@ -110,19 +110,20 @@ pub fn Row.name(self, column: Str) -> Text {
   @text(column)
 }
 
-// Reads a time that needn't be on the hour, as milliseconds since 1970.
-pub fn Row.time(self, column: Str) -> Int {
+pub fn Row.time(self, column: Str) -> Time {
   parse_time(@text(column))
     else fail @problem("“{@text(column)}” isn't a time, such as 2026-10-12 14:35.")
 }
 
-pub fn Row.hour(self, column: Str) -> Int {
-  parse_hour(@text(column)) else fail @problem(not_a_time(@text(column)))
+pub fn Row.time_on_the_hour(self, column: Str) -> Time {
+  parse_time_on_the_hour(@text(column)) else fail @problem(not_a_time(@text(column)))
 }
 
-// Reads a time that may have been saved with a ' in front, to keep a spreadsheet from changing it.
-pub fn Row.marked_hour(self, column: Str) -> Int {
-  parse_hour(csv.unescape_formula(@text(column))) else fail @problem(not_a_time(@text(column)))
+// Reads a time on the hour. It may have been saved with a ' in front, to keep a spreadsheet from
+// changing it.
+pub fn Row.marked_time(self, column: Str) -> Time {
+  parse_time_on_the_hour(csv.unescape_formula(@text(column)))
+    else fail @problem(not_a_time(@text(column)))
 }
 
 pub fn not_a_time(text: Str) -> Text {

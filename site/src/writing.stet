@@ -1,6 +1,5 @@
 // Writes CSV files: a museum's sheets, to open again or as a pattern, and a list to inspect from.
 import csv
-import ./calendar { Calendar }
 import ./history { History, Stay }
 import ./inspections { Inspections }
 import ./museum { Museum }
@@ -28,22 +27,20 @@ pub fn write_sheet(museum: Museum, inspections: Inspections, sheet: Sheet) -> Te
 }
 
 fn write_readings(edit writer: csv.Writer, museum: Museum) {
-  calendar = Calendar { first_day: museum.first_day }
   for room in museum.rooms {
     for hour, reading in room.readings {
       humidity = reading.map(level => decimal(level)) else ""
-      writer.write_row([calendar.timestamp(hour), room.building, room.name, humidity])
+      writer.write_row([museum.calendar.timestamp(hour), room.building, room.name, humidity])
     }
   }
 }
 
 fn write_stays(edit writer: csv.Writer, museum: Museum) {
-  calendar = Calendar { first_day: museum.first_day }
   for object in museum.objects {
     material = museum.materials[object.material].name
     for stay in object.history.stays {
       room = museum.rooms[stay.room]
-      (from, until) = (calendar.timestamp(stay.from), calendar.timestamp(stay.until))
+      (from, until) = (museum.calendar.timestamp(stay.from), museum.calendar.timestamp(stay.until))
       writer.write_row([
         object.number,
         object.name,
@@ -71,10 +68,9 @@ fn write_limits(edit writer: csv.Writer, museum: Museum) {
 }
 
 fn write_inspections(edit writer: csv.Writer, museum: Museum, inspections: Inspections) {
-  calendar = Calendar { first_day: museum.first_day }
   for position, object in museum.objects {
     for hour in inspections.of(position) {
-      writer.write_row([object.number, calendar.timestamp(hour)])
+      writer.write_row([object.number, museum.calendar.timestamp(hour)])
     }
   }
 }
@@ -96,9 +92,8 @@ pub fn write_inspection_list(
   room: Size?,
   material: Size?,
 ) -> Text {
-  calendar = Calendar { first_day: museum.first_day }
   scope: List<Text> = [
-    calendar.days(period),
+    museum.calendar.days(period),
     room.map(it => full_room_name(museum.rooms[it])) else "All rooms",
     material.map(it => museum.materials[it].name) else "All materials",
   ]
@@ -108,7 +103,7 @@ pub fn write_inspection_list(
   writer.end_row()
   for score in ranked {
     object = museum.objects[score.object]
-    inspected = score.inspected.map(hour => calendar.timestamp(hour)) else ""
+    inspected = score.inspected.map(hour => museum.calendar.timestamp(hour)) else ""
     words = [object.number, object.name] + whereabouts(museum, object.history) + scope + [inspected]
     figures: List<Int> = [
       score.cleared,
@@ -130,14 +125,18 @@ fn whereabouts(museum: Museum, history: History) -> List<Text> {
   last_hour = museum.span().until - 1
   moves = history.stays_after(last_hour).map(stay => describe_move(museum, stay)).join("; ")
   last = history.last_stay_by(last_hour) else return ["", "", "", moves]
-  calendar = Calendar { first_day: museum.first_day }
-  until = if calendar.has_date(last.until) { calendar.timestamp(last.until) } else { "" }
+  until = if museum.calendar.has_date(last.until) {
+    museum.calendar.timestamp(last.until)
+  } else {
+    ""
+  }
+
   [full_room_name(museum.rooms[last.room]), last.shelf, until, moves]
 }
 
 // As in "2026-03-05 00:00 Cellar (Main), shelf 4".
 fn describe_move(museum: Museum, stay: Stay) -> Text {
-  start = Calendar { first_day: museum.first_day }.timestamp(stay.from)
+  start = museum.calendar.timestamp(stay.from)
   shelf = if stay.shelf.is_empty() { "" } else { ", shelf {stay.shelf}" }
   "{start} {full_room_name(museum.rooms[stay.room])}{shelf}"
 }

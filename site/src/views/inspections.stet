@@ -1,6 +1,7 @@
 // An object's inspections, in its record, and the controls that mark, remove and save them.
 import browser
 import icons { Icon }
+import ../calendar { parse_time_on_the_hour }
 import ../focus
 import ../records
 import ../sheets { not_a_time }
@@ -68,12 +69,12 @@ view MarkForm(object: Size) {
   var problem: Text? = none
 
   fn submit() {
-    hour = records.calendar.read(@typed.trim()) else {
+    written = parse_time_on_the_hour(@typed.trim()) else {
       @problem = not_a_time(@typed.trim())
       return
     }
 
-    mark(object, hour)
+    mark(object, records.calendar.hour_of(written))
   }
 
   <form on.submit={submit()}>
