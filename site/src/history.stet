@@ -1,5 +1,5 @@
 // An object's shelf history says where it was kept, and when.
-import ./span { Span, ms_an_hour }
+import ./span { Span, counted_hour, ms_an_hour }
 
 // A stay with no end lasts until this hour, which is later than any date.
 pub const forever = 1_000_000_000
@@ -12,6 +12,10 @@ pub type Early = Int where 0 <= it < ms_an_hour
 // `room` is a position in the museum's list of rooms, and `from` and `until` are the hours that the
 // stay's times count as. A short stay, such as one from 10:10 to 10:40, has both at 11:00, and so
 // has no hours.
+//
+// The times as they're written decide whether stays overlap, and which came first. They're kept as
+// an hour and how early they were, since the hours are read for every hour of every object, and a
+// browser has to box a number as large as two years of milliseconds.
 pub data Stay {
   room: Size,
   shelf: Text,
@@ -21,7 +25,22 @@ pub data Stay {
   left_early: Early = 0,
 } where from < until or (from == until and came_early > left_early)
 
-// The times as they're written, in milliseconds since the records began.
+// Takes the times as they're written, in milliseconds since the records began.
+pub fn Stay.new(room: Size, shelf: Str, begins: Int, ends: Int?) -> Stay {
+  claim result.begins() == begins
+  claim if ends is some(written) { result.ends() == written } else { result.until == forever }
+
+  (from, came_early) = split_time(begins)
+  (until, left_early) = split_time(ends else forever * ms_an_hour)
+  Stay { room, shelf, from, until, came_early, left_early }
+}
+
+fn split_time(elapsed: Int) -> (Hour, Early) {
+  hour = counted_hour(elapsed)
+  (hour, hour * ms_an_hour - elapsed)
+}
+
+// These give back the times that `Stay.new` took.
 pub fn Stay.begins(self) -> Int { @from * ms_an_hour - @came_early }
 
 pub fn Stay.ends(self) -> Int { @until * ms_an_hour - @left_early }
@@ -29,9 +48,6 @@ pub fn Stay.ends(self) -> Int { @until * ms_an_hour - @left_early }
 pub fn Stay.span(self) -> Span? {
   if @from < @until { Span { from: @from, until: @until } } else { none }
 }
-
-// A short stay overlaps only what has both the hour before it and the hour after.
-pub fn Stay.overlaps(self, from: Int, until: Int) -> Bool { @from < until and from < @until }
 
 spec fn begins_before(one: Stay, other: Stay) -> Bool { one.begins() < other.begins() }
 
@@ -92,7 +108,7 @@ pub fn History.was_in(self, room: Size, period: Span) -> Bool {
     })
 
   @stays.any(stay => {
-    stay.room == room and (stay.overlaps(period.from, period.until) or period.has(stay.from))
+    stay.room == room and (period.has(stay.from) or stay.from < period.from < stay.until)
   })
 }
 

@@ -5,13 +5,13 @@ import csv
 import time
 import unicode
 import ./calendar { Calendar }
-import ./history { History, Stay, forever }
+import ./history { History, Stay }
 import ./inspections { Inspections }
 import ./museum {
   DayCount, Humidity, Limits, Material, Museum, Object, Room, max_days, max_objects, max_rooms,
 }
 import ./sheets { Problem, Row, Sheet }
-import ./span { ms_a_day, ms_an_hour }
+import ./span { ms_a_day }
 
 pub fn read_museum(readings: Str, shelves: Str, limits: Str) -> Museum fails Problem {
   // No object is split in two by the capitals in its number.
@@ -206,20 +206,17 @@ fn stay_in(calendar: Calendar, row: Row, room: Size) -> Stay {
   }
 
   begins = row.time("from")
-  (shelf, from) = (row.text("shelf"), calendar.hour_of(begins))
-  if not calendar.has_date(from) {
+  if not calendar.has_date(calendar.hour_of(begins)) {
     fail row.problem("the stay would begin after the year 9999.")
   }
 
-  came_early = (-begins).floor_mod(ms_an_hour)
   if row.is_blank("until") {
-    return Stay { room, shelf, from, until: forever, came_early }
+    return Stay(room, row.text("shelf"), calendar.elapsed(begins), none)
   }
 
   ends = row.time("until")
   if ends <= begins { fail row.problem("the stay has to end after it begins.") }
-  (until, left_early) = (calendar.hour_of(ends), (-ends).floor_mod(ms_an_hour))
-  Stay { room, shelf, from, until, came_early, left_early }
+  Stay(room, row.text("shelf"), calendar.elapsed(begins), calendar.elapsed(ends))
 }
 
 spec fn time_of(calendar: Calendar, hour: Int) -> Int {

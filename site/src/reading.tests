@@ -1,3 +1,4 @@
+import ./history { forever }
 import ./span { Span }
 
 const one_reading = "2026-03-02 05:00,Main,Hall,50"

@@ -125,13 +125,13 @@ fn whereabouts(museum: Museum, history: History) -> List<Text> {
   last_hour = museum.span().until - 1
   moves = history.stays_after(last_hour).map(stay => describe_move(museum, stay)).join("; ")
   last = history.last_stay_by(last_hour) else return ["", "", "", moves]
-  until = if museum.calendar.has_date(last.until) {
-    museum.calendar.timestamp(last.until)
-  } else {
-    ""
-  }
+  [full_room_name(museum.rooms[last.room]), last.shelf, describe_end(museum, last), moves]
+}
 
-  [full_room_name(museum.rooms[last.room]), last.shelf, until, moves]
+// Two kinds of end have no date, and both are left blank: `forever`, which a blank `until` became,
+// and an `until` so late in 9999 that it counts as the next year's first hour.
+fn describe_end(museum: Museum, stay: Stay) -> Text {
+  if museum.calendar.has_date(stay.until) { museum.calendar.timestamp(stay.until) } else { "" }
 }
 
 // As in "2026-03-05 00:00 Cellar (Main), shelf 4".
