@@ -20,7 +20,7 @@ view Page() {
         <p>"Sensors stay in their rooms. Objects don't."</p>
       </hgroup>
       <span class="muted source">
-        if records.is_sample { "Made-up records" } else { "Your records" }
+        if records.equals_sample { "Made-up records" } else { "Your records" }
       </span>
       <SaveInspections/>
       <OpenRecords/>

@@ -58,12 +58,12 @@ pub fn set_brush(chosen: Brush?) { @brush = chosen }
 pub fn search_for(typed: Str) { @search = typed }
 
 // Nothing that was chosen among the old records means anything among the new ones.
-pub fn open(take museum: Museum, take inspections: Inspections) {
+pub fn open(take museum: Museum, take inspections: Inspections, from_files: Bool) {
   @picked = none
   @material = none
   @brush = none
   @search = ""
-  records.open(museum, inspections)
+  records.open(museum, inspections, from_files)
 }
 
 pub fn weigh(chosen: Weights) { @weights = chosen }

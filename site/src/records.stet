@@ -13,16 +13,21 @@ pub var inspections = sample_inspections()
 // The inspections as they were last opened or saved.
 var on_file = sample_inspections()
 
-pub live is_sample = @museum == @sample
+// These two aren't opposites. If the sample's own sheets are opened as files, both are true: the
+// page still calls the records made up, but inspections that are saved join the chosen files.
+pub var came_from_files = false
+pub live equals_sample = @museum == @sample
+
 pub live has_unsaved_changes = @inspections != @on_file
 pub live calendar = @museum.calendar
 pub live whole_period = @museum.span()
 pub live lives = lives_of(@museum)
 
-pub fn open(take opened: Museum, take inspected: Inspections) {
+pub fn open(take opened: Museum, take inspected: Inspections, from_files: Bool) {
   @museum = opened
   @inspections = inspected
   @on_file = inspected
+  @came_from_files = from_files
 }
 
 pub fn add_inspection(object: Size, hour: Int) { @inspections.add(object, hour) }

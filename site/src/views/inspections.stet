@@ -2,11 +2,11 @@
 import browser
 import icons { Icon }
 import ../calendar { parse_time_on_the_hour }
+import ../chosen_files
 import ../focus
 import ../records
 import ../sheets { not_a_time }
 import ../writing { write_sheet }
-import ./opening { choose_saved }
 
 const saved_name = "inspections.csv"
 
@@ -32,7 +32,7 @@ fn remove(object: Size, hour: Int) {
 fn save() {
   text = write_sheet(records.museum, records.inspections, :inspections)
   Files.download(File([text], saved_name))
-  choose_saved(saved_name, text)
+  chosen_files.choose_saved(saved_name, text)
   records.note_saved()
 }
 

@@ -3,11 +3,11 @@ import browser
 import icons { Icon }
 import uploads
 import widgets/dialog
-import ../choice { GivenFile, is_too_large, max_megabytes, take_files }
+import ../choice { GivenFile, is_too_large, max_megabytes }
+import ../chosen_files
 import ../focus
 import ../inspections { Inspections }
 import ../museum { Museum }
-import ../reading { read_inspections, read_museum }
 import ../records
 import ../sample { sample_inspections }
 import ../sheets { Sheet, identify }
@@ -15,12 +15,6 @@ import ../writing { write_sheet }
 
 var is_open = false
 var problems: List<Text> = []
-
-// These outlast the dialog, so that one file can be corrected without choosing the others again.
-var chosen = Map<Sheet, GivenFile>()
-
-// Whether the open records came from files, even ones that say just what the sample does.
-var are_own_open = false
 
 action choose(files: List<File>) {
   queue if running
@@ -33,7 +27,7 @@ action choose(files: List<File>) {
     given.push(GivenFile { name: Files.name(file), bytes, sheet: identify(text), text })
   }
 
-  @problems = take_files(edit @chosen, given).map(file => why_refused(file))
+  @problems = chosen_files.choose(given).map(file => why_refused(file))
 }
 
 fn why_refused(file: GivenFile) -> Text {
@@ -46,41 +40,28 @@ fn why_refused(file: GivenFile) -> Text {
   }
 }
 
-// Saved inspections become the fourth file, or opening the chosen files again would lose them.
-pub fn choose_saved(name: Str, text: Str) {
-  if @are_own_open {
-    @chosen[:inspections] = GivenFile { name, bytes: text.size, text, sheet: :inspections }
-  }
-}
-
 fn take_away(sheet: Sheet) {
-  _ = @chosen.swap_remove(sheet)
+  chosen_files.take_away(sheet)
   @problems = []
 }
 
-fn read_chosen() -> (Museum, Inspections) {
-  museum = read_museum(@chosen[:readings].text, @chosen[:shelves].text, @chosen[:limits].text)
-  file = @chosen.get(:inspections) else return (museum, Inspections(museum.objects.size))
-  (museum, read_inspections(museum, file.text))
-}
-
 fn open_chosen() {
-  if is_too_large(@chosen.values().sum(file => file.bytes)) {
+  if is_too_large(chosen_files.total_bytes()) {
     @problems = ["The files come to more than {max_megabytes} MB. Open them in parts."]
     return
   }
 
-  (museum, inspections) = read_chosen() catch problem {
+  (museum, inspections) = chosen_files.read_records() catch problem {
     @problems = [problem.sentence()]
     return
   }
 
-  start_afresh(museum, inspections, are_own: true)
+  start_afresh(museum, inspections, from_files: true)
 }
 
 fn open_sample() { start_afresh(records.sample, sample_inspections()) }
 
-action start_afresh(museum: Museum, inspections: Inspections, are_own: Bool = false) {
+action start_afresh(museum: Museum, inspections: Inspections, from_files: Bool = false) {
   skip if running
 
   if records.has_unsaved_changes {
@@ -94,8 +75,7 @@ action start_afresh(museum: Museum, inspections: Inspections, are_own: Bool = fa
     if not may_lose_them { return }
   }
 
-  focus.open(museum, inspections)
-  @are_own_open = are_own
+  focus.open(museum, inspections, from_files)
   close()
 }
 
@@ -134,7 +114,7 @@ pub view OpenRecords() {
         <button class="end" on.click={close()}>"Cancel"</button>
         <button
           class="primary"
-          disabled={Sheet.all.any(it => it.is_needed() and not @chosen.has(it)) or choose.running}
+          disabled={not chosen_files.are_enough() or choose.running}
           on.click={open_chosen()}
         >
           "Open these"
@@ -147,7 +127,7 @@ pub view OpenRecords() {
 view SheetRow(sheet: Sheet) {
   <li>
     <div>{sheet.title} <small>{sheet.header.replace(",", ", ")}</small></div>
-    if @chosen.get(sheet) is some(file) {
+    if chosen_files.by_sheet.get(sheet) is some(file) {
       <span class="badge success">{file.name}</span>
       if not sheet.is_needed() {
         <button

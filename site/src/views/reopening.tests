@@ -94,6 +94,7 @@ test "files of one's own keep their saved inspections, even if they say what the
   tab = open_tab("/")
   sheets = Sheet.all.map(sheet => write_sheet(sample_museum(), sample_inspections(), sheet))
   open_sheets(tab, sheets[0], sheets[1], sheets[2])
+  expect tab.is_visible("Made-up records")
   tab.click("Mark inspected")
   tab.click("Save inspections")
   tab.click("Open records")
