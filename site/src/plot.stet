@@ -1,18 +1,14 @@
-// The geometry of the charts. Across a chart, one unit is an hour. Down it, one unit is a tenth of
-// a percent, so a humidity is drawn at its negative.
+// The geometry of the charts and the ribbons. Across either, one unit is an hour, counted from the
+// start of the records. Down a chart, one unit is a tenth of a percent, so a humidity is drawn at
+// its negative. A ribbon is one unit high.
 import ./exposure { Verdict, judge }
 import ./museum { Humidity, Limits, Museum }
-import ./runs { runs_of }
+import ./narrow { bars_in, cover, dots_in }
+import ./runs { Run }
 import ./span { Span, hours_a_day }
 
 const ten_percent = 100
 const most_ticks = 8
-
-// What's narrower than one of this many parts of a chart is too small to be seen by itself.
-const speck_parts = 200
-
-// What's narrower than one of this many parts is hardly a pixel, and isn't worth leaving clear.
-const pixel_parts = 500
 
 // The humidities at the bottom and the top of a chart.
 pub data Scale { low: Int, high: Int } where low < high
@@ -94,47 +90,35 @@ pub fn only(readings: [Humidity?], limits: Limits, verdict: Verdict) -> List<Hum
   readings.map(reading => if judge(reading, limits) == verdict { reading } else { none })
 }
 
-// Returns whether each hour is in a run that's a speck on a chart of `period`. A single hour always
-// is, as the chart may be on a phone.
-pub fn specks_in(is_drawn: [Bool], period: Span) -> List<Bool> {
-  longest = period.hours().ceil_div(speck_parts)
-  var is_speck = List.filled(is_drawn.size, false)
-  for run in runs_of(is_drawn) {
-    shown = run.span.shared_with(period) else continue
-    if run.value and shown.hours() <= longest { is_speck[shown.from..shown.until].fill(true) }
-  }
-
-  is_speck
+// Keeps just the readings that have to be drawn as dots.
+pub fn only_dots(readings: [Humidity?], period: Span) -> List<Humidity?> {
+  is_dot = dots_in(readings.map(reading => reading is not none), period)
+  List.filled_by(readings.size, hour => if is_dot[hour] { readings[hour] } else { none })
 }
 
-// Returns stretches that cover the wanted hours on a chart of `period`. They run on through any
-// break that's too narrow to see, so that a chart has at most a few hundred.
-pub fn cover(is_wanted: [Bool], period: Span) -> List<Span> {
-  // No wanted hour is left out, and each stretch begins and ends with one.
-  claim every hour, wanted in is_wanted {
-    if wanted {
-      any span in result { span.from <= hour < span.until }
-    }
-  }
+pub data RibbonPaths { within: Text, damp: Text, dry: Text, damp_dots: Text, dry_dots: Text }
 
-  claim every span in result {
-    0 <= span.from
-      and span.until <= is_wanted.size
-      and is_wanted[span.from]
-      and is_wanted[span.until - 1]
+// A dot is wider than its hours, so it takes only half of the ribbon's height, and the unknown
+// hours beside it still show.
+pub fn ribbon_paths(verdicts: [Verdict], period: Span) -> RibbonPaths {
+  bars = bars_in(verdicts, period)
+  RibbonPaths {
+    within: bars_path(bars, :within),
+    damp: bars_path(bars, :damp),
+    dry: bars_path(bars, :dry),
+    damp_dots: dots_path(verdicts, :damp, period, 0.25),
+    dry_dots: dots_path(verdicts, :dry, period, 0.75),
   }
+}
 
-  var spans = List<Span>()
-  for hour, wanted in is_wanted {
-    if not wanted { continue }
-    if spans.last() is some(last) and (hour - last.until) * pixel_parts < period.hours() {
-      spans[spans.size - 1].until = hour + 1
-    } else {
-      spans.push(Span { from: hour, until: hour + 1 })
-    }
-  }
+fn bars_path(bars: [Run<Verdict>], wanted: Verdict) -> Text {
+  spans = bars.filter(bar => bar.value == wanted).map(bar => bar.span)
+  spans.map(span => "M{span.from} 0V1H{span.until}V0Z").join("")
+}
 
-  spans
+fn dots_path(verdicts: [Verdict], wanted: Verdict, period: Span, down: F64) -> Text {
+  is_dot = dots_in(verdicts.map(verdict => verdict == wanted), period)
+  cover(is_dot, period).map(span => "M{span.from} {down}H{span.until}").join("")
 }
 
 // Returns the midnights to label, evenly spaced.

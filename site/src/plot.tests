@@ -14,18 +14,3 @@ test "a short period is labeled by days, and a long one by weeks" {
   expect ticks(Span { from: 24, until: 96 }) == [24, 48, 72]
   expect ticks(Span { from: 0, until: 720 }) == [0, 168, 336, 504, 672]
 }
-
-fn hours_of(pattern: Str) -> List<Bool> { pattern.bytes.map(it => it == '#') }
-
-test "a run is a speck if little of it is in the days shown, and a lone hour always is" {
-  runs = hours_of("#.##.###.#")
-  expect specks_in(runs, Span { from: 0, until: 400 }) == hours_of("#.##.....#")
-  expect specks_in(runs, Span { from: 3, until: 9 }) == hours_of("...#......")
-}
-
-test "hatching runs on through readings only where they're too narrow to see" {
-  silent = hours_of("##.#..#")
-  expect cover(silent, Span { from: 0, until: 500 }).size == 3
-  expect cover(silent, Span { from: 0, until: 501 })
-    == [Span { from: 0, until: 4 }, Span { from: 6, until: 7 }]
-}

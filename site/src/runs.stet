@@ -16,13 +16,8 @@ pub fn runs_of<T: Equal + Copy + Owned>(values: [T]) -> List<Run<T>> {
   runs
 }
 
-// Returns the stretches of hours that pass a test.
-pub fn spans_where<T>(values: [T], test: fn(T) -> Bool) -> List<Span> {
-  runs_of(values.map(test)).filter(run => run.value).map(run => run.span)
-}
-
-expect spans_where([1, 1, 0, 1], n => n == 1)
-  == [Span { from: 0, until: 2 }, Span { from: 3, until: 4 }]
+expect runs_of([1, 1, 0, 1]).map(run => run.span)
+  == [Span { from: 0, until: 2 }, Span { from: 2, until: 3 }, Span { from: 3, until: 4 }]
 
 test "the runs spell out the hours that they came from" (values: List<Bool>) {
   expect runs_of(values).flat_map(run => List.filled(run.span.hours(), run.value)) == values

@@ -1,8 +1,7 @@
 // The parts that the rooms' charts and an object's chart share.
 import ../museum { Humidity, Limits }
-import ../plot {
-  Scale, across, area_path, cover, damp_path, dry_path, line_path, only, specks_in, ticks,
-}
+import ../narrow { cover }
+import ../plot { Scale, across, area_path, damp_path, dry_path, line_path, only, only_dots, ticks }
 import ../records
 import ../span { Span }
 
@@ -38,15 +37,14 @@ pub view Trace(
 
 // Readings that would be lost among the silent hours are drawn again, with a broad pen.
 view Dots(readings: List<Humidity?>, period: Span, limits: Limits?) {
-  is_speck = specks_in(readings.map(reading => reading is not none), period)
-  specks = List.filled_by(readings.size, hour => if is_speck[hour] { readings[hour] } else { none })
+  dots = only_dots(readings, period)
 
   if limits is some(applied) {
-    <path class="dots" d={line_path(only(specks, applied, :within))}/>
-    <path class="dots too-damp" d={line_path(only(specks, applied, :damp))}/>
-    <path class="dots too-dry" d={line_path(only(specks, applied, :dry))}/>
+    <path class="dots" d={line_path(only(dots, applied, :within))}/>
+    <path class="dots too-damp" d={line_path(only(dots, applied, :damp))}/>
+    <path class="dots too-dry" d={line_path(only(dots, applied, :dry))}/>
   } else {
-    <path class="dots" d={line_path(specks)}/>
+    <path class="dots" d={line_path(dots)}/>
   }
 }
 
