@@ -3,6 +3,7 @@ import ./exposure { Verdict, judge }
 import ./history { History, Stay }
 import ./museum { Limits, Museum, Room }
 import ./packing { first_hour, is_packed, last_hour, pack, unpack }
+import ./runs { Run, runs_of }
 import ./span { Span }
 import ./splice { Felt, SharedHours, splice }
 import ./swings { Swing, are_swings_of, covers_sudden_changes, find_swings }
@@ -55,6 +56,12 @@ pub fn Life.verdicts(self) -> List<Verdict> {
   claim every hour, felt in @record { result[hour] == judge(felt.humidity(), @limits) }
 
   @record.map(felt => judge(felt.humidity(), @limits))
+}
+
+// Each stretch of hours that the object spent in one room, with that room, in order.
+pub fn Life.visits(self) -> List<Run<Size>> {
+  runs_of(@record.map(felt => felt.room()))
+    .filter_map(run => Run { span: run.span, value: try run.value })
 }
 
 // A swing counts in any period that it touches, so the edge of a period can't hide one.

@@ -3,7 +3,6 @@ import icons { Icon }
 import ../life { Life }
 import ../plot { Scale, across, hour_at, stroke_path }
 import ../records
-import ../runs { runs_of }
 import ../span { Span, hours_a_day }
 import ../wording { describe_hour, percent, room_name }
 import ./chart { DateAxis, Stretch, Trace }
@@ -95,12 +94,11 @@ view InspectionMarks(object: Size, period: Span) {
 }
 
 view Whereabouts(life: Life, period: Span) {
-  live visits = runs_of(life.record.map(felt => felt.room()))
+  live visits = life.visits()
 
   <div class="plot whereabouts">
     for visit in @visits key visit.span.from {
-      room = visit.value else continue
-      name = room_name(records.museum.rooms, room)
+      name = room_name(records.museum.rooms, visit.value)
       <Stretch span={visit.span} period={period} title={name}>{name}</Stretch>
     }
   </div>

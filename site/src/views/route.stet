@@ -2,11 +2,10 @@
 // spliced into its record. Each room is ten units tall.
 import ../life { Life }
 import ../records
-import ../runs { Run, runs_of }
+import ../runs { Run }
 
 pub view Route(life: Life) {
-  live visits = runs_of(life.record.map(felt => felt.room()))
-    .filter_map(run => Run { span: run.span, value: try run.value })
+  live visits = life.visits()
 
   <svg
     class="route"
