@@ -13,9 +13,9 @@ pub type Early = Int where 0 <= it < ms_an_hour
 // stay's times count as. A short stay, such as one from 10:10 to 10:40, has both at 11:00, and so
 // has no hours.
 //
-// The times as they're written decide whether stays overlap, and which came first. They're kept as
-// an hour and how early they were, since the hours are read for every hour of every object, and a
-// browser has to box a number as large as two years of milliseconds.
+// The times as they're written decide whether stays overlap, and which came first. Each is kept as
+// its hour and how early it was, since splicing asks for the hours millions of times, and would be
+// slower if it had to work them out.
 pub data Stay {
   room: Size,
   shelf: Text,
@@ -30,14 +30,10 @@ pub fn Stay.new(room: Size, shelf: Str, begins: Int, ends: Int?) -> Stay {
   claim result.begins() == begins
   claim if ends is some(written) { result.ends() == written } else { result.until == forever }
 
-  (from, came_early) = split_time(begins)
-  (until, left_early) = split_time(ends else forever * ms_an_hour)
+  leaves = ends else forever * ms_an_hour
+  (from, until) = (counted_hour(begins), counted_hour(leaves))
+  (came_early, left_early) = (from * ms_an_hour - begins, until * ms_an_hour - leaves)
   Stay { room, shelf, from, until, came_early, left_early }
-}
-
-fn split_time(elapsed: Int) -> (Hour, Early) {
-  hour = counted_hour(elapsed)
-  (hour, hour * ms_an_hour - elapsed)
 }
 
 // These give back the times that `Stay.new` took.
