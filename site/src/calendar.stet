@@ -1,7 +1,7 @@
 // Converts between the dates that people read and write and the records' hours. A text is read as a
 // `Time`, and `Calendar.hour_of` turns that into one of the hours. Times have no zone.
 import time
-import ./span { Span, counted_hour, hours_a_day, ms_a_day, ms_an_hour }
+import ./span { Span, hours_a_day, ms_a_day, ms_an_hour }
 
 // A time as it's written, in milliseconds since 1970.
 pub type Time = Int
@@ -15,7 +15,7 @@ pub fn parse_time(text: Str) -> Time? {
   (day, clock) = spaced.cut(' ')
   date = try time.Date.parse(day)
   time_of_day = try time.TimeOfDay.parse(clock else "00:00")
-  midnight_on(date) + time_of_day.ms_since_midnight()
+  Int(date.day_number()) * ms_a_day + time_of_day.ms_since_midnight()
 }
 
 pub fn parse_time_on_the_hour(text: Str) -> Time? {
@@ -23,16 +23,11 @@ pub fn parse_time_on_the_hour(text: Str) -> Time? {
   if written % ms_an_hour == 0 { written } else { none }
 }
 
-fn midnight_on(date: time.Date) -> Time { Int(date.day_number()) * ms_a_day }
-
-// How many milliseconds after the start of the records a time is.
-pub fn Calendar.elapsed(self, written: Time) -> Int { written - midnight_on(@first_day) }
-
 pub fn Calendar.hour_of(self, written: Time) -> Int {
   // A time that's on the hour is that hour, and any other counts as the next.
   claim 0 <= (@first_day.day_number() * 24 + result) * 3_600_000 - written < 3_600_000
 
-  counted_hour(@elapsed(written))
+  written.ceil_div(ms_an_hour) - Int(@first_day.day_number()) * hours_a_day
 }
 
 // Dates end with the year 9999.

@@ -1,5 +1,6 @@
 // An object's shelf history says where it was kept, and when.
-import ./span { Span, counted_hour, ms_an_hour }
+import ./calendar { Calendar, Time }
+import ./span { Span, ms_an_hour }
 
 // A stay with no end lasts until this hour, which is later than any date.
 pub const forever = 1_000_000_000
@@ -25,18 +26,17 @@ pub data Stay {
   left_early: Early = 0,
 } where from < until or (from == until and came_early > left_early)
 
-// Takes the times as they're written, in milliseconds since the records began.
-pub fn Stay.new(room: Size, shelf: Str, begins: Int, ends: Int?) -> Stay {
-  claim result.begins() == begins
-  claim if ends is some(written) { result.ends() == written } else { result.until == forever }
-
-  leaves = ends else forever * ms_an_hour
-  (from, until) = (counted_hour(begins), counted_hour(leaves))
-  (came_early, left_early) = (from * ms_an_hour - begins, until * ms_an_hour - leaves)
+pub fn Stay.new(calendar: Calendar, room: Size, shelf: Str, begins: Time, ends: Time?) -> Stay {
+  (from, came_early) = (calendar.hour_of(begins), how_early(begins))
+  left = ends else return Stay { room, shelf, from, until: forever, came_early }
+  (until, left_early) = (calendar.hour_of(left), how_early(left))
   Stay { room, shelf, from, until, came_early, left_early }
 }
 
-// These give back the times that `Stay.new` took.
+// For 14:35 this is 25 minutes, and for 14:00 it's nothing.
+fn how_early(written: Time) -> Early { (-written).floor_mod(ms_an_hour) }
+
+// These put the written times together again, in milliseconds since the records began.
 pub fn Stay.begins(self) -> Int { @from * ms_an_hour - @came_early }
 
 pub fn Stay.ends(self) -> Int { @until * ms_an_hour - @left_early }

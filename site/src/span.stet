@@ -4,9 +4,6 @@ pub const hours_a_day = 24
 pub const ms_an_hour = 3_600_000
 pub const ms_a_day = hours_a_day * ms_an_hour
 
-// The hour that a time counts as, if it's so many milliseconds after the start of the records.
-pub fn counted_hour(elapsed: Int) -> Int { elapsed.ceil_div(ms_an_hour) }
-
 // The hours from `from` up to `until`, which is left out.
 pub data Span { from: Int, until: Int } where from < until
 

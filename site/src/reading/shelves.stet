@@ -108,13 +108,10 @@ fn stay_in(calendar: Calendar, row: Row, room: Size) -> Stay {
     fail row.problem("the stay would begin after the year 9999.")
   }
 
-  if row.is_blank("until") {
-    return Stay(room, row.text("shelf"), calendar.elapsed(begins), none)
-  }
-
+  if row.is_blank("until") { return Stay(calendar, room, row.text("shelf"), begins, none) }
   ends = row.time("until")
   if ends <= begins { fail row.problem("the stay has to end after it begins.") }
-  Stay(room, row.text("shelf"), calendar.elapsed(begins), calendar.elapsed(ends))
+  Stay(calendar, room, row.text("shelf"), begins, ends)
 }
 
 fn find_or_add_object(edit museum: Museum, row: Row) -> Size {
